@@ -1,0 +1,29 @@
+// Dates as the caller gives them, and as spans of numbers that are easy to measure.
+
+import time { Date, YearMonth }
+
+// Both dates are included.
+pub data Period { first: Date, last: Date }
+  where first <= last, "a period can't end before it begins"
+
+// A span of day numbers or of minutes since 1970, from `from` until just before `to`.
+pub data Span { from: Int, to: Int }
+
+pub fn Period.days(self) -> Span {
+  Span { from: @first.day_number(), to: @last.day_number() + 1 }
+}
+
+// Returns the days of the twelve months that begin with this one.
+pub fn year_from(month: YearMonth) -> Span? {
+  last_month = try month.plus_months(11)
+  Span { from: month.first_day().day_number(), to: last_month.last_day().day_number() + 1 }
+}
+
+pub fn Span.size(self) -> Int { @to - @from }
+
+pub fn Span.covers(self, other: Span) -> Bool { @from <= other.from and other.to <= @to }
+
+pub fn Span.overlap(self, other: Span) -> Span? {
+  shared = Span { from: max(@from, other.from), to: min(@to, other.to) }
+  if shared.from < shared.to { shared } else { none }
+}

@@ -1,0 +1,43 @@
+// Shares each expense among the tenants and the landlord, before any lease's terms are applied.
+
+import ./books { Expense, Problem }
+import ./calendar { Span }
+import ./floor
+import ./key { Portion, TenantId }
+import ./site { Site }
+
+// Who pays what of one expense.
+pub data Shares {
+  // These are in the order of the leases.
+  tenants: List<Int>,
+  vacant: Int = 0,
+  unused: Int = 0,
+  rounding: Int = 0,
+}
+
+pub fn share(site: Site, year: Span, tenants: [TenantId], expense: Expense) -> Shares
+    fails Problem {
+  days = expense.period.days()
+  if not year.covers(days) { fail :outside_year(expense.id) }
+  add_up(floor.by_area(site, days).divide(expense.yen), tenants)
+}
+
+fn add_up(portions: [Portion], tenants: [TenantId]) -> Shares {
+  var positions = Map<TenantId, Size>()
+  for position, tenant in tenants { positions[tenant] = position }
+
+  var shares = Shares { tenants: List.filled(tenants.size, 0) }
+  for portion in portions {
+    match portion.payer {
+      :tenant(tenant) => {
+        position = positions.get(tenant) else panic("every shop's tenant has a lease")
+        shares.tenants[position] += portion.yen
+      }
+      :landlord(:vacant) => shares.vacant += portion.yen
+      :landlord(:unused) => shares.unused += portion.yen
+      :landlord(:rounding) => shares.rounding += portion.yen
+    }
+  }
+
+  shares
+}

@@ -1,0 +1,52 @@
+import ../concourse { AbsorbedLine, settle }
+import ../src/books { Expense, Shop }
+import ./sample { april_bill, charges, date, period, three_shops }
+
+test "a cost is shared by floor area" {
+  settlement = settle(three_shops([april_bill(100_000)]))
+  expect charges(settlement) == [10_000, 30_000, 60_000]
+  expect settlement.landlord.total == 0
+}
+
+test "the landlord pays for a vacant unit, and for the odd yen" {
+  var books = three_shops([april_bill(1009)])
+  _ = books.concourse.shops.remove(1)
+
+  settlement = settle(books)
+  expect charges(settlement) == [100, 0, 605]
+  expect settlement.landlord.lines
+    == [AbsorbedLine { expense: 1, vacant: 302, unused: 0, rounding: 2 }]
+  expect settlement.landlord.total == 304
+}
+
+test "a unit that changes hands is shared by days, including the first and the last" {
+  var books = three_shops([april_bill(100_000)])
+  books.concourse.shops[2].occupancy.last = date("2026-04-10")
+  books.concourse.shops.insert(0, Shop {
+    tenant: 1,
+    unit: 103,
+    occupancy: period("2026-04-26", "9999-12-31"),
+  })
+
+  settlement = settle(books)
+  expect charges(settlement) == [20_000, 30_000, 20_000]
+  expect settlement.landlord.vacant == 30_000
+}
+
+test "a balance is the charge less the advances, and a credit lowers it" {
+  var books = three_shops([april_bill(100_000), Expense { ..april_bill(-10_000), id: 2 }])
+  books.leases[0].advances = 8000
+  books.leases[1].advances = 30_000
+
+  statements = settle(books).statements
+  expect statements.map(statement => statement.balance) == [1000, -3000, 54_000]
+  expect statements[0].lines.map(line => (Int(line.expense), line.share))
+    == [(1, 10_000), (2, -1000)]
+}
+
+test "a concourse with no units leaves everything to the landlord" {
+  var books = three_shops([april_bill(500)])
+  books.concourse.units = []
+  books.concourse.shops = []
+  expect settle(books).landlord.unused == 500
+}
