@@ -55,6 +55,9 @@ export fn settle(books: Books) -> Settlement fails Problem {
   Settlement { statements, landlord: absorbed(landlord_lines) }
 }
 
+// Says what's wrong with the books, in English.
+export fn describe(problem: Problem) -> Text { "{problem}" }
+
 fn check_accounts(books: Books) fails Problem {
   tenants = books.leases.map(lease => lease.tenant)
   if first_repeat(tenants) is some(id) { fail :duplicate_lease(id) }

@@ -55,7 +55,7 @@ pub data Expense {
   period: Period,
 }
 
-// Each case holds the id of the record to look at.
+// Why the books were refused. Most cases hold the id of the record to look at.
 pub type Problem =
   // The year would end after 9999.
   | year_too_late

@@ -1,0 +1,108 @@
+// Tests what only a caller in C can see: how bad input comes back, and who frees what.
+#include <stdio.h>
+#include <stdlib.h>
+#include <string.h>
+#include "concourse.h"
+
+#define EXPECT(condition) \
+  do { \
+    if (!(condition)) { \
+      fprintf(stderr, "%s:%d: failed: %s\n", __FILE__, __LINE__, #condition); \
+      exit(1); \
+    } \
+  } while (0)
+
+typedef struct {
+  concourse_Unit unit;
+  concourse_Shop shop;
+  concourse_Lease lease;
+  concourse_Expense expense;
+} Records;
+
+static Records one_shop(void) {
+  concourse_Period april = {.first = {2026, 4, 1}, .last = {2026, 4, 30}};
+  return (Records){
+    .unit = {.id = 101, .area = 1000},
+    .shop = {.tenant = 7, .unit = 101, .occupancy = april},
+    .lease = {.tenant = 7, .advances = 300},
+    .expense = {.id = 1, .yen = 1000, .period = april},
+  };
+}
+
+static concourse_Books books_of(Records *records) {
+  return (concourse_Books){
+    .first_month = {.year = 2026, .month = 4},
+    .concourse = {.units = {&records->unit, 1, 0}, .shops = {&records->shop, 1, 0}},
+    .leases = {&records->lease, 1, 0},
+    .expenses = {&records->expense, 1, 0},
+  };
+}
+
+static void a_settlement_outlives_its_books(void) {
+  Records records = one_shop();
+  concourse_Books books = books_of(&records);
+  concourse_SettlementOrProblem outcome = concourse_settle(&books);
+  memset(&records, 0, sizeof records);
+
+  EXPECT(outcome.kind == concourse_SettlementOrProblem_ok);
+  EXPECT(outcome.ok.statements.size == 1);
+  EXPECT(outcome.ok.statements.data[0].tenant == 7 && outcome.ok.statements.data[0].balance == 700);
+  concourse_drop_Settlement(&outcome.ok);
+}
+
+static void lists_may_be_left_zeroed(void) {
+  concourse_Books books = {.first_month = {.year = 2026, .month = 4}};
+  concourse_SettlementOrProblem outcome = concourse_settle(&books);
+  EXPECT(outcome.kind == concourse_SettlementOrProblem_ok && outcome.ok.landlord.total == 0);
+  concourse_drop_Settlement(&outcome.ok);
+}
+
+static void a_refusal_names_the_record(void) {
+  Records records = one_shop();
+  records.shop.unit = 999;
+  concourse_Books books = books_of(&records);
+  concourse_SettlementOrProblem outcome = concourse_settle(&books);
+  EXPECT(outcome.kind == concourse_SettlementOrProblem_failed);
+  EXPECT(outcome.failed.kind == concourse_Problem_unknown_unit && outcome.failed.unknown_unit == 999);
+
+  const char *expected = "there's no unit 999";
+  concourse_Text why = concourse_describe(&outcome.failed);
+  EXPECT(why.size == strlen(expected) && memcmp(why.data, expected, why.size) == 0);
+  concourse_drop_Text(&why);
+}
+
+// Returns whether the call is stopped before it begins, with a message that has these words.
+static bool is_stopped(Records records, const char *words) {
+  concourse_Books books = books_of(&records);
+  concourse_Heap heap = {0};
+  concourse_SettlementOrProblem outcome;
+  concourse_TryStatus status = concourse_try_settle(&heap, &books, &outcome);
+  concourse_free_heap(&heap);
+  return status == concourse_PANICKED && strstr(concourse_stopped(), words) != NULL;
+}
+
+static void a_value_out_of_range_stops_the_call(void) {
+  Records records = one_shop();
+  records.unit.area = 0;
+  EXPECT(is_stopped(records, "valid Area"));
+
+  records = one_shop();
+  records.expense.period.last.day = 31;
+  EXPECT(is_stopped(records, "valid Date"));
+
+  records = one_shop();
+  records.shop.occupancy.last.month = 3;
+  EXPECT(is_stopped(records, "valid Period"));
+
+  records = one_shop();
+  records.expense.yen = INT64_MIN;
+  EXPECT(is_stopped(records, "valid Yen"));
+}
+
+int main(void) {
+  a_settlement_outlives_its_books();
+  lists_may_be_left_zeroed();
+  a_refusal_names_the_record();
+  a_value_out_of_range_stops_the_call();
+  puts("The C tests passed.");
+}

@@ -1,0 +1,79 @@
+// A small accounting job. It settles one year for a few shops, and prints what each one owes.
+#include <inttypes.h>
+#include <stdio.h>
+#include "concourse.h"
+
+// Lends an array to the library. A capacity of 0 says that the memory is ours.
+#define LIST(array) {.data = array, .size = sizeof array / sizeof array[0], .capacity = 0}
+
+enum { BAKERY = 1, BOOKSHOP, IZAKAYA };
+static const char *const names[] = {[BAKERY] = "Bakery", [BOOKSHOP] = "Bookshop", [IZAKAYA] = "Izakaya"};
+
+#define WHOLE_YEAR {.first = {2026, 4, 1}, .last = {2027, 3, 31}}
+
+static concourse_Unit units[] = {
+  {.id = 101, .area = 4000},  // 40.00 square meters
+  {.id = 102, .area = 10000},
+  {.id = 201, .area = 6000},
+};
+
+static concourse_Shop shops[] = {
+  {.tenant = BAKERY, .unit = 101, .occupancy = WHOLE_YEAR},
+  // The bookshop's unit is vacant from January.
+  {.tenant = BOOKSHOP, .unit = 102, .occupancy = {.first = {2019, 10, 1}, .last = {2026, 12, 31}}},
+  {.tenant = IZAKAYA, .unit = 201, .occupancy = WHOLE_YEAR},
+};
+
+static concourse_Lease leases[] = {
+  {.tenant = BAKERY, .advances = 1200000},
+  {.tenant = BOOKSHOP, .advances = 1800000},
+  {.tenant = IZAKAYA, .advances = 2400000},
+};
+
+static concourse_Expense expenses[] = {
+  {.id = 1, .yen = 3650000, .period = WHOLE_YEAR},
+};
+
+static void print_settlement(const concourse_Settlement *settlement) {
+  printf("%-9s %9s %9s %9s\n", "Tenant", "Charge", "Advances", "Balance");
+  for (size_t i = 0; i < settlement->statements.size; i++) {
+    const concourse_Statement *s = &settlement->statements.data[i];
+    printf("%-9s %9" PRId64 " %9" PRId64 " %9" PRId64 "\n", names[s->tenant], s->charge, s->advances, s->balance);
+  }
+
+  const concourse_Absorbed *landlord = &settlement->landlord;
+  printf("\nThe landlord absorbs %" PRId64 " yen:\n", landlord->total);
+  printf("%9" PRId64 " for vacant units\n", landlord->vacant);
+  printf("%9" PRId64 " that no shop used\n", landlord->unused);
+  printf("%9" PRId64 " from rounding\n", landlord->rounding);
+}
+
+int main(void) {
+  concourse_Books books = {
+    .first_month = {.year = 2026, .month = 4},
+    .concourse = {.units = LIST(units), .shops = LIST(shops)},
+    .leases = LIST(leases),
+    .expenses = LIST(expenses),
+  };
+
+  // A value that's out of range, such as February 30, stops the call. Without the `try` form,
+  // that would end the process.
+  concourse_Heap heap = {0};
+  concourse_SettlementOrProblem outcome;
+  if (concourse_try_settle(&heap, &books, &outcome) != concourse_RETURNED) {
+    fprintf(stderr, "Can't settle the year: %s\n", concourse_stopped());
+    return 1;
+  }
+
+  bool is_settled = outcome.kind == concourse_SettlementOrProblem_ok;
+  if (is_settled) {
+    print_settlement(&outcome.ok);
+  } else {
+    concourse_Text why = concourse_describe(&outcome.failed);
+    fprintf(stderr, "The books were refused: %.*s\n", (int)why.size, why.data);
+    concourse_drop_Text(&why);
+  }
+
+  concourse_free_heap(&heap);  // This frees the settlement.
+  return is_settled ? 0 : 1;
+}
