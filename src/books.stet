@@ -6,6 +6,8 @@ import ./calendar { Period }
 import ./key { TenantId }
 
 pub type UnitId = distinct Int
+pub type ZoneId = distinct Int
+pub type PlantId = distinct Int
 pub type ExpenseId = distinct Int
 
 // This leaves room in 64 bits for the difference between two totals.
@@ -29,9 +31,26 @@ pub data Concourse {
   // Every unit that can be let, including the vacant ones.
   units: List<Unit>,
   shops: List<Shop> = [],
+  plants: List<Plant> = [],
 }
 
-pub data Unit { id: UnitId, area: Area }
+// A zone is just the units that name it.
+pub data Unit { id: UnitId, zone: ZoneId, area: Area }
+
+// Equipment that several zones share, such as an air handler or a drainage pump.
+pub data Plant { id: PlantId, zones: List<ServedZone> }
+
+// The weights are in any one measure, such as design airflow. Only their ratios matter.
+pub data ServedZone { zone: ZoneId, weight: ZoneWeight }
+pub type ZoneWeight = Int where it > 0
+
+// Which units share a cost. A plant's cost goes to its zones first, and then to each zone's units.
+pub type Scope = everywhere | zone(ZoneId) | plant(PlantId)
+
+// How an expense is shared.
+pub type Basis =
+  // By floor area times days.
+  | area(Scope)
 
 // A tenant's stay in a unit. A tenant may have several, at once or one after another.
 pub data Shop {
@@ -53,6 +72,7 @@ pub data Expense {
   yen: Yen,
   // The days that the expense is for, which have to be within the year.
   period: Period,
+  basis: Basis,
 }
 
 // Why the books were refused. Most cases hold the id of the record to look at.
@@ -62,9 +82,14 @@ pub type Problem =
   // The expenses add up to more than 10^18 yen, if their signs are ignored.
   | expenses_too_large
   | duplicate_unit(UnitId)
+  | duplicate_plant(PlantId)
   | duplicate_lease(TenantId)
   | duplicate_expense(ExpenseId)
   | unknown_unit(UnitId)
+  | unknown_zone(ZoneId)
+  | unknown_plant(PlantId)
+  // The plant lists no zones, or lists one twice.
+  | bad_plant(PlantId)
   | no_lease(TenantId)
   | let_twice(UnitId)
   | outside_year(ExpenseId)
@@ -75,9 +100,13 @@ Problem is Shown {
       :year_too_late => "the year would end after 9999"
       :expenses_too_large => "the expenses add up to more than {max_yen.with_commas()} yen"
       :duplicate_unit(id) => "unit {id} is listed twice"
+      :duplicate_plant(id) => "plant {id} is listed twice"
       :duplicate_lease(id) => "tenant {id} has two leases"
       :duplicate_expense(id) => "expense {id} is listed twice"
       :unknown_unit(id) => "there's no unit {id}"
+      :unknown_zone(id) => "no unit is in zone {id}"
+      :unknown_plant(id) => "there's no plant {id}"
+      :bad_plant(id) => "plant {id} has to list at least one zone, and each just once"
       :no_lease(id) => "tenant {id} has a shop but no lease"
       :let_twice(id) => "unit {id} has two shops on the same day"
       :outside_year(id) => "expense {id} is for days outside the year"

@@ -3,7 +3,7 @@
 import ./books { Expense, Problem }
 import ./calendar { Span }
 import ./floor
-import ./key { Portion, TenantId }
+import ./key { Key, Portion, TenantId }
 import ./site { Site }
 
 // Who pays what of one expense.
@@ -17,9 +17,15 @@ pub data Shares {
 
 pub fn share(site: Site, year: Span, tenants: [TenantId], expense: Expense) -> Shares
     fails Problem {
+  if not year.covers(expense.period.days()) { fail :outside_year(expense.id) }
+  add_up(key_for(site, expense).divide(expense.yen), tenants)
+}
+
+fn key_for(site: Site, expense: Expense) -> Key fails Problem {
   days = expense.period.days()
-  if not year.covers(days) { fail :outside_year(expense.id) }
-  add_up(floor.by_area(site, days).divide(expense.yen), tenants)
+  match expense.basis {
+    :area(scope) => floor.by_area(site.pools(scope), days)
+  }
 }
 
 fn add_up(portions: [Portion], tenants: [TenantId]) -> Shares {

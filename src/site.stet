@@ -1,23 +1,43 @@
 // The concourse once it has been checked, with each shop filed under its unit. It knows nothing of
 // the leases, so their terms can't affect how a cost is shared.
 
-import ./books { Area, Concourse, Problem, Shop, UnitId }
+import ./books {
+  Area, Concourse, Plant, PlantId, Problem, Scope, Shop, UnitId, ZoneId, first_repeat,
+}
 import ./calendar { Span }
-import ./key { Payer }
+import ./key { Payer, Weight }
 
-pub data Site { rooms: Map<UnitId, Room> }
+pub data Site { rooms: Map<UnitId, Room>, plants: Map<PlantId, Plant> }
 
 // A unit, with its shops in order of their dates.
-pub data Room { area: Area, shops: List<Shop> }
+pub data Room { zone: ZoneId, area: Area, shops: List<Shop> }
+
+// Units that share one part of a cost, such as a zone's part of a plant's.
+pub data Pool { weight: Weight, rooms: List<read Room> }
 
 // Some days in which a unit had one shop, or none.
 pub data Spell { days: Span, shop: read Shop? }
 
 pub fn Site.new(concourse: Concourse) -> Site fails Problem {
+  rooms = rooms_of(concourse)
+  zones = Set.of(concourse.units.map(unit => unit.zone))
+  var plants = Map<PlantId, Plant>()
+  for plant in concourse.plants {
+    if plants.has(plant.id) { fail :duplicate_plant(plant.id) }
+    served = plant.zones.map(each => each.zone)
+    if served.is_empty() or first_repeat(served) is not none { fail :bad_plant(plant.id) }
+    if served.first_where(zone => not zones.has(zone)) is some(zone) { fail :unknown_zone(zone) }
+    plants[plant.id] = plant
+  }
+
+  Site { rooms, plants }
+}
+
+fn rooms_of(concourse: Concourse) -> Map<UnitId, Room> fails Problem {
   var rooms = Map<UnitId, Room>()
   for unit in concourse.units {
     if rooms.has(unit.id) { fail :duplicate_unit(unit.id) }
-    rooms[unit.id] = Room { area: unit.area, shops: [] }
+    rooms[unit.id] = Room { zone: unit.zone, area: unit.area, shops: [] }
   }
 
   for shop in concourse.shops.sorted_by(shop => shop.occupancy.first) {
@@ -29,7 +49,33 @@ pub fn Site.new(concourse: Concourse) -> Site fails Problem {
     room.shops.push(shop)
   }
 
-  Site { rooms }
+  rooms
+}
+
+pub fn Site.pools(self, scope: Scope) -> List<Pool> fails Problem {
+  match scope {
+    :everywhere => [Pool { weight: 1, rooms: @rooms_where(_ => true) }]
+    :zone(zone) => [@zone_pool(zone, 1)]
+    :plant(id) => {
+      plant = @plants.get(id) else fail :unknown_plant(id)
+      plant.zones.map(served => @zone_pool(served.zone, served.weight))
+    }
+  }
+}
+
+fn Site.zone_pool(self, zone: ZoneId, weight: Weight) -> Pool fails Problem {
+  rooms = @rooms_where(room => room.zone == zone)
+  if rooms.is_empty() { fail :unknown_zone(zone) }
+  Pool { weight, rooms }
+}
+
+fn Site.rooms_where(self, is_wanted: fn(Room) -> Bool) -> List<read Room> {
+  var rooms = List<read Room>()
+  for _, room in @rooms {
+    if is_wanted(room) { rooms.push(room) }
+  }
+
+  rooms
 }
 
 // Cuts some days wherever a shop moved in or out.

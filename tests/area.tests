@@ -1,5 +1,5 @@
 import ../concourse { AbsorbedLine, settle }
-import ../src/books { Expense, Shop }
+import ../src/books { Concourse, Expense, Shop }
 import ./sample { april_bill, charges, date, period, three_shops }
 
 test "a cost is shared by floor area" {
@@ -46,7 +46,22 @@ test "a balance is the charge less the advances, and a credit lowers it" {
 
 test "a concourse with no units leaves everything to the landlord" {
   var books = three_shops([april_bill(500)])
-  books.concourse.units = []
-  books.concourse.shops = []
+  books.concourse = Concourse { units: [] }
   expect settle(books).landlord.unused == 500
+}
+
+test "a zone's cost stays in that zone" {
+  expect charges(settle(three_shops([april_bill(1000, :area(:zone(10)))]))) == [250, 750, 0]
+}
+
+test "a plant's cost goes to its zones by their weights, and then to their shops by area" {
+  expect charges(settle(three_shops([april_bill(1000, :area(:plant(5)))]))) == [200, 600, 200]
+}
+
+test "a vacant zone keeps its part of a plant's cost" {
+  var books = three_shops([april_bill(1000, :area(:plant(5)))])
+  _ = books.concourse.shops.remove(2)
+
+  settlement = settle(books)
+  expect charges(settlement) == [200, 600, 0] and settlement.landlord.vacant == 200
 }

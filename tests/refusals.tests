@@ -14,6 +14,27 @@ test "an id can't be used twice" {
   books = three_shops([])
   books.concourse.units[2].id = 101
   expect settle(books) fails :duplicate_unit(101)
+
+  books = three_shops([])
+  books.concourse.plants.push(books.concourse.plants[0])
+  expect settle(books) fails :duplicate_plant(5)
+}
+
+test "an expense's zone or plant has to exist" {
+  expect settle(three_shops([april_bill(1, :area(:zone(30)))])) fails :unknown_zone(30)
+  expect settle(three_shops([april_bill(1, :area(:plant(6)))])) fails :unknown_plant(6)
+}
+
+test "a plant has to serve real zones, once each" {
+  var books = three_shops([])
+  books.concourse.plants[0].zones[1].zone = 30
+  expect settle(books) fails :unknown_zone(30)
+
+  books.concourse.plants[0].zones[1].zone = 10
+  expect settle(books) fails :bad_plant(5)
+
+  books.concourse.plants[0].zones = []
+  expect settle(books) fails :bad_plant(5)
 }
 
 test "a shop needs a unit and a lease" {

@@ -2,7 +2,7 @@
 
 import time { Date, YearMonth }
 import ../concourse { Settlement }
-import ../src/books { Books, Concourse, Expense, Lease, Shop, Unit, Yen }
+import ../src/books { Basis, Books, Concourse, Expense, Lease, Plant, ServedZone, Shop, Unit, Yen }
 import ../src/calendar { Period }
 
 pub fn date(text: Str) -> Date { Date.parse(text) else panic("{text} isn't a date") }
@@ -11,23 +11,33 @@ pub fn period(first: Str, last: Str) -> Period { Period { first: date(first), la
 
 pub fn april() -> Period { period("2026-04-01", "2026-04-30") }
 
-pub fn april_bill(yen: Yen) -> Expense { Expense { id: 1, yen, period: april() } }
+pub fn april_bill(yen: Yen, basis: Basis = :area(:everywhere)) -> Expense {
+  Expense { id: 1, yen, period: april(), basis }
+}
 
 // Tenants 1, 2 and 3 are in units 101, 102 and 103 all year, and have 10, 30 and 60 square meters.
+// The first two are in zone 10 and the third is in zone 20. Plant 5 serves those in the ratio 4
+// : 1.
 pub fn three_shops(expenses: [Expense]) -> Books {
   occupancy = period("2020-01-01", "2030-12-31")
   Books {
     first_month: YearMonth { year: 2026, month: 4 },
     concourse: Concourse {
       units: [
-        Unit { id: 101, area: 1000 },
-        Unit { id: 102, area: 3000 },
-        Unit { id: 103, area: 6000 },
+        Unit { id: 101, zone: 10, area: 1000 },
+        Unit { id: 102, zone: 10, area: 3000 },
+        Unit { id: 103, zone: 20, area: 6000 },
       ],
       shops: [
         Shop { tenant: 1, unit: 101, occupancy },
         Shop { tenant: 2, unit: 102, occupancy },
         Shop { tenant: 3, unit: 103, occupancy },
+      ],
+      plants: [
+        Plant {
+          id: 5,
+          zones: [ServedZone { zone: 10, weight: 4 }, ServedZone { zone: 20, weight: 1 }],
+        },
       ],
     },
     leases: [Lease { tenant: 1 }, Lease { tenant: 2 }, Lease { tenant: 3 }],

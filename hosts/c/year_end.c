@@ -9,13 +9,21 @@
 enum { BAKERY = 1, BOOKSHOP, IZAKAYA };
 static const char *const names[] = {[BAKERY] = "Bakery", [BOOKSHOP] = "Bookshop", [IZAKAYA] = "Izakaya"};
 
+enum { EAST = 1, WEST };
+enum { AIR_HANDLER = 1 };
+
+#define EVERYWHERE {.kind = concourse_Scope_everywhere}
+#define PLANT(id) {.kind = concourse_Scope_plant, .plant = id}
 #define WHOLE_YEAR {.first = {2026, 4, 1}, .last = {2027, 3, 31}}
 
 static concourse_Unit units[] = {
-  {.id = 101, .area = 4000},  // 40.00 square meters
-  {.id = 102, .area = 10000},
-  {.id = 201, .area = 6000},
+  {.id = 101, .zone = EAST, .area = 4000},  // 40.00 square meters
+  {.id = 102, .zone = EAST, .area = 10000},
+  {.id = 201, .zone = WEST, .area = 6000},
 };
+
+static concourse_ServedZone airflow[] = {{.zone = EAST, .weight = 7000}, {.zone = WEST, .weight = 5000}};
+static concourse_Plant plants[] = {{.id = AIR_HANDLER, .zones = LIST(airflow)}};
 
 static concourse_Shop shops[] = {
   {.tenant = BAKERY, .unit = 101, .occupancy = WHOLE_YEAR},
@@ -31,7 +39,10 @@ static concourse_Lease leases[] = {
 };
 
 static concourse_Expense expenses[] = {
-  {.id = 1, .yen = 3650000, .period = WHOLE_YEAR},
+  {.id = 1, .yen = 3650000, .period = WHOLE_YEAR,
+   .basis = {.kind = concourse_Basis_area, .area = EVERYWHERE}},
+  {.id = 2, .yen = 2400000, .period = WHOLE_YEAR,
+   .basis = {.kind = concourse_Basis_area, .area = PLANT(AIR_HANDLER)}},
 };
 
 static void print_settlement(const concourse_Settlement *settlement) {
@@ -51,7 +62,7 @@ static void print_settlement(const concourse_Settlement *settlement) {
 int main(void) {
   concourse_Books books = {
     .first_month = {.year = 2026, .month = 4},
-    .concourse = {.units = LIST(units), .shops = LIST(shops)},
+    .concourse = {.units = LIST(units), .shops = LIST(shops), .plants = LIST(plants)},
     .leases = LIST(leases),
     .expenses = LIST(expenses),
   };

@@ -1,9 +1,9 @@
 Tenant       Charge  Advances   Balance
-Bakery       730000   1200000   -470000
-Bookshop    1375000   1800000   -425000
-Izakaya     1095000   2400000  -1305000
+Bakery      1130000   1200000    -70000
+Bookshop    2128424   1800000    328424
+Izakaya     2095000   2400000   -305000
 
-The landlord absorbs 450000 yen:
-   450000 for vacant units
+The landlord absorbs 696576 yen:
+   696575 for vacant units
         0 that no shop used
-        0 from rounding
+        1 from rounding
