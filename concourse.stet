@@ -20,6 +20,9 @@ pub data Absorbed {
   unused: Int,
   // The fractions of a yen that were dropped from shares.
   rounding: Int,
+  // What the leases let tenants off. Each statement has its tenant's part of these two.
+  excluded: Int,
+  over_cap: Int,
   total: Int,
   // There's a line for each expense, in the order that they were given.
   lines: List<AbsorbedLine>,
@@ -37,12 +40,12 @@ export fn settle(books: Books) -> Settlement fails Problem {
   shares = books.expenses.map(expense => sharing.share(site, year, tenants, expense))
 
   statements = List.filled_by(books.leases.size, position => {
-    lines = List.filled_by(shares.size, at => Line {
-      expense: books.expenses[at].id,
-      share: shares[at].tenants[position],
-    })
-
-    Statement(books.leases[position], lines)
+    lease = books.leases[position]
+    lines = List.filled_by(
+      shares.size,
+      at => Line(lease, books.expenses[at], shares[at].tenants[position]),
+    )
+    Statement(lease, lines, books.concourse.shops, year)
   })
 
   landlord_lines = List.filled_by(shares.size, at => AbsorbedLine {
@@ -52,7 +55,8 @@ export fn settle(books: Books) -> Settlement fails Problem {
     rounding: shares[at].rounding,
   })
 
-  Settlement { statements, landlord: absorbed(landlord_lines) }
+  landlord = absorbed(landlord_lines, statements)
+  Settlement { statements, landlord }
 }
 
 // Says what's wrong with the books, in English.
@@ -65,6 +69,11 @@ fn check_accounts(books: Books) fails Problem {
     fail :duplicate_expense(id)
   }
 
+  for lease in books.leases {
+    categories = lease.exclusions.map(exclusion => exclusion.category)
+    if first_repeat(categories) is not none { fail :duplicate_exclusion(lease.tenant) }
+  }
+
   leased = Set.of(tenants)
   for shop in books.concourse.shops {
     if not leased.has(shop.tenant) { fail :no_lease(shop.tenant) }
@@ -74,9 +83,12 @@ fn check_accounts(books: Books) fails Problem {
   if books.expenses.sum(expense => i128(expense.yen.abs())) > max_yen { fail :expenses_too_large }
 }
 
-fn absorbed(take lines: List<AbsorbedLine>) -> Absorbed {
+fn absorbed(take lines: List<AbsorbedLine>, statements: [Statement]) -> Absorbed {
   vacant = lines.sum(line => line.vacant)
   unused = lines.sum(line => line.unused)
   rounding = lines.sum(line => line.rounding)
-  Absorbed { vacant, unused, rounding, total: vacant + unused + rounding, lines }
+  excluded = statements.sum(statement => statement.excluded)
+  over_cap = statements.sum(statement => statement.over_cap)
+  total = vacant + unused + rounding + excluded + over_cap
+  Absorbed { vacant, unused, rounding, excluded, over_cap, total, lines }
 }

@@ -10,6 +10,9 @@ pub type ZoneId = distinct Int
 pub type PlantId = distinct Int
 pub type ExpenseId = distinct Int
 
+// The caller's code for a kind of expense, such as cleaning. Exclusions and caps refer to these.
+pub type Category = distinct Int
+
 // This leaves room in 64 bits for the difference between two totals.
 pub const max_yen = 1_000_000_000_000_000_000
 
@@ -64,10 +67,28 @@ pub data Lease {
   tenant: TenantId,
   // All that the tenant has paid in advance for this year.
   advances: Yen = 0,
+  exclusions: List<Exclusion> = [],
+  cap: Cap? = none,
 }
+
+// The tenant is let off this much of its share of a category, which at 100 is all of it.
+pub data Exclusion { category: Category, percent: Percent }
+pub type Percent = Int where 0 <= it <= 100
+
+// The most that a tenant pays in the year, over all of its shops and after its exclusions.
+pub data Cap {
+  yen: CapYen,
+  // Whether the cap shrinks to the part of the year in which the tenant had a shop.
+  is_prorated: Bool = false,
+  // These categories are charged on top of the cap, as metered use often is.
+  outside: List<Category> = [],
+}
+
+pub type CapYen = Yen where it >= 0
 
 pub data Expense {
   id: ExpenseId,
+  category: Category,
   // A credit or a refund is negative.
   yen: Yen,
   // The days that the expense is for, which have to be within the year.
@@ -85,6 +106,8 @@ pub type Problem =
   | duplicate_plant(PlantId)
   | duplicate_lease(TenantId)
   | duplicate_expense(ExpenseId)
+  // The lease has two exclusions for one category.
+  | duplicate_exclusion(TenantId)
   | unknown_unit(UnitId)
   | unknown_zone(ZoneId)
   | unknown_plant(PlantId)
@@ -103,6 +126,7 @@ Problem is Shown {
       :duplicate_plant(id) => "plant {id} is listed twice"
       :duplicate_lease(id) => "tenant {id} has two leases"
       :duplicate_expense(id) => "expense {id} is listed twice"
+      :duplicate_exclusion(id) => "tenant {id} has two exclusions for one category"
       :unknown_unit(id) => "there's no unit {id}"
       :unknown_zone(id) => "no unit is in zone {id}"
       :unknown_plant(id) => "there's no plant {id}"

@@ -21,6 +21,8 @@ pub fn year_from(month: YearMonth) -> Span? {
 
 pub fn Span.size(self) -> Int { @to - @from }
 
+pub fn Span.has(self, point: Int) -> Bool { @from <= point < @to }
+
 pub fn Span.covers(self, other: Span) -> Bool { @from <= other.from and other.to <= @to }
 
 pub fn Span.overlap(self, other: Span) -> Span? {

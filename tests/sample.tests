@@ -12,7 +12,7 @@ pub fn period(first: Str, last: Str) -> Period { Period { first: date(first), la
 pub fn april() -> Period { period("2026-04-01", "2026-04-30") }
 
 pub fn april_bill(yen: Yen, basis: Basis = :area(:everywhere)) -> Expense {
-  Expense { id: 1, yen, period: april(), basis }
+  Expense { id: 1, category: 1, yen, period: april(), basis }
 }
 
 // Tenants 1, 2 and 3 are in units 101, 102 and 103 all year, and have 10, 30 and 60 square meters.

@@ -11,6 +11,7 @@ static const char *const names[] = {[BAKERY] = "Bakery", [BOOKSHOP] = "Bookshop"
 
 enum { EAST = 1, WEST };
 enum { AIR_HANDLER = 1 };
+enum { CLEANING = 1, VENTILATION };
 
 #define EVERYWHERE {.kind = concourse_Scope_everywhere}
 #define PLANT(id) {.kind = concourse_Scope_plant, .plant = id}
@@ -32,29 +33,36 @@ static concourse_Shop shops[] = {
   {.tenant = IZAKAYA, .unit = 201, .occupancy = WHOLE_YEAR},
 };
 
+static concourse_Exclusion cleans_own_front[] = {{.category = CLEANING, .percent = 50}};
+
 static concourse_Lease leases[] = {
-  {.tenant = BAKERY, .advances = 1200000},
-  {.tenant = BOOKSHOP, .advances = 1800000},
+  {.tenant = BAKERY, .advances = 1200000, .exclusions = LIST(cleans_own_front)},
+  {.tenant = BOOKSHOP, .advances = 1800000, .cap = {.is_some = true, .value = {.yen = 2555000, .is_prorated = true}}},
   {.tenant = IZAKAYA, .advances = 2400000},
 };
 
 static concourse_Expense expenses[] = {
-  {.id = 1, .yen = 3650000, .period = WHOLE_YEAR,
+  {.id = 1, .category = CLEANING, .yen = 3650000, .period = WHOLE_YEAR,
    .basis = {.kind = concourse_Basis_area, .area = EVERYWHERE}},
-  {.id = 2, .yen = 2400000, .period = WHOLE_YEAR,
+  {.id = 2, .category = VENTILATION, .yen = 2400000, .period = WHOLE_YEAR,
    .basis = {.kind = concourse_Basis_area, .area = PLANT(AIR_HANDLER)}},
 };
 
 static void print_settlement(const concourse_Settlement *settlement) {
-  printf("%-9s %9s %9s %9s\n", "Tenant", "Charge", "Advances", "Balance");
+  printf("%-9s %9s %9s %9s %9s %9s %9s\n", "Tenant", "Share", "Excluded", "Over cap", "Charge", "Advances", "Balance");
   for (size_t i = 0; i < settlement->statements.size; i++) {
     const concourse_Statement *s = &settlement->statements.data[i];
-    printf("%-9s %9" PRId64 " %9" PRId64 " %9" PRId64 "\n", names[s->tenant], s->charge, s->advances, s->balance);
+    int64_t columns[] = {s->share, s->excluded, s->over_cap, s->charge, s->advances, s->balance};
+    printf("%-9s", names[s->tenant]);
+    for (size_t c = 0; c < sizeof columns / sizeof columns[0]; c++) printf(" %9" PRId64, columns[c]);
+    printf("\n");
   }
 
   const concourse_Absorbed *landlord = &settlement->landlord;
   printf("\nThe landlord absorbs %" PRId64 " yen:\n", landlord->total);
   printf("%9" PRId64 " for vacant units\n", landlord->vacant);
+  printf("%9" PRId64 " that leases exclude\n", landlord->excluded);
+  printf("%9" PRId64 " above caps\n", landlord->over_cap);
   printf("%9" PRId64 " that no shop used\n", landlord->unused);
   printf("%9" PRId64 " from rounding\n", landlord->rounding);
 }
