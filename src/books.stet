@@ -2,7 +2,8 @@
 // numbers, and each only has to be unique among its kind.
 
 import time { YearMonth }
-import ./calendar { Period }
+import ./calendar { Period, Span }
+import ./hours { Hours, days_reaching }
 import ./key { TenantId }
 
 pub type UnitId = distinct Int
@@ -35,6 +36,8 @@ pub data Concourse {
   units: List<Unit>,
   shops: List<Shop> = [],
   plants: List<Plant> = [],
+  // When the concourse is open to the public. Any other time is after hours.
+  standard_hours: Hours = Hours {},
 }
 
 // A zone is just the units that name it.
@@ -54,6 +57,8 @@ pub type Scope = everywhere | zone(ZoneId) | plant(PlantId)
 pub type Basis =
   // By floor area times days.
   | area(Scope)
+  // By floor area times the minutes that a shop was open within the standard hours.
+  | hours(Scope)
 
 // A tenant's stay in a unit. A tenant may have several, at once or one after another.
 pub data Shop {
@@ -61,6 +66,15 @@ pub data Shop {
   unit: UnitId,
   // The dates may reach outside the year.
   occupancy: Period,
+  // When it was open. A shop with no hours was never open.
+  hours: Hours = Hours {},
+}
+
+// Returns the shop's openings that may reach into these minutes. One that begins on its last day
+// counts in full, even if it runs past midnight.
+pub fn Shop.openings_near(self, minutes: Span) -> List<Span> {
+  days = days_reaching(minutes).overlap(@occupancy.days()) else return []
+  @hours.openings(days)
 }
 
 pub data Lease {
@@ -108,6 +122,9 @@ pub type Problem =
   | duplicate_expense(ExpenseId)
   // The lease has two exclusions for one category.
   | duplicate_exclusion(TenantId)
+  // The standard hours, or those of one of this tenant's shops, have two special days on one date.
+  | duplicate_standard_day
+  | duplicate_shop_day(TenantId)
   | unknown_unit(UnitId)
   | unknown_zone(ZoneId)
   | unknown_plant(PlantId)
@@ -127,6 +144,8 @@ Problem is Shown {
       :duplicate_lease(id) => "tenant {id} has two leases"
       :duplicate_expense(id) => "expense {id} is listed twice"
       :duplicate_exclusion(id) => "tenant {id} has two exclusions for one category"
+      :duplicate_standard_day => "the standard hours have two special days on one date"
+      :duplicate_shop_day(id) => "a shop of tenant {id} has two special days on one date"
       :unknown_unit(id) => "there's no unit {id}"
       :unknown_zone(id) => "no unit is in zone {id}"
       :unknown_plant(id) => "there's no plant {id}"

@@ -29,3 +29,26 @@ pub fn Span.overlap(self, other: Span) -> Span? {
   shared = Span { from: max(@from, other.from), to: min(@to, other.to) }
   if shared.from < shared.to { shared } else { none }
 }
+
+// Cuts this span wherever one of the others begins or ends. So each piece is either wholly inside
+// or wholly outside each of them.
+pub fn Span.cut_by(self, others: [Span]) -> List<Span> {
+  var cuts: List<Int> = [@to]
+  for other in others {
+    if @has(other.from) { cuts.push(other.from) }
+    if @has(other.to) { cuts.push(other.to) }
+  }
+
+  cuts.sort()
+  var pieces = List<Span>(), from = @from
+  for cut in cuts {
+    if cut > from {
+      pieces.push(Span { from, to: cut })
+      from = cut
+    }
+  }
+
+  pieces
+}
+
+pub fn any_has(spans: [Span], point: Int) -> Bool { spans.any(span => span.has(point)) }

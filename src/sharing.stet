@@ -25,6 +25,7 @@ fn key_for(site: Site, expense: Expense) -> Key fails Problem {
   days = expense.period.days()
   match expense.basis {
     :area(scope) => floor.by_area(site.pools(scope), days)
+    :hours(scope) => floor.by_hours(site.pools(scope), days, site.standard_hours)
   }
 }
 

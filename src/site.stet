@@ -5,9 +5,10 @@ import ./books {
   Area, Concourse, Plant, PlantId, Problem, Scope, Shop, UnitId, ZoneId, first_repeat,
 }
 import ./calendar { Span }
+import ./hours { Hours }
 import ./key { Payer, Weight }
 
-pub data Site { rooms: Map<UnitId, Room>, plants: Map<PlantId, Plant> }
+pub data Site { rooms: Map<UnitId, Room>, plants: Map<PlantId, Plant>, standard_hours: Hours }
 
 // A unit, with its shops in order of their dates.
 pub data Room { zone: ZoneId, area: Area, shops: List<Shop> }
@@ -30,7 +31,12 @@ pub fn Site.new(concourse: Concourse) -> Site fails Problem {
     plants[plant.id] = plant
   }
 
-  Site { rooms, plants }
+  if repeats_a_day(concourse.standard_hours) { fail :duplicate_standard_day }
+  Site { rooms, plants, standard_hours: concourse.standard_hours }
+}
+
+fn repeats_a_day(hours: Hours) -> Bool {
+  first_repeat(hours.special_days.map(special => special.date)) is not none
 }
 
 fn rooms_of(concourse: Concourse) -> Map<UnitId, Room> fails Problem {
@@ -46,6 +52,7 @@ fn rooms_of(concourse: Concourse) -> Map<UnitId, Room> fails Problem {
       fail :let_twice(shop.unit)
     }
 
+    if repeats_a_day(shop.hours) { fail :duplicate_shop_day(shop.tenant) }
     room.shops.push(shop)
   }
 

@@ -1,7 +1,7 @@
 // Applies one tenant's lease to its shares, and compares the charge with its advance payments.
 
 import ./books { Cap, Category, Expense, ExpenseId, Lease, Shop }
-import ./calendar { Span }
+import ./calendar { Span, any_has }
 import ./key { TenantId, pro_rata }
 
 // A tenant's share of one expense, and how much of that its lease excludes.
@@ -65,7 +65,7 @@ fn limit_of(cap: Cap, tenant: TenantId, shops: [Shop], year: Span) -> Int {
   stays = shops.filter(shop => shop.tenant == tenant).map(shop => shop.occupancy.days())
   var days_held = 0
   for day in year.from..year.to {
-    if stays.any(stay => stay.has(day)) { days_held += 1 }
+    if any_has(stays, day) { days_held += 1 }
   }
 
   pro_rata(cap.yen, days_held, year.size())

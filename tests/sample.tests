@@ -4,12 +4,23 @@ import time { Date, YearMonth }
 import ../concourse { Settlement }
 import ../src/books { Basis, Books, Concourse, Expense, Lease, Plant, ServedZone, Shop, Unit, Yen }
 import ../src/calendar { Period }
+import ../src/hours { Hours, Opening, Times }
 
 pub fn date(text: Str) -> Date { Date.parse(text) else panic("{text} isn't a date") }
 
 pub fn period(first: Str, last: Str) -> Period { Period { first: date(first), last: date(last) } }
 
 pub fn april() -> Period { period("2026-04-01", "2026-04-30") }
+
+pub fn times(from_hour: Int, to_hour: Int) -> Times {
+  Times { from: from_hour * 60, to: to_hour * 60 }
+}
+
+pub fn daily(from_hour: Int, to_hour: Int) -> Hours {
+  Hours {
+    weekly: List.filled_by(7, i => Opening { weekday: i + 1, times: times(from_hour, to_hour) }),
+  }
+}
 
 pub fn april_bill(yen: Yen, basis: Basis = :area(:everywhere)) -> Expense {
   Expense { id: 1, category: 1, yen, period: april(), basis }
@@ -18,8 +29,10 @@ pub fn april_bill(yen: Yen, basis: Basis = :area(:everywhere)) -> Expense {
 // Tenants 1, 2 and 3 are in units 101, 102 and 103 all year, and have 10, 30 and 60 square meters.
 // The first two are in zone 10 and the third is in zone 20. Plant 5 serves those in the ratio 4
 // : 1.
+// They all keep the standard hours, which are 10:00 to 20:00.
 pub fn three_shops(expenses: [Expense]) -> Books {
   occupancy = period("2020-01-01", "2030-12-31")
+  hours = daily(10, 20)
   Books {
     first_month: YearMonth { year: 2026, month: 4 },
     concourse: Concourse {
@@ -29,9 +42,9 @@ pub fn three_shops(expenses: [Expense]) -> Books {
         Unit { id: 103, zone: 20, area: 6000 },
       ],
       shops: [
-        Shop { tenant: 1, unit: 101, occupancy },
-        Shop { tenant: 2, unit: 102, occupancy },
-        Shop { tenant: 3, unit: 103, occupancy },
+        Shop { tenant: 1, unit: 101, occupancy, hours },
+        Shop { tenant: 2, unit: 102, occupancy, hours },
+        Shop { tenant: 3, unit: 103, occupancy, hours },
       ],
       plants: [
         Plant {
@@ -39,6 +52,7 @@ pub fn three_shops(expenses: [Expense]) -> Books {
           zones: [ServedZone { zone: 10, weight: 4 }, ServedZone { zone: 20, weight: 1 }],
         },
       ],
+      standard_hours: hours,
     },
     leases: [Lease { tenant: 1 }, Lease { tenant: 2 }, Lease { tenant: 3 }],
     expenses,

@@ -11,11 +11,20 @@ static const char *const names[] = {[BAKERY] = "Bakery", [BOOKSHOP] = "Bookshop"
 
 enum { EAST = 1, WEST };
 enum { AIR_HANDLER = 1 };
-enum { CLEANING = 1, VENTILATION };
+enum { CLEANING = 1, VENTILATION, LIGHTING };
 
 #define EVERYWHERE {.kind = concourse_Scope_everywhere}
 #define PLANT(id) {.kind = concourse_Scope_plant, .plant = id}
 #define WHOLE_YEAR {.first = {2026, 4, 1}, .last = {2027, 3, 31}}
+
+#define TIMES(from_hour, to_hour) {.from = from_hour * 60, .to = to_hour * 60}
+#define DAILY(from, to) \
+  {{1, TIMES(from, to)}, {2, TIMES(from, to)}, {3, TIMES(from, to)}, {4, TIMES(from, to)}, \
+   {5, TIMES(from, to)}, {6, TIMES(from, to)}, {7, TIMES(from, to)}}
+
+static concourse_Opening standard_week[] = DAILY(10, 21);
+static concourse_Opening bakery_week[] = DAILY(7, 19);
+static concourse_Opening izakaya_week[] = DAILY(17, 25);  // It closes at 1 a.m.
 
 static concourse_Unit units[] = {
   {.id = 101, .zone = EAST, .area = 4000},  // 40.00 square meters
@@ -27,10 +36,11 @@ static concourse_ServedZone airflow[] = {{.zone = EAST, .weight = 7000}, {.zone 
 static concourse_Plant plants[] = {{.id = AIR_HANDLER, .zones = LIST(airflow)}};
 
 static concourse_Shop shops[] = {
-  {.tenant = BAKERY, .unit = 101, .occupancy = WHOLE_YEAR},
+  {.tenant = BAKERY, .unit = 101, .occupancy = WHOLE_YEAR, .hours = {.weekly = LIST(bakery_week)}},
   // The bookshop's unit is vacant from January.
-  {.tenant = BOOKSHOP, .unit = 102, .occupancy = {.first = {2019, 10, 1}, .last = {2026, 12, 31}}},
-  {.tenant = IZAKAYA, .unit = 201, .occupancy = WHOLE_YEAR},
+  {.tenant = BOOKSHOP, .unit = 102, .occupancy = {.first = {2019, 10, 1}, .last = {2026, 12, 31}},
+   .hours = {.weekly = LIST(standard_week)}},
+  {.tenant = IZAKAYA, .unit = 201, .occupancy = WHOLE_YEAR, .hours = {.weekly = LIST(izakaya_week)}},
 };
 
 static concourse_Exclusion cleans_own_front[] = {{.category = CLEANING, .percent = 50}};
@@ -46,6 +56,8 @@ static concourse_Expense expenses[] = {
    .basis = {.kind = concourse_Basis_area, .area = EVERYWHERE}},
   {.id = 2, .category = VENTILATION, .yen = 2400000, .period = WHOLE_YEAR,
    .basis = {.kind = concourse_Basis_area, .area = PLANT(AIR_HANDLER)}},
+  {.id = 3, .category = LIGHTING, .yen = 850000, .period = WHOLE_YEAR,
+   .basis = {.kind = concourse_Basis_hours, .hours = EVERYWHERE}},
 };
 
 static void print_settlement(const concourse_Settlement *settlement) {
@@ -70,7 +82,12 @@ static void print_settlement(const concourse_Settlement *settlement) {
 int main(void) {
   concourse_Books books = {
     .first_month = {.year = 2026, .month = 4},
-    .concourse = {.units = LIST(units), .shops = LIST(shops), .plants = LIST(plants)},
+    .concourse = {
+      .units = LIST(units),
+      .shops = LIST(shops),
+      .plants = LIST(plants),
+      .standard_hours = {.weekly = LIST(standard_week)},
+    },
     .leases = LIST(leases),
     .expenses = LIST(expenses),
   };

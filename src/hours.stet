@@ -1,0 +1,55 @@
+// Opening hours, in the concourse's local time. Every day has 24 hours, as it does in Japan.
+
+import time { Date }
+import ./calendar { Span }
+
+pub const minutes_per_day = 1440
+
+// Minutes after midnight. As on a Japanese shop's sign, 26:00 (1560) is 2 a.m. on the next day.
+pub type Minute = Int where 0 <= it <= 2 * minutes_per_day
+
+// From one time until just before another.
+pub data Times { from: Minute, to: Minute } where from < to, "times have to end after they begin"
+
+// Monday is 1 and Sunday is 7.
+pub type Weekday = Int where 1 <= it <= 7
+
+// A weekday may have several of these, and if they overlap, the time counts once.
+pub data Opening { weekday: Weekday, times: Times }
+
+// This replaces the weekly openings that would begin on its date. With no times, it's a day off.
+pub data SpecialDay { date: Date, times: List<Times> }
+
+pub data Hours { weekly: List<Opening> = [], special_days: List<SpecialDay> = [] }
+
+// Returns these times on a given day, in minutes since 1970.
+pub fn Times.on(self, day: Int) -> Span {
+  Span { from: day * minutes_per_day + @from, to: day * minutes_per_day + @to }
+}
+
+// Returns the openings that begin on any of these days, in minutes since 1970.
+pub fn Hours.openings(self, days: Span) -> List<Span> {
+  var spans = List<Span>()
+  for day in days.from..days.to {
+    for times in @times_on(day) { spans.push(times.on(day)) }
+  }
+
+  spans
+}
+
+fn Hours.times_on(self, day: Int) -> List<Times> {
+  if @special_days.first_where(special => special.date.day_number() == day) is some(special) {
+    return special.times
+  }
+
+  weekday = (day + 3).floor_mod(7) + 1  // Day 0 was a Thursday.
+  @weekly.filter(opening => opening.weekday == weekday).map(opening => opening.times)
+}
+
+// Returns the days on which an opening may begin, if it's to reach into these minutes.
+pub fn days_reaching(minutes: Span) -> Span {
+  Span {
+    from: minutes.from.floor_div(minutes_per_day) - 1,
+    to: minutes.to.ceil_div(minutes_per_day),
+  }
+}

@@ -1,0 +1,71 @@
+import ../concourse { settle }
+import ../src/books { Books }
+import ../src/hours { Hours, Opening, SpecialDay }
+import ./sample { april_bill, charges, daily, date, period, three_shops, times }
+
+fn by_hours(yen: u32) -> Books { three_shops([april_bill(yen, :hours(:everywhere))]) }
+
+test "a shop that's open for half of the time has half of the weight" {
+  var books = by_hours(7000)
+  books.concourse.shops[2].hours = daily(15, 20)
+  expect charges(settle(books)) == [1000, 3000, 3000]
+}
+
+test "time outside the standard hours doesn't count, and no time counts twice" {
+  var books = by_hours(1000)
+  books.concourse.shops[0].hours = daily(6, 23)
+  books.concourse.shops[1].hours.weekly += daily(12, 14).weekly
+  expect charges(settle(books)) == [100, 300, 600]
+}
+
+test "a vacant unit counts for all of the standard hours" {
+  var books = by_hours(7000)
+  books.concourse.shops[2].hours = daily(15, 20)
+  _ = books.concourse.shops.remove(1)
+
+  settlement = settle(books)
+  expect charges(settlement) == [1000, 0, 3000] and settlement.landlord.vacant == 3000
+}
+
+test "weekdays and special days decide when a shop is open" {
+  // April 2026 has five Wednesdays. One is a day off, and a Saturday makes up half of it.
+  var books = by_hours(1470)
+  books.concourse.shops[2].hours = Hours {
+    weekly: [Opening { weekday: 3, times: times(10, 20) }],
+    special_days: [
+      SpecialDay { date: date("2026-04-29"), times: [] },
+      SpecialDay { date: date("2026-04-04"), times: [times(10, 12), times(17, 20)] },
+    ],
+  }
+
+  expect charges(settle(books)) == [300, 900, 270]
+}
+
+test "an opening that runs past midnight counts on the next day" {
+  var books = by_hours(1080)
+  books.expenses[0].period = period("2026-04-02", "2026-04-02")
+  books.concourse.standard_hours = daily(0, 24)
+  books.concourse.shops[0].hours = daily(0, 24)
+  books.concourse.shops[1].hours = daily(0, 24)
+  books.concourse.shops[2].hours = Hours { weekly: [Opening { weekday: 3, times: times(18, 26) }] }
+  expect charges(settle(books)) == [240, 720, 120]
+}
+
+test "a zone where nothing opened leaves its part of a plant to the landlord" {
+  var books = three_shops([april_bill(1000, :hours(:plant(5)))])
+  books.concourse.shops[2].hours = Hours {}
+
+  settlement = settle(books)
+  expect charges(settlement) == [200, 600, 0] and settlement.landlord.unused == 200
+}
+
+test "a date can only be special once" {
+  day_off = SpecialDay { date: date("2027-01-01"), times: [] }
+  var books = by_hours(1)
+  books.concourse.standard_hours.special_days = [day_off, day_off]
+  expect settle(books) fails :duplicate_standard_day
+
+  books = by_hours(1)
+  books.concourse.shops[1].hours.special_days = [day_off, day_off]
+  expect settle(books) fails :duplicate_shop_day(2)
+}
