@@ -1,9 +1,9 @@
 // What the caller passes in, and the reasons why it may be refused. The ids are the caller's own
 // numbers, and each only has to be unique among its kind.
 
-import time { YearMonth }
+import time { Date, YearMonth }
 import ./calendar { Period, Span }
-import ./hours { Hours, days_reaching }
+import ./hours { Hours, Times, days_reaching }
 import ./key { TenantId }
 
 pub type UnitId = distinct Int
@@ -59,6 +59,16 @@ pub type Basis =
   | area(Scope)
   // By floor area times the minutes that a shop was open within the standard hours.
   | hours(Scope)
+  // By floor area, among the shops that were open in each minute that the plant ran.
+  | after_hours(AfterHours)
+
+pub data AfterHours { scope: Scope, runs: List<Run> }
+
+// A time when plant ran outside the standard hours. Runs that overlap, as two fans' may, each
+// count.
+pub data Run { date: Date, times: Times }
+
+pub fn Run.minutes(self) -> Span { @times.on(@date.day_number()) }
 
 // A tenant's stay in a unit. A tenant may have several, at once or one after another.
 pub data Shop {
@@ -133,6 +143,12 @@ pub type Problem =
   | no_lease(TenantId)
   | let_twice(UnitId)
   | outside_year(ExpenseId)
+  // An after-hours expense has to say when the plant ran.
+  | no_runs(ExpenseId)
+  | run_outside_period(ExpenseRun)
+  | run_in_standard_hours(ExpenseRun)
+
+pub data ExpenseRun { expense: ExpenseId, date: Date }
 
 Problem is Shown {
   fn text(self) -> Text {
@@ -153,6 +169,11 @@ Problem is Shown {
       :no_lease(id) => "tenant {id} has a shop but no lease"
       :let_twice(id) => "unit {id} has two shops on the same day"
       :outside_year(id) => "expense {id} is for days outside the year"
+      :no_runs(id) => "expense {id} is for after hours, but lists no runs"
+      :run_outside_period(run) =>
+        "expense {run.expense} has a run on {run.date}, outside its period"
+      :run_in_standard_hours(run) =>
+        "expense {run.expense} has a run on {run.date} in standard hours"
     }
   }
 }

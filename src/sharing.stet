@@ -1,8 +1,10 @@
 // Shares each expense among the tenants and the landlord, before any lease's terms are applied.
 
-import ./books { Expense, Problem }
+import ./after_hours
+import ./books { Expense, ExpenseRun, Problem, Run }
 import ./calendar { Span }
 import ./floor
+import ./hours { Hours, days_reaching }
 import ./key { Key, Portion, TenantId }
 import ./site { Site }
 
@@ -26,6 +28,24 @@ fn key_for(site: Site, expense: Expense) -> Key fails Problem {
   match expense.basis {
     :area(scope) => floor.by_area(site.pools(scope), days)
     :hours(scope) => floor.by_hours(site.pools(scope), days, site.standard_hours)
+    :after_hours(log) => {
+      check_runs(expense, log.runs, site.standard_hours)
+      after_hours.by_open_shops(site.pools(log.scope), log.runs)
+    }
+  }
+}
+
+fn check_runs(expense: Expense, runs: [Run], standard_hours: Hours) fails Problem {
+  if runs.is_empty() { fail :no_runs(expense.id) }
+  for run in runs {
+    culprit = ExpenseRun { expense: expense.id, date: run.date }
+    if not expense.period.days().has(run.date.day_number()) { fail :run_outside_period(culprit) }
+
+    // In standard hours the plant serves vacant units too, so the open shops would pay for those.
+    standard = standard_hours.openings(days_reaching(run.minutes()))
+    if standard.any(opening => opening.overlap(run.minutes()) is not none) {
+      fail :run_in_standard_hours(culprit)
+    }
   }
 }
 

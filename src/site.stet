@@ -41,7 +41,9 @@ fn repeats_a_day(hours: Hours) -> Bool {
 
 fn rooms_of(concourse: Concourse) -> Map<UnitId, Room> fails Problem {
   var rooms = Map<UnitId, Room>()
-  for unit in concourse.units {
+
+  // They're sorted so that the order in which units are listed can't change any key.
+  for unit in concourse.units.sorted_by(unit => unit.id) {
     if rooms.has(unit.id) { fail :duplicate_unit(unit.id) }
     rooms[unit.id] = Room { zone: unit.zone, area: unit.area, shops: [] }
   }

@@ -51,6 +51,12 @@ static concourse_Lease leases[] = {
   {.tenant = IZAKAYA, .advances = 2400000},
 };
 
+// The izakaya is open for the first run, and the bakery for all but the first hour of the second.
+static concourse_Run extra_runs[] = {
+  {.date = {2026, 12, 30}, .times = TIMES(21, 25)},
+  {.date = {2026, 12, 31}, .times = TIMES(6, 10)},
+};
+
 static concourse_Expense expenses[] = {
   {.id = 1, .category = CLEANING, .yen = 3650000, .period = WHOLE_YEAR,
    .basis = {.kind = concourse_Basis_area, .area = EVERYWHERE}},
@@ -58,6 +64,8 @@ static concourse_Expense expenses[] = {
    .basis = {.kind = concourse_Basis_area, .area = PLANT(AIR_HANDLER)}},
   {.id = 3, .category = LIGHTING, .yen = 850000, .period = WHOLE_YEAR,
    .basis = {.kind = concourse_Basis_hours, .hours = EVERYWHERE}},
+  {.id = 4, .category = VENTILATION, .yen = 24000, .period = {.first = {2026, 12, 1}, .last = {2026, 12, 31}},
+   .basis = {.kind = concourse_Basis_after_hours, .after_hours = {.scope = PLANT(AIR_HANDLER), .runs = LIST(extra_runs)}}},
 };
 
 static void print_settlement(const concourse_Settlement *settlement) {

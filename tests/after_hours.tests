@@ -1,0 +1,85 @@
+import ../concourse { settle }
+import ../src/books { AfterHours, Books, ExpenseRun, Run, Scope, Shop }
+import ../src/hours { SpecialDay, Times }
+import ./sample { april, april_bill, charges, daily, date, period, three_shops, times }
+
+fn run(day: Str, from_hour: Int, to_hour: Int) -> Run {
+  Run { date: date(day), times: times(from_hour, to_hour) }
+}
+
+fn ran(yen: u32, runs: [Run], scope: Scope = :everywhere) -> Books {
+  three_shops([april_bill(yen, :after_hours(AfterHours { scope, runs }))])
+}
+
+test "each minute is shared by the shops that were open in it" {
+  var books = ran(3000, [run("2026-04-10", 20, 23)])
+  books.concourse.shops[0].hours = daily(10, 22)
+  books.concourse.shops[1].hours = daily(10, 21)
+
+  settlement = settle(books)
+  expect charges(settlement) == [1250, 750, 0] and settlement.landlord.unused == 1000
+}
+
+test "a shop that was open late on another night pays nothing" {
+  var books = ran(1000, [run("2026-04-10", 20, 22)])
+  books.concourse.shops[0].hours.special_days = [
+    SpecialDay { date: date("2026-04-10"), times: [times(10, 22)] },
+  ]
+  books.concourse.shops[1].hours.special_days = [
+    SpecialDay { date: date("2026-04-11"), times: [times(10, 22)] },
+  ]
+  expect charges(settle(books)) == [1000, 0, 0]
+}
+
+test "a plant's run goes to the zones that have a shop open" {
+  var books = ran(2000, [run("2026-04-10", 20, 22)], :plant(5))
+  books.concourse.shops[0].hours = daily(10, 21)
+  books.concourse.shops[2].hours = daily(10, 22)
+  expect charges(settle(books)) == [800, 0, 1200]
+}
+
+test "an open shop that the plant doesn't serve pays nothing" {
+  var books = ran(1000, [run("2026-04-10", 20, 22)], :zone(10))
+  books.concourse.shops[2].hours = daily(10, 22)
+  expect settle(books).landlord.unused == 1000
+}
+
+test "a last night that runs past midnight is the old tenant's" {
+  var books = ran(1000, [each(run("2026-04-10", 24, 26), run("2026-04-11", 0, 2))])
+  hours = daily(17, 26)
+  books.concourse.shops = [
+    Shop { tenant: 1, unit: 101, occupancy: period("2026-04-01", "2026-04-10"), hours },
+    Shop { tenant: 2, unit: 101, occupancy: period("2026-04-11", "2026-04-30"), hours },
+    Shop { tenant: 3, unit: 103, occupancy: period("2026-04-01", "2026-04-09"), hours },
+  ]
+
+  expect charges(settle(books)) == [1000, 0, 0]
+}
+
+test "a run that goes through the night reaches the next day's early shop" {
+  var books = ran(1400, [run("2026-04-30", 20, 34)])
+  books.concourse.shops[1].hours = daily(7, 20)
+  expect charges(settle(books)) == [0, 300, 0]
+}
+
+test "nights that are shared alike are rounded together" {
+  var books = ran(100, april().first
+    .through(april().last)
+    .map(day => Run { date: day, times: times(20, 22) }))
+  books.concourse.shops[0].hours = daily(10, 22)
+  books.concourse.shops[1].hours = daily(10, 22)
+  expect charges(settle(books)) == [25, 75, 0]
+}
+
+test "runs have to be given, in the expense's period and outside the standard hours" {
+  expect settle(ran(1, [])) fails :no_runs(1)
+
+  may_day = ExpenseRun { expense: 1, date: date("2026-05-01") }
+  expect settle(ran(1, [run("2026-05-01", 0, 1)])) fails :run_outside_period(found)
+    and found == may_day
+
+  overlapping = each(Times { from: 1199, to: 1260 }, Times { from: 1200, to: 2041 })
+  expect settle(ran(1, [
+    Run { date: date("2026-04-10"), times: overlapping },
+  ])) fails :run_in_standard_hours(_)
+}
