@@ -2,6 +2,7 @@
 
 import ./src/books { Books, ExpenseId, Problem, first_repeat, max_yen }
 import ./src/calendar
+import ./src/meters { Meters }
 import ./src/sharing
 import ./src/site { Site }
 import ./src/statement { Line, Statement }
@@ -36,8 +37,9 @@ export fn settle(books: Books) -> Settlement fails Problem {
   year = calendar.year_from(books.first_month) else fail :year_too_late
   check_accounts(books)
   site = Site(books.concourse)
+  meters = Meters(books.concourse.meters, site)
   tenants = books.leases.map(lease => lease.tenant)
-  shares = books.expenses.map(expense => sharing.share(site, year, tenants, expense))
+  shares = books.expenses.map(expense => sharing.share(site, meters, year, tenants, expense))
 
   statements = List.filled_by(books.leases.size, position => {
     lease = books.leases[position]

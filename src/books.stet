@@ -9,6 +9,7 @@ import ./key { TenantId }
 pub type UnitId = distinct Int
 pub type ZoneId = distinct Int
 pub type PlantId = distinct Int
+pub type MeterId = distinct Int
 pub type ExpenseId = distinct Int
 
 // The caller's code for a kind of expense, such as cleaning. Exclusions and caps refer to these.
@@ -36,6 +37,7 @@ pub data Concourse {
   units: List<Unit>,
   shops: List<Shop> = [],
   plants: List<Plant> = [],
+  meters: List<Meter> = [],
   // When the concourse is open to the public. Any other time is after hours.
   standard_hours: Hours = Hours {},
 }
@@ -53,12 +55,32 @@ pub type ZoneWeight = Int where it > 0
 // Which units share a cost. A plant's cost goes to its zones first, and then to each zone's units.
 pub type Scope = everywhere | zone(ZoneId) | plant(PlantId)
 
+pub data Meter {
+  id: MeterId,
+  // The meter that feeds this one. A main meter has none.
+  parent: MeterId? = none,
+  // Where whatever passes through this meter, and through none of its submeters, is used.
+  supplies: Supply,
+  readings: List<Reading>,
+}
+
+// Common use, such as a corridor's lights, is shared by floor area.
+pub type Supply = unit(UnitId) | common(Scope)
+
+// What a meter showed as this date began. So April's bill needs readings for April 1 and May 1.
+pub data Reading { date: Date, count: Count }
+
+// This is in any measure, such as liters, so long as a meter and its submeters use the same one.
+pub type Count = Int where it >= 0
+
 // How an expense is shared.
 pub type Basis =
   // By floor area times days.
   | area(Scope)
   // By floor area times the minutes that a shop was open within the standard hours.
   | hours(Scope)
+  // By what this meter and all of those below it measured.
+  | meter(MeterId)
   // By floor area, among the shops that were open in each minute that the plant ran.
   | after_hours(AfterHours)
 
@@ -122,12 +144,13 @@ pub data Expense {
 
 // Why the books were refused. Most cases hold the id of the record to look at.
 pub type Problem =
-  // The year would end after 9999.
+  // The year has to begin before 9999, so that there's a date for its closing readings.
   | year_too_late
   // The expenses add up to more than 10^18 yen, if their signs are ignored.
   | expenses_too_large
   | duplicate_unit(UnitId)
   | duplicate_plant(PlantId)
+  | duplicate_meter(MeterId)
   | duplicate_lease(TenantId)
   | duplicate_expense(ExpenseId)
   // The lease has two exclusions for one category.
@@ -138,6 +161,7 @@ pub type Problem =
   | unknown_unit(UnitId)
   | unknown_zone(ZoneId)
   | unknown_plant(PlantId)
+  | unknown_meter(MeterId)
   // The plant lists no zones, or lists one twice.
   | bad_plant(PlantId)
   | no_lease(TenantId)
@@ -147,16 +171,25 @@ pub type Problem =
   | no_runs(ExpenseId)
   | run_outside_period(ExpenseRun)
   | run_in_standard_hours(ExpenseRun)
+  // Following this meter's parents never leads to a main meter.
+  | meter_loop(MeterId)
+  // The reading is lower than an earlier one, or differs from another for the same date.
+  | bad_reading(MeterDate)
+  | missing_reading(MeterDate)
+  // The meter's submeters measured more than it did, in the days before this date.
+  | submeters_exceed(MeterDate)
 
+pub data MeterDate { meter: MeterId, date: Date }
 pub data ExpenseRun { expense: ExpenseId, date: Date }
 
 Problem is Shown {
   fn text(self) -> Text {
     match self {
-      :year_too_late => "the year would end after 9999"
+      :year_too_late => "the year has to begin before 9999"
       :expenses_too_large => "the expenses add up to more than {max_yen.with_commas()} yen"
       :duplicate_unit(id) => "unit {id} is listed twice"
       :duplicate_plant(id) => "plant {id} is listed twice"
+      :duplicate_meter(id) => "meter {id} is listed twice"
       :duplicate_lease(id) => "tenant {id} has two leases"
       :duplicate_expense(id) => "expense {id} is listed twice"
       :duplicate_exclusion(id) => "tenant {id} has two exclusions for one category"
@@ -165,6 +198,7 @@ Problem is Shown {
       :unknown_unit(id) => "there's no unit {id}"
       :unknown_zone(id) => "no unit is in zone {id}"
       :unknown_plant(id) => "there's no plant {id}"
+      :unknown_meter(id) => "there's no meter {id}"
       :bad_plant(id) => "plant {id} has to list at least one zone, and each just once"
       :no_lease(id) => "tenant {id} has a shop but no lease"
       :let_twice(id) => "unit {id} has two shops on the same day"
@@ -174,6 +208,10 @@ Problem is Shown {
         "expense {run.expense} has a run on {run.date}, outside its period"
       :run_in_standard_hours(run) =>
         "expense {run.expense} has a run on {run.date} in standard hours"
+      :meter_loop(id) => "the meters that feed meter {id} form a loop"
+      :bad_reading(at) => "meter {at.meter}'s reading for {at.date} conflicts with an earlier one"
+      :missing_reading(at) => "meter {at.meter} needs a reading for {at.date}"
+      :submeters_exceed(at) => "meter {at.meter} measured less than its submeters, up to {at.date}"
     }
   }
 }

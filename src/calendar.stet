@@ -15,8 +15,8 @@ pub fn Period.days(self) -> Span {
 
 // Returns the days of the twelve months that begin with this one.
 pub fn year_from(month: YearMonth) -> Span? {
-  last_month = try month.plus_months(11)
-  Span { from: month.first_day().day_number(), to: last_month.last_day().day_number() + 1 }
+  next_year = try month.plus_months(12)
+  Span { from: month.first_day().day_number(), to: next_year.first_day().day_number() }
 }
 
 pub fn Span.size(self) -> Int { @to - @from }

@@ -6,6 +6,7 @@ import ./calendar { Span }
 import ./floor
 import ./hours { Hours, days_reaching }
 import ./key { Key, Portion, TenantId }
+import ./meters { Meters }
 import ./site { Site }
 
 // Who pays what of one expense.
@@ -17,17 +18,23 @@ pub data Shares {
   rounding: Int = 0,
 }
 
-pub fn share(site: Site, year: Span, tenants: [TenantId], expense: Expense) -> Shares
-    fails Problem {
+pub fn share(
+  site: Site,
+  meters: Meters,
+  year: Span,
+  tenants: [TenantId],
+  expense: Expense,
+) -> Shares fails Problem {
   if not year.covers(expense.period.days()) { fail :outside_year(expense.id) }
-  add_up(key_for(site, expense).divide(expense.yen), tenants)
+  add_up(key_for(site, meters, expense).divide(expense.yen), tenants)
 }
 
-fn key_for(site: Site, expense: Expense) -> Key fails Problem {
+fn key_for(site: Site, meters: Meters, expense: Expense) -> Key fails Problem {
   days = expense.period.days()
   match expense.basis {
     :area(scope) => floor.by_area(site.pools(scope), days)
     :hours(scope) => floor.by_hours(site.pools(scope), days, site.standard_hours)
+    :meter(id) => meters.by_use(id, site, days)
     :after_hours(log) => {
       check_runs(expense, log.runs, site.standard_hours)
       after_hours.by_open_shops(site.pools(log.scope), log.runs)

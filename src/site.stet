@@ -61,6 +61,10 @@ fn rooms_of(concourse: Concourse) -> Map<UnitId, Room> fails Problem {
   rooms
 }
 
+pub fn Site.room(self, id: UnitId) -> read Room fails Problem {
+  @rooms.get(id) else fail :unknown_unit(id)
+}
+
 pub fn Site.pools(self, scope: Scope) -> List<Pool> fails Problem {
   match scope {
     :everywhere => [Pool { weight: 1, rooms: @rooms_where(_ => true) }]

@@ -68,7 +68,7 @@ test "an expense has to be within the year" {
 
 test "the year has to be on the calendar" {
   var books = three_shops([])
-  books.first_month = YearMonth { year: 9999, month: 2 }
+  books.first_month = YearMonth { year: 9999, month: each(1, 2) }
   expect settle(books) fails :year_too_late
 }
 

@@ -11,7 +11,8 @@ static const char *const names[] = {[BAKERY] = "Bakery", [BOOKSHOP] = "Bookshop"
 
 enum { EAST = 1, WEST };
 enum { AIR_HANDLER = 1 };
-enum { CLEANING = 1, VENTILATION, LIGHTING };
+enum { CLEANING = 1, VENTILATION, LIGHTING, DRAINAGE };
+enum { WATER_MAIN = 1, BAKERY_WATER, IZAKAYA_WATER };
 
 #define EVERYWHERE {.kind = concourse_Scope_everywhere}
 #define PLANT(id) {.kind = concourse_Scope_plant, .plant = id}
@@ -43,6 +44,20 @@ static concourse_Shop shops[] = {
   {.tenant = IZAKAYA, .unit = 201, .occupancy = WHOLE_YEAR, .hours = {.weekly = LIST(izakaya_week)}},
 };
 
+// The main's other 200 cubic meters went to the washrooms.
+static concourse_Reading main_readings[] = {{{2026, 4, 1}, 52000}, {{2027, 4, 1}, 53500}};
+static concourse_Reading bakery_readings[] = {{{2026, 4, 1}, 8100}, {{2027, 4, 1}, 8500}};
+static concourse_Reading izakaya_readings[] = {{{2026, 4, 1}, 300}, {{2027, 4, 1}, 1200}};
+
+static concourse_Meter meters[] = {
+  {.id = WATER_MAIN, .supplies = {.kind = concourse_Supply_common, .common = EVERYWHERE},
+   .readings = LIST(main_readings)},
+  {.id = BAKERY_WATER, .parent = {.is_some = true, .value = WATER_MAIN},
+   .supplies = {.kind = concourse_Supply_unit, .unit = 101}, .readings = LIST(bakery_readings)},
+  {.id = IZAKAYA_WATER, .parent = {.is_some = true, .value = WATER_MAIN},
+   .supplies = {.kind = concourse_Supply_unit, .unit = 201}, .readings = LIST(izakaya_readings)},
+};
+
 static concourse_Exclusion cleans_own_front[] = {{.category = CLEANING, .percent = 50}};
 
 static concourse_Lease leases[] = {
@@ -66,6 +81,8 @@ static concourse_Expense expenses[] = {
    .basis = {.kind = concourse_Basis_hours, .hours = EVERYWHERE}},
   {.id = 4, .category = VENTILATION, .yen = 24000, .period = {.first = {2026, 12, 1}, .last = {2026, 12, 31}},
    .basis = {.kind = concourse_Basis_after_hours, .after_hours = {.scope = PLANT(AIR_HANDLER), .runs = LIST(extra_runs)}}},
+  {.id = 5, .category = DRAINAGE, .yen = 450000, .period = WHOLE_YEAR,
+   .basis = {.kind = concourse_Basis_meter, .meter = WATER_MAIN}},
 };
 
 static void print_settlement(const concourse_Settlement *settlement) {
@@ -94,6 +111,7 @@ int main(void) {
       .units = LIST(units),
       .shops = LIST(shops),
       .plants = LIST(plants),
+      .meters = LIST(meters),
       .standard_hours = {.weekly = LIST(standard_week)},
     },
     .leases = LIST(leases),
