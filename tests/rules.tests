@@ -1,0 +1,65 @@
+// Settles generated books twice, with one thing changed, to see who is affected.
+
+import ../concourse { settle }
+import ../src/books { Expense, ExpenseId, Lease }
+import ./worlds { world }
+
+test "a shop's leaving never raises another tenant's share" (seed: u32, pick: u8) {
+  var books = world(seed)
+  if books.concourse.shops.is_empty() { return }
+  before = settle(books)
+  gone = books.concourse.shops.remove(pick % books.concourse.shops.size)
+
+  for position, statement in settle(books).statements {
+    if statement.tenant == gone.tenant { continue }
+    for at, expense in books.expenses {
+      (was, now) = (before.statements[position].lines[at].share, statement.lines[at].share)
+      match expense.basis {
+        :area(_) | :meter(_) => expect now == was
+        :hours(_) => expect now.abs() <= was.abs()
+        // No part of this is for a vacant unit. The shops that are still open then share all of it.
+        :after_hours(_) => expect before.landlord.lines[at].vacant == 0
+      }
+    }
+  }
+}
+
+test "a tenant's cap and exclusions don't affect the other statements" (seed: u32) {
+  var books = world(seed)
+  before = settle(books)
+  books.leases[0] = Lease { tenant: books.leases[0].tenant }
+  expect settle(books).statements[1..] == before.statements[1..]
+}
+
+test "each expense's lines add up to it" (seed: u32) {
+  books = world(seed)
+  settlement = settle(books)
+  for at, line in settlement.landlord.lines {
+    shares = settlement.statements.sum(statement => statement.lines[at].share)
+    expect shares + line.vacant + line.unused + line.rounding == books.expenses[at].yen
+  }
+}
+
+test "the order of the concourse's records doesn't matter" (seed: u32) {
+  var books = world(seed)
+  before = settle(books)
+  books.concourse.units.reverse()
+  books.concourse.shops.reverse()
+  books.concourse.meters.reverse()
+  books.concourse.plants[0].zones.reverse()
+  for edit meter in books.concourse.meters { meter.readings.reverse() }
+  expect settle(books) == before
+}
+
+test "crediting every expense leaves nothing to pay" (seed: u32) {
+  var books = world(seed)
+  books.expenses += books.expenses.map(each => Expense {
+    ..each,
+    id: ExpenseId(Int(each.id) + 100),
+    yen: -each.yen,
+  })
+
+  settlement = settle(books)
+  expect settlement.statements.all(statement => statement.charge == 0)
+  expect settlement.landlord.total == 0
+}
