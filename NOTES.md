@@ -3,8 +3,8 @@
 ## Open questions about the spec
 SPEC.md is a brief, so these were decided here. Each changes who pays.
 
-1. **Who pays the odd yen?** The landlord does. A share is rounded toward zero at each step, since
-   handing the odd yen to a tenant would let one shop's vacancy change another's bill.
+1. **Who pays the odd yen?** The landlord does. A tenant's share of each expense is rounded toward
+   zero, since handing the odd yen to a tenant would let one shop's vacancy change another's bill.
 2. **How many hours does a vacant unit count for?** All of the concourse's standard hours. A shop
    counts only for its hours within those, so a vacancy can't raise a neighbor's share.
 3. **Who pays when the ventilation runs after hours and no shop is open?** The landlord does. If

@@ -11,7 +11,7 @@ data Zone { weight: Weight, traders: List<Trader> }
 data Trader { tenant: TenantId, area: Area, openings: List<Span> }
 
 pub fn by_open_shops(pools: [Pool], runs: [Run]) -> Key {
-  // Minutes that are shared in the same way are added up first, so that they're only rounded once.
+  // Minutes that are shared in the same way are added up first, which keeps the key small.
   var minutes_by_key = Map<Key, Weight>()
   for run in runs {
     minutes = run.minutes()

@@ -15,8 +15,8 @@ pub type ExpenseId = distinct Int
 // The caller's code for a kind of expense, such as cleaning. Exclusions and caps refer to these.
 pub type Category = distinct Int
 
-// This leaves room in 64 bits for the difference between two totals.
-pub const max_yen = 1_000_000_000_000_000_000
+// Shares are worked out in millionths of a yen, and those have to fit in 64 bits.
+pub const max_yen = 1_000_000_000_000
 
 pub type Yen = Int where -max_yen <= it <= max_yen
 
@@ -146,7 +146,7 @@ pub data Expense {
 pub type Problem =
   // The year has to begin before 9999, so that there's a date for its closing readings.
   | year_too_late
-  // The expenses add up to more than 10^18 yen, if their signs are ignored.
+  // The expenses add up to more than a trillion yen, if their signs are ignored.
   | expenses_too_large
   | duplicate_unit(UnitId)
   | duplicate_plant(PlantId)

@@ -12,42 +12,43 @@ pub type Payer = tenant(TenantId) | landlord(Reason)
 pub type Key = payer(Payer) | split(List<Branch>)
 pub data Branch { weight: Weight, key: Key }
 
-pub data Portion { payer: Payer, yen: Int }
+// The amount is in the same units as the one that was divided.
+pub data Portion { payer: Payer, amount: Int }
 
 // Divides an amount among the key's payers. A payer may have several portions.
-pub fn Key.divide(self, yen: Int) -> List<Portion> {
-  claim result.sum(portion => portion.yen) == yen
+pub fn Key.divide(self, amount: Int) -> List<Portion> {
+  claim result.sum(portion => portion.amount) == amount
 
   match self {
-    :payer(payer) => [Portion { payer, yen }]
-    :split(branches) => divide_among(branches, yen)
+    :payer(payer) => [Portion { payer, amount }]
+    :split(branches) => divide_among(branches, amount)
   }
 }
 
-fn divide_among(branches: [Branch], yen: Int) -> List<Portion> {
-  claim result.sum(portion => portion.yen) == yen
+fn divide_among(branches: [Branch], amount: Int) -> List<Portion> {
+  claim result.sum(portion => portion.amount) == amount
 
   whole = branches.sum(branch => i128(branch.weight))
-  if whole == 0 { return [Portion { payer: :landlord(:unused), yen }] }
+  if whole == 0 { return [Portion { payer: :landlord(:unused), amount }] }
 
-  var portions = List<Portion>(), left = yen
+  var portions = List<Portion>(), left = amount
   for branch in branches {
-    part = pro_rata(yen, branch.weight, whole)
+    part = pro_rata(amount, branch.weight, whole)
     portions.append(branch.key.divide(part))
     left -= part
   }
 
-  portions.push(Portion { payer: :landlord(:rounding), yen: left })
+  portions.push(Portion { payer: :landlord(:rounding), amount: left })
   portions
 }
 
 // Returns `weight / whole` of an amount. It rounds toward zero, so that a credit exactly undoes a
 // charge of the same size.
-pub fn pro_rata(yen: Int, weight: Weight, whole: i128) -> Int {
+pub fn pro_rata(amount: Int, weight: Weight, whole: i128) -> Int {
   require weight <= whole, whole > 0
-  claim if yen >= 0 { 0 <= result <= yen } else { yen <= result <= 0 }
-  claim if yen >= 0 { result * whole <= yen * weight < (result + 1) * whole }
-  claim if yen < 0 { (result - 1) * whole < yen * weight <= result * whole }
+  claim if amount >= 0 { 0 <= result <= amount } else { amount <= result <= 0 }
+  claim if amount >= 0 { result * whole <= amount * weight < (result + 1) * whole }
+  claim if amount < 0 { (result - 1) * whole < amount * weight <= result * whole }
 
-  Int(i128(yen) * weight / whole)
+  Int(i128(amount) * weight / whole)
 }

@@ -6,10 +6,10 @@ fn to_tenants(weights: [Weight]) -> Key {
 }
 
 fn paid_by(portions: [Portion], payer: Payer) -> Int {
-  portions.filter(portion => portion.payer == payer).sum(portion => portion.yen)
+  portions.filter(portion => portion.payer == payer).sum(portion => portion.amount)
 }
 
-test "shares are rounded down, and the landlord pays the odd yen" {
+test "shares are rounded down, and the landlord pays what's left" {
   portions = to_tenants([1, 1, 1]).divide(101)
   expect paid_by(portions, :tenant(TenantId(each(0..3)))) == 33
   expect paid_by(portions, :landlord(:rounding)) == 2
@@ -38,5 +38,5 @@ test "the largest amounts and weights don't overflow" {
 
 test "a credit undoes a charge" (weights: List<Weight>, yen: u32) {
   key = to_tenants(weights)
-  expect key.divide(-Int(yen)) == key.divide(yen).map(p => Portion { ..p, yen: -p.yen })
+  expect key.divide(-Int(yen)) == key.divide(yen).map(p => Portion { ..p, amount: -p.amount })
 }

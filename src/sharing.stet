@@ -9,6 +9,10 @@ import ./key { Key, Portion, TenantId }
 import ./meters { Meters }
 import ./site { Site }
 
+// A tenant may have thousands of small portions of one expense, so they're worked out in millionths
+// of a yen, and only their total is rounded to a whole yen.
+const parts_per_yen = 1_000_000
+
 // Who pays what of one expense.
 pub data Shares {
   // These are in the order of the leases.
@@ -26,7 +30,8 @@ pub fn share(
   expense: Expense,
 ) -> Shares fails Problem {
   if not year.covers(expense.period.days()) { fail :outside_year(expense.id) }
-  add_up(key_for(site, meters, expense).divide(expense.yen), tenants)
+  portions = key_for(site, meters, expense).divide(expense.yen * parts_per_yen)
+  in_whole_yen(add_up(portions, tenants))
 }
 
 fn key_for(site: Site, meters: Meters, expense: Expense) -> Key fails Problem {
@@ -65,13 +70,28 @@ fn add_up(portions: [Portion], tenants: [TenantId]) -> Shares {
     match portion.payer {
       :tenant(tenant) => {
         position = positions.get(tenant) else panic("every shop's tenant has a lease")
-        shares.tenants[position] += portion.yen
+        shares.tenants[position] += portion.amount
       }
-      :landlord(:vacant) => shares.vacant += portion.yen
-      :landlord(:unused) => shares.unused += portion.yen
-      :landlord(:rounding) => shares.rounding += portion.yen
+      :landlord(:vacant) => shares.vacant += portion.amount
+      :landlord(:unused) => shares.unused += portion.amount
+      :landlord(:rounding) => shares.rounding += portion.amount
     }
   }
 
   shares
+}
+
+// Rounds each share toward zero. The fractions that are dropped add up to whole yen, which the
+// landlord pays.
+fn in_whole_yen(parts: Shares) -> Shares {
+  dropped = parts.tenants.sum(share => share % parts_per_yen)
+    + parts.vacant % parts_per_yen
+    + parts.unused % parts_per_yen
+
+  Shares {
+    tenants: parts.tenants.map(share => share / parts_per_yen),
+    vacant: parts.vacant / parts_per_yen,
+    unused: parts.unused / parts_per_yen,
+    rounding: (parts.rounding + dropped) / parts_per_yen,
+  }
 }

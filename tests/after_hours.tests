@@ -1,6 +1,6 @@
 import ../concourse { settle }
-import ../src/books { AfterHours, Books, ExpenseRun, Run, Scope, Shop }
-import ../src/hours { SpecialDay, Times }
+import ../src/books { AfterHours, Books, ExpenseRun, Run, Scope, Shop, Unit, UnitId }
+import ../src/hours { Hours, Opening, SpecialDay, Times }
 import ./sample { april, april_bill, charges, daily, date, period, three_shops, times }
 
 fn run(day: Str, from_hour: Int, to_hour: Int) -> Run {
@@ -82,4 +82,19 @@ test "runs have to be given, in the expense's period and outside the standard ho
   expect settle(ran(1, [
     Run { date: date("2026-04-10"), times: overlapping },
   ])) fails :run_in_standard_hours(_)
+}
+
+test "a run that's cut into many small pieces isn't lost to rounding" {
+  // Ten shops close a minute apart, so each minute's one yen is shared in a different way.
+  var books = ran(10, [Run { date: date("2026-04-10"), times: Times { from: 1200, to: 1210 } }])
+  books.concourse.units = List.filled_by(10, i => Unit { id: UnitId(i), zone: 10, area: 1000 })
+  books.concourse.plants = []
+  books.concourse.shops = List.filled_by(10, i => Shop {
+    tenant: 1,
+    unit: UnitId(i),
+    occupancy: april(),
+    hours: Hours { weekly: [Opening { weekday: 5, times: Times { from: 600, to: 1201 + i } }] },
+  })
+
+  expect settle(books).landlord.rounding <= 1
 }

@@ -152,11 +152,11 @@ fn fraction_of(site: Concourse, expense: Expense, party: Party) -> F64 {
   }
 }
 
-// A share is never more than the exact one. It's only less by what rounding left to the landlord.
-fn is_near(share: Int, exact: F64, rounding: Int) -> Bool {
+// A share is never more than the exact one, and at most a yen less.
+fn is_near(share: Int, exact: F64) -> Bool {
   float_error = 0.001
   shortfall = if exact < 0.0 { F64(share) - exact } else { exact - F64(share) }
-  -float_error <= shortfall <= F64(rounding.abs()) + float_error
+  -float_error <= shortfall <= 1.0 + float_error
 }
 
 test "each share is the model's, rounded toward zero" (seed: u32) {
@@ -164,15 +164,11 @@ test "each share is the model's, rounded toward zero" (seed: u32) {
   settlement = settle(books)
   for at, expense in books.expenses {
     landlord = settlement.landlord.lines[at]
-    expect landlord.rounding.abs() < 100
-    expect is_near(
-      landlord.vacant,
-      F64(expense.yen) * fraction_of(books.concourse, expense, none),
-      landlord.rounding,
-    )
+    expect is_near(landlord.vacant, F64(expense.yen) * fraction_of(books.concourse, expense, none))
+    expect landlord.rounding.abs() <= books.leases.size + 2
     for statement in settlement.statements {
       exact = F64(expense.yen) * fraction_of(books.concourse, expense, statement.tenant)
-      expect is_near(statement.lines[at].share, exact, landlord.rounding)
+      expect is_near(statement.lines[at].share, exact)
     }
   }
 }
