@@ -15,3 +15,6 @@ diff hosts/c/year_end.txt dist/year_end.txt
 
 compile tests
 dist/tests
+
+compile large
+dist/large

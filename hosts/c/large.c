@@ -1,0 +1,144 @@
+// Settles a year for a concourse that's several times the size of any in Tokyo. Every shop has its
+// own closing time for each day, and every unit has a meter.
+#include <inttypes.h>
+#include <stdio.h>
+#include <stdlib.h>
+#include "concourse.h"
+
+enum { UNITS = 1000, ZONES = 20, PLANTS = 10, MONTHS = 12, DAYS = 365 };
+enum { METERS = 1 + ZONES + UNITS, EXPENSES = MONTHS * (3 + 2 * PLANTS) };
+
+static concourse_Date dates[DAYS + 1];
+static int month_starts[MONTHS + 1];  // These are positions in `dates`.
+
+static concourse_Unit units[UNITS];
+static concourse_Shop shops[UNITS];
+static concourse_Lease leases[UNITS];
+static concourse_Times shop_times[UNITS][DAYS];
+static concourse_SpecialDay shop_days[UNITS][DAYS];
+static concourse_Opening standard_week[7];
+static concourse_ServedZone served[PLANTS][2];
+static concourse_Plant plants[PLANTS];
+static concourse_Reading readings[METERS][MONTHS + 1];
+static concourse_Meter meters[METERS];
+static concourse_Run runs[DAYS];
+static concourse_Expense expenses[EXPENSES];
+
+static void make_calendar(void) {
+  static const int lengths[MONTHS] = {31, 28, 31, 30, 31, 30, 31, 31, 30, 31, 30, 31};
+  int at = 0;
+  for (int month = 0; month < MONTHS; month++) {
+    month_starts[month] = at;
+    for (int day = 1; day <= lengths[month]; day++) dates[at++] = (concourse_Date){2026, month + 1, day};
+  }
+
+  month_starts[MONTHS] = at;
+  dates[at] = (concourse_Date){2027, 1, 1};
+  for (int day = 0; day < 7; day++) standard_week[day] = (concourse_Opening){day + 1, {600, 1260}};
+  for (int day = 0; day < DAYS; day++) runs[day] = (concourse_Run){dates[day], {1260, 1500}};
+}
+
+// Every tenth shop leaves at the end of June, and every third has a cap.
+static void make_shops(void) {
+  for (int i = 0; i < UNITS; i++) {
+    for (int day = 0; day < DAYS; day++) {
+      shop_times[i][day] = (concourse_Times){.from = 480 + rand() % 180, .to = 1200 + rand() % 280};
+      shop_days[i][day] = (concourse_SpecialDay){.date = dates[day], .times = {&shop_times[i][day], 1, 0}};
+    }
+
+    concourse_Period occupancy = {dates[0], dates[month_starts[i % 10 ? MONTHS : 6] - 1]};
+    units[i] = (concourse_Unit){.id = i, .zone = i % ZONES, .area = 1000 + rand() % 20000};
+    shops[i] = (concourse_Shop){i, i, occupancy, {.special_days = {shop_days[i], DAYS, 0}}};
+    leases[i] = (concourse_Lease){.tenant = i, .cap = {.is_some = i % 3 == 0, .value = {.yen = 900000, .is_prorated = true}}};
+  }
+
+  for (int i = 0; i < PLANTS; i++) {
+    for (int j = 0; j < 2; j++) served[i][j] = (concourse_ServedZone){.zone = 2 * i + j, .weight = 1 + rand() % 9};
+    plants[i] = (concourse_Plant){.id = i, .zones = {served[i], 2, 0}};
+  }
+}
+
+// Meter 0 is the main. It feeds one for each zone, and those feed one for each unit.
+static void make_meters(void) {
+  for (int i = 0; i < METERS; i++) {
+    int unit = i - 1 - ZONES;
+    concourse_Meter *meter = &meters[i];
+    *meter = (concourse_Meter){.id = i, .parent = {.is_some = i > 0}, .readings = {readings[i], MONTHS + 1, 0}};
+    int64_t monthly;
+    if (unit >= 0) {
+      meter->parent.value = 1 + unit % ZONES;
+      meter->supplies = (concourse_Supply){.kind = concourse_Supply_unit, .unit = unit};
+      monthly = rand() % 1000;
+    } else {
+      concourse_Scope scope = {.kind = i ? concourse_Scope_zone : concourse_Scope_everywhere, .zone = i - 1};
+      meter->supplies = (concourse_Supply){.kind = concourse_Supply_common, .common = scope};
+      monthly = i ? 1000 * UNITS / ZONES : 1100 * UNITS;
+    }
+
+    for (int month = 0; month <= MONTHS; month++) {
+      readings[i][month] = (concourse_Reading){dates[month_starts[month]], month * monthly};
+    }
+  }
+}
+
+// Returns their total.
+static int64_t make_expenses(void) {
+  int64_t total = 0;
+  int id = 0;
+  for (int month = 0; month < MONTHS; month++) {
+    int first = month_starts[month], end = month_starts[month + 1];
+    concourse_Scope everywhere = {.kind = concourse_Scope_everywhere};
+    concourse_Basis bases[EXPENSES / MONTHS] = {
+      {.kind = concourse_Basis_area, .area = everywhere},
+      {.kind = concourse_Basis_hours, .hours = everywhere},
+      {.kind = concourse_Basis_meter, .meter = 0},
+    };
+
+    for (int i = 0; i < PLANTS; i++) {
+      concourse_Scope plant = {.kind = concourse_Scope_plant, .plant = i};
+      concourse_AfterHours log = {.scope = plant, .runs = {&runs[first], end - first, 0}};
+      bases[3 + 2 * i] = (concourse_Basis){.kind = concourse_Basis_hours, .hours = plant};
+      bases[4 + 2 * i] = (concourse_Basis){.kind = concourse_Basis_after_hours, .after_hours = log};
+    }
+
+    for (int i = 0; i < EXPENSES / MONTHS; i++, id++) {
+      int64_t yen = 100000 + rand() % 10000000;
+      expenses[id] = (concourse_Expense){.id = id, .yen = yen, .period = {dates[first], dates[end - 1]}, .basis = bases[i]};
+      total += yen;
+    }
+  }
+
+  return total;
+}
+
+int main(void) {
+  make_calendar();
+  make_shops();
+  make_meters();
+  int64_t total = make_expenses();
+  concourse_Books books = {
+    .first_month = {.year = 2026, .month = 1},
+    .concourse = {
+      .units = {units, UNITS, 0},
+      .shops = {shops, UNITS, 0},
+      .plants = {plants, PLANTS, 0},
+      .meters = {meters, METERS, 0},
+      .standard_hours = {.weekly = {standard_week, 7, 0}},
+    },
+    .leases = {leases, UNITS, 0},
+    .expenses = {expenses, EXPENSES, 0},
+  };
+
+  concourse_SettlementOrProblem outcome = concourse_settle(&books);
+  if (outcome.kind != concourse_SettlementOrProblem_ok) {
+    fprintf(stderr, "The books were refused, with problem %d.\n", outcome.failed.kind);
+    return 1;
+  }
+
+  int64_t paid = outcome.ok.landlord.total, rounding = outcome.ok.landlord.rounding;
+  for (size_t i = 0; i < outcome.ok.statements.size; i++) paid += outcome.ok.statements.data[i].charge;
+  concourse_drop_Settlement(&outcome.ok);
+
+  printf("%" PRId64 " yen of %" PRId64 " were shared out, and rounding came to %" PRId64 ".\n", paid, total, rounding);
+  return paid == total && 0 <= rounding && rounding <= EXPENSES * (UNITS + 2) ? 0 : 1;
+}
