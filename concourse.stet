@@ -1,10 +1,8 @@
 // Shares a shopping concourse's running costs for one year among its tenants and its landlord.
 
-import ./src/books { Books, ExpenseId, Problem, first_repeat, max_yen }
-import ./src/calendar
-import ./src/meters { Meters }
-import ./src/sharing
-import ./src/site { Site }
+import ./src/books { Books, Expense, ExpenseId, Problem, first_repeat, max_yen }
+import ./src/calendar { Span }
+import ./src/sharing { Shares }
 import ./src/statement { Line, Statement }
 
 pub data Settlement {
@@ -34,30 +32,21 @@ pub data AbsorbedLine { expense: ExpenseId, vacant: Int, unused: Int, rounding: 
 
 // Works out each tenant's balance and the landlord's share, in yen. It keeps nothing between calls.
 export fn settle(books: Books) -> Settlement fails Problem {
+  // The tenants' charges and the landlord's share add up to the expenses.
+  claim if succeeds {
+    result.statements.sum(statement => statement.charge) + result.landlord.total
+      == books.expenses.sum(expense => expense.yen)
+  }
+
   year = calendar.year_from(books.first_month) else fail :year_too_late
   check_accounts(books)
-  site = Site(books.concourse)
-  meters = Meters(books.concourse.meters, site)
   tenants = books.leases.map(lease => lease.tenant)
-  shares = books.expenses.map(expense => sharing.share(site, meters, year, tenants, expense))
+  shares = sharing.share_all(books.concourse, year, tenants, books.expenses)
+  statements =
+    List.filled_by(books.leases.size, position => statement_for(books, year, shares, position))
+  landlord = absorbed(books.expenses, shares, statements)
 
-  statements = List.filled_by(books.leases.size, position => {
-    lease = books.leases[position]
-    lines = List.filled_by(
-      shares.size,
-      at => Line(lease, books.expenses[at], shares[at].tenants[position]),
-    )
-    Statement(lease, lines, books.concourse.shops, year)
-  })
-
-  landlord_lines = List.filled_by(shares.size, at => AbsorbedLine {
-    expense: books.expenses[at].id,
-    vacant: shares[at].vacant,
-    unused: shares[at].unused,
-    rounding: shares[at].rounding,
-  })
-
-  landlord = absorbed(landlord_lines, statements)
+  proof columns_add_up(shares, statements, books.expenses)
   Settlement { statements, landlord }
 }
 
@@ -85,12 +74,70 @@ fn check_accounts(books: Books) fails Problem {
   if books.expenses.sum(expense => i128(expense.yen.abs())) > max_yen { fail :expenses_too_large }
 }
 
-fn absorbed(take lines: List<AbsorbedLine>, statements: [Statement]) -> Absorbed {
-  vacant = lines.sum(line => line.vacant)
-  unused = lines.sum(line => line.unused)
-  rounding = lines.sum(line => line.rounding)
+fn statement_for(books: Books, year: Span, shares: [Shares], position: Size) -> Statement {
+  claim result.charge + result.excluded + result.over_cap == shares.sum(each => each.of(position))
+
+  lease = books.leases[position]
+  var lines = List<Line>()
+  for at, each in shares {
+    invariant lines.sum(line => line.share) == shares[..at].sum(done => done.of(position))
+
+    lines.push(Line(lease, books.expenses[at], each.tenants[position]))
+  }
+
+  Statement(lease, lines, books.concourse.shops, year)
+}
+
+fn absorbed(expenses: [Expense], shares: [Shares], statements: [Statement]) -> Absorbed {
+  claim result.total
+    == shares.sum(each => each.vacant + each.unused + each.rounding)
+      + statements.sum(statement => statement.excluded + statement.over_cap)
+
+  lines = List.filled_by(shares.size, at => AbsorbedLine {
+    expense: expenses[at].id,
+    vacant: shares[at].vacant,
+    unused: shares[at].unused,
+    rounding: shares[at].rounding,
+  })
+
+  vacant = shares.sum(each => each.vacant)
+  unused = shares.sum(each => each.unused)
+  rounding = shares.sum(each => each.rounding)
   excluded = statements.sum(statement => statement.excluded)
   over_cap = statements.sum(statement => statement.over_cap)
   total = vacant + unused + rounding + excluded + over_cap
   Absorbed { vacant, unused, rounding, excluded, over_cap, total, lines }
+}
+
+// Adding up the tenants' shares by statement gives the same as adding them up by expense.
+proof fn columns_add_up(shares: [Shares], statements: [Statement], expenses: [Expense]) {
+  require shares.size == expenses.size
+  require every at, each in shares {
+    each.tenants.size == statements.size and each.total() == expenses[at].yen
+  }
+
+  require every position, statement in statements {
+    statement.charge + statement.excluded + statement.over_cap
+      == shares.sum(each => each.of(position))
+  }
+
+  claim statements.sum(statement => statement.charge + statement.excluded + statement.over_cap)
+      + shares.sum(each => each.vacant + each.unused + each.rounding)
+    == expenses.sum(expense => expense.yen)
+
+  positions = range_list(0, statements.size)
+  prove every each in shares {
+    each.tenants.sum() == positions.sum(position => each.of(position))
+  }
+
+  sum_by_rows_or_columns(
+    shares,
+    positions,
+    (each, position) => each.of(position),
+    each => each.tenants.sum(),
+    position => shares.sum(each => each.of(position)),
+  )
+  prove statements.sum(statement => statement.charge + statement.excluded + statement.over_cap)
+    == positions.sum(position => shares.sum(each => each.of(position)))
+  prove shares.sum(each => each.total()) == expenses.sum(expense => expense.yen)
 }

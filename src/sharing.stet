@@ -1,7 +1,7 @@
 // Shares each expense among the tenants and the landlord, before any lease's terms are applied.
 
 import ./after_hours
-import ./books { Expense, ExpenseRun, Problem, Run }
+import ./books { Concourse, Expense, ExpenseRun, Problem, Run }
 import ./calendar { Span }
 import ./floor
 import ./hours { Hours, days_reaching }
@@ -22,13 +22,34 @@ pub data Shares {
   rounding: Int = 0,
 }
 
-pub fn share(
-  site: Site,
-  meters: Meters,
+pub spec fn Shares.total(self) -> Int { @tenants.sum() + @vacant + @unused + @rounding }
+
+pub spec fn Shares.of(self, position: Int) -> Int { @tenants.get(position) else 0 }
+
+// It's given only the tenants' ids, so no lease's terms can affect a share.
+pub fn share_all(
+  concourse: Concourse,
   year: Span,
   tenants: [TenantId],
-  expense: Expense,
-) -> Shares fails Problem {
+  expenses: [Expense],
+) -> List<Shares> fails Problem {
+  claim if succeeds {
+    result.size == expenses.size and every at, shares in result {
+      shares.tenants.size == tenants.size and shares.total() == expenses[at].yen
+    }
+  }
+
+  site = Site(concourse)
+  meters = Meters(concourse.meters, site)
+  expenses.map(expense => share(site, meters, year, tenants, expense))
+}
+
+fn share(site: Site, meters: Meters, year: Span, tenants: [TenantId], expense: Expense) -> Shares
+    fails Problem {
+  claim if succeeds {
+    result.tenants.size == tenants.size and result.total() == expense.yen
+  }
+
   if not year.covers(expense.period.days()) { fail :outside_year(expense.id) }
   portions = key_for(site, meters, expense).divide(expense.yen * parts_per_yen)
   in_whole_yen(add_up(portions, tenants))
@@ -62,11 +83,16 @@ fn check_runs(expense: Expense, runs: [Run], standard_hours: Hours) fails Proble
 }
 
 fn add_up(portions: [Portion], tenants: [TenantId]) -> Shares {
+  claim result.tenants.size == tenants.size
+  claim result.total() == portions.sum(portion => portion.amount)
+
   var positions = Map<TenantId, Size>()
   for position, tenant in tenants { positions[tenant] = position }
 
   var shares = Shares { tenants: List.filled(tenants.size, 0) }
-  for portion in portions {
+  for at, portion in portions {
+    invariant shares.total() == portions[..at].sum(each => each.amount)
+
     match portion.payer {
       :tenant(tenant) => {
         position = positions.get(tenant) else panic("every shop's tenant has a lease")
@@ -84,6 +110,9 @@ fn add_up(portions: [Portion], tenants: [TenantId]) -> Shares {
 // Rounds each share toward zero. The fractions that are dropped add up to whole yen, which the
 // landlord pays.
 fn in_whole_yen(parts: Shares) -> Shares {
+  claim result.tenants.size == parts.tenants.size
+  claim if parts.total() % parts_per_yen == 0 { result.total() * parts_per_yen == parts.total() }
+
   dropped = parts.tenants.sum(share => share % parts_per_yen)
     + parts.vacant % parts_per_yen
     + parts.unused % parts_per_yen

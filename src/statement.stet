@@ -24,6 +24,10 @@ pub data Statement {
 }
 
 pub fn Line.new(lease: Lease, expense: Expense, share: Int) -> Line {
+  claim result.expense == expense.id
+    and result.category == expense.category
+    and result.share == share
+
   exclusion = lease.exclusions.first_where(exclusion => exclusion.category == expense.category)
   percent = exclusion?.percent else 0
 
@@ -33,6 +37,9 @@ pub fn Line.new(lease: Lease, expense: Expense, share: Int) -> Line {
 }
 
 pub fn Statement.new(lease: Lease, take lines: List<Line>, shops: [Shop], year: Span) -> Statement {
+  claim result.tenant == lease.tenant and result.lines == lines
+  claim result.charge + result.excluded + result.over_cap == lines.sum(line => line.share)
+
   share = lines.sum(line => line.share)
   excluded = lines.sum(line => line.excluded)
   over_cap = if lease.cap is some(cap) {
