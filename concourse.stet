@@ -1,6 +1,6 @@
 // Shares a shopping concourse's running costs for one year among its tenants and its landlord.
 
-import ./src/books { Books, Expense, ExpenseId, Problem, first_repeat, max_yen }
+import ./src/books { Books, Expense, ExpenseId, Lease, Problem, Shop, first_repeat, max_yen }
 import ./src/calendar { Span }
 import ./src/sharing { Shares }
 import ./src/statement { Line, Statement }
@@ -38,16 +38,49 @@ export fn settle(books: Books) -> Settlement fails Problem {
       == books.expenses.sum(expense => expense.yen)
   }
 
+  // Each lease has a statement, which keeps to its exclusions and its cap.
+  claim if succeeds {
+    result.statements.size == books.leases.size and every position, statement in result.statements {
+      is_by_the_lease(statement, books.leases[position], books.expenses)
+    }
+  }
+
   year = calendar.year_from(books.first_month) else fail :year_too_late
   check_accounts(books)
   tenants = books.leases.map(lease => lease.tenant)
   shares = sharing.share_all(books.concourse, year, tenants, books.expenses)
-  statements =
-    List.filled_by(books.leases.size, position => statement_for(books, year, shares, position))
+  statements = List.filled_by(
+    books.leases.size,
+    position => statement_for(
+      books.leases[position],
+      position,
+      books.expenses,
+      shares,
+      books.concourse.shops,
+      year,
+    ),
+  )
   landlord = absorbed(books.expenses, shares, statements)
 
   proof columns_add_up(shares, statements, books.expenses)
   Settlement { statements, landlord }
+}
+
+spec fn is_by_the_lease(statement: Statement, lease: Lease, expenses: [Expense]) -> Bool {
+  statement.obeys(lease)
+    and statement.lines.size == expenses.size
+    and every at, line in statement.lines { line.obeys(lease, expenses[at]) }
+}
+
+// Nothing in the other tenants' leases can change a tenant's statement.
+pub proof fn other_leases_are_ignored(a: Books, b: Books, position: Size) {
+  require identical(a, Books { ..b, leases: a.leases })
+  require a.leases.map(lease => lease.tenant) == b.leases.map(lease => lease.tenant)
+  require position < a.leases.size and identical(a.leases[position], b.leases[position])
+
+  claim if settle(a) returns first {
+    if settle(b) returns second { first.statements[position] == second.statements[position] }
+  }
 }
 
 // Says what's wrong with the books, in English.
@@ -74,18 +107,25 @@ fn check_accounts(books: Books) fails Problem {
   if books.expenses.sum(expense => i128(expense.yen.abs())) > max_yen { fail :expenses_too_large }
 }
 
-fn statement_for(books: Books, year: Span, shares: [Shares], position: Size) -> Statement {
+fn statement_for(
+  lease: Lease,
+  position: Size,
+  expenses: [Expense],
+  shares: [Shares],
+  shops: [Shop],
+  year: Span,
+) -> Statement {
   claim result.charge + result.excluded + result.over_cap == shares.sum(each => each.of(position))
+  claim if shares.size == expenses.size { is_by_the_lease(result, lease, expenses) }
 
-  lease = books.leases[position]
   var lines = List<Line>()
   for at, each in shares {
     invariant lines.sum(line => line.share) == shares[..at].sum(done => done.of(position))
 
-    lines.push(Line(lease, books.expenses[at], each.tenants[position]))
+    lines.push(Line(lease, expenses[at], each.tenants[position]))
   }
 
-  Statement(lease, lines, books.concourse.shops, year)
+  Statement(lease, lines, shops, year)
 }
 
 fn absorbed(expenses: [Expense], shares: [Shares], statements: [Statement]) -> Absorbed {

@@ -23,10 +23,40 @@ pub data Statement {
   balance: Int,
 }
 
+// The line is for this expense, and leaves no more to pay than any exclusion allows.
+pub spec fn Line.obeys(self, lease: Lease, expense: Expense) -> Bool {
+  payable = @share - @excluded
+  @expense == expense.id
+    and @category == expense.category
+    and if lease.exclusions.first_where(each => each.category == expense.category)
+        is some(exclusion) {
+          payable == @share * (100 - exclusion.percent) / 100
+        } else {
+          payable == @share
+        }
+}
+
+// The tenant pays what's left of its lines, up to its cap, and is credited with its advances.
+pub spec fn Statement.obeys(self, lease: Lease) -> Bool {
+  payable = @lines.sum(line => line.share - line.excluded)
+  @tenant == lease.tenant
+    and @balance == @charge - lease.advances
+    and @charge <= payable
+    and if lease.cap is some(cap) {
+      on_top = @lines.sum(line => if cap.outside.has(line.category) {
+        line.share - line.excluded
+      } else {
+        0
+      })
+
+      @charge <= cap.yen + on_top and (cap.is_prorated or @charge == min(payable, cap.yen + on_top))
+    } else {
+      @charge == payable
+    }
+}
+
 pub fn Line.new(lease: Lease, expense: Expense, share: Int) -> Line {
-  claim result.expense == expense.id
-    and result.category == expense.category
-    and result.share == share
+  claim result.share == share and result.obeys(lease, expense)
 
   exclusion = lease.exclusions.first_where(exclusion => exclusion.category == expense.category)
   percent = exclusion?.percent else 0
@@ -37,7 +67,7 @@ pub fn Line.new(lease: Lease, expense: Expense, share: Int) -> Line {
 }
 
 pub fn Statement.new(lease: Lease, take lines: List<Line>, shops: [Shop], year: Span) -> Statement {
-  claim result.tenant == lease.tenant and result.lines == lines
+  claim result.lines == lines and result.obeys(lease)
   claim result.charge + result.excluded + result.over_cap == lines.sum(line => line.share)
 
   share = lines.sum(line => line.share)
@@ -67,6 +97,8 @@ fn capped_total(cap: Cap, lines: [Line]) -> Int {
 }
 
 fn limit_of(cap: Cap, tenant: TenantId, shops: [Shop], year: Span) -> Int {
+  claim result <= cap.yen and (cap.is_prorated or result == cap.yen)
+
   if not cap.is_prorated { return cap.yen }
 
   stays = shops.filter(shop => shop.tenant == tenant).map(shop => shop.occupancy.days())
