@@ -45,6 +45,16 @@ export fn settle(books: Books) -> Settlement fails Problem {
     }
   }
 
+  // A tenant has a share of an after-hours expense only if it had a shop open while the plant ran.
+  claim if succeeds {
+    every statement in result.statements {
+      every at, line in statement.lines {
+        line.share == 0
+          or sharing.may_charge(books.expenses[at], statement.tenant, books.concourse.shops)
+      }
+    }
+  }
+
   year = calendar.year_from(books.first_month) else fail :year_too_late
   check_accounts(books)
   tenants = books.leases.map(lease => lease.tenant)
@@ -116,6 +126,8 @@ fn statement_for(
   year: Span,
 ) -> Statement {
   claim result.charge + result.excluded + result.over_cap == shares.sum(each => each.of(position))
+  claim result.lines.size == shares.size
+    and every at, line in result.lines { line.share == shares[at].of(position) }
   claim if shares.size == expenses.size { is_by_the_lease(result, lease, expenses) }
 
   var lines = List<Line>()

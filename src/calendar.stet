@@ -33,8 +33,12 @@ pub fn Span.overlap(self, other: Span) -> Span? {
 // Cuts this span wherever one of the others begins or ends. So each piece is either wholly inside
 // or wholly outside each of them.
 pub fn Span.cut_by(self, others: [Span]) -> List<Span> {
+  claim every piece in result { @from <= piece.from < piece.to <= @to }
+
   var cuts: List<Int> = [@to]
   for other in others {
+    invariant every cut in cuts { cut <= @to }
+
     if @has(other.from) { cuts.push(other.from) }
     if @has(other.to) { cuts.push(other.to) }
   }
@@ -42,6 +46,8 @@ pub fn Span.cut_by(self, others: [Span]) -> List<Span> {
   cuts.sort()
   var pieces = List<Span>(), from = @from
   for cut in cuts {
+    invariant @from <= from and every piece in pieces { @from <= piece.from < piece.to <= @to }
+
     if cut > from {
       pieces.push(Span { from, to: cut })
       from = cut

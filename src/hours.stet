@@ -22,6 +22,18 @@ pub data SpecialDay { date: Date, times: List<Times> }
 
 pub data Hours { weekly: List<Opening> = [], special_days: List<SpecialDay> = [] }
 
+// Whether an opening that begins on this day includes this minute since 1970.
+pub spec fn Hours.includes(self, day: Int, minute: Int) -> Bool {
+  clock = minute - day * 1440
+  if @special_days.first_where(special => special.date.day_number() == day) is some(special) {
+    any times in special.times { times.from <= clock < times.to }
+  } else {
+    any opening in @weekly {
+      (opening.weekday - day - 4) % 7 == 0 and opening.times.from <= clock < opening.times.to
+    }
+  }
+}
+
 // Returns these times on a given day, in minutes since 1970.
 pub fn Times.on(self, day: Int) -> Span {
   Span { from: day * minutes_per_day + @from, to: day * minutes_per_day + @to }
@@ -29,6 +41,12 @@ pub fn Times.on(self, day: Int) -> Span {
 
 // Returns the openings that begin on any of these days, in minutes since 1970.
 pub fn Hours.openings(self, days: Span) -> List<Span> {
+  claim every span in result {
+    every minute in span.from..span.to {
+      any day in days.from..days.to { @includes(day, minute) }
+    }
+  }
+
   var spans = List<Span>()
   for day in days.from..days.to {
     for times in @times_on(day) { spans.push(times.on(day)) }
@@ -38,6 +56,12 @@ pub fn Hours.openings(self, days: Span) -> List<Span> {
 }
 
 fn Hours.times_on(self, day: Int) -> List<Times> {
+  claim every times in result {
+    every minute: Int {
+      if times.from <= minute - day * 1440 < times.to { @includes(day, minute) }
+    }
+  }
+
   if @special_days.first_where(special => special.date.day_number() == day) is some(special) {
     return special.times
   }

@@ -15,9 +15,19 @@ pub data Branch { weight: Weight, key: Key }
 // The amount is in the same units as the one that was divided.
 pub data Portion { payer: Payer, amount: Int }
 
+pub spec fn Key.names(self, tenant: TenantId) -> Bool {
+  match self {
+    :payer(payer) => payer == :tenant(tenant)
+    :split(branches) => any branch in branches { branch.key.names(tenant) }
+  }
+}
+
 // Divides an amount among the key's payers. A payer may have several portions.
 pub fn Key.divide(self, amount: Int) -> List<Portion> {
   claim result.sum(portion => portion.amount) == amount
+  claim every portion in result {
+    if portion.payer is :tenant(tenant) { @names(tenant) }
+  }
 
   match self {
     :payer(payer) => [Portion { payer, amount }]
@@ -27,6 +37,11 @@ pub fn Key.divide(self, amount: Int) -> List<Portion> {
 
 fn divide_among(branches: [Branch], amount: Int) -> List<Portion> {
   claim result.sum(portion => portion.amount) == amount
+  claim every portion in result {
+    if portion.payer is :tenant(tenant) {
+      any branch in branches { branch.key.names(tenant) }
+    }
+  }
 
   whole = branches.sum(branch => i128(branch.weight))
   if whole == 0 { return [Portion { payer: :landlord(:unused), amount }] }

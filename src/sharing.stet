@@ -1,7 +1,7 @@
 // Shares each expense among the tenants and the landlord, before any lease's terms are applied.
 
 import ./after_hours
-import ./books { Concourse, Expense, ExpenseRun, Problem, Run }
+import ./books { Concourse, Expense, ExpenseRun, Problem, Run, Shop }
 import ./calendar { Span }
 import ./floor
 import ./hours { Hours, days_reaching }
@@ -26,6 +26,15 @@ pub spec fn Shares.total(self) -> Int { @tenants.sum() + @vacant + @unused + @ro
 
 pub spec fn Shares.of(self, position: Int) -> Int { @tenants.get(position) else 0 }
 
+// If the expense is for after hours, the tenant had a shop open while the plant ran.
+pub spec fn may_charge(expense: Expense, tenant: TenantId, shops: [Shop]) -> Bool {
+  if expense.basis is :after_hours(log) {
+    any shop in shops { shop.tenant == tenant and shop.was_open_during(log.runs) }
+  } else {
+    true
+  }
+}
+
 // It's given only the tenants' ids, so no lease's terms can affect a share.
 pub fn share_all(
   concourse: Concourse,
@@ -36,6 +45,14 @@ pub fn share_all(
   claim if succeeds {
     result.size == expenses.size and every at, shares in result {
       shares.tenants.size == tenants.size and shares.total() == expenses[at].yen
+    }
+  }
+
+  claim if succeeds {
+    every at, shares in result {
+      every position, tenant in tenants {
+        shares.of(position) == 0 or may_charge(expenses[at], tenant, concourse.shops)
+      }
     }
   }
 
@@ -50,12 +67,24 @@ fn share(site: Site, meters: Meters, year: Span, tenants: [TenantId], expense: E
     result.tenants.size == tenants.size and result.total() == expense.yen
   }
 
+  claim if succeeds {
+    every position, tenant in tenants {
+      result.of(position) == 0 or may_charge(expense, tenant, site.shops())
+    }
+  }
+
   if not year.covers(expense.period.days()) { fail :outside_year(expense.id) }
   portions = key_for(site, meters, expense).divide(expense.yen * parts_per_yen)
   in_whole_yen(add_up(portions, tenants))
 }
 
 fn key_for(site: Site, meters: Meters, expense: Expense) -> Key fails Problem {
+  claim if succeeds {
+    every tenant: TenantId {
+      if result.names(tenant) { may_charge(expense, tenant, site.shops()) }
+    }
+  }
+
   days = expense.period.days()
   match expense.basis {
     :area(scope) => floor.by_area(site.pools(scope), days)
@@ -85,13 +114,23 @@ fn check_runs(expense: Expense, runs: [Run], standard_hours: Hours) fails Proble
 fn add_up(portions: [Portion], tenants: [TenantId]) -> Shares {
   claim result.tenants.size == tenants.size
   claim result.total() == portions.sum(portion => portion.amount)
+  claim every position, tenant in tenants {
+    result.of(position) == 0 or any portion in portions { portion.payer == :tenant(tenant) }
+  }
 
   var positions = Map<TenantId, Size>()
-  for position, tenant in tenants { positions[tenant] = position }
+  for position, tenant in tenants {
+    invariant every id, at in positions { at < tenants.size and tenants[at] == id }
+
+    positions[tenant] = position
+  }
 
   var shares = Shares { tenants: List.filled(tenants.size, 0) }
   for at, portion in portions {
     invariant shares.total() == portions[..at].sum(each => each.amount)
+    invariant every position, tenant in tenants {
+      shares.of(position) == 0 or any each in portions { each.payer == :tenant(tenant) }
+    }
 
     match portion.payer {
       :tenant(tenant) => {
@@ -111,6 +150,10 @@ fn add_up(portions: [Portion], tenants: [TenantId]) -> Shares {
 // landlord pays.
 fn in_whole_yen(parts: Shares) -> Shares {
   claim result.tenants.size == parts.tenants.size
+  claim every position, share in parts.tenants {
+    if share == 0 { result.of(position) == 0 }
+  }
+
   claim if parts.total() % parts_per_yen == 0 { result.total() * parts_per_yen == parts.total() }
 
   dropped = parts.tenants.sum(share => share % parts_per_yen)

@@ -19,7 +19,17 @@ pub data Pool { weight: Weight, rooms: List<read Room> }
 // Some days in which a unit had one shop, or none.
 pub data Spell { days: Span, shop: read Shop? }
 
+pub spec fn Site.shops(self) -> [Shop] { @rooms.values().flat_map(room => room.shops) }
+
+pub spec fn Pool.has_shop(self, shop: Shop) -> Bool {
+  any room in @rooms { room.shops.has(shop) }
+}
+
 pub fn Site.new(concourse: Concourse) -> Site fails Problem {
+  claim if succeeds {
+    every shop in result.shops() { concourse.shops.has(shop) }
+  }
+
   rooms = rooms_of(concourse)
   zones = Set.of(concourse.units.map(unit => unit.zone))
   var plants = Map<PlantId, Plant>()
@@ -40,6 +50,12 @@ fn repeats_a_day(hours: Hours) -> Bool {
 }
 
 fn rooms_of(concourse: Concourse) -> Map<UnitId, Room> fails Problem {
+  claim if succeeds {
+    every _, room in result {
+      every shop in room.shops { concourse.shops.has(shop) }
+    }
+  }
+
   var rooms = Map<UnitId, Room>()
 
   // They're sorted so that the order in which units are listed can't change any key.
@@ -66,6 +82,14 @@ pub fn Site.room(self, id: UnitId) -> read Room fails Problem {
 }
 
 pub fn Site.pools(self, scope: Scope) -> List<Pool> fails Problem {
+  claim if succeeds {
+    every pool in result {
+      every shop: Shop {
+        if pool.has_shop(shop) { @shops().has(shop) }
+      }
+    }
+  }
+
   match scope {
     :everywhere => [Pool { weight: 1, rooms: @rooms_where(_ => true) }]
     :zone(zone) => [@zone_pool(zone, 1)]
@@ -77,12 +101,22 @@ pub fn Site.pools(self, scope: Scope) -> List<Pool> fails Problem {
 }
 
 fn Site.zone_pool(self, zone: ZoneId, weight: Weight) -> Pool fails Problem {
+  claim if succeeds {
+    every shop: Shop {
+      if result.has_shop(shop) { @shops().has(shop) }
+    }
+  }
+
   rooms = @rooms_where(room => room.zone == zone)
   if rooms.is_empty() { fail :unknown_zone(zone) }
   Pool { weight, rooms }
 }
 
 fn Site.rooms_where(self, is_wanted: fn(Room) -> Bool) -> List<read Room> {
+  claim every room in result {
+    every shop in room.shops { @shops().has(shop) }
+  }
+
   var rooms = List<read Room>()
   for _, room in @rooms {
     if is_wanted(room) { rooms.push(room) }
