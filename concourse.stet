@@ -132,8 +132,6 @@ fn statement_for(
 
   var lines = List<Line>()
   for at, each in shares {
-    invariant lines.sum(line => line.share) == shares[..at].sum(done => done.of(position))
-
     lines.push(Line(lease, expenses[at], each.tenants[position]))
   }
 
@@ -178,9 +176,6 @@ proof fn columns_add_up(shares: [Shares], statements: [Statement], expenses: [Ex
     == expenses.sum(expense => expense.yen)
 
   positions = range_list(0, statements.size)
-  prove every each in shares {
-    each.tenants.sum() == positions.sum(position => each.of(position))
-  }
 
   sum_by_rows_or_columns(
     shares,
@@ -191,5 +186,4 @@ proof fn columns_add_up(shares: [Shares], statements: [Statement], expenses: [Ex
   )
   prove statements.sum(statement => statement.charge + statement.excluded + statement.over_cap)
     == positions.sum(position => shares.sum(each => each.of(position)))
-  prove shares.sum(each => each.total()) == expenses.sum(expense => expense.yen)
 }

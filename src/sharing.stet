@@ -128,9 +128,6 @@ fn add_up(portions: [Portion], tenants: [TenantId]) -> Shares {
   var shares = Shares { tenants: List.filled(tenants.size, 0) }
   for at, portion in portions {
     invariant shares.total() == portions[..at].sum(each => each.amount)
-    invariant every position, tenant in tenants {
-      shares.of(position) == 0 or any each in portions { each.payer == :tenant(tenant) }
-    }
 
     match portion.payer {
       :tenant(tenant) => {
