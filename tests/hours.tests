@@ -1,5 +1,6 @@
+import time { YearMonth }
 import ../concourse { settle }
-import ../src/books { Books }
+import ../src/books { Books, max_yen }
 import ../src/hours { Hours, Opening, SpecialDay }
 import ./sample { april_bill, charges, daily, date, period, three_shops, times }
 
@@ -68,4 +69,19 @@ test "a date can only be special once" {
   books = by_hours(1)
   books.concourse.shops[1].hours.special_days = [day_off, day_off]
   expect settle(books) fails :duplicate_shop_day(2)
+}
+
+test "the largest areas can be open all year, at either end of the calendar" {
+  year = each(0, 9998)
+  var books = three_shops([april_bill(max_yen, :hours(:everywhere))])
+  books.first_month = YearMonth { year, month: 1 }
+  books.expenses[0].period = period("{year.zero_pad(4)}-01-01", "{year.zero_pad(4)}-12-31")
+  books.concourse.standard_hours = daily(0, 48)
+  for edit unit in books.concourse.units { unit.area = u32.max_value() }
+  for edit shop in books.concourse.shops {
+    shop.occupancy = period("0000-01-01", "9999-12-31")
+    shop.hours = daily(0, 48)
+  }
+
+  expect charges(settle(books)) == List.filled(3, 333_333_333_333)
 }

@@ -111,3 +111,18 @@ test "a longer loop is refused, and so is a bill for no meter" {
   expect settle(books) fails :meter_loop(3)
   expect settle(three_shops([april_bill(1, :meter(9))])) fails :unknown_meter(9)
 }
+
+test "meters can be nested to any depth, and count as high as they like" {
+  var books = metered()
+  most = Int.max_value() - 500
+  books.concourse.meters = List.filled_by(
+    20_000,
+    i => meter(
+      MeterId(i + 1),
+      if i == 0 { none } else { MeterId(i) },
+      :unit(if i < 19_999 { 101 } else { 102 }),
+      most,
+    ),
+  )
+  expect charges(settle(books)) == [0, 10_000, 0]
+}
