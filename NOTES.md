@@ -23,3 +23,27 @@ SPEC.md is a brief, so these were decided here. Each changes who pays.
 5. I pay for after-hours ventilation only if my shop was open then.
 6. Nothing that a submeter measured is charged again through the meter that feeds it.
 7. My balance is what I'm charged, less what I paid in advance.
+
+## Other rules
+- A share is never more than the exact one, and is normally that with its fraction dropped. If the
+  exact share is a whole number that's reached through fractions, such as thirds, it can be a yen less.
+- A credit is shared as a charge would be, so one of the same size and basis exactly undoes it.
+- A partial exclusion is rounded on each line, and it's the part left to pay that's rounded toward zero.
+- A cap covers all of a tenant's shops. A company with two separate leases needs two tenant ids.
+- A prorated cap is the full cap times the days on which the tenant held any unit, over the days in
+  the year, rounded down.
+- An expense has to lie within the year, so the caller divides a bill that spans the year's end.
+- A unit keeps its area and its zone all year.
+- A shop that's let but closed isn't vacant. It pays by area, and its closed time has no weight by hours.
+- A shop's hours are its own. If it closes with the concourse on a holiday, it needs that special day too.
+- After-hours running has to be passed as its own expense. A run that overlaps the standard hours is
+  refused, and so is one that's dated outside the expense's period.
+- If a shop stops opening late, those that are still open then share the whole cost of those minutes.
+- A meter needs readings for the first day of each bill and the day after its last. A unit's meter,
+  and the meters directly below it, also need one for each day on which the unit changes hands.
+- A count can't fall, so when a meter rolls over or is replaced, the caller carries the count on.
+- Common use is shared among all the units in its scope, including those with meters of their own.
+- A metered bill is shared wholly by use. To share its standing charge by area, pass that separately.
+- The landlord pays, as `unused`, a cost that has nothing to be shared by: a bill whose meter didn't
+  move, or a zone's part by hours when the zone had no open time.
+- Only the first problem in the books is reported.
