@@ -14,6 +14,10 @@ SPEC.md is a brief, so these were decided here. Each changes who pays.
 5. **May a missing meter reading be estimated?** No. The books are refused, since an estimate could
    put a vacant unit's use on a tenant. They're also refused if submeters show more than the meter
    that feeds them, however small the difference is.
+6. **Whose are the standard hours after midnight, on the day that a unit changes hands?** They go
+   with the day on which they began. If the concourse opens from 17:00 to 26:00, a tenant's last
+   night is its own until 26:00, and the night before it moved in is the last holder's, or vacant. A
+   minute that's in two days' standard hours goes with the later day.
 
 ## Rules that must always hold
 1. The tenants' charges and the landlord's share add up to the expenses, to the yen.

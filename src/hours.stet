@@ -39,6 +39,8 @@ pub fn Times.on(self, day: Int) -> Span {
   Span { from: day * minutes_per_day + @from, to: day * minutes_per_day + @to }
 }
 
+pub fn minutes_in(day: Int) -> Span { Times { from: 0, to: minutes_per_day }.on(day) }
+
 // Returns the openings that begin on any of these days, in minutes since 1970.
 pub fn Hours.openings(self, days: Span) -> List<Span> {
   claim every span in result {

@@ -15,6 +15,18 @@ pub data Branch { weight: Weight, key: Key }
 // The amount is in the same units as the one that was divided.
 pub data Portion { payer: Payer, amount: Int }
 
+// Adds up each payer's time in one unit, so that it has one branch however its records are cut.
+pub data Tally { weights: Map<Payer, Weight> = Map() }
+
+pub fn Tally.add(edit self, payer: Payer, weight: Weight) {
+  @weights.get_or_insert(payer, 0) += weight
+}
+
+// Returns a branch for each payer, with its weight multiplied by `factor`.
+pub fn Tally.branches(self, factor: Weight) -> List<Branch> {
+  @weights.map((payer, weight) => Branch { weight: factor * weight, key: :payer(payer) })
+}
+
 pub spec fn Key.names(self, tenant: TenantId) -> Bool {
   match self {
     :payer(payer) => payer == :tenant(tenant)

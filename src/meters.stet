@@ -5,8 +5,8 @@ import time { Date }
 import ./books { Meter, MeterDate, MeterId, Problem, Supply }
 import ./calendar { Span }
 import ./floor
-import ./key { Branch, Key, Payer, Weight }
-import ./site { Room, Site }
+import ./key { Branch, Key, Weight }
+import ./site { Site }
 
 // The meters, once they're known to form trees and never to run backward.
 pub type Meters { nodes: Map<MeterId, Node> }
@@ -64,8 +64,8 @@ pub fn Meters.by_use(self, billed: MeterId, site: Site, days: Span) -> Key fails
   for id in @with_submeters([billed]) {
     match @node(id).supplies {
       :unit(unit) => {
-        for (payer, held) in tenures(site.room(unit), days) {
-          branches.push(Branch { weight: @net_use(id, held), key: :payer(payer) })
+        for spell in site.room(unit).spells(days) {
+          branches.push(Branch { weight: @net_use(id, spell.days), key: :payer(spell.payer) })
         }
       }
       :common(scope) => {
@@ -78,21 +78,6 @@ pub fn Meters.by_use(self, billed: MeterId, site: Site, days: Span) -> Key fails
   }
 
   :split(branches)
-}
-
-// Returns who held a unit on which days. A tenant that stays on has one tenure, so that its meter
-// needn't be read when only its hours change.
-fn tenures(room: Room, days: Span) -> List<(Payer, Span)> {
-  var held = List<(Payer, Span)>()
-  for spell in room.spells(days) {
-    if held.last() is some((payer, _)) and payer == spell.payer() {
-      held[held.size - 1].1.to = spell.days.to
-    } else {
-      held.push((spell.payer(), spell.days))
-    }
-  }
-
-  held
 }
 
 // Returns these meters and all that are below them. It doesn't recurse, since the caller decides

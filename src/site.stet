@@ -6,7 +6,7 @@ import ./books {
 }
 import ./calendar { Span }
 import ./hours { Hours }
-import ./key { Payer, Weight }
+import ./key { Payer, TenantId, Weight }
 
 pub data Site { rooms: Map<UnitId, Room>, plants: Map<PlantId, Plant>, standard_hours: Hours }
 
@@ -16,8 +16,8 @@ pub data Room { zone: ZoneId, area: Area, shops: List<Shop> }
 // Units that share one part of a cost, such as a zone's part of a plant's.
 pub data Pool { weight: Weight, rooms: List<read Room> }
 
-// Some days in which a unit had one shop, or none.
-pub data Spell { days: Span, shop: read Shop? }
+// Some days in which a unit had one tenant, or none.
+pub data Spell { days: Span, payer: Payer }
 
 pub spec fn Site.shops(self) -> [Shop] { @rooms.values().flat_map(room => room.shops) }
 
@@ -125,26 +125,33 @@ fn Site.rooms_where(self, is_wanted: fn(Room) -> Bool) -> List<read Room> {
   rooms
 }
 
-// Cuts some days wherever a shop moved in or out.
-pub fn Room.spells(self, days: Span) -> List<Spell> {
-  var spells = List<Spell>(), from = days.from
-  for shop in @shops {
-    stay = shop.occupancy.days().overlap(days) else continue
-    if from < stay.from {
-      spells.push(Spell { days: Span { from, to: stay.from }, shop: none })
-    }
+pub fn Room.holder(self, day: Int) -> Payer {
+  shop = @shops.first_where(shop => shop.occupancy.days().has(day)) else return :landlord(:vacant)
+  :tenant(shop.tenant)
+}
 
-    spells.push(Spell { days: stay, shop })
-    from = stay.to
+// Returns a tenant's openings here that may reach into these minutes, from all of its records.
+pub fn Room.openings_near(self, tenant: TenantId, minutes: Span) -> List<Span> {
+  var spans = List<Span>()
+  for shop in @shops {
+    if shop.tenant == tenant { spans.append(shop.openings_near(minutes)) }
   }
 
-  if from < days.to {
-    spells.push(Spell { days: Span { from, to: days.to }, shop: none })
+  spans
+}
+
+// Cuts some days wherever the unit changed hands. A tenant that stays on has one spell, so that its
+// meter needn't be read when only its hours change.
+pub fn Room.spells(self, days: Span) -> List<Spell> {
+  var spells = List<Spell>()
+  for piece in days.cut_by(@shops.map(shop => shop.occupancy.days())) {
+    payer = @holder(piece.from)
+    if spells.last() is some(last) and last.payer == payer {
+      spells[spells.size - 1].days.to = piece.to
+    } else {
+      spells.push(Spell { days: piece, payer })
+    }
   }
 
   spells
-}
-
-pub fn Spell.payer(self) -> Payer {
-  if @shop is some(shop) { :tenant(shop.tenant) } else { :landlord(:vacant) }
 }

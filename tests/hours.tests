@@ -1,6 +1,6 @@
 import time { YearMonth }
 import ../concourse { settle }
-import ../src/books { Books, max_yen }
+import ../src/books { Books, Shop, max_yen }
 import ../src/hours { Hours, Opening, SpecialDay }
 import ./sample { april_bill, charges, daily, date, period, three_shops, times }
 
@@ -50,6 +50,53 @@ test "an opening that runs past midnight counts on the next day" {
   books.concourse.shops[1].hours = daily(0, 24)
   books.concourse.shops[2].hours = Hours { weekly: [Opening { weekday: 3, times: times(18, 26) }] }
   expect charges(settle(books)) == [240, 720, 120]
+}
+
+// Two equal units share 180,000 yen for April 1 and 2. The concourse and both shops open from 17:00
+// to 26:00.
+fn two_nights() -> Books {
+  var books = by_hours(180_000)
+  books.expenses[0].period = period("2026-04-01", "2026-04-02")
+  books.concourse.plants = []
+  books.concourse.units.truncate(2)
+  books.concourse.shops.truncate(2)
+  books.concourse.standard_hours = daily(17, 26)
+  for edit unit in books.concourse.units { unit.area = 1000 }
+  for edit shop in books.concourse.shops { shop.hours = daily(17, 26) }
+  books
+}
+
+// Ends the second shop's record on April 1, and returns one for the rest of its stay.
+fn cut_second_stay(edit books: Books) -> Shop {
+  books.concourse.shops[1].occupancy.last = date("2026-04-01")
+  Shop { ..books.concourse.shops[1], occupancy: period("2026-04-02", "2030-12-31") }
+}
+
+test "a stay that's given as two records loses none of the night between them" {
+  var books = two_nights()
+  books.concourse.standard_hours = each(daily(17, 26), daily(0, 24), daily(0, 48))
+  expect charges(settle(books)) == [90_000, 90_000, 0]
+
+  rest = cut_second_stay(edit books)
+  books.concourse.shops.push(rest)
+  expect charges(settle(books)) == [90_000, 90_000, 0]
+}
+
+test "standard hours after midnight go with the day on which they began" {
+  var books = two_nights()
+  rest = cut_second_stay(edit books)
+  expect charges(settle(books)) == [90_000, 55_000, 0] and settle(books).landlord.vacant == 35_000
+
+  books.concourse.shops.push(Shop { ..rest, tenant: 3 })
+  expect charges(settle(books)) == [90_000, 55_000, 35_000]
+}
+
+test "the vacant night before a shop moves in doesn't fall on its neighbor" {
+  var books = two_nights()
+  books.concourse.shops[1].occupancy.first = date("2026-04-02")
+
+  settlement = settle(books)
+  expect charges(settlement) == [90_000, 35_000, 0] and settlement.landlord.vacant == 55_000
 }
 
 test "a zone where nothing opened leaves its part of a plant to the landlord" {

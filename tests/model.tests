@@ -62,7 +62,7 @@ fn by_floor(
   scope: Scope,
   period: Period,
   party: Party,
-  time_of: fn(Unit, Date) -> Int,
+  counted: fn(Unit, Date) -> List<Party>,
 ) -> F64 {
   served = zones(site, scope)
   var fraction = 0.0
@@ -70,8 +70,10 @@ fn by_floor(
     var own = 0, all = 0
     for unit in units {
       for date in dates(period) {
-        all += unit.area * time_of(unit, date)
-        if holder(site, unit, date) == party { own += unit.area * time_of(unit, date) }
+        for each in counted(unit, date) {
+          all += unit.area
+          if each == party { own += unit.area }
+        }
       }
     }
 
@@ -81,14 +83,30 @@ fn by_floor(
   fraction
 }
 
-fn hours_counted(site: Concourse, unit: Unit, date: Date) -> Int {
-  var count = 0
+fn by_area(site: Concourse, scope: Scope, period: Period, party: Party) -> F64 {
+  by_floor(site, scope, period, party, (unit, date) => [holder(site, unit, date)])
+}
+
+// Returns the day whose standard hours include this hour. They may have begun the evening before.
+fn trading_date(site: Concourse, date: Date, hour: Int) -> Date? {
+  if says_open(site.standard_hours, date, hour) { return date }
+  eve = later(date, -1)
+  if says_open(site.standard_hours, eve, hour + 24) { eve } else { none }
+}
+
+// Returns whom each of a day's hours counts for, and leaves out those that count for nobody.
+fn hours_counted(site: Concourse, unit: Unit, date: Date) -> List<Party> {
+  var parties = List<Party>()
   for hour in 0..24 {
-    counts = if shop_in(site, unit, date) is some(shop) { is_open(shop, date, hour) } else { true }
-    if counts and says_open(site.standard_hours, date, hour) { count += 1 }
+    began = trading_date(site, date, hour) else continue
+    party = holder(site, unit, began)
+    is_trading = site.shops.any(
+      shop => shop.unit == unit.id and party == shop.tenant and is_open(shop, date, hour)
+    )
+    if party is none or is_trading { parties.push(party) }
   }
 
-  count
+  parties
 }
 
 fn used(meter: Meter, date: Date) -> Int {
@@ -103,7 +121,7 @@ fn use_below(site: Concourse, meter: Meter, period: Period, party: Party) -> F64
     net = F64(used(meter, date) - submeters.sum(each => used(each, date)))
     total += match meter.supplies {
       :unit(id) => if holder(site, site.units[Int(id)], date) == party { net } else { 0.0 }
-      :common(scope) => net * by_floor(site, scope, period, party, (_, _) => 1)
+      :common(scope) => net * by_area(site, scope, period, party)
     }
   }
 
@@ -140,7 +158,7 @@ fn after_hours(site: Concourse, scope: Scope, runs: [Run], party: Party) -> F64 
 
 fn fraction_of(site: Concourse, expense: Expense, party: Party) -> F64 {
   match expense.basis {
-    :area(scope) => by_floor(site, scope, expense.period, party, (_, _) => 1)
+    :area(scope) => by_area(site, scope, expense.period, party)
     :hours(scope) =>
       by_floor(site, scope, expense.period, party, (unit, date) => hours_counted(site, unit, date))
     :after_hours(log) => after_hours(site, log.scope, log.runs, party)

@@ -1,14 +1,34 @@
 // Settles generated books twice, with one thing changed, to see who is affected.
 
 import ../concourse { settle }
-import ../src/books { Expense, ExpenseId, Lease }
+import ../src/books { Expense, ExpenseId, Lease, Shop }
+import ../src/hours { SpecialDay }
 import ./worlds { world }
+
+fn stays_on(shop: Shop, shops: [Shop]) -> Bool {
+  shops.any(
+    next => next.unit == shop.unit
+      and next.tenant == shop.tenant
+      and shop.occupancy.last.plus_days(1) == next.occupancy.first
+  )
+}
 
 test "a shop's leaving never raises another tenant's share" (seed: u32, pick: u8) {
   var books = world(seed)
   if books.concourse.shops.is_empty() { return }
+  picked = pick % books.concourse.shops.size
+
+  // If the tenant stays on under its next record, losing this one's last night would also close its
+  // shop on a day that it still holds. That isn't a vacancy, so it has that night off beforehand.
+  if stays_on(books.concourse.shops[picked], books.concourse.shops) {
+    edit shop = books.concourse.shops[picked]
+    date = shop.occupancy.last
+    shop.hours.special_days.retain(special => special.date != date)
+    shop.hours.special_days.push(SpecialDay { date, times: [] })
+  }
+
   before = settle(books)
-  gone = books.concourse.shops.remove(pick % books.concourse.shops.size)
+  gone = books.concourse.shops.remove(picked)
 
   for position, statement in settle(books).statements {
     if statement.tenant == gone.tenant { continue }
