@@ -39,6 +39,7 @@ SPEC.md is a brief, so these were decided here. Each changes who pays.
 - An expense has to lie within the year, so the caller divides a bill that spans the year's end.
 - A unit keeps its area and its zone all year.
 - A shop that's let but closed isn't vacant. It pays by area, and its closed time has no weight by hours.
+- Giving a stay as several records changes nothing, if their hours are the same.
 - A shop's hours are its own. If it closes with the concourse on a holiday, it needs that special day too.
 - After-hours running has to be passed as its own expense. A run that overlaps the standard hours is
   refused, and so is one that's dated outside the expense's period.

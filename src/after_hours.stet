@@ -1,7 +1,7 @@
 // The key for plant that ran after hours. Every minute of running costs the same, and is shared
 // among the shops that were open in that minute.
 
-import ./books { Area, Run, Shop }
+import ./books { Area, Run, Shop, UnitId }
 import ./calendar { Span, any_has }
 import ./key { Branch, Key, TenantId, Weight }
 import ./site { Pool }
@@ -95,9 +95,12 @@ fn key_at(zones: [Zone], minute: Int) -> Key {
 
   var open_zones = List<Branch>()
   for zone in zones {
-    var open_shops = List<Branch>()
+    var open_shops = List<Branch>(), last_open: (UnitId, TenantId)? = none
     for trader in zone.traders {
-      if any_has(trader.openings, minute) {
+      // A record's last night may overlap the next one's first opening, and that's still one shop.
+      shop = (trader.shop.unit, trader.shop.tenant)
+      if any_has(trader.openings, minute) and last_open != shop {
+        last_open = shop
         open_shops.push(Branch { weight: trader.area, key: :payer(:tenant(trader.shop.tenant)) })
       }
     }

@@ -56,6 +56,18 @@ test "a last night that runs past midnight is the old tenant's" {
   expect charges(settle(books)) == [1000, 0, 0]
 }
 
+test "a unit counts once where two of a tenant's records are both open" {
+  var books = ran(1000, [run("2026-04-11", 1, 2)])
+  hours = daily(1, 26)
+  books.concourse.shops = [
+    Shop { tenant: 1, unit: 101, occupancy: period("2026-04-01", "2026-04-10"), hours },
+    Shop { tenant: 1, unit: 101, occupancy: period("2026-04-11", "2026-04-30"), hours },
+    Shop { tenant: 2, unit: 102, occupancy: april(), hours },
+  ]
+
+  expect charges(settle(books)) == [250, 750, 0]
+}
+
 test "a run that goes through the night reaches the next day's early shop" {
   var books = ran(1400, [run("2026-04-30", 20, 34)])
   books.concourse.shops[1].hours = daily(7, 20)

@@ -138,10 +138,10 @@ fn after_hours(site: Concourse, scope: Scope, runs: [Run], party: Party) -> F64 
       for (weight, units) in zones(site, scope) {
         var own = 0, all = 0
         for unit in units {
-          for shop in site.shops {
-            if shop.unit != unit.id or not is_open(shop, run.date, hour) { continue }
+          open = site.shops.filter(shop => shop.unit == unit.id and is_open(shop, run.date, hour))
+          for tenant in Set.of(open.map(shop => shop.tenant)) {
             all += unit.area
-            if party == shop.tenant { own += unit.area }
+            if party == tenant { own += unit.area }
           }
         }
 

@@ -2,6 +2,7 @@
 
 import ../concourse { settle }
 import ../src/books { Expense, ExpenseId, Lease, Shop }
+import ../src/calendar { Period }
 import ../src/hours { SpecialDay }
 import ./worlds { world }
 
@@ -42,6 +43,17 @@ test "a shop's leaving never raises another tenant's share" (seed: u32, pick: u8
       }
     }
   }
+}
+
+test "giving each stay as a record for each day changes nothing" (seed: u32) {
+  var books = world(seed)
+  before = settle(books)
+  books.concourse.shops = books.concourse.shops.flat_map(
+    shop => shop.occupancy.first.through(shop.occupancy.last)
+      .map(date => Shop { ..shop, occupancy: Period { first: date, last: date } })
+  )
+
+  expect settle(books) == before
 }
 
 test "a tenant's cap and exclusions don't affect the other statements" (seed: u32) {
