@@ -16,8 +16,9 @@ SPEC.md is a brief, so these were decided here. Each changes who pays.
    that feeds them, however small the difference is.
 6. **Whose are the standard hours after midnight, on the day that a unit changes hands?** They go
    with the day on which they began. If the concourse opens from 17:00 to 26:00, a tenant's last
-   night is its own until 26:00, and the night before it moved in is the last holder's, or vacant. A
-   minute that's in two days' standard hours goes with the later day.
+   night is its own until 26:00, and a night that began vacant stays vacant. Any of that night in
+   which the old tenant is closed goes to whoever holds the unit next, or is vacant. A minute that's
+   in two days' standard hours goes with the later day.
 
 ## Rules that must always hold
 1. The tenants' charges and the landlord's share add up to the expenses, to the yen.

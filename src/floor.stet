@@ -3,7 +3,7 @@
 
 import ./calendar { Span, any_has }
 import ./hours { Hours, minutes_in }
-import ./key { Branch, Key, Payer, Tally, Weight }
+import ./key { Branch, Key, Payer, Tally }
 import ./site { Pool, Room }
 
 // Weighs each shop by its area times the days that it was there.
@@ -21,46 +21,40 @@ fn days_held(room: Room, days: Span) -> Tally {
   tally
 }
 
-// Standard hours that run past midnight go with the day on which they began, so on the day that a
-// unit changes hands, its early minutes are still the last holder's.
 fn minutes_open(room: Room, days: Span, standard_hours: Hours) -> Tally {
   var tally = Tally {}
-  for day in days.from..days.to {
-    minutes = minutes_in(day)
-    today = standard_hours.openings(Span { from: day, to: day + 1 })
-    last_night = standard_hours.openings(Span { from: day - 1, to: day })
-    (holder, last_holder) = (room.holder(day), room.holder(day - 1))
-    open = counted_times(room, holder, minutes)
-    open_late = if last_holder == holder {
-      copy open
-    } else {
-      counted_times(room, last_holder, minutes)
-    }
+  for day in days.from..days.to { add_minutes(edit tally, room, day, standard_hours) }
+  tally
+}
 
-    tally.add(last_holder, minutes_in_both(minutes, last_night, open_late, except: today))
-    tally.add(holder, minutes_in_both(minutes, today, open, except: []))
+// Standard hours that run past midnight go with the day on which they began. So on the day that a
+// unit changes hands, its last holder comes first for those, and the new one has what's left.
+fn add_minutes(edit tally: Tally, room: Room, day: Int, standard_hours: Hours) {
+  minutes = minutes_in(day)
+  today = standard_hours.openings(Span { from: day, to: day + 1 })
+  last_night = standard_hours.openings(Span { from: day - 1, to: day })
+  (holder, last_holder) = (room.holder(day), room.holder(day - 1))
+  open = counted_times(room, holder, minutes)
+  open_late = if last_holder == holder {
+    copy open
+  } else {
+    counted_times(room, last_holder, minutes)
   }
 
-  tally
+  for piece in minutes.cut_by(today + last_night + open + open_late) {
+    at = piece.from
+    is_late = any_has(last_night, at) and not any_has(today, at)
+    if is_late and any_has(open_late, at) {
+      tally.add(last_holder, piece.size())
+    } else if (is_late or any_has(today, at)) and any_has(open, at) {
+      tally.add(holder, piece.size())
+    }
+  }
 }
 
 // A tenant counts while its shop is open, and a vacant unit counts all the time.
 fn counted_times(room: Room, holder: Payer, minutes: Span) -> List<Span> {
   if holder is :tenant(tenant) { room.openings_near(tenant, minutes) } else { [minutes] }
-}
-
-fn minutes_in_both(minutes: Span, standard: [Span], open: [Span], except: [Span]) -> Weight {
-  if standard.all(span => span.overlap(minutes) is none) { return 0 }
-
-  var total = 0
-  for piece in minutes.cut_by(standard + open + except) {
-    at = piece.from
-    if any_has(standard, at) and any_has(open, at) and not any_has(except, at) {
-      total += piece.size()
-    }
-  }
-
-  total
 }
 
 fn by_time(pools: [Pool], time_in: fn(Room) -> Tally) -> Key {

@@ -96,6 +96,15 @@ test "runs have to be given, in the expense's period and outside the standard ho
   ])) fails :run_in_standard_hours(_)
 }
 
+test "a run can't be in standard hours that began the day before" {
+  var books = ran(1, [Run { date: date("2026-04-01"), times: Times { from: 119, to: 180 } }])
+  books.concourse.standard_hours = daily(17, 26)
+  expect settle(books) fails :run_in_standard_hours(_)
+
+  books.expenses = ran(1, [run("2026-04-01", 2, 17)]).expenses
+  expect settle(books) succeeds
+}
+
 test "a run that's cut into many small pieces isn't lost to rounding" {
   // Ten shops close a minute apart, so each minute's one yen is shared in a different way.
   var books = ran(10, [Run { date: date("2026-04-10"), times: Times { from: 1200, to: 1210 } }])

@@ -99,6 +99,16 @@ test "the vacant night before a shop moves in doesn't fall on its neighbor" {
   expect charges(settlement) == [90_000, 35_000, 0] and settlement.landlord.vacant == 55_000
 }
 
+test "what's left of a night after a shop has gone is the next holder's" {
+  var books = two_nights()
+  books.concourse.shops[1].hours = daily(0, 24)
+  rest = cut_second_stay(edit books)
+  expect charges(settle(books)) == [90_000, 45_000, 0] and settle(books).landlord.vacant == 45_000
+
+  books.concourse.shops.push(Shop { ..rest, tenant: 3 })
+  expect charges(settle(books)) == [90_000, 45_000, 45_000]
+}
+
 test "a zone where nothing opened leaves its part of a plant to the landlord" {
   var books = three_shops([april_bill(1000, :hours(:plant(5)))])
   books.concourse.shops[2].hours = Hours {}

@@ -1,24 +1,35 @@
-// Compares the library with a slow model that goes a day or an hour at a time, and never rounds a
-// share. The model calls nothing of the library's.
+// Compares the library with a slow model that goes a day or a step of the clock at a time, and
+// never rounds a share. The model calls nothing of the library's.
 
+import random
 import time { Date }
 import ../concourse { settle }
-import ../src/books { Books, Concourse, Expense, Lease, Meter, Run, Scope, Shop, Unit }
+import ../src/books { AfterHours, Books, Concourse, Expense, Lease, Meter, Run, Scope, Shop, Unit }
 import ../src/calendar { Period }
-import ../src/hours { Hours }
+import ../src/hours { Times }
 import ../src/key { TenantId }
-import ./worlds { world }
+import ./clock { is_open, later, trading_date }
+import ./worlds { any_times, steps, world }
 
-// Whose fraction of a cost to find. None stands for the vacant units.
+// Who holds a unit. None stands for a vacancy.
 type Party = TenantId?
 
-fn dates(period: Period) -> List<Date> { period.first.through(period.last) }
+// Each party's part of a cost, a meter's use or a unit's time.
+type Parts = List<(Party, F64)>
 
-fn later(date: Date, days: Int) -> Date { date.plus_days(days) else panic("it's 2026") }
+fn part_of(parts: Parts, party: Party) -> F64 { total(parts.filter(part => part.0 == party)) }
 
-fn ratio(part: Int, whole: Int) -> F64 {
-  if whole == 0 { 0.0 } else { F64(part) / F64(whole) }
+fn total(parts: Parts) -> F64 { parts.sum(part => part.1) }
+
+fn times(parts: Parts, factor: F64) -> Parts {
+  parts.map(((party, size)) => (party, size * factor))
 }
+
+fn scaled_to(parts: Parts, whole: F64) -> Parts {
+  if total(parts) == 0.0 { [] } else { times(parts, whole / total(parts)) }
+}
+
+fn dates(period: Period) -> List<Date> { period.first.through(period.last) }
 
 fn shop_in(site: Concourse, unit: Unit, date: Date) -> read Shop? {
   site.shops.first_where(
@@ -28,32 +39,13 @@ fn shop_in(site: Concourse, unit: Unit, date: Date) -> read Shop? {
 
 fn holder(site: Concourse, unit: Unit, date: Date) -> Party { shop_in(site, unit, date)?.tenant }
 
-// The hour may be past 24.
-fn says_open(hours: Hours, date: Date, hour: Int) -> Bool {
-  if hours.special_days.first_where(special => special.date == date) is some(special) {
-    return special.times.any(times => times.from <= hour * 60 < times.to)
-  }
-
-  hours.weekly.any(
-    each => each.weekday == date.weekday() and each.times.from <= hour * 60 < each.times.to
-  )
-}
-
-fn is_open(shop: Shop, date: Date, hour: Int) -> Bool {
-  [-1, 0, 1].any(days => {
-    began = later(date, days)
-    shop.occupancy.first <= began <= shop.occupancy.last
-      and says_open(shop.hours, began, hour - 24 * days)
-  })
-}
-
 fn zones(site: Concourse, scope: Scope) -> List<(Int, List<Unit>)> {
   match scope {
     :everywhere => [(1, site.units)]
     :zone(zone) => [(1, site.units.filter(unit => unit.zone == zone))]
-    :plant(id) => site.plants[Int(id)].zones.map(
-      served => (Int(served.weight), site.units.filter(unit => unit.zone == served.zone))
-    )
+    :plant(id) => site.plants
+      .filter(plant => plant.id == id)[0].zones
+      .map(served => (Int(served.weight), site.units.filter(unit => unit.zone == served.zone)))
   }
 }
 
@@ -61,112 +53,100 @@ fn by_floor(
   site: Concourse,
   scope: Scope,
   period: Period,
-  party: Party,
-  counted: fn(Unit, Date) -> List<Party>,
-) -> F64 {
+  counted: fn(Unit, Date) -> Parts,
+) -> Parts {
   served = zones(site, scope)
-  var fraction = 0.0
+  var fractions: Parts = []
   for (weight, units) in served {
-    var own = 0, all = 0
+    var in_zone: Parts = []
     for unit in units {
-      for date in dates(period) {
-        for each in counted(unit, date) {
-          all += unit.area
-          if each == party { own += unit.area }
-        }
-      }
+      for date in dates(period) { in_zone += times(counted(unit, date), F64(unit.area)) }
     }
 
-    fraction += ratio(weight, served.sum(zone => zone.0)) * ratio(own, all)
+    fractions += scaled_to(in_zone, F64(weight) / F64(served.sum(zone => zone.0)))
   }
 
-  fraction
+  fractions
 }
 
-fn by_area(site: Concourse, scope: Scope, period: Period, party: Party) -> F64 {
-  by_floor(site, scope, period, party, (unit, date) => [holder(site, unit, date)])
+fn by_area(site: Concourse, scope: Scope, period: Period) -> Parts {
+  by_floor(site, scope, period, (unit, date) => [(holder(site, unit, date), 1.0)])
 }
 
-// Returns the day whose standard hours include this hour. They may have begun the evening before.
-fn trading_date(site: Concourse, date: Date, hour: Int) -> Date? {
-  if says_open(site.standard_hours, date, hour) { return date }
-  eve = later(date, -1)
-  if says_open(site.standard_hours, eve, hour + 24) { eve } else { none }
+fn open_tenants(site: Concourse, unit: Unit, date: Date, minute: Int) -> Set<TenantId> {
+  open = site.shops.filter(shop => shop.unit == unit.id and is_open(shop, date, minute))
+  Set.of(open.map(shop => shop.tenant))
 }
 
-// Returns whom each of a day's hours counts for, and leaves out those that count for nobody.
-fn hours_counted(site: Concourse, unit: Unit, date: Date) -> List<Party> {
-  var parties = List<Party>()
-  for hour in 0..24 {
-    began = trading_date(site, date, hour) else continue
-    party = holder(site, unit, began)
-    is_trading = site.shops.any(
-      shop => shop.unit == unit.id and party == shop.tenant and is_open(shop, date, hour)
-    )
-    if party is none or is_trading { parties.push(party) }
+fn minutes_counted(site: Concourse, unit: Unit, date: Date) -> Parts {
+  var minutes: Parts = []
+  for (minute, length) in steps(Times { from: 0, to: 1440 }) {
+    began = trading_date(site, date, minute) else continue
+    open = open_tenants(site, unit, date, minute)
+    for party in [holder(site, unit, began), holder(site, unit, date)] {
+      if party is some(tenant) and not open.has(tenant) { continue }
+      minutes.push((party, F64(length)))
+      break
+    }
   }
 
-  parties
+  minutes
 }
 
-fn used(meter: Meter, date: Date) -> Int {
-  meter.readings[date.day].count - meter.readings[date.day - 1].count
+fn used(meter: Meter, date: Date) -> Int { count_on(meter, later(date, 1)) - count_on(meter, date) }
+
+fn count_on(meter: Meter, date: Date) -> Int {
+  meter.readings.filter(reading => reading.date == date)[0].count
 }
 
-// Returns how much of what passed through a meter is the party's.
-fn use_below(site: Concourse, meter: Meter, period: Period, party: Party) -> F64 {
+// Returns whose use it was that passed through a meter.
+fn use_below(site: Concourse, meter: Meter, period: Period) -> Parts {
   submeters = site.meters.filter(each => each.parent == meter.id)
-  var total = 0.0
+  var use: Parts = []
   for date in dates(period) {
     net = F64(used(meter, date) - submeters.sum(each => used(each, date)))
-    total += match meter.supplies {
-      :unit(id) => if holder(site, site.units[Int(id)], date) == party { net } else { 0.0 }
-      :common(scope) => net * by_area(site, scope, period, party)
+    match meter.supplies {
+      :unit(id) => use.push((holder(site, site.units.filter(unit => unit.id == id)[0], date), net))
+      :common(scope) => use += times(by_area(site, scope, period), net)
     }
   }
 
-  for each in submeters { total += use_below(site, each, period, party) }
-  total
+  for each in submeters { use += use_below(site, each, period) }
+  use
 }
 
-fn after_hours(site: Concourse, scope: Scope, runs: [Run], party: Party) -> F64 {
-  var hours_paid = 0.0, hours_run = 0
+fn after_hours(site: Concourse, scope: Scope, runs: [Run]) -> Parts {
+  var minutes_paid: Parts = []
   for run in runs {
-    for hour in run.times.from / 60..run.times.to / 60 {
-      hours_run += 1
-      var paid = 0.0, open_weight = 0
+    for (minute, length) in steps(run.times) {
+      var open: Parts = []
       for (weight, units) in zones(site, scope) {
-        var own = 0, all = 0
+        var in_zone: Parts = []
         for unit in units {
-          open = site.shops.filter(shop => shop.unit == unit.id and is_open(shop, run.date, hour))
-          for tenant in Set.of(open.map(shop => shop.tenant)) {
-            all += unit.area
-            if party == tenant { own += unit.area }
+          for tenant in open_tenants(site, unit, run.date, minute) {
+            in_zone.push((tenant, F64(unit.area)))
           }
         }
 
-        if all > 0 { open_weight += weight }
-        paid += F64(weight) * ratio(own, all)
+        open += scaled_to(in_zone, F64(weight))
       }
 
-      hours_paid += paid * ratio(1, open_weight)
+      minutes_paid += scaled_to(open, F64(length))
     }
   }
 
-  hours_paid / F64(hours_run)
+  times(minutes_paid, 1.0 / F64(runs.sum(run => run.times.to - run.times.from)))
 }
 
-fn fraction_of(site: Concourse, expense: Expense, party: Party) -> F64 {
+fn fractions_of(site: Concourse, expense: Expense) -> Parts {
+  period = expense.period
   match expense.basis {
-    :area(scope) => by_area(site, scope, expense.period, party)
+    :area(scope) => by_area(site, scope, period)
     :hours(scope) =>
-      by_floor(site, scope, expense.period, party, (unit, date) => hours_counted(site, unit, date))
-    :after_hours(log) => after_hours(site, log.scope, log.runs, party)
-    :meter(id) => {
-      meter = site.meters[Int(id)]
-      use_below(site, meter, expense.period, party)
-        * ratio(1, dates(expense.period).sum(date => used(meter, date)))
-    }
+      by_floor(site, scope, period, (unit, date) => minutes_counted(site, unit, date))
+    :after_hours(log) => after_hours(site, log.scope, log.runs)
+    :meter(id) =>
+      scaled_to(use_below(site, site.meters.filter(meter => meter.id == id)[0], period), 1.0)
   }
 }
 
@@ -181,13 +161,29 @@ test "each share is the model's, rounded toward zero" (seed: u32) {
   books = world(seed)
   settlement = settle(books)
   for at, expense in books.expenses {
+    exact = times(fractions_of(books.concourse, expense), F64(expense.yen))
     landlord = settlement.landlord.lines[at]
-    expect is_near(landlord.vacant, F64(expense.yen) * fraction_of(books.concourse, expense, none))
+    expect landlord.expense == expense.id
+    expect is_near(landlord.vacant, part_of(exact, none))
+    expect is_near(landlord.unused, F64(expense.yen) - total(exact))
     expect landlord.rounding.abs() <= books.leases.size + 2
     for statement in settlement.statements {
-      exact = F64(expense.yen) * fraction_of(books.concourse, expense, statement.tenant)
-      expect is_near(statement.lines[at].share, exact)
+      expect is_near(statement.lines[at].share, part_of(exact, statement.tenant))
     }
+  }
+}
+
+test "a run is refused just if one of its minutes is in the standard hours" (seed: u32) {
+  var books = world(seed), rng = random.new(seed)
+  run = Run { date: books.expenses[0].period.first, times: any_times(edit rng) }
+  books.expenses.truncate(1)
+  books.expenses[0].basis = :after_hours(AfterHours { scope: :everywhere, runs: [run] })
+
+  site = books.concourse
+  if steps(run.times).any(((minute, _)) => trading_date(site, run.date, minute) is not none) {
+    expect settle(books) fails :run_in_standard_hours(_)
+  } else {
+    expect settle(books) succeeds
   }
 }
 
@@ -205,12 +201,11 @@ fn charge_for(books: Books, lease: Lease, shares: [Int]) -> Int {
   }
 
   cap = lease.cap else return uncapped
-  days = Set.of(
-    books.concourse.shops
-      .filter(shop => shop.tenant == lease.tenant)
-      .flat_map(shop => dates(shop.occupancy))
-  )
-  uncapped + min(capped, if cap.is_prorated { cap.yen * days.size / 365 } else { cap.yen })
+  first_day = books.first_month.first_day()
+  year = first_day.through(later(Date { ..first_day, year: first_day.year + 1 }, -1))
+  own = books.concourse.shops.filter(shop => shop.tenant == lease.tenant)
+  held = year.count(date => own.any(shop => shop.occupancy.first <= date <= shop.occupancy.last))
+  uncapped + min(capped, if cap.is_prorated { cap.yen * held / year.size } else { cap.yen })
 }
 
 test "each balance is the model's" (seed: u32) {

@@ -78,7 +78,8 @@ test "the order of the concourse's records doesn't matter" (seed: u32) {
   books.concourse.units.reverse()
   books.concourse.shops.reverse()
   books.concourse.meters.reverse()
-  books.concourse.plants[0].zones.reverse()
+  books.concourse.plants.reverse()
+  for edit plant in books.concourse.plants { plant.zones.reverse() }
   for edit meter in books.concourse.meters { meter.readings.reverse() }
   expect settle(books) == before
 }
@@ -87,7 +88,7 @@ test "crediting every expense leaves nothing to pay" (seed: u32) {
   var books = world(seed)
   books.expenses += books.expenses.map(each => Expense {
     ..each,
-    id: ExpenseId(Int(each.id) + 100),
+    id: ExpenseId(Int(each.id) + 1000),
     yen: -each.yen,
   })
 

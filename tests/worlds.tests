@@ -1,104 +1,149 @@
-// Makes valid books from a seed. Everything happens in two weeks and on the hour, so that things
-// often coincide, and so that the model can go through them an hour at a time.
+// Makes valid books from a seed. The expenses all fall in one fortnight, and times are within a
+// minute of the hour, so that things often coincide or only just miss each other.
 
 import random { Rng }
 import time { Date, YearMonth }
 import ../src/books {
   AfterHours, Basis, Books, Cap, Category, Concourse, Exclusion, Expense, ExpenseId, Lease, Meter,
-  MeterId, Plant, Reading, Run, Scope, ServedZone, Shop, Supply, Unit, UnitId, ZoneId,
+  MeterId, Plant, PlantId, Reading, Run, Scope, ServedZone, Shop, Supply, Unit, UnitId, ZoneId,
 }
 import ../src/calendar { Period }
-import ../src/hours { Hours, Opening, SpecialDay }
+import ../src/hours { Hours, Opening, SpecialDay, Times }
 import ../src/key { TenantId }
-import ./sample { daily, times }
+import ./clock { later, trading_date }
+import ./sample { daily }
 
 const day_count = 14
 const tenant_count = 4
 const unit_count = 5
+const plant_count = 2
 const meter_count = 5
 
-fn day(number: Int) -> Date { Date { year: 2026, month: 4, day: number + 1 } }
+// No record's id is its position, and they aren't listed in order.
+fn id_at(position: Int) -> Int { (position * 5 + 3) % 7 * 10 - 20 }
 
 pub fn world(seed: u32) -> Books {
   var rng = random.new(seed)
+  first_month = YearMonth { year: [1969, 2026, 2027, 2099][rng.below(4)], month: 1 + rng.below(12) }
+  start = fortnight_in(edit rng, first_month)
   units = List.filled_by(unit_count, i => Unit {
-    id: UnitId(i),
+    id: UnitId(id_at(i)),
     zone: ZoneId(i % 3),
     area: u32(1 + rng.below(9000)),
   })
 
-  zones =
-    List.filled_by(1 + rng.below(3), i => ServedZone { zone: ZoneId(i), weight: 1 + rng.below(9) })
-  var standard_hours = daily(10, 20)
-  standard_hours.special_days = [
-    SpecialDay { date: day(3), times: [] },
-    SpecialDay { date: day(8), times: [times(10, 13), times(15, 19)] },
-  ]
+  concourse = Concourse {
+    units,
+    shops: units.flat_map(unit => shops_in(edit rng, start, unit.id)),
+    plants: List.filled_by(plant_count, i => plant(edit rng, PlantId(id_at(i)))),
+    meters: meters(edit rng, start),
+    standard_hours: standard_hours(edit rng, start),
+  }
 
   Books {
-    first_month: YearMonth { year: 2026, month: 4 },
-    concourse: Concourse {
-      units,
-      shops: units.flat_map(unit => shops_in(edit rng, unit.id)),
-      plants: [Plant { id: 0, zones }],
-      meters: meters(edit rng),
-      standard_hours,
-    },
-    leases: List.filled_by(tenant_count, i => lease(edit rng, TenantId(i))),
-    expenses: List.filled_by(6, i => expense(edit rng, ExpenseId(i))),
+    first_month,
+    concourse,
+    leases: List.filled_by(tenant_count, i => lease(edit rng, TenantId(id_at(i)))),
+    expenses: List.filled_by(6, i => expense(edit rng, start, concourse, ExpenseId(id_at(i)))),
   }
 }
 
-fn period_from(edit rng: Rng, first: Int) -> Period {
-  Period { first: day(first), last: day(first + rng.below(day_count - first)) }
+// Returns its first day. It's often at one end of the year.
+fn fortnight_in(edit rng: Rng, first_month: YearMonth) -> Date {
+  next_year = YearMonth { ..first_month, year: first_month.year + 1 }
+  match rng.below(4) {
+    0 => first_month.first_day()
+    1 => later(next_year.first_day(), -day_count)
+    else => later(first_month.first_day(), rng.below(365 - day_count))
+  }
 }
 
-fn shops_in(edit rng: Rng, unit: UnitId) -> List<Shop> {
+fn plant(edit rng: Rng, id: PlantId) -> Plant {
+  first = rng.below(3)
+  zones = List.filled_by(1 + rng.below(3), i => ServedZone {
+    zone: ZoneId((first + i) % 3),
+    weight: 1 + rng.below(9),
+  })
+
+  Plant { id, zones }
+}
+
+// The first and last stays often reach far beyond the fortnight, and so outside the year.
+fn shops_in(edit rng: Rng, start: Date, unit: UnitId) -> List<Shop> {
   var shops = List<Shop>(), next = 0
   while next < day_count {
-    occupancy = period_from(edit rng, next)
-    next = occupancy.last.day
+    end = next + rng.below(day_count - next)
+    occupancy = Period {
+      first: later(start, if next == 0 { -overhang(edit rng) } else { next }),
+      last: later(start, if end == day_count - 1 { end + overhang(edit rng) } else { end }),
+    }
+
+    next = end + 1
     if rng.below(4) == 0 { continue }
-    shops.push(Shop {
-      tenant: TenantId(rng.below(tenant_count)),
-      unit,
-      occupancy,
-      hours: hours(edit rng),
-    })
+    tenant = TenantId(id_at(rng.below(tenant_count)))
+    shops.push(Shop { tenant, unit, occupancy, hours: hours(edit rng, start) })
   }
 
   shops
 }
 
-fn hours(edit rng: Rng) -> Hours {
-  weekly = List.filled_by(rng.below(10), _ => {
-    from = rng.below(28)
-    Opening { weekday: 1 + rng.below(7), times: times(from, from + 1 + rng.below(20)) }
+fn overhang(edit rng: Rng) -> Int { [0, 1, rng.below(500)][rng.below(3)] }
+
+fn near_the_hour(edit rng: Rng, hour: Int) -> Int {
+  (hour * 60 + [-1, 0, 0, 1][rng.below(4)]).clamp(0, 48 * 60)
+}
+
+pub fn any_times(edit rng: Rng) -> Times {
+  from = rng.below(28)
+  to = from + 1 + rng.below(21)
+  Times { from: near_the_hour(edit rng, from), to: near_the_hour(edit rng, to) }
+}
+
+fn hours(edit rng: Rng, start: Date) -> Hours {
+  weekly = List.filled_by(rng.below(10), _ => Opening {
+    weekday: 1 + rng.below(7),
+    times: any_times(edit rng),
   })
 
   special = SpecialDay {
-    date: day(rng.below(day_count)),
-    times: List.filled(rng.below(2), times(8, 27)),
+    date: later(start, rng.below(day_count + 2) - 1),
+    times: List.filled_by(rng.below(3), _ => any_times(edit rng)),
   }
 
   Hours { weekly, special_days: [special] }
+}
+
+fn standard_hours(edit rng: Rng, start: Date) -> Hours {
+  irregular = hours(edit rng, start)
+  match rng.below(6) {
+    0 => Hours { ..irregular, weekly: daily(10, 20).weekly }
+    1 | 2 => Hours { ..irregular, weekly: daily(17, 26).weekly }
+    3 => Hours { ..irregular, weekly: daily(0, 24).weekly }
+    else => irregular
+  }
 }
 
 fn scope(edit rng: Rng) -> Scope {
   match rng.below(3) {
     0 => :everywhere
     1 => :zone(ZoneId(rng.below(3)))
-    else => :plant(0)
+    else => :plant(PlantId(id_at(rng.below(plant_count))))
   }
 }
 
 // Each meter's parent comes before it, and they're all read every day.
-fn meters(edit rng: Rng) -> List<Meter> {
+fn meters(edit rng: Rng, start: Date) -> List<Meter> {
+  parents = List.filled_by(meter_count, i => if i == 0 or rng.below(6) == 0 {
+    none
+  } else {
+    some(rng.below(i))
+  })
+
   var all = List.filled_by(meter_count, i => Meter {
-    id: MeterId(i),
-    parent: if i == 0 { none } else { MeterId(rng.below(i)) },
+    id: MeterId(id_at(i)),
+    parent: parents[i].map(parent => MeterId(id_at(parent))),
     supplies: if rng.below(2) == 0 {
-      Supply.unit(UnitId(rng.below(unit_count)))
+      Supply.unit(UnitId(id_at(rng.below(unit_count))))
     } else {
       Supply.common(scope(edit rng))
     },
@@ -107,13 +152,16 @@ fn meters(edit rng: Rng) -> List<Meter> {
 
   var counts = List.filled_by(meter_count, _ => rng.below(1000))
   for number in 0..=day_count {
-    for i, count in counts { all[i].readings.push(Reading { date: day(number), count }) }
-    for source in all {
+    for i, count in counts {
+      all[i].readings.push(Reading { date: later(start, number), count })
+    }
+
+    for source in 0..meter_count {
       used = rng.below(3) * rng.below(50)
-      var through: MeterId? = source.id
-      while through is some(id) {
-        counts[Int(id)] += used
-        through = all[Int(id)].parent
+      var through: Int? = source
+      while through is some(i) {
+        counts[i] += used
+        through = parents[i]
       }
     }
   }
@@ -141,13 +189,16 @@ fn lease(edit rng: Rng, tenant: TenantId) -> Lease {
   }
 }
 
-fn expense(edit rng: Rng, id: ExpenseId) -> Expense {
-  period = period_from(edit rng, rng.below(day_count))
+fn expense(edit rng: Rng, start: Date, site: Concourse, id: ExpenseId) -> Expense {
+  first = rng.below(day_count)
+  last = first + rng.below(day_count - first)
+  period = Period { first: later(start, first), last: later(start, last) }
+  runs = runs_in(edit rng, period, site)
   basis: Basis = match rng.below(4) {
     0 => :area(scope(edit rng))
-    1 => :hours(scope(edit rng))
-    2 => :meter(MeterId(rng.below(meter_count)))
-    else => :after_hours(AfterHours { scope: scope(edit rng), runs: runs(edit rng, period) })
+    1 => :meter(MeterId(id_at(rng.below(meter_count))))
+    2 if not runs.is_empty() => :after_hours(AfterHours { scope: scope(edit rng), runs })
+    else => :hours(scope(edit rng))
   }
 
   Expense {
@@ -159,10 +210,31 @@ fn expense(edit rng: Rng, id: ExpenseId) -> Expense {
   }
 }
 
-fn runs(edit rng: Rng, period: Period) -> List<Run> {
+// Each run is cut short where the standard hours begin.
+fn runs_in(edit rng: Rng, period: Period, site: Concourse) -> List<Run> {
   dates = period.first.through(period.last)
-  List.filled_by(1 + rng.below(4), _ => {
-    from = 20 + rng.below(10)
-    Run { date: dates[rng.below(dates.size)], times: times(from, from + 1 + rng.below(34 - from)) }
-  })
+  var runs = List<Run>()
+  for _ in 0..1 + rng.below(6) {
+    (date, times) = (dates[rng.below(dates.size)], any_times(edit rng))
+    (from, _) = steps(times).first_where(((minute, _)) => trading_date(site, date, minute) is none)
+      else continue
+    rest = steps(Times { from, to: times.to })
+    clash = rest.first_where(((minute, _)) => trading_date(site, date, minute) is not none)
+    runs.push(Run { date, times: Times { from, to: clash.map(step => step.0) else times.to } })
+  }
+
+  runs
+}
+
+// Cuts some times into steps in which nothing opens or closes, and returns each one's first minute
+// and its length.
+pub fn steps(times: Times) -> List<(Int, Int)> {
+  var all = List<(Int, Int)>(), minute = Int(times.from)
+  while minute < times.to {
+    length = if minute % 60 == 1 { 58 } else { 1 }
+    all.push((minute, length))
+    minute += length
+  }
+
+  all
 }
