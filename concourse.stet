@@ -40,10 +40,33 @@ export fn settle(books: Books) -> Settlement fails Problem {
 
   // Each lease has a statement, which keeps to its exclusions and its cap.
   claim if succeeds {
-    result.statements.size == books.leases.size and every position, statement in result.statements {
-      is_by_the_lease(statement, books.leases[position], books.expenses)
+    calendar.year_from(books.first_month) is some(year)
+      and result.statements.size == books.leases.size
+      and every position, statement in result.statements {
+        is_by_the_lease(
+          statement,
+          books.leases[position],
+          books.expenses,
+          books.concourse.shops,
+          year,
+        )
+      }
+  }
+
+  // The landlord has a line for each expense, with all of it that's in no tenant's share.
+  claim if succeeds {
+    result.landlord.lines.size == books.expenses.size and every at, line in result.landlord.lines {
+      line.expense == books.expenses[at].id
+        and result.statements.sum(statement => statement.share_of(at))
+            + line.vacant
+            + line.unused
+            + line.rounding
+          == books.expenses[at].yen
     }
   }
+
+  // The landlord's totals are those of its lines and of the statements.
+  claim if succeeds { result.landlord.totals(result.statements) }
 
   // A tenant has a share of an after-hours expense only if it had a shop open while the plant ran.
   claim if succeeds {
@@ -72,12 +95,31 @@ export fn settle(books: Books) -> Settlement fails Problem {
   )
   landlord = absorbed(books.expenses, shares, statements)
 
+  prove every at, each in shares {
+    statements.sum(statement => statement.share_of(at)) == each.tenants.sum()
+  }
+
   proof columns_add_up(shares, statements, books.expenses)
   Settlement { statements, landlord }
 }
 
-spec fn is_by_the_lease(statement: Statement, lease: Lease, expenses: [Expense]) -> Bool {
-  statement.obeys(lease)
+spec fn Absorbed.totals(self, statements: [Statement]) -> Bool {
+  @vacant == @lines.sum(line => line.vacant)
+    and @unused == @lines.sum(line => line.unused)
+    and @rounding == @lines.sum(line => line.rounding)
+    and @excluded == statements.sum(statement => statement.excluded)
+    and @over_cap == statements.sum(statement => statement.over_cap)
+    and @total == @vacant + @unused + @rounding + @excluded + @over_cap
+}
+
+spec fn is_by_the_lease(
+  statement: Statement,
+  lease: Lease,
+  expenses: [Expense],
+  shops: [Shop],
+  year: Span,
+) -> Bool {
+  statement.obeys(lease, shops, year)
     and statement.lines.size == expenses.size
     and every at, line in statement.lines { line.obeys(lease, expenses[at]) }
 }
@@ -128,7 +170,7 @@ fn statement_for(
   claim result.charge + result.excluded + result.over_cap == shares.sum(each => each.of(position))
   claim result.lines.size == shares.size
     and every at, line in result.lines { line.share == shares[at].of(position) }
-  claim if shares.size == expenses.size { is_by_the_lease(result, lease, expenses) }
+  claim if shares.size == expenses.size { is_by_the_lease(result, lease, expenses, shops, year) }
 
   var lines = List<Line>()
   for at, each in shares {
@@ -142,6 +184,12 @@ fn absorbed(expenses: [Expense], shares: [Shares], statements: [Statement]) -> A
   claim result.total
     == shares.sum(each => each.vacant + each.unused + each.rounding)
       + statements.sum(statement => statement.excluded + statement.over_cap)
+
+  claim result.totals(statements)
+  claim result.lines.size == shares.size and every at, line in result.lines {
+    line.expense == expenses[at].id
+      and line.vacant + line.unused + line.rounding == shares[at].total() - shares[at].tenants.sum()
+  }
 
   lines = List.filled_by(shares.size, at => AbsorbedLine {
     expense: expenses[at].id,

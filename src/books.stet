@@ -102,6 +102,10 @@ pub data Shop {
   hours: Hours = Hours {},
 }
 
+pub spec fn Shop.was_there(self, day: Int) -> Bool {
+  @occupancy.first.day_number() <= day <= @occupancy.last.day_number()
+}
+
 pub spec fn Shop.was_open(self, minute: Int) -> Bool {
   any day in @occupancy.first.day_number()..=@occupancy.last.day_number() {
     @hours.includes(day, minute)

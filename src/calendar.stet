@@ -15,6 +15,11 @@ pub fn Period.days(self) -> Span {
 
 // Returns the days of the twelve months that begin with this one.
 pub fn year_from(month: YearMonth) -> Span? {
+  claim if result is some(year) {
+    year.from == Date { year: month.year, month: month.month, day: 1 }.day_number()
+      and year.to == Date { year: month.year + 1, month: month.month, day: 1 }.day_number()
+  }
+
   next_year = try month.plus_months(12)
   Span { from: month.first_day().day_number(), to: next_year.first_day().day_number() }
 }

@@ -23,6 +23,8 @@ pub data Statement {
   balance: Int,
 }
 
+pub spec fn Statement.share_of(self, expense: Int) -> Int { @lines.get(expense)?.share else 0 }
+
 // The line is for this expense, and leaves no more to pay than any exclusion allows.
 pub spec fn Line.obeys(self, lease: Lease, expense: Expense) -> Bool {
   payable = @share - @excluded
@@ -37,11 +39,14 @@ pub spec fn Line.obeys(self, lease: Lease, expense: Expense) -> Bool {
 }
 
 // The tenant pays what's left of its lines, up to its cap, and is credited with its advances.
-pub spec fn Statement.obeys(self, lease: Lease) -> Bool {
+pub spec fn Statement.obeys(self, lease: Lease, shops: [Shop], year: Span) -> Bool {
   payable = @lines.sum(line => line.share - line.excluded)
   @tenant == lease.tenant
+    and @share == @lines.sum(line => line.share)
+    and @excluded == @lines.sum(line => line.excluded)
+    and @over_cap == payable - @charge
+    and @advances == lease.advances
     and @balance == @charge - lease.advances
-    and @charge <= payable
     and if lease.cap is some(cap) {
       on_top = @lines.sum(line => if cap.outside.has(line.category) {
         line.share - line.excluded
@@ -49,10 +54,29 @@ pub spec fn Statement.obeys(self, lease: Lease) -> Bool {
         0
       })
 
-      @charge <= cap.yen + on_top and (cap.is_prorated or @charge == min(payable, cap.yen + on_top))
+      @charge == min(payable, cap_for(cap, lease.tenant, shops, year) + on_top)
     } else {
       @charge == payable
     }
+}
+
+// A prorated cap shrinks to the days of the year on which the tenant had any shop.
+pub spec fn cap_for(cap: Cap, tenant: TenantId, shops: [Shop], year: Span) -> Int {
+  if not cap.is_prorated or year.to <= year.from { return cap.yen }
+  days = range_list(year.from, year.to)
+  cap.yen * days.count(day => had_a_shop(tenant, shops, day)) / days.size
+}
+
+pub spec fn had_a_shop(tenant: TenantId, shops: [Shop], day: Int) -> Bool {
+  any shop in shops { shop.tenant == tenant and shop.was_there(day) }
+}
+
+// Prorating never raises a cap, and takes nothing off for a tenant that was there all year.
+pub proof fn a_whole_year_has_the_whole_cap(cap: Cap, tenant: TenantId, shops: [Shop], year: Span) {
+  claim 0 <= cap_for(cap, tenant, shops, year) <= cap.yen
+  claim if every day in year.from..year.to { had_a_shop(tenant, shops, day) } {
+    cap_for(cap, tenant, shops, year) == cap.yen
+  }
 }
 
 pub fn Line.new(lease: Lease, expense: Expense, share: Int) -> Line {
@@ -67,7 +91,7 @@ pub fn Line.new(lease: Lease, expense: Expense, share: Int) -> Line {
 }
 
 pub fn Statement.new(lease: Lease, take lines: List<Line>, shops: [Shop], year: Span) -> Statement {
-  claim result.lines == lines and result.obeys(lease)
+  claim result.lines == lines and result.obeys(lease, shops, year)
   claim result.charge + result.excluded + result.over_cap == lines.sum(line => line.share)
 
   share = lines.sum(line => line.share)
@@ -97,13 +121,16 @@ fn capped_total(cap: Cap, lines: [Line]) -> Int {
 }
 
 fn limit_of(cap: Cap, tenant: TenantId, shops: [Shop], year: Span) -> Int {
-  claim result <= cap.yen and (cap.is_prorated or result == cap.yen)
+  claim result == cap_for(cap, tenant, shops, year)
 
   if not cap.is_prorated { return cap.yen }
 
   stays = shops.filter(shop => shop.tenant == tenant).map(shop => shop.occupancy.days())
   var days_held = 0
   for day in year.from..year.to {
+    invariant days_held == range_list(year.from, day).count(each => had_a_shop(tenant, shops, each))
+
+    prove any_has(stays, day) == had_a_shop(tenant, shops, day)
     if any_has(stays, day) { days_held += 1 }
   }
 
