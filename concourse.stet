@@ -2,6 +2,7 @@
 
 import ./src/books { Books, Expense, ExpenseId, Lease, Problem, Shop, first_repeat, max_yen }
 import ./src/calendar { Span }
+import ./src/fair
 import ./src/sharing { Shares }
 import ./src/statement { Line, Statement }
 
@@ -37,6 +38,9 @@ export fn settle(books: Books) -> Settlement fails Problem {
     result.statements.sum(statement => statement.charge) + result.landlord.total
       == books.expenses.sum(expense => expense.yen)
   }
+
+  // Books in which a unit has two tenants on one day are refused.
+  claim if succeeds { fair.is_let_once(books.concourse.shops) }
 
   // Each lease has a statement, which keeps to its exclusions and its cap.
   claim if succeeds {

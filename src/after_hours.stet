@@ -72,7 +72,7 @@ fn zone_near(pool: Pool, minutes: Span) -> Zone {
   var traders = List<Trader>()
   for room in pool.rooms {
     for shop in room.shops {
-      traders.push(Trader { shop, area: room.area, openings: shop.openings_near(minutes) })
+      traders.push(Trader { shop, area: room.unit.area, openings: shop.openings_near(minutes) })
     }
   }
 

@@ -61,7 +61,7 @@ fn by_time(pools: [Pool], time_in: fn(Room) -> Tally) -> Key {
   var zones = List<Branch>()
   for pool in pools {
     var shops = List<Branch>()
-    for room in pool.rooms { shops.append(time_in(room).branches(room.area)) }
+    for room in pool.rooms { shops.append(time_in(room).branches(room.unit.area)) }
     zones.push(Branch { weight: pool.weight, key: :split(shops) })
   }
 

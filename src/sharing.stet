@@ -3,6 +3,7 @@
 import ./after_hours
 import ./books { Concourse, Expense, ExpenseRun, Problem, Run, Shop }
 import ./calendar { Span }
+import ./fair
 import ./floor
 import ./hours { Hours, days_reaching }
 import ./key { Key, Portion, TenantId }
@@ -56,6 +57,8 @@ pub fn share_all(
     }
   }
 
+  claim if succeeds { fair.is_let_once(concourse.shops) }
+
   site = Site(concourse)
   meters = Meters(concourse.meters, site)
   expenses.map(expense => share(site, meters, year, tenants, expense))
@@ -69,7 +72,7 @@ fn share(site: Site, meters: Meters, year: Span, tenants: [TenantId], expense: E
 
   claim if succeeds {
     every position, tenant in tenants {
-      result.of(position) == 0 or may_charge(expense, tenant, site.shops())
+      result.of(position) == 0 or may_charge(expense, tenant, site.concourse.shops)
     }
   }
 
@@ -81,17 +84,17 @@ fn share(site: Site, meters: Meters, year: Span, tenants: [TenantId], expense: E
 fn key_for(site: Site, meters: Meters, expense: Expense) -> Key fails Problem {
   claim if succeeds {
     every tenant: TenantId {
-      if result.names(tenant) { may_charge(expense, tenant, site.shops()) }
+      if result.names(tenant) { may_charge(expense, tenant, site.concourse.shops) }
     }
   }
 
   days = expense.period.days()
   match expense.basis {
     :area(scope) => floor.by_area(site.pools(scope), days)
-    :hours(scope) => floor.by_hours(site.pools(scope), days, site.standard_hours)
+    :hours(scope) => floor.by_hours(site.pools(scope), days, site.concourse.standard_hours)
     :meter(id) => meters.by_use(id, site, days)
     :after_hours(log) => {
-      check_runs(expense, log.runs, site.standard_hours)
+      check_runs(expense, log.runs, site.concourse.standard_hours)
       after_hours.by_open_shops(site.pools(log.scope), log.runs)
     }
   }

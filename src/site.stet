@@ -2,16 +2,25 @@
 // the leases, so their terms can't affect how a cost is shared.
 
 import ./books {
-  Area, Concourse, Plant, PlantId, Problem, Scope, Shop, UnitId, ZoneId, first_repeat,
+  Concourse, Plant, PlantId, Problem, Scope, Shop, Unit, UnitId, ZoneId, first_repeat,
 }
 import ./calendar { Span }
+import ./fair
 import ./hours { Hours }
 import ./key { Payer, TenantId, Weight }
 
-pub data Site { rooms: Map<UnitId, Room>, plants: Map<PlantId, Plant>, standard_hours: Hours }
+pub type Site {
+  pub readonly concourse: read Concourse,
+  rooms: Map<UnitId, Room>,
+  plants: Map<PlantId, Plant>,
+}
+  claim are_filed(@rooms, @concourse)
+  claim every id: PlantId {
+    @plants.get(id) == @concourse.plants.first_where(plant => plant.id == id)
+  }
 
 // A unit, with its shops in order of their dates.
-pub data Room { zone: ZoneId, area: Area, shops: List<Shop> }
+pub data Room { unit: Unit, shops: List<Shop> }
 
 // Units that share one part of a cost, such as a zone's part of a plant's.
 pub data Pool { weight: Weight, rooms: List<read Room> }
@@ -19,7 +28,24 @@ pub data Pool { weight: Weight, rooms: List<read Room> }
 // Some days in which a unit had one tenant, or none.
 pub data Spell { days: Span, payer: Payer }
 
-pub spec fn Site.shops(self) -> [Shop] { @rooms.values().flat_map(room => room.shops) }
+// It has all of its unit's shops, and no others.
+pub spec fn Room.is_in(self, shops: [Shop]) -> Bool {
+  every shop in @shops { shop.unit == @unit.id and shops.has(shop) }
+    and every shop in shops { shop.unit != @unit.id or @shops.has(shop) }
+}
+
+spec fn are_filed(rooms: Map<UnitId, Room>, concourse: Concourse) -> Bool {
+  is_permutation(rooms.values().map(room => room.unit), concourse.units)
+    and fair.is_let_once(concourse.shops)
+    and every id, room in rooms { room.unit.id == id and room.is_in(concourse.shops) }
+}
+
+// It has just the zone's units, each with all of its shops.
+pub spec fn Pool.is_for(self, zone: fair.Zone, shops: [Shop]) -> Bool {
+  @weight == zone.weight
+    and is_permutation(@rooms.map(room => room.unit), zone.units)
+    and every room in @rooms { room.is_in(shops) }
+}
 
 pub spec fn Pool.has_shop(self, shop: Shop) -> Bool {
   any room in @rooms { room.shops.has(shop) }
@@ -27,13 +53,17 @@ pub spec fn Pool.has_shop(self, shop: Shop) -> Bool {
 
 pub fn Site.new(concourse: Concourse) -> Site fails Problem {
   claim if succeeds {
-    every shop in result.shops() { concourse.shops.has(shop) }
+    identical(result.concourse, concourse) and fair.is_let_once(concourse.shops)
   }
 
   rooms = rooms_of(concourse)
   zones = Set.of(concourse.units.map(unit => unit.zone))
   var plants = Map<PlantId, Plant>()
-  for plant in concourse.plants {
+  for at, plant in concourse.plants {
+    invariant every id: PlantId {
+      plants.get(id) == concourse.plants[..at].first_where(each => each.id == id)
+    }
+
     if plants.has(plant.id) { fail :duplicate_plant(plant.id) }
     served = plant.zones.map(each => each.zone)
     if served.is_empty() or first_repeat(served) is not none { fail :bad_plant(plant.id) }
@@ -42,7 +72,7 @@ pub fn Site.new(concourse: Concourse) -> Site fails Problem {
   }
 
   if repeats_a_day(concourse.standard_hours) { fail :duplicate_standard_day }
-  Site { rooms, plants, standard_hours: concourse.standard_hours }
+  Site { concourse, rooms, plants }
 }
 
 fn repeats_a_day(hours: Hours) -> Bool {
@@ -50,23 +80,29 @@ fn repeats_a_day(hours: Hours) -> Bool {
 }
 
 fn rooms_of(concourse: Concourse) -> Map<UnitId, Room> fails Problem {
-  claim if succeeds {
-    every _, room in result {
-      every shop in room.shops { concourse.shops.has(shop) }
-    }
-  }
-
-  var rooms = Map<UnitId, Room>()
+  claim if succeeds { are_filed(result, concourse) }
 
   // They're sorted so that the order in which units are listed can't change any key.
-  for unit in concourse.units.sorted_by(unit => unit.id) {
+  units = concourse.units.sorted_by(unit => unit.id)
+  var rooms = Map<UnitId, Room>()
+  for at, unit in units {
+    invariant rooms.values().map(room => room.unit) == units[..at]
+    invariant every id, room in rooms { room.unit.id == id and room.shops.is_empty() }
+
     if rooms.has(unit.id) { fail :duplicate_unit(unit.id) }
-    rooms[unit.id] = Room { zone: unit.zone, area: unit.area, shops: [] }
+    rooms[unit.id] = Room { unit, shops: [] }
   }
 
-  for shop in concourse.shops.sorted_by(shop => shop.occupancy.first) {
+  shops = concourse.shops.sorted_by(shop => shop.occupancy.first)
+  for at, shop in shops {
+    invariant rooms.values().map(room => room.unit) == units
+    invariant every id, room in rooms { room.unit.id == id and room.is_in(shops[..at]) }
+    invariant every _, room in rooms { last_leaves_last(room.shops) }
+    invariant fair.is_let_once(shops[..at])
+
     edit room = rooms.get(shop.unit) else fail :unknown_unit(shop.unit)
-    if room.shops.last() is some(previous) and previous.occupancy.last >= shop.occupancy.first {
+    if room.shops.last() is some(previous)
+        and previous.occupancy.days().to > shop.occupancy.days().from {
       fail :let_twice(shop.unit)
     }
 
@@ -77,21 +113,35 @@ fn rooms_of(concourse: Concourse) -> Map<UnitId, Room> fails Problem {
   rooms
 }
 
+spec fn last_leaves_last(shops: [Shop]) -> Bool {
+  every shop in shops {
+    shop.occupancy.last.day_number() <= shops[shops.size - 1].occupancy.last.day_number()
+  }
+}
+
 pub fn Site.room(self, id: UnitId) -> read Room fails Problem {
+  claim if succeeds { result.unit.id == id and result.is_in(@concourse.shops) }
+
   @rooms.get(id) else fail :unknown_unit(id)
 }
 
 pub fn Site.pools(self, scope: Scope) -> List<Pool> fails Problem {
+  spec zones = fair.zones(@concourse, scope)
+  claim if succeeds {
+    result.size == zones.size
+      and every at, pool in result { pool.is_for(zones[at], @concourse.shops) }
+  }
+
   claim if succeeds {
     every pool in result {
       every shop: Shop {
-        if pool.has_shop(shop) { @shops().has(shop) }
+        if pool.has_shop(shop) { @concourse.shops.has(shop) }
       }
     }
   }
 
   match scope {
-    :everywhere => [Pool { weight: 1, rooms: @rooms_where(_ => true) }]
+    :everywhere => [Pool { weight: 1, rooms: @rooms_in(none) }]
     :zone(zone) => [@zone_pool(zone, 1)]
     :plant(id) => {
       plant = @plants.get(id) else fail :unknown_plant(id)
@@ -102,26 +152,35 @@ pub fn Site.pools(self, scope: Scope) -> List<Pool> fails Problem {
 
 fn Site.zone_pool(self, zone: ZoneId, weight: Weight) -> Pool fails Problem {
   claim if succeeds {
-    every shop: Shop {
-      if result.has_shop(shop) { @shops().has(shop) }
-    }
+    result.is_for(
+      fair.Zone { weight, units: @concourse.units.filter(unit => unit.zone == zone) },
+      @concourse.shops,
+    )
   }
 
-  rooms = @rooms_where(room => room.zone == zone)
+  rooms = @rooms_in(zone)
   if rooms.is_empty() { fail :unknown_zone(zone) }
   Pool { weight, rooms }
 }
 
-fn Site.rooms_where(self, is_wanted: fn(Room) -> Bool) -> List<read Room> {
-  claim every room in result {
-    every shop in room.shops { @shops().has(shop) }
-  }
+// With no zone, it returns them all.
+fn Site.rooms_in(self, zone: ZoneId?) -> List<read Room> {
+  claim is_permutation(
+    result.map(room => room.unit),
+    @concourse.units.filter(unit => zone is none or zone == unit.zone),
+  )
+  claim every room in result { room.is_in(@concourse.shops) }
 
   var rooms = List<read Room>()
+  spec units = @rooms.values().map(room => room.unit)
   for _, room in @rooms {
-    if is_wanted(room) { rooms.push(room) }
+    invariant rooms.map(each => each.unit)
+      == units[..units.size - _rest.size()].filter(unit => zone is none or zone == unit.zone)
+
+    if zone is none or zone == room.unit.zone { rooms.push(room) }
   }
 
+  proof permutation_filter(units, @concourse.units, unit => zone is none or zone == unit.zone)
   rooms
 }
 
