@@ -238,8 +238,16 @@ Problem is Shown {
   }
 }
 
+pub spec fn are_distinct<Id: Exact + Equal>(ids: [Id]) -> Bool {
+  every later in 0..ids.size {
+    every earlier in 0..later { ids[earlier] != ids[later] }
+  }
+}
+
 // Returns the first id that has come before.
 pub fn first_repeat<Id: Key + Plain>(ids: [Id]) -> Id? {
+  claim if result is none { are_distinct(ids) }
+
   var seen = Set<Id>()
   for id in ids {
     if seen.has(id) { return id }

@@ -18,13 +18,43 @@ pub data Portion { payer: Payer, amount: Int }
 // Adds up each payer's time in one unit, so that it has one branch however its records are cut.
 pub data Tally { weights: Map<Payer, Weight> = Map() }
 
+pub spec fn Tally.total(self) -> Int { @weights.values().sum() }
+
+pub spec fn Tally.of(self, tenant: TenantId) -> Int { @weights.get(:tenant(tenant)) else 0 }
+
 pub fn Tally.add(edit self, payer: Payer, weight: Weight) {
+  claim @total() == (old self).total() + weight
+  claim every tenant: TenantId {
+    @of(tenant) == (old self).of(tenant) + if payer == :tenant(tenant) { weight } else { 0 }
+  }
+
   @weights.get_or_insert(payer, 0) += weight
 }
 
 // Returns a branch for each payer, with its weight multiplied by `factor`.
 pub fn Tally.branches(self, factor: Weight) -> List<Branch> {
-  @weights.map((payer, weight) => Branch { weight: factor * weight, key: :payer(payer) })
+  claim result.sum(branch => branch.weight) == factor * @total()
+  claim every ask: Ask {
+    part_of(result, ask) == fraction(ask.amount, factor * @of(ask.tenant), ask.whole)
+  }
+
+  var branches = List<Branch>()
+  for payer, weight in @weights {
+    invariant branches.sum(branch => branch.weight)
+      == factor * @weights.values()[..@weights.size - _rest.size()].sum()
+    invariant every ask: Ask {
+      part_of(branches, ask)
+        == if _rest.has(:tenant(ask.tenant)) {
+          0
+        } else {
+          fraction(ask.amount, factor * @of(ask.tenant), ask.whole)
+        }
+    }
+
+    branches.push(Branch { weight: factor * weight, key: :payer(payer) })
+  }
+
+  branches
 }
 
 pub spec fn Key.names(self, tenant: TenantId) -> Bool {
@@ -34,9 +64,46 @@ pub spec fn Key.names(self, tenant: TenantId) -> Bool {
   }
 }
 
+// Returns `weight / whole` of an amount, rounded toward zero.
+pub spec fn fraction(amount: Int, weight: Int, whole: Int) -> Int {
+  opaque
+
+  claim if amount == 0 or weight == 0 or whole == 0 { result == 0 }
+
+  if whole == 0 { 0 } else { amount * weight / whole }
+}
+
+// Returns how much of an amount the key gives to one tenant.
+pub spec fn Key.part(self, tenant: TenantId, amount: Int) -> Int {
+  claim if amount == 0 { result == 0 }
+
+  match self {
+    :payer(payer) => if payer == :tenant(tenant) { amount } else { 0 }
+    :split(branches) => {
+      whole = branches.sum(branch => branch.weight)
+      branches.sum(branch => branch.key.part(tenant, fraction(amount, branch.weight, whole)))
+    }
+  }
+}
+
+// A question about one tenant's part, for a claim to range over. Its numbers have no limit.
+pub spec data Ask { tenant: TenantId, amount: Int, whole: Int }
+
+// Returns the tenant's part of some branches, if they're among others that weigh `whole` in all.
+pub spec fn part_of(branches: [Branch], ask: Ask) -> Int {
+  branches.sum(
+    branch => branch.key.part(ask.tenant, fraction(ask.amount, branch.weight, ask.whole))
+  )
+}
+
+pub spec fn total_for(portions: [Portion], tenant: TenantId) -> Int {
+  portions.sum(portion => if portion.payer == :tenant(tenant) { portion.amount } else { 0 })
+}
+
 // Divides an amount among the key's payers. A payer may have several portions.
 pub fn Key.divide(self, amount: Int) -> List<Portion> {
   claim result.sum(portion => portion.amount) == amount
+  claim every tenant: TenantId { total_for(result, tenant) == @part(tenant, amount) }
   claim every portion in result {
     if portion.payer is :tenant(tenant) { @names(tenant) }
   }
@@ -49,6 +116,11 @@ pub fn Key.divide(self, amount: Int) -> List<Portion> {
 
 fn divide_among(branches: [Branch], amount: Int) -> List<Portion> {
   claim result.sum(portion => portion.amount) == amount
+  claim every tenant: TenantId {
+    total_for(result, tenant)
+      == part_of(branches, Ask { tenant, amount, whole: branches.sum(branch => branch.weight) })
+  }
+
   claim every portion in result {
     if portion.payer is :tenant(tenant) {
       any branch in branches { branch.key.names(tenant) }
@@ -59,7 +131,11 @@ fn divide_among(branches: [Branch], amount: Int) -> List<Portion> {
   if whole == 0 { return [Portion { payer: :landlord(:unused), amount }] }
 
   var portions = List<Portion>(), left = amount
-  for branch in branches {
+  for at, branch in branches {
+    invariant every tenant: TenantId {
+      total_for(portions, tenant) == part_of(branches[..at], Ask { tenant, amount, whole })
+    }
+
     part = pro_rata(amount, branch.weight, whole)
     portions.append(branch.key.divide(part))
     left -= part
@@ -73,6 +149,7 @@ fn divide_among(branches: [Branch], amount: Int) -> List<Portion> {
 // charge of the same size.
 pub fn pro_rata(amount: Int, weight: Weight, whole: i128) -> Int {
   require weight <= whole, whole > 0
+  claim result == fraction(amount, weight, whole)
   claim if amount >= 0 { 0 <= result <= amount } else { amount <= result <= 0 }
   claim if amount >= 0 { result * whole <= amount * weight < (result + 1) * whole }
   claim if amount < 0 { (result - 1) * whole < amount * weight <= result * whole }

@@ -1,12 +1,12 @@
 // Shares each expense among the tenants and the landlord, before any lease's terms are applied.
 
 import ./after_hours
-import ./books { Concourse, Expense, ExpenseRun, Problem, Run, Shop }
+import ./books { Concourse, Expense, ExpenseRun, Problem, Run, Shop, are_distinct }
 import ./calendar { Span }
 import ./fair
 import ./floor
 import ./hours { Hours, days_reaching }
-import ./key { Key, Portion, TenantId }
+import ./key { Key, Portion, TenantId, total_for }
 import ./meters { Meters }
 import ./site { Site }
 
@@ -121,6 +121,10 @@ fn add_up(portions: [Portion], tenants: [TenantId]) -> Shares {
     result.of(position) == 0 or any portion in portions { portion.payer == :tenant(tenant) }
   }
 
+  claim if are_distinct(tenants) {
+    every position, tenant in tenants { result.of(position) == total_for(portions, tenant) }
+  }
+
   var positions = Map<TenantId, Size>()
   for position, tenant in tenants {
     invariant every id, at in positions { at < tenants.size and tenants[at] == id }
@@ -131,6 +135,9 @@ fn add_up(portions: [Portion], tenants: [TenantId]) -> Shares {
   var shares = Shares { tenants: List.filled(tenants.size, 0) }
   for at, portion in portions {
     invariant shares.total() == portions[..at].sum(each => each.amount)
+    invariant if are_distinct(tenants) {
+      every position, tenant in tenants { shares.of(position) == total_for(portions[..at], tenant) }
+    }
 
     match portion.payer {
       :tenant(tenant) => {
@@ -150,9 +157,7 @@ fn add_up(portions: [Portion], tenants: [TenantId]) -> Shares {
 // landlord pays.
 fn in_whole_yen(parts: Shares) -> Shares {
   claim result.tenants.size == parts.tenants.size
-  claim every position, share in parts.tenants {
-    if share == 0 { result.of(position) == 0 }
-  }
+  claim every position, share in parts.tenants { result.of(position) == share / parts_per_yen }
 
   claim if parts.total() % parts_per_yen == 0 { result.total() * parts_per_yen == parts.total() }
 
