@@ -1,6 +1,8 @@
 // Shares a shopping concourse's running costs for one year among its tenants and its landlord.
 
-import ./src/books { Books, Expense, ExpenseId, Lease, Problem, Shop, first_repeat, max_yen }
+import ./src/books {
+  Books, Expense, ExpenseId, Lease, Problem, Shop, are_distinct, first_repeat, max_yen,
+}
 import ./src/calendar { Span }
 import ./src/fair
 import ./src/sharing { Shares }
@@ -71,6 +73,16 @@ export fn settle(books: Books) -> Settlement fails Problem {
 
   // The landlord's totals are those of its lines and of the statements.
   claim if succeeds { result.landlord.totals(result.statements) }
+
+  // Each share by area or hours is the tenant's own part of the floor. Vacant units count in the
+  // whole, and never in a tenant's part.
+  claim if succeeds {
+    every statement in result.statements {
+      every at, line in statement.lines {
+        fair.is_share(line.share, books.concourse, books.expenses[at], statement.tenant)
+      }
+    }
+  }
 
   // A tenant has a share of an after-hours expense only if it had a shop open while the plant ran.
   claim if succeeds {
@@ -143,6 +155,8 @@ pub proof fn other_leases_are_ignored(a: Books, b: Books, position: Size) {
 export fn describe(problem: Problem) -> Text { "{problem}" }
 
 fn check_accounts(books: Books) fails Problem {
+  claim if succeeds { are_distinct(books.leases.map(lease => lease.tenant)) }
+
   tenants = books.leases.map(lease => lease.tenant)
   if first_repeat(tenants) is some(id) { fail :duplicate_lease(id) }
   if first_repeat(books.expenses.map(expense => expense.id)) is some(id) {

@@ -2,7 +2,7 @@
 // numbers, and each only has to be unique among its kind.
 
 import time { Date, YearMonth }
-import ./calendar { Period, Span }
+import ./calendar { Period, Span, is_within }
 import ./hours { Hours, Times, days_reaching }
 import ./key { TenantId }
 
@@ -126,6 +126,8 @@ pub fn Shop.openings_near(self, minutes: Span) -> List<Span> {
   claim every span in result {
     every minute in span.from..span.to { @was_open(minute) }
   }
+
+  claim every minute in minutes.from..minutes.to { is_within(minute, result) == @was_open(minute) }
 
   days = days_reaching(minutes).overlap(@occupancy.days()) else return []
   @hours.openings(days)

@@ -35,14 +35,46 @@ pub fn Span.overlap(self, other: Span) -> Span? {
   if shared.from < shared.to { shared } else { none }
 }
 
+// Where the first `count` pieces end, if they follow on from the start of this span.
+pub spec fn Span.reached(self, pieces: [Span], count: Int) -> Int {
+  if 0 < count <= pieces.size { pieces[count - 1].to } else { @from }
+}
+
+// The pieces follow one another from the start of this span, with no gaps.
+pub spec fn Span.begins_with(self, pieces: [Span]) -> Bool {
+  every at, piece in pieces {
+    @from <= piece.from == @reached(pieces, at) and piece.from < piece.to <= @to
+  }
+}
+
+pub spec fn Span.is_made_of(self, pieces: [Span]) -> Bool {
+  @begins_with(pieces) and @reached(pieces, pieces.size) == max(@from, @to)
+}
+
+// None of the others begins or ends partway through this span.
+pub spec fn Span.is_uncut_by(self, others: [Span]) -> Bool {
+  every other in others {
+    not (@from < other.from < @to) and not (@from < other.to < @to)
+  }
+}
+
+pub spec fn is_within(point: Int, spans: [Span]) -> Bool {
+  any span in spans { span.from <= point < span.to }
+}
+
 // Cuts this span wherever one of the others begins or ends. So each piece is either wholly inside
 // or wholly outside each of them.
 pub fn Span.cut_by(self, others: [Span]) -> List<Span> {
   claim every piece in result { @from <= piece.from < piece.to <= @to }
+  claim @is_made_of(result) and every piece in result { piece.is_uncut_by(others) }
 
   var cuts: List<Int> = [@to]
-  for other in others {
+  for at, other in others {
     invariant every cut in cuts { cut <= @to }
+    invariant cuts.has(@to)
+    invariant every each in others[..at] {
+      (not @has(each.from) or cuts.has(each.from)) and (not @has(each.to) or cuts.has(each.to))
+    }
 
     if @has(other.from) { cuts.push(other.from) }
     if @has(other.to) { cuts.push(other.to) }
@@ -50,7 +82,10 @@ pub fn Span.cut_by(self, others: [Span]) -> List<Span> {
 
   cuts.sort()
   var pieces = List<Span>(), from = @from
-  for cut in cuts {
+  for at, cut in cuts {
+    invariant @begins_with(pieces) and from == @reached(pieces, pieces.size)
+    invariant from <= max(@from, @to) and every each in cuts[..at] { each <= from }
+    invariant every piece in pieces { piece.is_uncut_by(others) }
     invariant @from <= from and every piece in pieces { @from <= piece.from < piece.to <= @to }
 
     if cut > from {
@@ -62,4 +97,8 @@ pub fn Span.cut_by(self, others: [Span]) -> List<Span> {
   pieces
 }
 
-pub fn any_has(spans: [Span], point: Int) -> Bool { spans.any(span => span.has(point)) }
+pub fn any_has(spans: [Span], point: Int) -> Bool {
+  claim result == is_within(point, spans)
+
+  spans.any(span => span.has(point))
+}

@@ -2,8 +2,11 @@
 // It reads only the caller's own records, and goes a day or a minute at a time. None of it is
 // built.
 
-import ./books { Concourse, Scope, Shop, Unit, UnitId }
-import ./key { Payer, TenantId }
+import ./books { Concourse, Expense, Scope, Shop, Unit, UnitId }
+import ./calendar { Span }
+import ./floor { Time }
+import ./hours { Hours }
+import ./key { Payer, TenantId, fraction }
 
 // Units that share one part of a cost.
 pub spec data Zone { weight: Int, units: [Unit] }
@@ -46,5 +49,96 @@ pub spec fn holder(shops: [Shop], unit: UnitId, day: Int) -> Payer {
     :tenant(shop.tenant)
   } else {
     :landlord(:vacant)
+  }
+}
+
+pub spec fn is_open(shops: [Shop], unit: UnitId, tenant: TenantId, minute: Int) -> Bool {
+  any shop in shops {
+    shop.unit == unit and shop.tenant == tenant and shop.was_open(minute)
+  }
+}
+
+// A vacant unit counts all the time, and a tenant counts while its shop is open.
+pub spec fn counts(shops: [Shop], unit: UnitId, payer: Payer, minute: Int) -> Bool {
+  if payer is :tenant(tenant) { is_open(shops, unit, tenant, minute) } else { true }
+}
+
+// Returns whom a unit's minute counts for in a share by hours, if anyone.
+pub spec fn minute_of(shops: [Shop], standard: Hours, unit: UnitId, minute: Int) -> Payer? {
+  day = minute.floor_div(1440)
+  is_today = standard.includes(day, minute)
+  is_late = standard.includes(day - 1, minute) and not is_today
+  if is_late and counts(shops, unit, holder(shops, unit, day - 1), minute) {
+    holder(shops, unit, day - 1)
+  } else if (is_today or is_late) and counts(shops, unit, holder(shops, unit, day), minute) {
+    holder(shops, unit, day)
+  } else {
+    none
+  }
+}
+
+// Returns how much of a unit's time is the tenant's.
+pub spec fn own_time(
+  shops: [Shop],
+  standard: Hours,
+  unit: UnitId,
+  time: Time,
+  tenant: TenantId,
+) -> Int {
+  match time {
+    :days(days) => range_list(days.from, days.to).count(day => is_let_to(shops, unit, tenant, day))
+    :open_minutes(days) => range_list(days.from * 1440, days.to * 1440)
+      .count(minute => minute_of(shops, standard, unit, minute) == some(:tenant(tenant)))
+  }
+}
+
+// Returns how much of a unit's time counts for anyone, including while it's vacant.
+pub spec fn whole_time(shops: [Shop], standard: Hours, unit: UnitId, time: Time) -> Int {
+  match time {
+    :days(days) => range_list(days.from, days.to).size
+    :open_minutes(days) => range_list(days.from * 1440, days.to * 1440)
+      .count(minute => minute_of(shops, standard, unit, minute) is not none)
+  }
+}
+
+// Returns a tenant's part of an amount that some units share by floor area times time.
+pub spec fn in_zone(
+  concourse: Concourse,
+  units: [Unit],
+  time: Time,
+  tenant: TenantId,
+  amount: Int,
+) -> Int {
+  (shops, standard) = (concourse.shops, concourse.standard_hours)
+  whole = units.sum(unit => unit.area * whole_time(shops, standard, unit.id, time))
+  units.sum(
+    unit => fraction(amount, unit.area * own_time(shops, standard, unit.id, time, tenant), whole)
+  )
+}
+
+// The amount goes to the zones by their weights first.
+pub spec fn by_floor(
+  concourse: Concourse,
+  scope: Scope,
+  time: Time,
+  tenant: TenantId,
+  amount: Int,
+) -> Int {
+  served = zones(concourse, scope)
+  whole = served.sum(zone => zone.weight)
+  served.sum(
+    zone => in_zone(concourse, zone.units, time, tenant, fraction(amount, zone.weight, whole))
+  )
+}
+
+// Whether this is the tenant's share of the expense, in yen. It's worked out in millionths.
+pub spec fn is_share(share: Int, concourse: Concourse, expense: Expense, tenant: TenantId) -> Bool {
+  days = Span { from: expense.period.first.day_number(), to: expense.period.last.day_number() + 1 }
+  amount = expense.yen * 1_000_000
+  match expense.basis {
+    :area(scope) => share == by_floor(concourse, scope, :days(days), tenant, amount) / 1_000_000
+    :hours(scope) =>
+      share == by_floor(concourse, scope, :open_minutes(days), tenant, amount) / 1_000_000
+    :meter(_) | :after_hours(_) => true
   }
 }

@@ -1,35 +1,272 @@
 // Keys that share a cost by floor area. A vacant unit keeps its weight, and the landlord pays its
 // part.
 
-import ./calendar { Span, any_has }
+import ./books { Concourse, Problem, Scope }
+import ./calendar { Span, any_has, is_within }
+import ./fair
 import ./hours { Hours, minutes_in }
-import ./key { Branch, Key, Payer, Tally }
-import ./site { Pool, Room }
+import ./key { Ask, Branch, Key, Payer, Tally, TenantId, fraction, part_of }
+import ./site { Pool, Room, Site, tells_the_same }
 
-// Weighs each shop by its area times the days that it was there.
-pub fn by_area(pools: [Pool], days: Span) -> Key { by_time(pools, room => days_held(room, days)) }
+// What a unit's floor area is multiplied by, over some days.
+pub type Time =
+  // The days that each shop was there.
+  | days(Span)
+  // The minutes that each shop was open within the standard hours. A vacant unit counts for all of
+  // those, so a shop's leaving can't raise another's share.
+  | open_minutes(Span)
 
-// Weighs each shop by its area times the minutes that it was open within the standard hours. A
-// vacant unit counts for all of those, so a shop's leaving can't raise another's share.
-pub fn by_hours(pools: [Pool], days: Span, standard_hours: Hours) -> Key {
-  by_time(pools, room => minutes_open(room, days, standard_hours))
+pub fn by_floor(site: Site, scope: Scope, time: Time) -> Key fails Problem {
+  claim if succeeds {
+    every ask: Ask {
+      result.part(ask.tenant, ask.amount)
+        == fair.by_floor(site.concourse, scope, time, ask.tenant, ask.amount)
+    }
+  }
+
+  spec served = fair.zones(site.concourse, scope)
+  var zones = List<Branch>()
+  for at, pool in site.pools(scope) {
+    invariant zones.sum(zone => zone.weight) == served[..at].sum(zone => zone.weight)
+    invariant every ask: Ask {
+      part_of(zones, ask) == served[..at].sum(
+        zone => fair.in_zone(
+          site.concourse,
+          zone.units,
+          time,
+          ask.tenant,
+          fraction(ask.amount, zone.weight, ask.whole),
+        )
+      )
+    }
+
+    key = pool_key(pool, site.concourse, time)
+    prove every ask: Ask {
+      amount = fraction(ask.amount, pool.weight, ask.whole)
+      key.part(ask.tenant, amount)
+        == fair.in_zone(site.concourse, served[at].units, time, ask.tenant, amount)
+    } by {
+      is_for_any_order(key, pool, served[at], site.concourse, time, Ask {
+        ..ask,
+        amount: fraction(ask.amount, pool.weight, ask.whole),
+      })
+    }
+
+    zones.push(Branch { weight: pool.weight, key })
+  }
+
+  prove every ask: Ask {
+    part_of(zones, Ask { ..ask, whole: zones.sum(zone => zone.weight) })
+      == fair.by_floor(site.concourse, scope, time, ask.tenant, ask.amount)
+  }
+
+  :split(zones)
+}
+
+spec fn is_key_for(key: Key, pool: Pool, concourse: Concourse, time: Time) -> Bool {
+  every ask: Ask {
+    key.part(ask.tenant, ask.amount)
+      == fair.in_zone(concourse, pool.rooms.map(room => room.unit), time, ask.tenant, ask.amount)
+  }
+}
+
+proof fn is_for_any_order(
+  key: Key,
+  pool: Pool,
+  zone: fair.Zone,
+  concourse: Concourse,
+  time: Time,
+  ask: Ask,
+) {
+  require is_key_for(key, pool, concourse, time) and pool.is_for(zone, concourse.shops)
+  claim key.part(ask.tenant, ask.amount)
+    == fair.in_zone(concourse, zone.units, time, ask.tenant, ask.amount)
+}
+
+fn pool_key(pool: Pool, concourse: Concourse, time: Time) -> Key {
+  proved require fair.is_let_once(concourse.shops)
+  proved require every room in pool.rooms { room.is_in(concourse.shops) }
+  claim is_key_for(result, pool, concourse, time)
+
+  spec units = pool.rooms.map(room => room.unit)
+  var shops = List<Branch>()
+  for at, room in pool.rooms {
+    invariant shops.sum(shop => shop.weight) == units[..at].sum(
+      unit => unit.area * fair.whole_time(concourse.shops, concourse.standard_hours, unit.id, time)
+    )
+    invariant every ask: Ask {
+      part_of(shops, ask) == units[..at].sum(
+        unit => fraction(
+          ask.amount,
+          unit.area
+            * fair.own_time(concourse.shops, concourse.standard_hours, unit.id, time, ask.tenant),
+          ask.whole,
+        )
+      )
+    }
+
+    shops.append(time_in(room, concourse, time).branches(room.unit.area))
+  }
+
+  prove every ask: Ask {
+    part_of(shops, Ask { ..ask, whole: shops.sum(shop => shop.weight) })
+      == fair.in_zone(concourse, units, time, ask.tenant, ask.amount)
+  }
+
+  :split(shops)
+}
+
+fn time_in(room: Room, concourse: Concourse, time: Time) -> Tally {
+  proved require room.is_in(concourse.shops) and fair.is_let_once(concourse.shops)
+  claim result.total()
+    == fair.whole_time(concourse.shops, concourse.standard_hours, room.unit.id, time)
+  claim every tenant: TenantId {
+    result.of(tenant)
+      == fair.own_time(concourse.shops, concourse.standard_hours, room.unit.id, time, tenant)
+  }
+
+  match time {
+    :days(days) => {
+      prove every day in days.from..days.to {
+        every tenant: TenantId {
+          fair.is_let_to(concourse.shops, room.unit.id, tenant, day)
+            == (fair.holder(room.shops, room.unit.id, day) == :tenant(tenant))
+        }
+      } by {
+        tells_the_same(room, concourse.shops, day)
+      }
+
+      days_held(room, days)
+    }
+    :open_minutes(days) => {
+      prove every minute in days.from * 1440..days.to * 1440 {
+        fair.minute_of(room.shops, concourse.standard_hours, room.unit.id, minute)
+          == fair.minute_of(concourse.shops, concourse.standard_hours, room.unit.id, minute)
+      } by {
+        tells_the_same(room, concourse.shops, minute)
+        tells_the_same(room, concourse.shops, minute.floor_div(1440))
+        tells_the_same(room, concourse.shops, minute.floor_div(1440) - 1)
+      }
+
+      minutes_open(room, days, concourse.standard_hours)
+    }
+  }
+}
+
+spec fn days_of(room: Room, tenant: TenantId, from: Int, to: Int) -> Int {
+  range_list(from, to).count(day => fair.holder(room.shops, room.unit.id, day) == :tenant(tenant))
 }
 
 fn days_held(room: Room, days: Span) -> Tally {
+  claim result.total() == range_list(days.from, days.to).size
+  claim every tenant: TenantId {
+    result.of(tenant) == days_of(room, tenant, days.from, days.to)
+  }
+
+  spells = room.spells(days)
   var tally = Tally {}
-  for spell in room.spells(days) { tally.add(spell.payer, spell.days.size()) }
+  for at, spell in spells {
+    spec reached = days.reached(spells.map(each => each.days), at)
+
+    invariant tally.total() == reached - days.from
+    invariant every tenant: TenantId {
+      tally.of(tenant) == days_of(room, tenant, days.from, reached)
+    }
+
+    prove spell.days.from == reached
+    prove every tenant: TenantId {
+      days_of(room, tenant, spell.days.from, spell.days.to)
+        == if spell.payer == :tenant(tenant) { spell.days.to - spell.days.from } else { 0 }
+    }
+
+    prove every tenant: TenantId {
+      days_of(room, tenant, days.from, spell.days.to)
+        == days_of(room, tenant, days.from, reached) + days_of(room, tenant, reached, spell.days.to)
+    }
+
+    tally.add(spell.payer, spell.days.size())
+  }
+
   tally
+}
+
+// The tally has just these minutes of the room's.
+spec fn has_minutes(tally: Tally, room: Room, standard: Hours, from: Int, to: Int) -> Bool {
+  minutes = range_list(from, to)
+  tally.total() == minutes.count(
+    minute => fair.minute_of(room.shops, standard, room.unit.id, minute) is not none
+  )
+    and every tenant: TenantId {
+      tally.of(tenant) == minutes.count(
+        minute => fair.minute_of(room.shops, standard, room.unit.id, minute)
+          == some(:tenant(tenant))
+      )
+    }
 }
 
 fn minutes_open(room: Room, days: Span, standard_hours: Hours) -> Tally {
+  claim has_minutes(result, room, standard_hours, days.from * 1440, days.to * 1440)
+
   var tally = Tally {}
-  for day in days.from..days.to { add_minutes(edit tally, room, day, standard_hours) }
+  for day in days.from..days.to {
+    invariant has_minutes(tally, room, standard_hours, days.from * 1440, day * 1440)
+
+    pieces = counted_pieces(room, day, standard_hours)
+    for at, (piece, payer) in pieces {
+      invariant has_minutes(
+        tally,
+        room,
+        standard_hours,
+        days.from * 1440,
+        minutes_in(day).reached(pieces.map(each => each.0), at),
+      )
+
+      spec before = tally
+      if payer is some(counted) { tally.add(counted, piece.size()) }
+      proof adds_a_piece(before, tally, room, standard_hours, days.from * 1440, piece, payer)
+    }
+  }
+
   tally
 }
 
+proof fn adds_a_piece(
+  before: Tally,
+  after: Tally,
+  room: Room,
+  standard: Hours,
+  from: Int,
+  piece: Span,
+  payer: Payer?,
+) {
+  require from <= piece.from <= piece.to and has_minutes(before, room, standard, from, piece.from)
+  require every minute in piece.from..piece.to {
+    fair.minute_of(room.shops, standard, room.unit.id, minute) == payer
+  }
+
+  require after.total() == before.total() + if payer is none { 0 } else { piece.to - piece.from }
+  require every tenant: TenantId {
+    after.of(tenant)
+      == before.of(tenant) + if payer == some(:tenant(tenant)) { piece.to - piece.from } else { 0 }
+  }
+
+  claim has_minutes(after, room, standard, from, piece.to)
+
+  range_list_join(from, piece.from, piece.to)
+}
+
+// Cuts a day's minutes into pieces, each of which counts for one payer or for nobody.
+//
 // Standard hours that run past midnight go with the day on which they began. So on the day that a
 // unit changes hands, its last holder comes first for those, and the new one has what's left.
-fn add_minutes(edit tally: Tally, room: Room, day: Int, standard_hours: Hours) {
+fn counted_pieces(room: Room, day: Int, standard_hours: Hours) -> List<(Span, Payer?)> {
+  claim minutes_in(day).is_made_of(result.map(each => each.0))
+  claim every (piece, payer) in result {
+    every minute in piece.from..piece.to {
+      fair.minute_of(room.shops, standard_hours, room.unit.id, minute) == payer
+    }
+  }
+
   minutes = minutes_in(day)
   today = standard_hours.openings(Span { from: day, to: day + 1 })
   last_night = standard_hours.openings(Span { from: day - 1, to: day })
@@ -41,29 +278,53 @@ fn add_minutes(edit tally: Tally, room: Room, day: Int, standard_hours: Hours) {
     counted_times(room, last_holder, minutes)
   }
 
-  for piece in minutes.cut_by(today + last_night + open + open_late) {
-    at = piece.from
-    is_late = any_has(last_night, at) and not any_has(today, at)
-    if is_late and any_has(open_late, at) {
-      tally.add(last_holder, piece.size())
-    } else if (is_late or any_has(today, at)) and any_has(open, at) {
-      tally.add(holder, piece.size())
+  pieces = minutes.cut_by(today + last_night + open + open_late)
+  var counted = List<(Span, Payer?)>()
+  for at, piece in pieces {
+    invariant counted.map(each => each.0) == pieces[..at]
+    invariant every (each, payer) in counted {
+      every minute in each.from..each.to {
+        fair.minute_of(room.shops, standard_hours, room.unit.id, minute) == payer
+      }
     }
+
+    is_today = any_has(today, piece.from)
+    is_late = any_has(last_night, piece.from) and not is_today
+    payer: Payer? = if is_late and any_has(open_late, piece.from) {
+      last_holder
+    } else if (is_today or is_late) and any_has(open, piece.from) {
+      holder
+    } else {
+      none
+    }
+
+    prove piece.is_uncut_by(today)
+      and piece.is_uncut_by(last_night)
+      and piece.is_uncut_by(open)
+      and piece.is_uncut_by(open_late)
+    prove every minute in piece.from..piece.to {
+      fair.minute_of(room.shops, standard_hours, room.unit.id, minute) == payer
+    } by {
+      prove minute.floor_div(1440) == day
+      prove is_within(minute, today) == is_today
+      prove is_within(minute, last_night) == is_within(piece.from, last_night)
+      prove is_within(minute, open) == is_within(piece.from, open)
+      prove is_within(minute, open_late) == is_within(piece.from, open_late)
+      prove standard_hours.includes(day, minute) == is_today
+      prove standard_hours.includes(day - 1, minute) == is_within(minute, last_night)
+    }
+
+    counted.push((piece, payer))
   }
+
+  counted
 }
 
 // A tenant counts while its shop is open, and a vacant unit counts all the time.
 fn counted_times(room: Room, holder: Payer, minutes: Span) -> List<Span> {
-  if holder is :tenant(tenant) { room.openings_near(tenant, minutes) } else { [minutes] }
-}
-
-fn by_time(pools: [Pool], time_in: fn(Room) -> Tally) -> Key {
-  var zones = List<Branch>()
-  for pool in pools {
-    var shops = List<Branch>()
-    for room in pool.rooms { shops.append(time_in(room).branches(room.unit.area)) }
-    zones.push(Branch { weight: pool.weight, key: :split(shops) })
+  claim every minute in minutes.from..minutes.to {
+    is_within(minute, result) == fair.counts(room.shops, room.unit.id, holder, minute)
   }
 
-  :split(zones)
+  if holder is :tenant(tenant) { room.openings_near(tenant, minutes) } else { [minutes] }
 }

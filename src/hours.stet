@@ -1,7 +1,7 @@
 // Opening hours, in the concourse's local time. Every day has 24 hours, as it does in Japan.
 
 import time { Date }
-import ./calendar { Span }
+import ./calendar { Span, is_within }
 
 pub const minutes_per_day = 1440
 
@@ -24,6 +24,8 @@ pub data Hours { weekly: List<Opening> = [], special_days: List<SpecialDay> = []
 
 // Whether an opening that begins on this day includes this minute since 1970.
 pub spec fn Hours.includes(self, day: Int, minute: Int) -> Bool {
+  claim if result { 0 <= minute - day * 1440 < 2 * 1440 }
+
   clock = minute - day * 1440
   if @special_days.first_where(special => special.date.day_number() == day) is some(special) {
     any times in special.times { times.from <= clock < times.to }
@@ -43,25 +45,35 @@ pub fn minutes_in(day: Int) -> Span { Times { from: 0, to: minutes_per_day }.on(
 
 // Returns the openings that begin on any of these days, in minutes since 1970.
 pub fn Hours.openings(self, days: Span) -> List<Span> {
-  claim every span in result {
-    every minute in span.from..span.to {
-      any day in days.from..days.to { @includes(day, minute) }
-    }
+  claim every minute: Int {
+    is_within(minute, result) == any day in days.from..days.to { @includes(day, minute) }
   }
 
   var spans = List<Span>()
   for day in days.from..days.to {
-    for times in @times_on(day) { spans.push(times.on(day)) }
+    invariant every minute: Int {
+      is_within(minute, spans) == any each in days.from..day { @includes(each, minute) }
+    }
+
+    spec before = spans
+    all = @times_on(day)
+    for at, times in all {
+      invariant every minute: Int {
+        is_within(minute, spans)
+          == (is_within(minute, before)
+            or any each in all[..at] { each.from <= minute - day * 1440 < each.to })
+      }
+
+      spans.push(times.on(day))
+    }
   }
 
   spans
 }
 
 fn Hours.times_on(self, day: Int) -> List<Times> {
-  claim every times in result {
-    every minute: Int {
-      if times.from <= minute - day * 1440 < times.to { @includes(day, minute) }
-    }
+  claim every minute: Int {
+    @includes(day, minute) == any times in result { times.from <= minute - day * 1440 < times.to }
   }
 
   if @special_days.first_where(special => special.date.day_number() == day) is some(special) {

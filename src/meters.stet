@@ -71,7 +71,7 @@ pub fn Meters.by_use(self, billed: MeterId, site: Site, days: Span) -> Key fails
       :common(scope) => {
         branches.push(Branch {
           weight: @net_use(id, days),
-          key: floor.by_area(site.pools(scope), days),
+          key: floor.by_floor(site, scope, :days(days)),
         })
       }
     }

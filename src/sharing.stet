@@ -58,6 +58,13 @@ pub fn share_all(
   }
 
   claim if succeeds { fair.is_let_once(concourse.shops) }
+  claim if succeeds and are_distinct(tenants) {
+    every at, shares in result {
+      every position, tenant in tenants {
+        fair.is_share(shares.of(position), concourse, expenses[at], tenant)
+      }
+    }
+  }
 
   site = Site(concourse)
   meters = Meters(concourse.meters, site)
@@ -76,6 +83,12 @@ fn share(site: Site, meters: Meters, year: Span, tenants: [TenantId], expense: E
     }
   }
 
+  claim if succeeds and are_distinct(tenants) {
+    every position, tenant in tenants {
+      fair.is_share(result.of(position), site.concourse, expense, tenant)
+    }
+  }
+
   if not year.covers(expense.period.days()) { fail :outside_year(expense.id) }
   portions = key_for(site, meters, expense).divide(expense.yen * parts_per_yen)
   in_whole_yen(add_up(portions, tenants))
@@ -88,10 +101,21 @@ fn key_for(site: Site, meters: Meters, expense: Expense) -> Key fails Problem {
     }
   }
 
+  claim if succeeds {
+    every tenant: TenantId {
+      fair.is_share(
+        result.part(tenant, expense.yen * parts_per_yen) / parts_per_yen,
+        site.concourse,
+        expense,
+        tenant,
+      )
+    }
+  }
+
   days = expense.period.days()
   match expense.basis {
-    :area(scope) => floor.by_area(site.pools(scope), days)
-    :hours(scope) => floor.by_hours(site.pools(scope), days, site.concourse.standard_hours)
+    :area(scope) => floor.by_floor(site, scope, :days(days))
+    :hours(scope) => floor.by_floor(site, scope, :open_minutes(days))
     :meter(id) => meters.by_use(id, site, days)
     :after_hours(log) => {
       check_runs(expense, log.runs, site.concourse.standard_hours)

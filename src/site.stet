@@ -4,7 +4,7 @@
 import ./books {
   Concourse, Plant, PlantId, Problem, Scope, Shop, Unit, UnitId, ZoneId, first_repeat,
 }
-import ./calendar { Span }
+import ./calendar { Span, is_within }
 import ./fair
 import ./hours { Hours }
 import ./key { Payer, TenantId, Weight }
@@ -20,7 +20,8 @@ pub type Site {
   }
 
 // A unit, with its shops in order of their dates.
-pub data Room { unit: Unit, shops: List<Shop> }
+pub type Room { pub readonly unit: Unit, pub readonly shops: List<Shop> }
+  claim every shop in @shops { shop.unit == @unit.id }
 
 // Units that share one part of a cost, such as a zone's part of a plant's.
 pub data Pool { weight: Weight, rooms: List<read Room> }
@@ -30,7 +31,7 @@ pub data Spell { days: Span, payer: Payer }
 
 // It has all of its unit's shops, and no others.
 pub spec fn Room.is_in(self, shops: [Shop]) -> Bool {
-  every shop in @shops { shop.unit == @unit.id and shops.has(shop) }
+  every shop in @shops { shops.has(shop) }
     and every shop in shops { shop.unit != @unit.id or @shops.has(shop) }
 }
 
@@ -185,26 +186,73 @@ fn Site.rooms_in(self, zone: ZoneId?) -> List<read Room> {
 }
 
 pub fn Room.holder(self, day: Int) -> Payer {
+  claim result == fair.holder(@shops, @unit.id, day)
+
   shop = @shops.first_where(shop => shop.occupancy.days().has(day)) else return :landlord(:vacant)
   :tenant(shop.tenant)
 }
 
 // Returns a tenant's openings here that may reach into these minutes, from all of its records.
 pub fn Room.openings_near(self, tenant: TenantId, minutes: Span) -> List<Span> {
+  claim every minute in minutes.from..minutes.to {
+    is_within(minute, result) == fair.is_open(@shops, @unit.id, tenant, minute)
+  }
+
   var spans = List<Span>()
-  for shop in @shops {
+  for at, shop in @shops {
+    invariant every minute in minutes.from..minutes.to {
+      is_within(minute, spans) == fair.is_open(@shops[..at], @unit.id, tenant, minute)
+    }
+
     if shop.tenant == tenant { spans.append(shop.openings_near(minutes)) }
   }
 
   spans
 }
 
+pub spec fn Room.is_held_through(self, spell: Spell) -> Bool {
+  every day in spell.days.from..spell.days.to { fair.holder(@shops, @unit.id, day) == spell.payer }
+}
+
+// A room's own shops tell all that the concourse's do about its unit.
+pub proof fn tells_the_same(room: Room, shops: [Shop], moment: Int) {
+  require room.is_in(shops) and fair.is_let_once(shops)
+
+  spec id = room.unit.id
+  claim fair.holder(room.shops, id, moment) == fair.holder(shops, id, moment)
+  claim every tenant: TenantId {
+    fair.is_let_to(shops, id, tenant, moment)
+      == (fair.holder(room.shops, id, moment) == :tenant(tenant))
+  }
+
+  claim every tenant: TenantId {
+    fair.is_open(room.shops, id, tenant, moment) == fair.is_open(shops, id, tenant, moment)
+  }
+}
+
 // Cuts some days wherever the unit changed hands. A tenant that stays on has one spell, so that its
 // meter needn't be read when only its hours change.
 pub fn Room.spells(self, days: Span) -> List<Spell> {
+  claim days.is_made_of(result.map(spell => spell.days))
+  claim every spell in result { @is_held_through(spell) }
+
+  stays = @shops.map(shop => shop.occupancy.days())
+  pieces = days.cut_by(stays)
   var spells = List<Spell>()
-  for piece in days.cut_by(@shops.map(shop => shop.occupancy.days())) {
+  for at, piece in pieces {
+    invariant days.begins_with(spells.map(spell => spell.days))
+    invariant days.reached(spells.map(spell => spell.days), spells.size) == days.reached(pieces, at)
+    invariant every spell in spells { @is_held_through(spell) }
+
     payer = @holder(piece.from)
+    prove every day in piece.from..piece.to {
+      every i, shop in @shops {
+        stays[i].has(day) == stays[i].has(piece.from)
+          and shop.was_there(day) == shop.was_there(piece.from)
+      }
+    }
+
+    prove every day in piece.from..piece.to { fair.holder(@shops, @unit.id, day) == payer }
     if spells.last() is some(last) and last.payer == payer {
       spells[spells.size - 1].days.to = piece.to
     } else {
