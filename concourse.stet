@@ -75,21 +75,12 @@ export fn settle(books: Books) -> Settlement fails Problem {
   claim if succeeds { result.landlord.totals(result.statements) }
 
   // Each share by area or hours is the tenant's own part of the floor. Vacant units count in the
-  // whole, and never in a tenant's part.
+  // whole, and never in a tenant's part. A share of after-hours running is at most the cost of the
+  // minutes in which the tenant had a shop open that the plant serves.
   claim if succeeds {
     every statement in result.statements {
       every at, line in statement.lines {
         fair.is_share(line.share, books.concourse, books.expenses[at], statement.tenant)
-      }
-    }
-  }
-
-  // A tenant has a share of an after-hours expense only if it had a shop open while the plant ran.
-  claim if succeeds {
-    every statement in result.statements {
-      every at, line in statement.lines {
-        line.share == 0
-          or sharing.may_charge(books.expenses[at], statement.tenant, books.concourse.shops)
       }
     }
   }

@@ -1,65 +1,137 @@
 // The key for plant that ran after hours. Every minute of running costs the same, and is shared
 // among the shops that were open in that minute.
 
-import ./books { Area, Run, Shop, UnitId }
-import ./calendar { Span, any_has }
-import ./key { Branch, Key, TenantId, Weight }
-import ./site { Pool }
+import ./books { Area, Concourse, Problem, Run, Scope, Shop, UnitId }
+import ./calendar { Span, any_has, is_within }
+import ./fair
+import ./key { Branch, Key, TenantId, Weight, weight_naming }
+import ./site { Pool, Site }
 
 // A pool's shops, with their openings around one run.
 data Zone { weight: Weight, traders: List<Trader> }
 data Trader { shop: read Shop, area: Area, openings: List<Span> }
 
-spec fn traded(pools: [Pool], tenant: TenantId, runs: [Run]) -> Bool {
+spec fn minutes_naming(minutes_by_key: Map<Key, Weight>, tenant: TenantId) -> Int {
+  minutes_by_key.entry_list().sum(entry => if entry.key.names(tenant) { entry.value } else { 0 })
+}
+
+// Returns a branch for each way in which minutes are shared, whose weight is the number of them.
+pub fn by_open_shops(site: Site, scope: Scope, runs: [Run]) -> List<Branch> fails Problem {
+  claim if succeeds {
+    result.sum(branch => branch.weight) == fair.minutes_run(runs) and every tenant: TenantId {
+      weight_naming(result, tenant) <= fair.minutes_served(site.concourse, scope, runs, tenant)
+    }
+  }
+
+  pools = site.pools(scope)
+
+  // Minutes that are shared in the same way are added up first, which keeps the key small.
+  var minutes_by_key = Map<Key, Weight>()
+  for at, run in runs {
+    invariant minutes_by_key.values().sum() == fair.minutes_run(runs[..at])
+    invariant every tenant: TenantId {
+      minutes_naming(minutes_by_key, tenant)
+        <= fair.minutes_served(site.concourse, scope, runs[..at], tenant)
+    }
+
+    prove every tenant: TenantId {
+      every minute in fair.minutes_of(run) {
+        if is_open_in(pools, tenant, minute) {
+          fair.was_served(site.concourse, scope, tenant, minute)
+        }
+      }
+    } by {
+      open_means_served(pools, site.concourse, scope, tenant, minute)
+    }
+
+    prove every tenant: TenantId {
+      fair.minutes_of(run).count(minute => is_open_in(pools, tenant, minute))
+        <= fair.minutes_of(run)
+          .count(minute => fair.was_served(site.concourse, scope, tenant, minute))
+    }
+
+    add_run(edit minutes_by_key, pools, run.minutes())
+  }
+
+  minutes_by_key.map((key, weight) => Branch { weight, key })
+}
+
+spec fn is_open_in(pools: [Pool], tenant: TenantId, minute: Int) -> Bool {
   any pool in pools {
-    any shop: Shop {
-      pool.has_shop(shop) and shop.tenant == tenant and shop.was_open_during(runs)
+    any room in pool.rooms { fair.is_open(room.shops, room.unit.id, tenant, minute) }
+  }
+}
+
+proof fn open_means_served(
+  pools: [Pool],
+  concourse: Concourse,
+  scope: Scope,
+  tenant: TenantId,
+  minute: Int,
+) {
+  spec zones = fair.zones(concourse, scope)
+
+  require pools.size == zones.size
+    and every at, pool in pools { pool.is_for(zones[at], concourse.shops) }
+
+  claim if is_open_in(pools, tenant, minute) { fair.was_served(concourse, scope, tenant, minute) }
+
+  prove every at, pool in pools {
+    every i, room in pool.rooms {
+      pool.rooms.map(each => each.unit)[i] == room.unit and zones[at].units.has(room.unit)
     }
   }
 }
 
-pub fn by_open_shops(pools: [Pool], runs: [Run]) -> Key {
+fn add_run(edit minutes_by_key: Map<Key, Weight>, pools: [Pool], minutes: Span) {
+  claim minutes_by_key.values().sum()
+    == (old minutes_by_key).values().sum() + range_list(minutes.from, minutes.to).size
   claim every tenant: TenantId {
-    if result.names(tenant) { traded(pools, tenant, runs) }
+    minutes_naming(minutes_by_key, tenant) - minutes_naming(old minutes_by_key, tenant)
+      <= range_list(minutes.from, minutes.to).count(minute => is_open_in(pools, tenant, minute))
   }
 
-  // Minutes that are shared in the same way are added up first, which keeps the key small.
-  var minutes_by_key = Map<Key, Weight>()
-  for run in runs {
-    invariant every key, _ in minutes_by_key {
-      every tenant: TenantId {
-        if key.names(tenant) { traded(pools, tenant, runs) }
+  zones = pools.map(pool => zone_near(pool, minutes))
+  openings = zones.flat_map(zone => zone.traders.flat_map(trader => trader.openings))
+  pieces = minutes.cut_by(openings)
+  for at, piece in pieces {
+    spec reached = minutes.reached(pieces, at)
+
+    invariant minutes_by_key.values().sum()
+      == (old minutes_by_key).values().sum() + reached - minutes.from
+    invariant every tenant: TenantId {
+      minutes_naming(minutes_by_key, tenant) - minutes_naming(old minutes_by_key, tenant)
+        <= range_list(minutes.from, reached).count(minute => is_open_in(pools, tenant, minute))
+    }
+
+    key = key_at(zones, piece.from)
+    prove every zone in zones {
+      every trader in zone.traders { piece.is_uncut_by(trader.openings) }
+    }
+
+    prove every tenant: TenantId {
+      if key.names(tenant) {
+        every minute in piece.from..piece.to { is_open_in(pools, tenant, minute) }
       }
     }
 
-    minutes = run.minutes()
-    zones = pools.map(pool => zone_near(pool, minutes))
-    openings = zones.flat_map(zone => zone.traders.flat_map(trader => trader.openings))
-    for piece in minutes.cut_by(openings) {
-      invariant every key, _ in minutes_by_key {
-        every tenant: TenantId {
-          if key.names(tenant) { traded(pools, tenant, runs) }
-        }
+    prove every tenant: TenantId {
+      if key.names(tenant) {
+        range_list(piece.from, piece.to).count(minute => is_open_in(pools, tenant, minute))
+          == piece.to - piece.from
       }
+    }
 
-      key = key_at(zones, piece.from)
-      prove every zone in zones {
-        every trader in zone.traders {
-          if any span in trader.openings { span.from <= piece.from < span.to } {
-            trader.shop.was_open_during(runs)
-          }
-        }
-      }
+    proof range_list_join(minutes.from, piece.from, piece.to)
 
-      prove every tenant: TenantId {
-        if key.names(tenant) { traded(pools, tenant, runs) }
-      }
-
-      minutes_by_key.get_or_insert(key, 0) += piece.size()
+    spec before = minutes_by_key
+    minutes_by_key.get_or_insert(key, 0) += piece.size()
+    prove every tenant: TenantId {
+      minutes_naming(minutes_by_key, tenant)
+        == minutes_naming(before, tenant)
+          + if key.names(tenant) { piece.to - piece.from } else { 0 }
     }
   }
-
-  :split(minutes_by_key.map((key, weight) => Branch { weight, key }))
 }
 
 fn zone_near(pool: Pool, minutes: Span) -> Zone {

@@ -112,14 +112,6 @@ pub spec fn Shop.was_open(self, minute: Int) -> Bool {
   }
 }
 
-// Whether the shop was open at some point in one of these runs.
-pub spec fn Shop.was_open_during(self, runs: [Run]) -> Bool {
-  any run in runs {
-    midnight = run.date.day_number() * 1440
-    any minute in midnight + run.times.from..midnight + run.times.to { @was_open(minute) }
-  }
-}
-
 // Returns the shop's openings that may reach into these minutes. One that begins on its last day
 // counts in full, even if it runs past midnight.
 pub fn Shop.openings_near(self, minutes: Span) -> List<Span> {

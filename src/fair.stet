@@ -2,11 +2,11 @@
 // It reads only the caller's own records, and goes a day or a minute at a time. None of it is
 // built.
 
-import ./books { Concourse, Expense, Scope, Shop, Unit, UnitId }
+import ./books { Concourse, Expense, Run, Scope, Shop, Unit, UnitId }
 import ./calendar { Span }
 import ./floor { Time }
 import ./hours { Hours }
-import ./key { Payer, TenantId, fraction }
+import ./key { Payer, TenantId, fraction, is_up_to }
 
 // Units that share one part of a cost.
 pub spec data Zone { weight: Int, units: [Unit] }
@@ -131,6 +131,36 @@ pub spec fn by_floor(
   )
 }
 
+// Whether the tenant had a shop open in one of the scope's units.
+pub spec fn was_served(concourse: Concourse, scope: Scope, tenant: TenantId, minute: Int) -> Bool {
+  any zone in zones(concourse, scope) {
+    any unit in zone.units { is_open(concourse.shops, unit.id, tenant, minute) }
+  }
+}
+
+pub spec fn minutes_of(run: Run) -> [Int] {
+  midnight = run.date.day_number() * 1440
+  range_list(midnight + run.times.from, midnight + run.times.to)
+}
+
+pub spec fn minutes_run(runs: [Run]) -> Int { runs.sum(run => minutes_of(run).size) }
+
+pub spec fn minutes_served(
+  concourse: Concourse,
+  scope: Scope,
+  runs: [Run],
+  tenant: TenantId,
+) -> Int {
+  runs.sum(run => minutes_of(run).count(minute => was_served(concourse, scope, tenant, minute)))
+}
+
+pub spec fn is_after_hours(run: Run, standard: Hours) -> Bool {
+  every minute in minutes_of(run) {
+    day = minute.floor_div(1440)
+    not standard.includes(day, minute) and not standard.includes(day - 1, minute)
+  }
+}
+
 // Whether this is the tenant's share of the expense, in yen. It's worked out in millionths.
 pub spec fn is_share(share: Int, concourse: Concourse, expense: Expense, tenant: TenantId) -> Bool {
   days = Span { from: expense.period.first.day_number(), to: expense.period.last.day_number() + 1 }
@@ -139,6 +169,12 @@ pub spec fn is_share(share: Int, concourse: Concourse, expense: Expense, tenant:
     :area(scope) => share == by_floor(concourse, scope, :days(days), tenant, amount) / 1_000_000
     :hours(scope) =>
       share == by_floor(concourse, scope, :open_minutes(days), tenant, amount) / 1_000_000
-    :meter(_) | :after_hours(_) => true
+    :meter(_) => true
+    // This one is only a limit: the whole cost of the minutes in which the tenant was served.
+    :after_hours(log) => {
+      served = minutes_served(concourse, log.scope, log.runs, tenant)
+      is_up_to(share, fraction(expense.yen, served, minutes_run(log.runs)))
+        and every run in log.runs { is_after_hours(run, concourse.standard_hours) }
+    }
   }
 }

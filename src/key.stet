@@ -104,9 +104,6 @@ pub spec fn total_for(portions: [Portion], tenant: TenantId) -> Int {
 pub fn Key.divide(self, amount: Int) -> List<Portion> {
   claim result.sum(portion => portion.amount) == amount
   claim every tenant: TenantId { total_for(result, tenant) == @part(tenant, amount) }
-  claim every portion in result {
-    if portion.payer is :tenant(tenant) { @names(tenant) }
-  }
 
   match self {
     :payer(payer) => [Portion { payer, amount }]
@@ -119,12 +116,6 @@ fn divide_among(branches: [Branch], amount: Int) -> List<Portion> {
   claim every tenant: TenantId {
     total_for(result, tenant)
       == part_of(branches, Ask { tenant, amount, whole: branches.sum(branch => branch.weight) })
-  }
-
-  claim every portion in result {
-    if portion.payer is :tenant(tenant) {
-      any branch in branches { branch.key.names(tenant) }
-    }
   }
 
   whole = branches.sum(branch => i128(branch.weight))
@@ -155,4 +146,65 @@ pub fn pro_rata(amount: Int, weight: Weight, whole: i128) -> Int {
   claim if amount < 0 { (result - 1) * whole < amount * weight <= result * whole }
 
   Int(i128(amount) * weight / whole)
+}
+
+// Whether an amount is between 0 and a limit, which for a credit is negative.
+pub spec fn is_up_to(amount: Int, limit: Int) -> Bool {
+  if limit >= 0 { 0 <= amount <= limit } else { limit <= amount <= 0 }
+}
+
+pub spec fn weight_naming(branches: [Branch], tenant: TenantId) -> Int {
+  branches.sum(branch => if branch.key.names(tenant) { branch.weight } else { 0 })
+}
+
+// A key gives a tenant no more than there is, and nothing unless it names the tenant.
+pub proof fn part_is_limited(key: Key, tenant: TenantId, amount: Int) {
+  claim is_up_to(key.part(tenant, amount), if key.names(tenant) { amount } else { 0 })
+  claim if key is :split(branches) {
+    is_up_to(
+      key.part(tenant, amount) * branches.sum(branch => branch.weight),
+      amount * weight_naming(branches, tenant),
+    )
+  }
+
+  if key is :split(branches) {
+    whole = branches.sum(branch => branch.weight)
+    prove every branch in branches {
+      part = fraction(amount, branch.weight, whole)
+      is_up_to(branch.key.part(tenant, part), if branch.key.names(tenant) { part } else { 0 })
+    } by {
+      part_is_limited(branch.key, tenant, fraction(amount, branch.weight, whole))
+    }
+
+    parts_are_limited(branches, Ask { tenant, amount, whole })
+    prove 0 <= weight_naming(branches, tenant) <= whole
+    prove key.names(tenant) or weight_naming(branches, tenant) == 0
+    prove whole > 0 or key.part(tenant, amount) == 0
+  }
+}
+
+proof fn parts_are_limited(branches: [Branch], ask: Ask) {
+  require ask.whole >= 0
+  require every branch in branches {
+    part = fraction(ask.amount, branch.weight, ask.whole)
+    is_up_to(branch.key.part(ask.tenant, part), if branch.key.names(ask.tenant) { part } else { 0 })
+  }
+
+  claim is_up_to(
+    part_of(branches, ask) * ask.whole,
+    ask.amount * weight_naming(branches, ask.tenant),
+  )
+
+  if branches.last() is some(last) {
+    rest = branches[..branches.size - 1]
+    parts_are_limited(rest, ask)
+    part = fraction(ask.amount, last.weight, ask.whole)
+    own = last.key.part(ask.tenant, part)
+    weight = if last.key.names(ask.tenant) { last.weight } else { 0 }
+    prove is_up_to(part * ask.whole, ask.amount * last.weight)
+    prove is_up_to(own * ask.whole, ask.amount * weight)
+    prove part_of(branches, ask) == part_of(rest, ask) + own
+    prove weight_naming(branches, ask.tenant) == weight_naming(rest, ask.tenant) + weight
+    prove weight_naming(rest, ask.tenant) >= 0
+  }
 }

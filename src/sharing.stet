@@ -1,12 +1,14 @@
 // Shares each expense among the tenants and the landlord, before any lease's terms are applied.
 
 import ./after_hours
-import ./books { Concourse, Expense, ExpenseRun, Problem, Run, Shop, are_distinct }
+import ./books { Concourse, Expense, ExpenseRun, Problem, Run, are_distinct }
 import ./calendar { Span }
 import ./fair
 import ./floor
 import ./hours { Hours, days_reaching }
-import ./key { Key, Portion, TenantId, total_for }
+import ./key {
+  Key, Portion, TenantId, fraction, is_up_to, part_is_limited, total_for, weight_naming,
+}
 import ./meters { Meters }
 import ./site { Site }
 
@@ -27,15 +29,6 @@ pub spec fn Shares.total(self) -> Int { @tenants.sum() + @vacant + @unused + @ro
 
 pub spec fn Shares.of(self, position: Int) -> Int { @tenants.get(position) else 0 }
 
-// If the expense is for after hours, the tenant had a shop open while the plant ran.
-pub spec fn may_charge(expense: Expense, tenant: TenantId, shops: [Shop]) -> Bool {
-  if expense.basis is :after_hours(log) {
-    any shop in shops { shop.tenant == tenant and shop.was_open_during(log.runs) }
-  } else {
-    true
-  }
-}
-
 // It's given only the tenants' ids, so no lease's terms can affect a share.
 pub fn share_all(
   concourse: Concourse,
@@ -46,14 +39,6 @@ pub fn share_all(
   claim if succeeds {
     result.size == expenses.size and every at, shares in result {
       shares.tenants.size == tenants.size and shares.total() == expenses[at].yen
-    }
-  }
-
-  claim if succeeds {
-    every at, shares in result {
-      every position, tenant in tenants {
-        shares.of(position) == 0 or may_charge(expenses[at], tenant, concourse.shops)
-      }
     }
   }
 
@@ -77,12 +62,6 @@ fn share(site: Site, meters: Meters, year: Span, tenants: [TenantId], expense: E
     result.tenants.size == tenants.size and result.total() == expense.yen
   }
 
-  claim if succeeds {
-    every position, tenant in tenants {
-      result.of(position) == 0 or may_charge(expense, tenant, site.concourse.shops)
-    }
-  }
-
   claim if succeeds and are_distinct(tenants) {
     every position, tenant in tenants {
       fair.is_share(result.of(position), site.concourse, expense, tenant)
@@ -95,12 +74,6 @@ fn share(site: Site, meters: Meters, year: Span, tenants: [TenantId], expense: E
 }
 
 fn key_for(site: Site, meters: Meters, expense: Expense) -> Key fails Problem {
-  claim if succeeds {
-    every tenant: TenantId {
-      if result.names(tenant) { may_charge(expense, tenant, site.concourse.shops) }
-    }
-  }
-
   claim if succeeds {
     every tenant: TenantId {
       fair.is_share(
@@ -119,12 +92,50 @@ fn key_for(site: Site, meters: Meters, expense: Expense) -> Key fails Problem {
     :meter(id) => meters.by_use(id, site, days)
     :after_hours(log) => {
       check_runs(expense, log.runs, site.concourse.standard_hours)
-      after_hours.by_open_shops(site.pools(log.scope), log.runs)
+      key = Key.split(after_hours.by_open_shops(site, log.scope, log.runs))
+      prove every tenant: TenantId {
+        served = fair.minutes_served(site.concourse, log.scope, log.runs, tenant)
+        is_up_to(
+          key.part(tenant, expense.yen * parts_per_yen) / parts_per_yen,
+          fraction(expense.yen, served, fair.minutes_run(log.runs)),
+        )
+      } by {
+        is_limited_in_yen(
+          key,
+          tenant,
+          expense.yen,
+          fair.minutes_served(site.concourse, log.scope, log.runs, tenant),
+          fair.minutes_run(log.runs),
+        )
+      }
+
+      key
     }
   }
 }
 
+proof fn is_limited_in_yen(key: Key, tenant: TenantId, yen: Int, served: Int, whole: Int) {
+  require key is :split(branches)
+    and whole == branches.sum(branch => branch.weight)
+    and weight_naming(branches, tenant) <= served
+  claim is_up_to(
+    key.part(tenant, yen * parts_per_yen) / parts_per_yen,
+    fraction(yen, served, whole),
+  )
+
+  part_is_limited(key, tenant, yen * parts_per_yen)
+  part = key.part(tenant, yen * parts_per_yen)
+  prove whole >= 0 and served >= 0
+  prove whole > 0 or part == 0
+  prove is_up_to(part * whole, yen * parts_per_yen * served)
+  prove is_up_to(part / parts_per_yen * whole, yen * served)
+}
+
 fn check_runs(expense: Expense, runs: [Run], standard_hours: Hours) fails Problem {
+  claim if succeeds {
+    every run in runs { fair.is_after_hours(run, standard_hours) }
+  }
+
   if runs.is_empty() { fail :no_runs(expense.id) }
   for run in runs {
     culprit = ExpenseRun { expense: expense.id, date: run.date }
@@ -141,10 +152,6 @@ fn check_runs(expense: Expense, runs: [Run], standard_hours: Hours) fails Proble
 fn add_up(portions: [Portion], tenants: [TenantId]) -> Shares {
   claim result.tenants.size == tenants.size
   claim result.total() == portions.sum(portion => portion.amount)
-  claim every position, tenant in tenants {
-    result.of(position) == 0 or any portion in portions { portion.payer == :tenant(tenant) }
-  }
-
   claim if are_distinct(tenants) {
     every position, tenant in tenants { result.of(position) == total_for(portions, tenant) }
   }

@@ -133,14 +133,6 @@ pub fn Site.pools(self, scope: Scope) -> List<Pool> fails Problem {
       and every at, pool in result { pool.is_for(zones[at], @concourse.shops) }
   }
 
-  claim if succeeds {
-    every pool in result {
-      every shop: Shop {
-        if pool.has_shop(shop) { @concourse.shops.has(shop) }
-      }
-    }
-  }
-
   match scope {
     :everywhere => [Pool { weight: 1, rooms: @rooms_in(none) }]
     :zone(zone) => [@zone_pool(zone, 1)]
