@@ -74,9 +74,9 @@ export fn settle(books: Books) -> Settlement fails Problem {
   // The landlord's totals are those of its lines and of the statements.
   claim if succeeds { result.landlord.totals(result.statements) }
 
-  // Each share by area or hours is the tenant's own part of the floor. Vacant units count in the
-  // whole, and never in a tenant's part. A share of after-hours running is at most the cost of the
-  // minutes in which the tenant had a shop open that the plant serves.
+  // Each share by area, hours or meter is the tenant's own part of the floor or of the net use.
+  // Vacant units count in the whole, and never in a tenant's part. A share of after-hours running
+  // is at most the cost of the minutes in which the tenant had a shop open that the plant serves.
   claim if succeeds {
     every statement in result.statements {
       every at, line in statement.lines {

@@ -2,7 +2,7 @@
 // It reads only the caller's own records, and goes a day or a minute at a time. None of it is
 // built.
 
-import ./books { Concourse, Expense, Run, Scope, Shop, Unit, UnitId }
+import ./books { Concourse, Expense, Meter, MeterId, Run, Scope, Shop, Unit, UnitId }
 import ./calendar { Span }
 import ./floor { Time }
 import ./hours { Hours }
@@ -131,6 +131,117 @@ pub spec fn by_floor(
   )
 }
 
+pub spec fn submeters(meters: [Meter], id: MeterId) -> [MeterId] {
+  meters.filter(meter => meter.parent == id).map(meter => meter.id)
+}
+
+pub spec fn all_submeters(meters: [Meter], ids: [MeterId]) -> [MeterId] {
+  ids.flat_map(id => submeters(meters, id))
+}
+
+// The list is the billed meter and all that are below it, level by level. The second condition
+// says that each of the others is listed on account of an earlier one, so only one list fits.
+pub spec fn is_tree(tree: [MeterId], meters: [Meter], billed: MeterId) -> Bool {
+  tree == [billed] + all_submeters(meters, tree)
+    and every at in 0..tree.size { at <= all_submeters(meters, tree[..at]).size }
+}
+
+// A day with no reading counts as 0. That cancels out when the use of a run of days is added up.
+pub spec fn count_on(meters: [Meter], id: MeterId, day: Int) -> Int {
+  meter = meters.first_where(meter => meter.id == id) else return 0
+  meter.readings.first_where(reading => reading.date.day_number() == day)?.count else 0
+}
+
+pub spec fn gross_use(meters: [Meter], id: MeterId, from: Int, to: Int) -> Int {
+  count_on(meters, id, to) - count_on(meters, id, from)
+}
+
+pub spec fn net_use(meters: [Meter], id: MeterId, from: Int, to: Int) -> Int {
+  gross_use(meters, id, from, to)
+    - submeters(meters, id).sum(each => gross_use(meters, each, from, to))
+}
+
+// Returns a meter's net use on the days that a unit was let to the tenant.
+pub spec fn own_use(
+  concourse: Concourse,
+  id: MeterId,
+  unit: UnitId,
+  tenant: TenantId,
+  from: Int,
+  to: Int,
+) -> Int {
+  range_list(from, to).sum(day => if is_let_to(concourse.shops, unit, tenant, day) {
+    net_use(concourse.meters, id, day, day + 1)
+  } else {
+    0
+  })
+}
+
+// Returns a tenant's part of a bill on account of one meter, if the billed one measured `whole`.
+pub spec fn for_meter(
+  concourse: Concourse,
+  id: MeterId,
+  days: Span,
+  tenant: TenantId,
+  amount: Int,
+  whole: Int,
+) -> Int {
+  meter = concourse.meters.first_where(meter => meter.id == id) else return 0
+  match meter.supplies {
+    :unit(unit) => fraction(amount, own_use(concourse, id, unit, tenant, days.from, days.to), whole)
+    :common(scope) => {
+      used = net_use(concourse.meters, id, days.from, days.to)
+      by_floor(concourse, scope, :days(days), tenant, fraction(amount, used, whole))
+    }
+  }
+}
+
+pub spec fn by_use(
+  concourse: Concourse,
+  billed: MeterId,
+  tree: [MeterId],
+  days: Span,
+  tenant: TenantId,
+  amount: Int,
+) -> Int {
+  whole = gross_use(concourse.meters, billed, days.from, days.to)
+  tree.sum(id => for_meter(concourse, id, days, tenant, amount, whole))
+}
+
+// The net uses in a tree add up to just what the billed meter measured, so nothing counts twice.
+pub proof fn nothing_is_measured_twice(
+  tree: [MeterId],
+  meters: [Meter],
+  billed: MeterId,
+  days: Span,
+) {
+  require is_tree(tree, meters, billed)
+  claim tree.sum(id => net_use(meters, id, days.from, days.to))
+    == gross_use(meters, billed, days.from, days.to)
+
+  net_is_gross_less_submeters(tree, meters, days)
+}
+
+proof fn net_is_gross_less_submeters(ids: [MeterId], meters: [Meter], days: Span) {
+  claim ids.sum(id => net_use(meters, id, days.from, days.to))
+    == ids.sum(id => gross_use(meters, id, days.from, days.to))
+      - all_submeters(meters, ids).sum(id => gross_use(meters, id, days.from, days.to))
+
+  if ids.last() is some(last) {
+    rest = ids[..ids.size - 1]
+    net_is_gross_less_submeters(rest, meters, days)
+    prove identical(
+      all_submeters(meters, ids),
+      all_submeters(meters, rest) + submeters(meters, last),
+    )
+    sum_join(
+      all_submeters(meters, rest),
+      submeters(meters, last),
+      id => gross_use(meters, id, days.from, days.to),
+    )
+  }
+}
+
 // Whether the tenant had a shop open in one of the scope's units.
 pub spec fn was_served(concourse: Concourse, scope: Scope, tenant: TenantId, minute: Int) -> Bool {
   any zone in zones(concourse, scope) {
@@ -169,7 +280,10 @@ pub spec fn is_share(share: Int, concourse: Concourse, expense: Expense, tenant:
     :area(scope) => share == by_floor(concourse, scope, :days(days), tenant, amount) / 1_000_000
     :hours(scope) =>
       share == by_floor(concourse, scope, :open_minutes(days), tenant, amount) / 1_000_000
-    :meter(_) => true
+    :meter(billed) => any tree: List<MeterId> {
+      is_tree(tree, concourse.meters, billed)
+        and share == by_use(concourse, billed, tree, days, tenant, amount) / 1_000_000
+    }
     // This one is only a limit: the whole cost of the minutes in which the tenant was served.
     :after_hours(log) => {
       served = minutes_served(concourse, log.scope, log.runs, tenant)

@@ -63,6 +63,17 @@ pub fn by_floor(site: Site, scope: Scope, time: Time) -> Key fails Problem {
   :split(zones)
 }
 
+// Applies the claim of `by_floor` to one tenant and amount.
+pub proof fn answers(key: Key, concourse: Concourse, scope: Scope, time: Time, ask: Ask) {
+  require every each: Ask {
+    key.part(each.tenant, each.amount)
+      == fair.by_floor(concourse, scope, time, each.tenant, each.amount)
+  }
+
+  claim key.part(ask.tenant, ask.amount)
+    == fair.by_floor(concourse, scope, time, ask.tenant, ask.amount)
+}
+
 spec fn is_key_for(key: Key, pool: Pool, concourse: Concourse, time: Time) -> Bool {
   every ask: Ask {
     key.part(ask.tenant, ask.amount)

@@ -2,21 +2,47 @@
 // it and through none of its submeters.
 
 import time { Date }
-import ./books { Meter, MeterDate, MeterId, Problem, Supply }
+import ./books { Concourse, Meter, MeterDate, MeterId, Problem, Supply, UnitId }
 import ./calendar { Span }
+import ./fair
 import ./floor
-import ./key { Branch, Key, Weight }
-import ./site { Site }
+import ./key { Ask, Branch, Key, Tally, TenantId, Weight, fraction, part_of }
+import ./site { Room, Site, Spell, tells_the_same }
 
 // The meters, once they're known to form trees and never to run backward.
-pub type Meters { nodes: Map<MeterId, Node> }
+pub type Meters { pub readonly site: read Site, nodes: Map<MeterId, Node> }
+  claim every id, node in @nodes {
+    node.is_for(id, @site.concourse.meters)
+      and node.submeters == fair.submeters(@site.concourse.meters, id)
+  }
 
 // The readings are by day number.
 type Node { supplies: Supply, readings: Map<Int, Int>, submeters: List<MeterId> = [] }
 
-pub fn Meters.new(meters: [Meter], site: Site) -> Meters fails Problem {
+spec fn Node.is_for(self, id: MeterId, meters: [Meter]) -> Bool {
+  meters.first_where(meter => meter.id == id) is some(meter)
+    and @supplies == meter.supplies
+    and are_read_from(@readings, meter)
+}
+
+spec fn are_read_from(readings: Map<Int, Int>, meter: Meter) -> Bool {
+  every day, count in readings {
+    meter.readings.first_where(reading => reading.date.day_number() == day) is some(reading)
+      and reading.count == count
+  }
+}
+
+spec fn Meters.records(self) -> [Meter] { @site.concourse.meters }
+
+pub fn Meters.new(site: Site) -> Meters fails Problem {
+  claim if succeeds { identical(result.site, site) }
+
+  meters = site.concourse.meters
   var nodes = Map<MeterId, Node>()
-  for meter in meters {
+  for at, meter in meters {
+    invariant every each in meters[..at] { nodes.has(each.id) }
+    invariant every id, node in nodes { node.is_for(id, meters) and node.submeters.is_empty() }
+
     if nodes.has(meter.id) { fail :duplicate_meter(meter.id) }
     match meter.supplies {
       :unit(id) => { _ = site.room(id) }
@@ -26,14 +52,18 @@ pub fn Meters.new(meters: [Meter], site: Site) -> Meters fails Problem {
     nodes[meter.id] = Node { supplies: meter.supplies, readings: readings_of(meter) }
   }
 
-  for meter in meters {
+  for at, meter in meters {
+    invariant every id, node in nodes {
+      node.is_for(id, meters) and node.submeters == fair.submeters(meters[..at], id)
+    }
+
     parent_id = meter.parent else continue
     edit parent = nodes.get(parent_id) else fail :unknown_meter(parent_id)
     parent.submeters.push(meter.id)
   }
 
   // A meter that no main meter leads to is in a loop, or is fed by one.
-  trees = Meters { nodes }
+  trees = Meters { site, nodes }
   mains = meters.filter(meter => meter.parent is none).map(meter => meter.id)
   reached = Set.of(trees.with_submeters(mains))
   if meters.first_where(meter => not reached.has(meter.id)) is some(meter) {
@@ -44,11 +74,20 @@ pub fn Meters.new(meters: [Meter], site: Site) -> Meters fails Problem {
 }
 
 fn readings_of(meter: Meter) -> Map<Int, Int> fails Problem {
-  readings = meter.readings.sorted_by(reading => reading.date)
+  claim if succeeds { are_read_from(result, meter) }
+
+  readings = meter.readings.sorted_by(reading => reading.date.day_number())
   for i in 1..readings.size {
+    invariant every a in 0..min(i, readings.size) {
+      every b in 0..min(i, readings.size) {
+        readings[a].date.day_number() != readings[b].date.day_number()
+          or readings[a].count == readings[b].count
+      }
+    }
+
     (earlier, later) = (readings[i - 1], readings[i])
     if later.count < earlier.count
-        or (later.date == earlier.date and later.count != earlier.count) {
+        or (later.date.day_number() == earlier.date.day_number() and later.count != earlier.count) {
       fail :bad_reading(MeterDate { meter: meter.id, date: later.date })
     }
   }
@@ -56,36 +95,176 @@ fn readings_of(meter: Meter) -> Map<Int, Int> fails Problem {
   Map.of(readings, reading => (Int(reading.date.day_number()), Int(reading.count)))
 }
 
-// Weighs the billed meter, and each one below it, by its net use.
-pub fn Meters.by_use(self, billed: MeterId, site: Site, days: Span) -> Key fails Problem {
-  if not @nodes.has(billed) { fail :unknown_meter(billed) }
+pub spec fn is_by_use(
+  key: Key,
+  concourse: Concourse,
+  billed: MeterId,
+  tree: [MeterId],
+  days: Span,
+) -> Bool {
+  fair.is_tree(tree, concourse.meters, billed) and every ask: Ask {
+    key.part(ask.tenant, ask.amount)
+      == fair.by_use(concourse, billed, tree, days, ask.tenant, ask.amount)
+  }
+}
 
-  var branches = List<Branch>()
-  for id in @with_submeters([billed]) {
-    match @node(id).supplies {
-      :unit(unit) => {
-        for spell in site.room(unit).spells(days) {
-          branches.push(Branch { weight: @net_use(id, spell.days), key: :payer(spell.payer) })
-        }
-      }
-      :common(scope) => {
-        branches.push(Branch {
-          weight: @net_use(id, days),
-          key: floor.by_floor(site, scope, :days(days)),
-        })
-      }
-    }
+// Weighs the billed meter, and each one below it, by its net use.
+pub fn Meters.by_use(self, billed: MeterId, days: Span) -> Key fails Problem {
+  require days.from <= days.to
+  claim if succeeds {
+    any tree: List<MeterId> { is_by_use(result, @site.concourse, billed, tree, days) }
   }
 
+  if not @nodes.has(billed) { fail :unknown_meter(billed) }
+
+  tree = @with_submeters([billed])
+  var branches = List<Branch>()
+  for at, id in tree {
+    invariant branches.sum(branch => branch.weight)
+      == tree[..at].sum(each => fair.net_use(@records(), each, days.from, days.to))
+    invariant every ask: Ask {
+      part_of(branches, ask) == tree[..at].sum(
+        each => fair.for_meter(@site.concourse, each, days, ask.tenant, ask.amount, ask.whole)
+      )
+    }
+
+    branches.append(@branches_for(id, days))
+  }
+
+  prove fair.is_tree(tree, @records(), billed)
+  proof fair.nothing_is_measured_twice(tree, @records(), billed, days)
+  prove every ask: Ask {
+    part_of(branches, Ask { ..ask, whole: branches.sum(branch => branch.weight) })
+      == fair.by_use(@site.concourse, billed, tree, days, ask.tenant, ask.amount)
+  }
+
+  prove is_by_use(:split(branches), @site.concourse, billed, tree, days)
   :split(branches)
+}
+
+fn Meters.branches_for(self, id: MeterId, days: Span) -> List<Branch> fails Problem {
+  require days.from <= days.to
+  claim if succeeds {
+    result.sum(branch => branch.weight) == fair.net_use(@records(), id, days.from, days.to)
+      and every ask: Ask {
+        part_of(result, ask)
+          == fair.for_meter(@site.concourse, id, days, ask.tenant, ask.amount, ask.whole)
+      }
+  }
+
+  match @node(id).supplies {
+    :unit(unit) => @use_by_holder(id, unit, days).branches(1)
+    :common(scope) => {
+      weight = @net_use(id, days)
+      key = floor.by_floor(@site, scope, :days(days))
+      prove every ask: Ask {
+        part = fraction(ask.amount, weight, ask.whole)
+        key.part(ask.tenant, part)
+          == fair.by_floor(@site.concourse, scope, :days(days), ask.tenant, part)
+      } by {
+        floor.answers(key, @site.concourse, scope, :days(days), Ask {
+          ..ask,
+          amount: fraction(ask.amount, weight, ask.whole),
+        })
+      }
+
+      [Branch { weight, key }]
+    }
+  }
+}
+
+fn Meters.use_by_holder(self, id: MeterId, unit: UnitId, days: Span) -> Tally fails Problem {
+  spec concourse = @site.concourse
+  require days.from <= days.to
+  claim if succeeds {
+    result.total() == fair.net_use(concourse.meters, id, days.from, days.to)
+      and every tenant: TenantId {
+        result.of(tenant) == fair.own_use(concourse, id, unit, tenant, days.from, days.to)
+      }
+  }
+
+  room = @site.room(unit)
+  spells = room.spells(days)
+  var tally = Tally {}
+  for at, spell in spells {
+    spec reached = days.reached(spells.map(each => each.days), at)
+
+    invariant tally.total() == fair.net_use(concourse.meters, id, days.from, reached)
+    invariant every tenant: TenantId {
+      tally.of(tenant) == fair.own_use(concourse, id, unit, tenant, days.from, reached)
+    }
+
+    prove spell.days.from == reached
+    proof use_adds_up(concourse.meters, id, days.from, reached, spell.days.to)
+    proof range_list_join(days.from, reached, spell.days.to)
+    prove every tenant: TenantId {
+      fair.own_use(concourse, id, unit, tenant, reached, spell.days.to)
+        == if spell.payer == :tenant(tenant) {
+          fair.net_use(concourse.meters, id, reached, spell.days.to)
+        } else {
+          0
+        }
+    } by {
+      use_in_a_spell(concourse, id, room, spell, tenant, spell.days.to)
+    }
+
+    tally.add(spell.payer, @net_use(id, spell.days))
+  }
+
+  tally
+}
+
+proof fn use_adds_up(meters: [Meter], id: MeterId, from: Int, middle: Int, to: Int) {
+  claim fair.net_use(meters, id, from, to)
+    == fair.net_use(meters, id, from, middle) + fair.net_use(meters, id, middle, to)
+}
+
+proof fn use_in_a_spell(
+  concourse: Concourse,
+  id: MeterId,
+  room: Room,
+  spell: Spell,
+  tenant: TenantId,
+  to: Int,
+) {
+  require room.is_in(concourse.shops) and fair.is_let_once(concourse.shops)
+  require room.is_held_through(spell) and spell.days.from <= to <= spell.days.to
+  decreases to - spell.days.from
+
+  claim fair.own_use(concourse, id, room.unit.id, tenant, spell.days.from, to)
+    == if spell.payer == :tenant(tenant) {
+      fair.net_use(concourse.meters, id, spell.days.from, to)
+    } else {
+      0
+    }
+
+  if to > spell.days.from {
+    use_in_a_spell(concourse, id, room, spell, tenant, to - 1)
+    tells_the_same(room, concourse.shops, to - 1)
+    use_adds_up(concourse.meters, id, spell.days.from, to - 1, to)
+  }
 }
 
 // Returns these meters and all that are below them. It doesn't recurse, since the caller decides
 // how deep they go.
 fn Meters.with_submeters(self, tops: [MeterId]) -> List<MeterId> {
+  claim result == tops + fair.all_submeters(@records(), result)
+  claim every at in 0..result.size {
+    at < tops.size + fair.all_submeters(@records(), result[..at]).size
+  }
+
   var found = copy tops, next = 0
   while next < found.size {
+    invariant 0 <= next <= found.size
+    invariant found == tops + fair.all_submeters(@records(), found[..next])
+    invariant every at in 0..next {
+      at < tops.size + fair.all_submeters(@records(), found[..at]).size
+    }
+
+    spec before = found
     found.extend(@node(found[next]).submeters)
+    prove every at in 0..=next { found[..at] == before[..at] }
+    prove found[..next + 1] == before[..next] + [before[next]]
     next += 1
   }
 
@@ -93,8 +272,15 @@ fn Meters.with_submeters(self, tops: [MeterId]) -> List<MeterId> {
 }
 
 fn Meters.net_use(self, id: MeterId, days: Span) -> Weight fails Problem {
+  claim if succeeds { result == fair.net_use(@records(), id, days.from, days.to) }
+
   var left = @gross_use(id, days)
-  for submeter in @node(id).submeters {
+  submeters = @node(id).submeters
+  for at, submeter in submeters {
+    invariant left
+      == fair.gross_use(@records(), id, days.from, days.to)
+        - submeters[..at].sum(each => fair.gross_use(@records(), each, days.from, days.to))
+
     left -= @gross_use(submeter, days)
     if left < 0 { fail :submeters_exceed(meter_date(id, days.to)) }
   }
@@ -108,6 +294,8 @@ fn Meters.gross_use(self, id: MeterId, days: Span) -> Int fails Problem {
 }
 
 fn Meters.count_on(self, id: MeterId, day: Int) -> Int fails Problem {
+  claim if succeeds { result == fair.count_on(@records(), id, day) }
+
   @node(id).readings.get(day) else fail :missing_reading(meter_date(id, day))
 }
 

@@ -52,12 +52,13 @@ pub fn share_all(
   }
 
   site = Site(concourse)
-  meters = Meters(concourse.meters, site)
+  meters = Meters(site)
   expenses.map(expense => share(site, meters, year, tenants, expense))
 }
 
 fn share(site: Site, meters: Meters, year: Span, tenants: [TenantId], expense: Expense) -> Shares
     fails Problem {
+  proved require identical(meters.site, site)
   claim if succeeds {
     result.tenants.size == tenants.size and result.total() == expense.yen
   }
@@ -74,6 +75,7 @@ fn share(site: Site, meters: Meters, year: Span, tenants: [TenantId], expense: E
 }
 
 fn key_for(site: Site, meters: Meters, expense: Expense) -> Key fails Problem {
+  proved require identical(meters.site, site)
   claim if succeeds {
     every tenant: TenantId {
       fair.is_share(
@@ -89,7 +91,7 @@ fn key_for(site: Site, meters: Meters, expense: Expense) -> Key fails Problem {
   match expense.basis {
     :area(scope) => floor.by_floor(site, scope, :days(days))
     :hours(scope) => floor.by_floor(site, scope, :open_minutes(days))
-    :meter(id) => meters.by_use(id, site, days)
+    :meter(id) => meters.by_use(id, days)
     :after_hours(log) => {
       check_runs(expense, log.runs, site.concourse.standard_hours)
       key = Key.split(after_hours.by_open_shops(site, log.scope, log.runs))

@@ -173,6 +173,29 @@ test "each share is the model's, rounded toward zero" (seed: u32) {
   }
 }
 
+fn changes_hands(site: Concourse, meter: Meter, date: Date) -> Bool {
+  :unit(id) = meter.supplies else return false
+  unit = site.units.filter(unit => unit.id == id)[0]
+  holder(site, unit, date) != holder(site, unit, later(date, -1))
+}
+
+test "meters only have to be read for a bill, and when a unit changes hands" (seed: u32) {
+  var books = world(seed)
+  before = settle(books)
+  site = books.concourse
+  bills = books.expenses.filter(expense => expense.basis is :meter(_)).map(bill => bill.period)
+  for edit meter in books.concourse.meters {
+    with_parent = site.meters.filter(each => each.id == meter.id or meter.parent == each.id)
+    meter.readings.retain(
+      reading => bills.any(
+        bill => reading.date == bill.first or reading.date == later(bill.last, 1)
+      ) or with_parent.any(each => changes_hands(site, each, reading.date))
+    )
+  }
+
+  expect settle(books) == before
+}
+
 test "a run is refused just if one of its minutes is in the standard hours" (seed: u32) {
   var books = world(seed), rng = random.new(seed)
   run = Run { date: books.expenses[0].period.first, times: any_times(edit rng) }
