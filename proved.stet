@@ -1,11 +1,13 @@
 // What happens to a tenant's shares when its neighbors come and go. Each of these compares two
 // settlements, so a mistake in src/fair.stet couldn't hide a vacancy that falls on a neighbor.
 
+import time { Date }
 import ./concourse { settle }
 import ./src/books { Books, Concourse, MeterId, Scope, Shop, Unit, UnitId }
-import ./src/calendar { Span }
+import ./src/calendar { Period, Span }
 import ./src/fair
-import ./src/key { TenantId, fraction }
+import ./src/floor { Time }
+import ./src/key { TenantId, fraction, is_up_to }
 
 // A share by area or by meter is the same whichever other units are let, and to whom.
 pub proof fn other_shops_are_ignored(a: Books, b: Books, position: Size, at: Size) {
@@ -200,5 +202,291 @@ proof fn only_one_tree(
   if count < known.size {
     prove one[count] == known[count] and other[count] == known[count]
     only_one_tree(one, other, concourse, billed, count + 1)
+  }
+}
+
+// A tenant gives up a unit, and this is its last day there.
+pub data Leaving { tenant: TenantId, unit: UnitId, last: Date }
+
+// Returns what's left of a shop's record.
+spec fn Leaving.cut(self, shop: Shop) -> Shop? {
+  if shop.tenant != @tenant or shop.unit != @unit or shop.occupancy.last <= @last { return shop }
+  if shop.occupancy.first > @last { return none }
+  Shop { ..shop, occupancy: Period { first: shop.occupancy.first, last: @last } }
+}
+
+spec fn Leaving.turns(self, a: Concourse, b: Concourse) -> Bool {
+  identical(b, Concourse { ..a, shops: b.shops })
+    and identical(b.shops, a.shops.filter_map(shop => @cut(shop)))
+}
+
+// When a shop leaves its unit vacant, no other tenant's share by hours rises.
+pub proof fn leaving_raises_no_share(
+  a: Books,
+  b: Books,
+  leaving: Leaving,
+  position: Size,
+  at: Size,
+) {
+  require identical(b, Books { ..a, concourse: b.concourse })
+    and leaving.turns(a.concourse, b.concourse)
+  require position < a.leases.size and a.leases[position].tenant != leaving.tenant
+  require at < a.expenses.size and a.expenses[at].basis is :hours(_)
+
+  claim if settle(a) returns before {
+    if settle(b) returns after {
+      is_up_to(
+        after.statements[position].lines[at].share,
+        before.statements[position].lines[at].share,
+      )
+    }
+  }
+
+  expense = a.expenses[at]
+  days = Span { from: expense.period.first.day_number(), to: expense.period.last.day_number() + 1 }
+  if expense.basis is :hours(scope)
+      and fair.is_let_once(a.concourse.shops)
+      and fair.is_let_once(b.concourse.shops) {
+    no_more_by_hours(
+      a.concourse,
+      b.concourse,
+      leaving,
+      scope,
+      days,
+      a.leases[position].tenant,
+      expense.yen * 1_000_000,
+    )
+  }
+}
+
+spec fn Leaving.is_between(self, a: Concourse, b: Concourse) -> Bool {
+  @turns(a, b) and fair.is_let_once(a.shops) and fair.is_let_once(b.shops)
+}
+
+// Both have the amount's sign, and the first is no further from 0.
+spec fn is_no_more(after: Int, before: Int, amount: Int) -> Bool {
+  (amount < 0 or 0 <= after <= before) and (amount > 0 or before <= after <= 0)
+}
+
+proof fn days_after_leaving(
+  a: Concourse,
+  b: Concourse,
+  leaving: Leaving,
+  unit: UnitId,
+  tenant: TenantId,
+  day: Int,
+) {
+  require leaving.turns(a, b)
+  claim fair.is_let_to(b.shops, unit, tenant, day)
+    == (fair.is_let_to(a.shops, unit, tenant, day)
+      and (unit != leaving.unit or tenant != leaving.tenant or day <= leaving.last.day_number()))
+
+  prove every shop in a.shops { leaving.cut(shop) is not some(left) or b.shops.has(left) }
+  prove every left in b.shops {
+    any shop in a.shops { leaving.cut(shop) == left }
+  }
+}
+
+proof fn holder_after_leaving(
+  a: Concourse,
+  b: Concourse,
+  leaving: Leaving,
+  unit: UnitId,
+  day: Int,
+) {
+  require leaving.is_between(a, b)
+
+  spec was = fair.holder(a.shops, unit, day)
+  claim fair.holder(b.shops, unit, day)
+    == if unit == leaving.unit
+        and was == :tenant(leaving.tenant)
+        and day > leaving.last.day_number() {
+          :landlord(:vacant)
+        } else {
+          was
+        }
+
+  if was is :tenant(tenant) { days_after_leaving(a, b, leaving, unit, tenant, day) }
+  if fair.holder(b.shops, unit, day) is :tenant(tenant) {
+    days_after_leaving(a, b, leaving, unit, tenant, day)
+  }
+}
+
+// Only openings that would have begun after the last day are lost.
+proof fn open_after_leaving(
+  a: Concourse,
+  b: Concourse,
+  leaving: Leaving,
+  unit: UnitId,
+  tenant: TenantId,
+  minute: Int,
+) {
+  require leaving.turns(a, b)
+
+  spec day = minute.floor_div(1440)
+  claim if fair.is_open(b.shops, unit, tenant, minute) {
+    fair.is_open(a.shops, unit, tenant, minute)
+  }
+
+  claim if fair.is_open(a.shops, unit, tenant, minute)
+      and not fair.is_open(b.shops, unit, tenant, minute) {
+    unit == leaving.unit
+      and tenant == leaving.tenant
+      and day > leaving.last.day_number()
+      and (fair.is_let_to(a.shops, unit, tenant, day) or day - 1 > leaving.last.day_number())
+  }
+
+  prove every shop in a.shops { leaving.cut(shop) is not some(left) or b.shops.has(left) }
+  prove every left in b.shops {
+    any shop in a.shops { leaving.cut(shop) == left }
+  }
+}
+
+proof fn minute_after_leaving(
+  a: Concourse,
+  b: Concourse,
+  leaving: Leaving,
+  unit: UnitId,
+  tenant: TenantId,
+  minute: Int,
+) {
+  require leaving.is_between(a, b) and tenant != leaving.tenant
+
+  spec before = fair.minute_of(a.shops, a.standard_hours, unit, minute)
+  spec after = fair.minute_of(b.shops, b.standard_hours, unit, minute)
+  claim before is none or after is not none
+  claim if after == some(:tenant(tenant)) { before == after }
+
+  day = minute.floor_div(1440)
+  holder_after_leaving(a, b, leaving, unit, day)
+  holder_after_leaving(a, b, leaving, unit, day - 1)
+  if fair.holder(a.shops, unit, day) is :tenant(holder) {
+    open_after_leaving(a, b, leaving, unit, holder, minute)
+  }
+
+  if fair.holder(a.shops, unit, day - 1) is :tenant(holder) {
+    open_after_leaving(a, b, leaving, unit, holder, minute)
+  }
+
+  prove if fair.is_let_to(a.shops, unit, leaving.tenant, day) {
+    fair.holder(a.shops, unit, day) == :tenant(leaving.tenant)
+  }
+}
+
+proof fn time_after_leaving(
+  a: Concourse,
+  b: Concourse,
+  leaving: Leaving,
+  unit: Unit,
+  days: Span,
+  tenant: TenantId,
+) {
+  require leaving.is_between(a, b) and tenant != leaving.tenant
+
+  spec time = Time.open_minutes(days)
+  claim 0
+    <= unit.area * fair.own_time(b.shops, b.standard_hours, unit.id, time, tenant)
+    <= unit.area * fair.own_time(a.shops, a.standard_hours, unit.id, time, tenant)
+    <= unit.area * fair.whole_time(a.shops, a.standard_hours, unit.id, time)
+    <= unit.area * fair.whole_time(b.shops, b.standard_hours, unit.id, time)
+
+  prove every minute in range_list(days.from * 1440, days.to * 1440) {
+    before = fair.minute_of(a.shops, a.standard_hours, unit.id, minute)
+    after = fair.minute_of(b.shops, b.standard_hours, unit.id, minute)
+    (before is none or after is not none) and (after != some(:tenant(tenant)) or before == after)
+  } by {
+    minute_after_leaving(a, b, leaving, unit.id, tenant, minute)
+  }
+
+  prove 0
+    <= fair.own_time(b.shops, b.standard_hours, unit.id, time, tenant)
+    <= fair.own_time(a.shops, a.standard_hours, unit.id, time, tenant)
+    <= fair.whole_time(a.shops, a.standard_hours, unit.id, time)
+    <= fair.whole_time(b.shops, b.standard_hours, unit.id, time)
+}
+
+proof fn smaller_fraction(amount: Int, less: Int, own: Int, whole: Int, more: Int) {
+  require 0 <= less <= own <= whole <= more
+  claim is_no_more(fraction(amount, less, more), fraction(amount, own, whole), amount)
+}
+
+proof fn no_more_in_zone(
+  a: Concourse,
+  b: Concourse,
+  leaving: Leaving,
+  units: [Unit],
+  days: Span,
+  tenant: TenantId,
+  amount: Int,
+) {
+  require leaving.is_between(a, b) and tenant != leaving.tenant
+
+  spec time = Time.open_minutes(days)
+  claim is_no_more(
+    fair.in_zone(b, units, time, tenant, amount),
+    fair.in_zone(a, units, time, tenant, amount),
+    amount,
+  )
+
+  prove every unit in units {
+    0
+      <= unit.area * fair.own_time(b.shops, b.standard_hours, unit.id, time, tenant)
+      <= unit.area * fair.own_time(a.shops, a.standard_hours, unit.id, time, tenant)
+      <= unit.area * fair.whole_time(a.shops, a.standard_hours, unit.id, time)
+      <= unit.area * fair.whole_time(b.shops, b.standard_hours, unit.id, time)
+  } by {
+    time_after_leaving(a, b, leaving, unit, days, tenant)
+  }
+
+  whole = units.sum(unit => unit.area * fair.whole_time(a.shops, a.standard_hours, unit.id, time))
+  more = units.sum(unit => unit.area * fair.whole_time(b.shops, b.standard_hours, unit.id, time))
+  prove whole <= more
+  prove every unit in units {
+    less = unit.area * fair.own_time(b.shops, b.standard_hours, unit.id, time, tenant)
+    own = unit.area * fair.own_time(a.shops, a.standard_hours, unit.id, time, tenant)
+    is_no_more(fraction(amount, less, more), fraction(amount, own, whole), amount)
+  } by {
+    smaller_fraction(
+      amount,
+      unit.area * fair.own_time(b.shops, b.standard_hours, unit.id, time, tenant),
+      unit.area * fair.own_time(a.shops, a.standard_hours, unit.id, time, tenant),
+      whole,
+      more,
+    )
+  }
+}
+
+proof fn no_more_by_hours(
+  a: Concourse,
+  b: Concourse,
+  leaving: Leaving,
+  scope: Scope,
+  days: Span,
+  tenant: TenantId,
+  amount: Int,
+) {
+  require leaving.is_between(a, b) and tenant != leaving.tenant
+
+  spec time = Time.open_minutes(days)
+  claim is_no_more(
+    fair.by_floor(b, scope, time, tenant, amount),
+    fair.by_floor(a, scope, time, tenant, amount),
+    amount,
+  )
+
+  zones = fair.zones(a, scope)
+  prove identical(zones, fair.zones(b, scope))
+  prove every zone in zones { zone.weight > 0 }
+  whole = zones.sum(zone => zone.weight)
+  prove every zone in zones {
+    part = fraction(amount, zone.weight, whole)
+    is_no_more(
+      fair.in_zone(b, zone.units, time, tenant, part),
+      fair.in_zone(a, zone.units, time, tenant, part),
+      amount,
+    )
+  } by {
+    smaller_fraction(amount, zone.weight, zone.weight, whole, whole)
+    no_more_in_zone(a, b, leaving, zone.units, days, tenant, fraction(amount, zone.weight, whole))
   }
 }
