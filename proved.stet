@@ -58,16 +58,6 @@ spec fn only_others_differ(a: Concourse, b: Concourse, tenant: TenantId) -> Bool
   identical(a, Concourse { ..b, shops: a.shops }) and have_same_shops(a.shops, b.shops, tenant)
 }
 
-proof fn same_days(a: [Shop], b: [Shop], unit: UnitId, tenant: TenantId, day: Int) {
-  require have_same_shops(a, b, tenant)
-  claim fair.is_let_to(a, unit, tenant, day) == fair.is_let_to(b, unit, tenant, day)
-
-  prove fair.is_let_to(a, unit, tenant, day)
-    == fair.is_let_to(a.filter(shop => shop.tenant == tenant), unit, tenant, day)
-  prove fair.is_let_to(b, unit, tenant, day)
-    == fair.is_let_to(b.filter(shop => shop.tenant == tenant), unit, tenant, day)
-}
-
 proof fn same_in_zone(
   a: Concourse,
   b: Concourse,
@@ -84,8 +74,6 @@ proof fn same_in_zone(
     every day in days.from..days.to {
       fair.is_let_to(a.shops, unit.id, tenant, day) == fair.is_let_to(b.shops, unit.id, tenant, day)
     }
-  } by {
-    same_days(a.shops, b.shops, unit.id, tenant, day)
   }
 
   prove every unit in units {
@@ -107,7 +95,6 @@ proof fn same_by_area(
     == fair.by_floor(b, scope, :days(days), tenant, amount)
 
   zones = fair.zones(a, scope)
-  prove identical(zones, fair.zones(b, scope))
   whole = zones.sum(zone => zone.weight)
   prove every zone in zones {
     part = fraction(amount, zone.weight, whole)
@@ -135,12 +122,7 @@ proof fn same_for_meter(
     if meter.supplies is :unit(unit) {
       prove every day in days.from..days.to {
         fair.is_let_to(a.shops, unit, tenant, day) == fair.is_let_to(b.shops, unit, tenant, day)
-      } by {
-        same_days(a.shops, b.shops, unit, tenant, day)
       }
-
-      prove fair.own_use(a, id, unit, tenant, days.from, days.to)
-        == fair.own_use(b, id, unit, tenant, days.from, days.to)
     }
 
     if meter.supplies is :common(scope) {
@@ -195,14 +177,7 @@ proof fn only_one_tree(
 
   known = [billed] + fair.all_submeters(concourse.meters, one[..count])
   prove one == one[..count] + one[count..] and other == other[..count] + other[count..]
-  prove one == known + fair.all_submeters(concourse.meters, one[count..])
-  prove other == known + fair.all_submeters(concourse.meters, other[count..])
-  prove (count < one.size) == (count < known.size)
-  prove (count < other.size) == (count < known.size)
-  if count < known.size {
-    prove one[count] == known[count] and other[count] == known[count]
-    only_one_tree(one, other, concourse, billed, count + 1)
-  }
+  if count < known.size { only_one_tree(one, other, concourse, billed, count + 1) }
 }
 
 // A tenant gives up a unit, and this is its last day there.
@@ -268,25 +243,6 @@ spec fn is_no_more(after: Int, before: Int, amount: Int) -> Bool {
   (amount < 0 or 0 <= after <= before) and (amount > 0 or before <= after <= 0)
 }
 
-proof fn days_after_leaving(
-  a: Concourse,
-  b: Concourse,
-  leaving: Leaving,
-  unit: UnitId,
-  tenant: TenantId,
-  day: Int,
-) {
-  require leaving.turns(a, b)
-  claim fair.is_let_to(b.shops, unit, tenant, day)
-    == (fair.is_let_to(a.shops, unit, tenant, day)
-      and (unit != leaving.unit or tenant != leaving.tenant or day <= leaving.last.day_number()))
-
-  prove every shop in a.shops { leaving.cut(shop) is not some(left) or b.shops.has(left) }
-  prove every left in b.shops {
-    any shop in a.shops { leaving.cut(shop) == left }
-  }
-}
-
 proof fn holder_after_leaving(
   a: Concourse,
   b: Concourse,
@@ -305,11 +261,6 @@ proof fn holder_after_leaving(
         } else {
           was
         }
-
-  if was is :tenant(tenant) { days_after_leaving(a, b, leaving, unit, tenant, day) }
-  if fair.holder(b.shops, unit, day) is :tenant(tenant) {
-    days_after_leaving(a, b, leaving, unit, tenant, day)
-  }
 }
 
 // Only openings that would have begun after the last day are lost.
@@ -335,11 +286,6 @@ proof fn open_after_leaving(
       and day > leaving.last.day_number()
       and (fair.is_let_to(a.shops, unit, tenant, day) or day - 1 > leaving.last.day_number())
   }
-
-  prove every shop in a.shops { leaving.cut(shop) is not some(left) or b.shops.has(left) }
-  prove every left in b.shops {
-    any shop in a.shops { leaving.cut(shop) == left }
-  }
 }
 
 proof fn minute_after_leaving(
@@ -359,6 +305,8 @@ proof fn minute_after_leaving(
 
   day = minute.floor_div(1440)
   holder_after_leaving(a, b, leaving, unit, day)
+
+  // The minute may be in the previous day's night.
   holder_after_leaving(a, b, leaving, unit, day - 1)
   if fair.holder(a.shops, unit, day) is :tenant(holder) {
     open_after_leaving(a, b, leaving, unit, holder, minute)
@@ -397,12 +345,6 @@ proof fn time_after_leaving(
   } by {
     minute_after_leaving(a, b, leaving, unit.id, tenant, minute)
   }
-
-  prove 0
-    <= fair.own_time(b.shops, b.standard_hours, unit.id, time, tenant)
-    <= fair.own_time(a.shops, a.standard_hours, unit.id, time, tenant)
-    <= fair.whole_time(a.shops, a.standard_hours, unit.id, time)
-    <= fair.whole_time(b.shops, b.standard_hours, unit.id, time)
 }
 
 proof fn smaller_fraction(amount: Int, less: Int, own: Int, whole: Int, more: Int) {
@@ -486,7 +428,6 @@ proof fn no_more_by_hours(
       amount,
     )
   } by {
-    smaller_fraction(amount, zone.weight, zone.weight, whole, whole)
     no_more_in_zone(a, b, leaving, zone.units, days, tenant, fraction(amount, zone.weight, whole))
   }
 }

@@ -44,12 +44,6 @@ pub fn by_open_shops(site: Site, scope: Scope, runs: [Run]) -> List<Branch> fail
       open_means_served(pools, site.concourse, scope, tenant, minute)
     }
 
-    prove every tenant: TenantId {
-      fair.minutes_of(run).count(minute => is_open_in(pools, tenant, minute))
-        <= fair.minutes_of(run)
-          .count(minute => fair.was_served(site.concourse, scope, tenant, minute))
-    }
-
     add_run(edit minutes_by_key, pools, run.minutes())
   }
 
@@ -75,12 +69,6 @@ proof fn open_means_served(
     and every at, pool in pools { pool.is_for(zones[at], concourse.shops) }
 
   claim if is_open_in(pools, tenant, minute) { fair.was_served(concourse, scope, tenant, minute) }
-
-  prove every at, pool in pools {
-    every i, room in pool.rooms {
-      pool.rooms.map(each => each.unit)[i] == room.unit and zones[at].units.has(room.unit)
-    }
-  }
 }
 
 fn add_run(edit minutes_by_key: Map<Key, Weight>, pools: [Pool], minutes: Span) {

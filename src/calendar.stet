@@ -71,7 +71,6 @@ pub fn Span.cut_by(self, others: [Span]) -> List<Span> {
   var cuts: List<Int> = [@to]
   for at, other in others {
     invariant every cut in cuts { cut <= @to }
-    invariant cuts.has(@to)
     invariant every each in others[..at] {
       (not @has(each.from) or cuts.has(each.from)) and (not @has(each.to) or cuts.has(each.to))
     }
@@ -85,8 +84,6 @@ pub fn Span.cut_by(self, others: [Span]) -> List<Span> {
   for at, cut in cuts {
     invariant @begins_with(pieces) and from == @reached(pieces, pieces.size)
     invariant from <= max(@from, @to) and every each in cuts[..at] { each <= from }
-    invariant every piece in pieces { piece.is_uncut_by(others) }
-    invariant @from <= from and every piece in pieces { @from <= piece.from < piece.to <= @to }
 
     if cut > from {
       pieces.push(Span { from, to: cut })

@@ -230,15 +230,6 @@ proof fn net_is_gross_less_submeters(ids: [MeterId], meters: [Meter], days: Span
   if ids.last() is some(last) {
     rest = ids[..ids.size - 1]
     net_is_gross_less_submeters(rest, meters, days)
-    prove identical(
-      all_submeters(meters, ids),
-      all_submeters(meters, rest) + submeters(meters, last),
-    )
-    sum_join(
-      all_submeters(meters, rest),
-      submeters(meters, last),
-      id => gross_use(meters, id, days.from, days.to),
-    )
   }
 }
 

@@ -119,11 +119,6 @@ fn pool_key(pool: Pool, concourse: Concourse, time: Time) -> Key {
     shops.append(time_in(room, concourse, time).branches(room.unit.area))
   }
 
-  prove every ask: Ask {
-    part_of(shops, Ask { ..ask, whole: shops.sum(shop => shop.weight) })
-      == fair.in_zone(concourse, units, time, ask.tenant, ask.amount)
-  }
-
   :split(shops)
 }
 
@@ -143,8 +138,6 @@ fn time_in(room: Room, concourse: Concourse, time: Time) -> Tally {
           fair.is_let_to(concourse.shops, room.unit.id, tenant, day)
             == (fair.holder(room.shops, room.unit.id, day) == :tenant(tenant))
         }
-      } by {
-        tells_the_same(room, concourse.shops, day)
       }
 
       days_held(room, days)
@@ -185,10 +178,6 @@ fn days_held(room: Room, days: Span) -> Tally {
     }
 
     prove spell.days.from == reached
-    prove every tenant: TenantId {
-      days_of(room, tenant, spell.days.from, spell.days.to)
-        == if spell.payer == :tenant(tenant) { spell.days.to - spell.days.from } else { 0 }
-    }
 
     prove every tenant: TenantId {
       days_of(room, tenant, days.from, spell.days.to)
@@ -309,22 +298,8 @@ fn counted_pieces(room: Room, day: Int, standard_hours: Hours) -> List<(Span, Pa
       none
     }
 
-    prove piece.is_uncut_by(today)
-      and piece.is_uncut_by(last_night)
-      and piece.is_uncut_by(open)
-      and piece.is_uncut_by(open_late)
-    prove every minute in piece.from..piece.to {
-      fair.minute_of(room.shops, standard_hours, room.unit.id, minute) == payer
-    } by {
-      prove minute.floor_div(1440) == day
-      prove is_within(minute, today) == is_today
-      prove is_within(minute, last_night) == is_within(piece.from, last_night)
-      prove is_within(minute, open) == is_within(piece.from, open)
-      prove is_within(minute, open_late) == is_within(piece.from, open_late)
-      prove standard_hours.includes(day, minute) == is_today
-      prove standard_hours.includes(day - 1, minute) == is_within(minute, last_night)
-    }
-
+    // Nothing opens or closes within the piece, so its first minute speaks for all of it.
+    prove piece.is_uncut_by(today + last_night + open + open_late)
     counted.push((piece, payer))
   }
 

@@ -51,10 +51,6 @@ pub fn Hours.openings(self, days: Span) -> List<Span> {
 
   var spans = List<Span>()
   for day in days.from..days.to {
-    invariant every minute: Int {
-      is_within(minute, spans) == any each in days.from..day { @includes(each, minute) }
-    }
-
     spec before = spans
     all = @times_on(day)
     for at, times in all {

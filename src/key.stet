@@ -179,7 +179,6 @@ pub proof fn part_is_limited(key: Key, tenant: TenantId, amount: Int) {
     parts_are_limited(branches, Ask { tenant, amount, whole })
     prove 0 <= weight_naming(branches, tenant) <= whole
     prove key.names(tenant) or weight_naming(branches, tenant) == 0
-    prove whole > 0 or key.part(tenant, amount) == 0
   }
 }
 
@@ -198,13 +197,5 @@ proof fn parts_are_limited(branches: [Branch], ask: Ask) {
   if branches.last() is some(last) {
     rest = branches[..branches.size - 1]
     parts_are_limited(rest, ask)
-    part = fraction(ask.amount, last.weight, ask.whole)
-    own = last.key.part(ask.tenant, part)
-    weight = if last.key.names(ask.tenant) { last.weight } else { 0 }
-    prove is_up_to(part * ask.whole, ask.amount * last.weight)
-    prove is_up_to(own * ask.whole, ask.amount * weight)
-    prove part_of(branches, ask) == part_of(rest, ask) + own
-    prove weight_naming(branches, ask.tenant) == weight_naming(rest, ask.tenant) + weight
-    prove weight_naming(rest, ask.tenant) >= 0
   }
 }

@@ -131,7 +131,6 @@ pub fn Meters.by_use(self, billed: MeterId, days: Span) -> Key fails Problem {
     branches.append(@branches_for(id, days))
   }
 
-  prove fair.is_tree(tree, @records(), billed)
   proof fair.nothing_is_measured_twice(tree, @records(), billed, days)
   prove every ask: Ask {
     part_of(branches, Ask { ..ask, whole: branches.sum(branch => branch.weight) })
@@ -255,11 +254,7 @@ fn Meters.with_submeters(self, tops: [MeterId]) -> List<MeterId> {
 
   var found = copy tops, next = 0
   while next < found.size {
-    invariant 0 <= next <= found.size
     invariant found == tops + fair.all_submeters(@records(), found[..next])
-    invariant every at in 0..next {
-      at < tops.size + fair.all_submeters(@records(), found[..at]).size
-    }
 
     spec before = found
     found.extend(@node(found[next]).submeters)

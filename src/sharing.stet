@@ -127,10 +127,7 @@ proof fn is_limited_in_yen(key: Key, tenant: TenantId, yen: Int, served: Int, wh
 
   part_is_limited(key, tenant, yen * parts_per_yen)
   part = key.part(tenant, yen * parts_per_yen)
-  prove whole >= 0 and served >= 0
   prove whole > 0 or part == 0
-  prove is_up_to(part * whole, yen * parts_per_yen * served)
-  prove is_up_to(part / parts_per_yen * whole, yen * served)
 }
 
 fn check_runs(expense: Expense, runs: [Run], standard_hours: Hours) fails Problem {

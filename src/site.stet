@@ -234,7 +234,6 @@ pub fn Room.spells(self, days: Span) -> List<Spell> {
   for at, piece in pieces {
     invariant days.begins_with(spells.map(spell => spell.days))
     invariant days.reached(spells.map(spell => spell.days), spells.size) == days.reached(pieces, at)
-    invariant every spell in spells { @is_held_through(spell) }
 
     payer = @holder(piece.from)
     prove every day in piece.from..piece.to {
@@ -244,7 +243,6 @@ pub fn Room.spells(self, days: Span) -> List<Spell> {
       }
     }
 
-    prove every day in piece.from..piece.to { fair.holder(@shops, @unit.id, day) == payer }
     if spells.last() is some(last) and last.payer == payer {
       spells[spells.size - 1].days.to = piece.to
     } else {

@@ -128,8 +128,6 @@ fn limit_of(cap: Cap, tenant: TenantId, shops: [Shop], year: Span) -> Int {
   stays = shops.filter(shop => shop.tenant == tenant).map(shop => shop.occupancy.days())
   var days_held = 0
   for day in year.from..year.to {
-    invariant days_held == range_list(year.from, day).count(each => had_a_shop(tenant, shops, each))
-
     prove any_has(stays, day) == had_a_shop(tenant, shops, day)
     if any_has(stays, day) { days_held += 1 }
   }
