@@ -1,5 +1,5 @@
-// What happens to a tenant's shares when its neighbors come and go. Each of these compares two
-// settlements, so a mistake in src/fair.stet couldn't hide a vacancy that falls on a neighbor.
+// What happens to a tenant's shares when its neighbors come and go. Each rule compares two
+// settlements, and its words don't rely on src/fair.stet, so it checks that file too.
 
 import time { Date }
 import ./concourse { settle }
@@ -8,6 +8,8 @@ import ./src/calendar { Period, Span }
 import ./src/fair
 import ./src/floor { Time }
 import ./src/key { TenantId, fraction, is_up_to }
+
+part src/proofs/proved
 
 // A share by area or by meter is the same whichever other units are let, and to whom.
 pub proof fn other_shops_are_ignored(a: Books, b: Books, position: Size, at: Size) {
@@ -52,132 +54,6 @@ pub proof fn other_shops_are_ignored(a: Books, b: Books, position: Size, at: Siz
 
 spec fn have_same_shops(a: [Shop], b: [Shop], tenant: TenantId) -> Bool {
   a.filter(shop => shop.tenant == tenant) == b.filter(shop => shop.tenant == tenant)
-}
-
-spec fn only_others_differ(a: Concourse, b: Concourse, tenant: TenantId) -> Bool {
-  identical(a, Concourse { ..b, shops: a.shops }) and have_same_shops(a.shops, b.shops, tenant)
-}
-
-proof fn same_in_zone(
-  a: Concourse,
-  b: Concourse,
-  units: [Unit],
-  days: Span,
-  tenant: TenantId,
-  amount: Int,
-) {
-  require only_others_differ(a, b, tenant)
-  claim fair.in_zone(a, units, :days(days), tenant, amount)
-    == fair.in_zone(b, units, :days(days), tenant, amount)
-
-  prove every unit in units {
-    every day in days.from..days.to {
-      fair.is_let_to(a.shops, unit.id, tenant, day) == fair.is_let_to(b.shops, unit.id, tenant, day)
-    }
-  }
-
-  prove every unit in units {
-    fair.own_time(a.shops, a.standard_hours, unit.id, :days(days), tenant)
-      == fair.own_time(b.shops, b.standard_hours, unit.id, :days(days), tenant)
-  }
-}
-
-proof fn same_by_area(
-  a: Concourse,
-  b: Concourse,
-  scope: Scope,
-  days: Span,
-  tenant: TenantId,
-  amount: Int,
-) {
-  require only_others_differ(a, b, tenant)
-  claim fair.by_floor(a, scope, :days(days), tenant, amount)
-    == fair.by_floor(b, scope, :days(days), tenant, amount)
-
-  zones = fair.zones(a, scope)
-  whole = zones.sum(zone => zone.weight)
-  prove every zone in zones {
-    part = fraction(amount, zone.weight, whole)
-    fair.in_zone(a, zone.units, :days(days), tenant, part)
-      == fair.in_zone(b, zone.units, :days(days), tenant, part)
-  } by {
-    same_in_zone(a, b, zone.units, days, tenant, fraction(amount, zone.weight, whole))
-  }
-}
-
-proof fn same_for_meter(
-  a: Concourse,
-  b: Concourse,
-  id: MeterId,
-  days: Span,
-  tenant: TenantId,
-  amount: Int,
-  whole: Int,
-) {
-  require only_others_differ(a, b, tenant)
-  claim fair.for_meter(a, id, days, tenant, amount, whole)
-    == fair.for_meter(b, id, days, tenant, amount, whole)
-
-  if a.meters.first_where(meter => meter.id == id) is some(meter) {
-    if meter.supplies is :unit(unit) {
-      prove every day in days.from..days.to {
-        fair.is_let_to(a.shops, unit, tenant, day) == fair.is_let_to(b.shops, unit, tenant, day)
-      }
-    }
-
-    if meter.supplies is :common(scope) {
-      same_by_area(
-        a,
-        b,
-        scope,
-        days,
-        tenant,
-        fraction(amount, fair.net_use(a.meters, id, days.from, days.to), whole),
-      )
-    }
-  }
-}
-
-proof fn same_by_use(
-  a: Concourse,
-  b: Concourse,
-  billed: MeterId,
-  tree: [MeterId],
-  days: Span,
-  tenant: TenantId,
-  amount: Int,
-) {
-  require only_others_differ(a, b, tenant)
-  claim fair.by_use(a, billed, tree, days, tenant, amount)
-    == fair.by_use(b, billed, tree, days, tenant, amount)
-
-  whole = fair.gross_use(a.meters, billed, days.from, days.to)
-  prove every id in tree {
-    fair.for_meter(a, id, days, tenant, amount, whole)
-      == fair.for_meter(b, id, days, tenant, amount, whole)
-  } by {
-    same_for_meter(a, b, id, days, tenant, amount, whole)
-  }
-}
-
-// If two lists of a meter's tree agree on their first few meters, those settle the next one.
-proof fn only_one_tree(
-  one: [MeterId],
-  other: [MeterId],
-  concourse: Concourse,
-  billed: MeterId,
-  count: Int,
-) {
-  require fair.is_tree(one, concourse.meters, billed)
-    and fair.is_tree(other, concourse.meters, billed)
-  require 1 <= count <= min(one.size, other.size) and one[..count] == other[..count]
-  decreases one.size - count
-
-  claim one == other
-
-  known = [billed] + fair.all_submeters(concourse.meters, one[..count])
-  prove one == one[..count] + one[count..] and other == other[..count] + other[count..]
-  if count < known.size { only_one_tree(one, other, concourse, billed, count + 1) }
 }
 
 // A tenant gives up a unit, and this is its last day there.
@@ -231,203 +107,5 @@ pub proof fn leaving_raises_no_share(
       a.leases[position].tenant,
       expense.yen * 1_000_000,
     )
-  }
-}
-
-spec fn Leaving.is_between(self, a: Concourse, b: Concourse) -> Bool {
-  @turns(a, b) and fair.is_let_once(a.shops) and fair.is_let_once(b.shops)
-}
-
-// Both have the amount's sign, and the first is no further from 0.
-spec fn is_no_more(after: Int, before: Int, amount: Int) -> Bool {
-  (amount < 0 or 0 <= after <= before) and (amount > 0 or before <= after <= 0)
-}
-
-proof fn holder_after_leaving(
-  a: Concourse,
-  b: Concourse,
-  leaving: Leaving,
-  unit: UnitId,
-  day: Int,
-) {
-  require leaving.is_between(a, b)
-
-  spec was = fair.holder(a.shops, unit, day)
-  claim fair.holder(b.shops, unit, day)
-    == if unit == leaving.unit
-        and was == :tenant(leaving.tenant)
-        and day > leaving.last.day_number() {
-          :landlord(:vacant)
-        } else {
-          was
-        }
-}
-
-// Only openings that would have begun after the last day are lost.
-proof fn open_after_leaving(
-  a: Concourse,
-  b: Concourse,
-  leaving: Leaving,
-  unit: UnitId,
-  tenant: TenantId,
-  minute: Int,
-) {
-  require leaving.turns(a, b)
-
-  spec day = minute.floor_div(1440)
-  claim if fair.is_open(b.shops, unit, tenant, minute) {
-    fair.is_open(a.shops, unit, tenant, minute)
-  }
-
-  claim if fair.is_open(a.shops, unit, tenant, minute)
-      and not fair.is_open(b.shops, unit, tenant, minute) {
-    unit == leaving.unit
-      and tenant == leaving.tenant
-      and day > leaving.last.day_number()
-      and (fair.is_let_to(a.shops, unit, tenant, day) or day - 1 > leaving.last.day_number())
-  }
-}
-
-proof fn minute_after_leaving(
-  a: Concourse,
-  b: Concourse,
-  leaving: Leaving,
-  unit: UnitId,
-  tenant: TenantId,
-  minute: Int,
-) {
-  require leaving.is_between(a, b) and tenant != leaving.tenant
-
-  spec before = fair.minute_of(a.shops, a.standard_hours, unit, minute)
-  spec after = fair.minute_of(b.shops, b.standard_hours, unit, minute)
-  claim before is none or after is not none
-  claim if after == some(:tenant(tenant)) { before == after }
-
-  day = minute.floor_div(1440)
-  holder_after_leaving(a, b, leaving, unit, day)
-
-  // The minute may be in the previous day's night.
-  holder_after_leaving(a, b, leaving, unit, day - 1)
-  if fair.holder(a.shops, unit, day) is :tenant(holder) {
-    open_after_leaving(a, b, leaving, unit, holder, minute)
-  }
-
-  if fair.holder(a.shops, unit, day - 1) is :tenant(holder) {
-    open_after_leaving(a, b, leaving, unit, holder, minute)
-  }
-
-  prove if fair.is_let_to(a.shops, unit, leaving.tenant, day) {
-    fair.holder(a.shops, unit, day) == :tenant(leaving.tenant)
-  }
-}
-
-proof fn time_after_leaving(
-  a: Concourse,
-  b: Concourse,
-  leaving: Leaving,
-  unit: Unit,
-  days: Span,
-  tenant: TenantId,
-) {
-  require leaving.is_between(a, b) and tenant != leaving.tenant
-
-  spec time = Time.open_minutes(days)
-  claim 0
-    <= unit.area * fair.own_time(b.shops, b.standard_hours, unit.id, time, tenant)
-    <= unit.area * fair.own_time(a.shops, a.standard_hours, unit.id, time, tenant)
-    <= unit.area * fair.whole_time(a.shops, a.standard_hours, unit.id, time)
-    <= unit.area * fair.whole_time(b.shops, b.standard_hours, unit.id, time)
-
-  prove every minute in range_list(days.from * 1440, days.to * 1440) {
-    before = fair.minute_of(a.shops, a.standard_hours, unit.id, minute)
-    after = fair.minute_of(b.shops, b.standard_hours, unit.id, minute)
-    (before is none or after is not none) and (after != some(:tenant(tenant)) or before == after)
-  } by {
-    minute_after_leaving(a, b, leaving, unit.id, tenant, minute)
-  }
-}
-
-proof fn smaller_fraction(amount: Int, less: Int, own: Int, whole: Int, more: Int) {
-  require 0 <= less <= own <= whole <= more
-  claim is_no_more(fraction(amount, less, more), fraction(amount, own, whole), amount)
-}
-
-proof fn no_more_in_zone(
-  a: Concourse,
-  b: Concourse,
-  leaving: Leaving,
-  units: [Unit],
-  days: Span,
-  tenant: TenantId,
-  amount: Int,
-) {
-  require leaving.is_between(a, b) and tenant != leaving.tenant
-
-  spec time = Time.open_minutes(days)
-  claim is_no_more(
-    fair.in_zone(b, units, time, tenant, amount),
-    fair.in_zone(a, units, time, tenant, amount),
-    amount,
-  )
-
-  prove every unit in units {
-    0
-      <= unit.area * fair.own_time(b.shops, b.standard_hours, unit.id, time, tenant)
-      <= unit.area * fair.own_time(a.shops, a.standard_hours, unit.id, time, tenant)
-      <= unit.area * fair.whole_time(a.shops, a.standard_hours, unit.id, time)
-      <= unit.area * fair.whole_time(b.shops, b.standard_hours, unit.id, time)
-  } by {
-    time_after_leaving(a, b, leaving, unit, days, tenant)
-  }
-
-  whole = units.sum(unit => unit.area * fair.whole_time(a.shops, a.standard_hours, unit.id, time))
-  more = units.sum(unit => unit.area * fair.whole_time(b.shops, b.standard_hours, unit.id, time))
-  prove whole <= more
-  prove every unit in units {
-    less = unit.area * fair.own_time(b.shops, b.standard_hours, unit.id, time, tenant)
-    own = unit.area * fair.own_time(a.shops, a.standard_hours, unit.id, time, tenant)
-    is_no_more(fraction(amount, less, more), fraction(amount, own, whole), amount)
-  } by {
-    smaller_fraction(
-      amount,
-      unit.area * fair.own_time(b.shops, b.standard_hours, unit.id, time, tenant),
-      unit.area * fair.own_time(a.shops, a.standard_hours, unit.id, time, tenant),
-      whole,
-      more,
-    )
-  }
-}
-
-proof fn no_more_by_hours(
-  a: Concourse,
-  b: Concourse,
-  leaving: Leaving,
-  scope: Scope,
-  days: Span,
-  tenant: TenantId,
-  amount: Int,
-) {
-  require leaving.is_between(a, b) and tenant != leaving.tenant
-
-  spec time = Time.open_minutes(days)
-  claim is_no_more(
-    fair.by_floor(b, scope, time, tenant, amount),
-    fair.by_floor(a, scope, time, tenant, amount),
-    amount,
-  )
-
-  zones = fair.zones(a, scope)
-  prove identical(zones, fair.zones(b, scope))
-  prove every zone in zones { zone.weight > 0 }
-  whole = zones.sum(zone => zone.weight)
-  prove every zone in zones {
-    part = fraction(amount, zone.weight, whole)
-    is_no_more(
-      fair.in_zone(b, zone.units, time, tenant, part),
-      fair.in_zone(a, zone.units, time, tenant, part),
-      amount,
-    )
-  } by {
-    no_more_in_zone(a, b, leaving, zone.units, days, tenant, fraction(amount, zone.weight, whole))
   }
 }

@@ -8,6 +8,8 @@ import ./hours { Hours, minutes_in }
 import ./key { Ask, Branch, Key, Payer, Tally, TenantId, fraction, part_of }
 import ./site { Pool, Room, Site, tells_the_same }
 
+part proofs/floor
+
 // What a unit's floor area is multiplied by, over some days.
 pub type Time =
   // The days that each shop was there.
@@ -63,35 +65,11 @@ pub fn by_floor(site: Site, scope: Scope, time: Time) -> Key fails Problem {
   :split(zones)
 }
 
-// Applies the claim of `by_floor` to one tenant and amount.
-pub proof fn answers(key: Key, concourse: Concourse, scope: Scope, time: Time, ask: Ask) {
-  require every each: Ask {
-    key.part(each.tenant, each.amount)
-      == fair.by_floor(concourse, scope, time, each.tenant, each.amount)
-  }
-
-  claim key.part(ask.tenant, ask.amount)
-    == fair.by_floor(concourse, scope, time, ask.tenant, ask.amount)
-}
-
 spec fn is_key_for(key: Key, pool: Pool, concourse: Concourse, time: Time) -> Bool {
   every ask: Ask {
     key.part(ask.tenant, ask.amount)
       == fair.in_zone(concourse, pool.rooms.map(room => room.unit), time, ask.tenant, ask.amount)
   }
-}
-
-proof fn is_for_any_order(
-  key: Key,
-  pool: Pool,
-  zone: fair.Zone,
-  concourse: Concourse,
-  time: Time,
-  ask: Ask,
-) {
-  require is_key_for(key, pool, concourse, time) and pool.is_for(zone, concourse.shops)
-  claim key.part(ask.tenant, ask.amount)
-    == fair.in_zone(concourse, zone.units, time, ask.tenant, ask.amount)
 }
 
 fn pool_key(pool: Pool, concourse: Concourse, time: Time) -> Key {
@@ -228,31 +206,6 @@ fn minutes_open(room: Room, days: Span, standard_hours: Hours) -> Tally {
   }
 
   tally
-}
-
-proof fn adds_a_piece(
-  before: Tally,
-  after: Tally,
-  room: Room,
-  standard: Hours,
-  from: Int,
-  piece: Span,
-  payer: Payer?,
-) {
-  require from <= piece.from <= piece.to and has_minutes(before, room, standard, from, piece.from)
-  require every minute in piece.from..piece.to {
-    fair.minute_of(room.shops, standard, room.unit.id, minute) == payer
-  }
-
-  require after.total() == before.total() + if payer is none { 0 } else { piece.to - piece.from }
-  require every tenant: TenantId {
-    after.of(tenant)
-      == before.of(tenant) + if payer == some(:tenant(tenant)) { piece.to - piece.from } else { 0 }
-  }
-
-  claim has_minutes(after, room, standard, from, piece.to)
-
-  range_list_join(from, piece.from, piece.to)
 }
 
 // Cuts a day's minutes into pieces, each of which counts for one payer or for nobody.

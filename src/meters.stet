@@ -9,6 +9,8 @@ import ./floor
 import ./key { Ask, Branch, Key, Tally, TenantId, Weight, fraction, part_of }
 import ./site { Room, Site, Spell, tells_the_same }
 
+part proofs/meters
+
 // The meters, once they're known to form trees and never to run backward.
 pub type Meters { pub readonly site: read Site, nodes: Map<MeterId, Node> }
   claim every id, node in @nodes {
@@ -211,37 +213,6 @@ fn Meters.use_by_holder(self, id: MeterId, unit: UnitId, days: Span) -> Tally fa
   }
 
   tally
-}
-
-proof fn use_adds_up(meters: [Meter], id: MeterId, from: Int, middle: Int, to: Int) {
-  claim fair.net_use(meters, id, from, to)
-    == fair.net_use(meters, id, from, middle) + fair.net_use(meters, id, middle, to)
-}
-
-proof fn use_in_a_spell(
-  concourse: Concourse,
-  id: MeterId,
-  room: Room,
-  spell: Spell,
-  tenant: TenantId,
-  to: Int,
-) {
-  require room.is_in(concourse.shops) and fair.is_let_once(concourse.shops)
-  require room.is_held_through(spell) and spell.days.from <= to <= spell.days.to
-  decreases to - spell.days.from
-
-  claim fair.own_use(concourse, id, room.unit.id, tenant, spell.days.from, to)
-    == if spell.payer == :tenant(tenant) {
-      fair.net_use(concourse.meters, id, spell.days.from, to)
-    } else {
-      0
-    }
-
-  if to > spell.days.from {
-    use_in_a_spell(concourse, id, room, spell, tenant, to - 1)
-    tells_the_same(room, concourse.shops, to - 1)
-    use_adds_up(concourse.meters, id, spell.days.from, to - 1, to)
-  }
 }
 
 // Returns these meters and all that are below them. It doesn't recurse, since the caller decides
