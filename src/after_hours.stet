@@ -4,6 +4,7 @@
 import ./books { Area, Concourse, Problem, Run, Scope, Shop, UnitId }
 import ./calendar { Span, any_has, is_within }
 import ./fair
+import ./hours { days_reaching }
 import ./key { Branch, Key, TenantId, Weight, weight_naming }
 import ./site { Pool, Site }
 
@@ -131,7 +132,7 @@ fn zone_near(pool: Pool, minutes: Span) -> Zone {
 
   var traders = List<Trader>()
   for room in pool.rooms {
-    for shop in room.shops {
+    for shop in room.shops_during(days_reaching(minutes)) {
       traders.push(Trader { shop, area: room.unit.area, openings: shop.openings_near(minutes) })
     }
   }

@@ -6,7 +6,7 @@ import ./books {
 }
 import ./calendar { Span, is_within }
 import ./fair
-import ./hours { Hours }
+import ./hours { Hours, days_reaching }
 import ./key { Payer, TenantId, Weight }
 
 pub type Site {
@@ -22,6 +22,11 @@ pub type Site {
 // A unit, with its shops in order of their dates.
 pub type Room { pub readonly unit: Unit, pub readonly shops: List<Shop> }
   claim every shop in @shops { shop.unit == @unit.id }
+  claim every later, shop in @shops {
+    every earlier in 0..later {
+      @shops[earlier].occupancy.last.day_number() < shop.occupancy.first.day_number()
+    }
+  }
 
 // Units that share one part of a cost, such as a zone's part of a plant's.
 pub data Pool { weight: Weight, rooms: List<read Room> }
@@ -98,7 +103,6 @@ fn rooms_of(concourse: Concourse) -> Map<UnitId, Room> fails Problem {
   for at, shop in shops {
     invariant rooms.values().map(room => room.unit) == units
     invariant every id, room in rooms { room.unit.id == id and room.is_in(shops[..at]) }
-    invariant every _, room in rooms { last_leaves_last(room.shops) }
     invariant fair.is_let_once(shops[..at])
 
     edit room = rooms.get(shop.unit) else fail :unknown_unit(shop.unit)
@@ -112,12 +116,6 @@ fn rooms_of(concourse: Concourse) -> Map<UnitId, Room> fails Problem {
   }
 
   rooms
-}
-
-spec fn last_leaves_last(shops: [Shop]) -> Bool {
-  every shop in shops {
-    shop.occupancy.last.day_number() <= shops[shops.size - 1].occupancy.last.day_number()
-  }
 }
 
 pub fn Site.room(self, id: UnitId) -> read Room fails Problem {
@@ -177,11 +175,27 @@ fn Site.rooms_in(self, zone: ZoneId?) -> List<read Room> {
   rooms
 }
 
+// Returns the shops that were there on any of these days. A unit may have a record for every day,
+// so it doesn't look through them all.
+pub fn Room.shops_during(self, days: Span) -> [Shop] {
+  claim every shop in result { @shops.has(shop) }
+  claim every shop in @shops {
+    every day in days.from..days.to { not shop.was_there(day) or result.has(shop) }
+  }
+
+  rest = @shops[@shops.partition_point(shop => shop.occupancy.days().to <= days.from)..]
+  rest[..rest.partition_point(shop => shop.occupancy.days().from < days.to)]
+}
+
 pub fn Room.holder(self, day: Int) -> Payer {
   claim result == fair.holder(@shops, @unit.id, day)
 
-  shop = @shops.first_where(shop => shop.occupancy.days().has(day)) else return :landlord(:vacant)
-  :tenant(shop.tenant)
+  shop = @shops.get(@shops.partition_point(shop => shop.occupancy.days().to <= day))
+  if shop is some(next) and next.occupancy.days().has(day) {
+    :tenant(next.tenant)
+  } else {
+    :landlord(:vacant)
+  }
 }
 
 // Returns a tenant's openings here that may reach into these minutes, from all of its records.
@@ -191,9 +205,10 @@ pub fn Room.openings_near(self, tenant: TenantId, minutes: Span) -> List<Span> {
   }
 
   var spans = List<Span>()
-  for at, shop in @shops {
+  near = @shops_during(days_reaching(minutes))
+  for at, shop in near {
     invariant every minute in minutes.from..minutes.to {
-      is_within(minute, spans) == fair.is_open(@shops[..at], @unit.id, tenant, minute)
+      is_within(minute, spans) == fair.is_open(near[..at], @unit.id, tenant, minute)
     }
 
     if shop.tenant == tenant { spans.append(shop.openings_near(minutes)) }
