@@ -229,7 +229,6 @@ fn Meters.with_submeters(self, tops: [MeterId]) -> List<MeterId> {
 
     spec before = found
     found.extend(@node(found[next]).submeters)
-    prove every at in 0..=next { found[..at] == before[..at] }
     prove found[..next + 1] == before[..next] + [before[next]]
     next += 1
   }

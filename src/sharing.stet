@@ -126,8 +126,6 @@ proof fn is_limited_in_yen(key: Key, tenant: TenantId, yen: Int, served: Int, wh
   )
 
   part_is_limited(key, tenant, yen * parts_per_yen)
-  part = key.part(tenant, yen * parts_per_yen)
-  prove whole > 0 or part == 0
 }
 
 fn check_runs(expense: Expense, runs: [Run], standard_hours: Hours) fails Problem {

@@ -251,12 +251,6 @@ pub fn Room.spells(self, days: Span) -> List<Spell> {
     invariant days.reached(spells.map(spell => spell.days), spells.size) == days.reached(pieces, at)
 
     payer = @holder(piece.from)
-    prove every day in piece.from..piece.to {
-      every i, shop in @shops {
-        stays[i].has(day) == stays[i].has(piece.from)
-          and shop.was_there(day) == shop.was_there(piece.from)
-      }
-    }
 
     if spells.last() is some(last) and last.payer == payer {
       spells[spells.size - 1].days.to = piece.to
