@@ -18,7 +18,8 @@ SPEC.md is a brief, so these were decided here. Each changes who pays.
    with the day on which they began. If the concourse opens from 17:00 to 26:00, a tenant's last
    night is its own until 26:00, and a night that began vacant stays vacant. Any of that night in
    which the old tenant is closed goes to whoever holds the unit next, or is vacant. A minute that's
-   in two days' standard hours goes with the later day.
+   in two days' standard hours goes with the later day. So if a shop's last night runs on into the
+   next day's standard hours, that part only counts by hours if its tenant still holds the unit.
 
 ## Rules that must always hold
 1. The tenants' charges and the landlord's share add up to the expenses, to the yen.

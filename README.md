@@ -54,23 +54,38 @@ A year's expenses may come to a trillion yen. A thousand shops, each with its ow
 day, take about 5 seconds and 70 MB.
 
 ## What's proved
-Whenever a settlement is returned:
+These hold whenever a settlement is returned. The claims are on `settle` in concourse.stet and in
+proved.stet. Those about shares compare them with src/fair.stet, which works from the books alone.
 
-- The tenants' charges and the landlord's total add up to the expenses, to the yen.
-- Nothing in one tenant's lease, such as a cap or an exclusion, changes another's statement.
-- A tenant's charge is its shares, less its exclusions, up to its cap. Only the categories that the
-  lease puts outside the cap come on top. A prorated cap is proved never to exceed the full one, and
-  its exact size is only tested.
-- A balance is the charge less the advances.
-- A tenant has a share of an after-hours expense only if it had a shop open during one of that
-  expense's runs. That it pays for just the minutes when it was open is only tested.
+- **Totals.** The tenants' charges and the landlord's total add up to the expenses, to the yen. So do
+  the lines for each expense, and each total is the sum of its lines.
+- **Shares by area, hours or meter** are what the table above says, with the rule for nights that's
+  in NOTES.md. Each step is rounded toward zero to a millionth of a yen, and the result to a yen.
+- **Vacant units.** A share by area or meter is the same whichever other units are let. When a shop
+  gives up a unit, no other tenant's share by hours rises. No unit has two tenants on one day.
+- **Submeters.** Each meter is charged only for its use less its submeters', and those net uses add
+  up to just what the billed meter measured. So nothing is charged twice within a bill. Two bills
+  that name the same meters are each shared in full.
+- **After hours.** A tenant's share is at most the cost of the minutes in which it had a shop open in
+  a unit that the expense covers, and so is 0 if there were none. No run overlaps the standard hours.
+- **Leases.** A tenant's charge is its shares, less its exclusions, up to its cap. Only the categories
+  that the lease puts outside the cap come on top. A prorated cap is the full one times the part of
+  the year in which the tenant had a shop, rounded down, and so is whole for a whole year.
+- **Other tenants' leases.** Nothing in one lease, such as a cap or an exclusion, changes another
+  tenant's statement.
+- **Balances.** A balance is the charge less the advances.
 
 ## What's only tested
-- That no tenant pays for a vacant unit, and that a shop's leaving never raises another's share by
-  area, hours or meter.
-- The size of each share, and how the landlord's total is divided among its reasons. Generated
-  books are compared with a slow model in tests/model.tests.
-- That good books are settled and bad ones are refused.
+- That good books are settled. No claim would notice a library that refused everything.
+- That bad books are refused, apart from the two refusals above, and that the right problem is named.
+  That includes a missing reading, which the proof of a metered share would count as 0.
+- How each after-hours minute is divided among the open shops. The proof only gives the limit above.
+- How the landlord's part of an expense is divided among `vacant`, `unused` and `rounding`.
+- That a share is within a yen of the one that exact fractions would give.
+- That nothing changes if records are listed in another order, or a stay is cut into several.
 - The C interface, by the programs in hosts/c, which test/hosts.sh runs.
+
+Generated books are compared with a slow model in tests/model.tests. Each has five units, and a
+fortnight of expenses somewhere in its year.
 
 The ranges of the input, and arithmetic overflow, are checked at run time.

@@ -17,7 +17,7 @@ pub data Branch { weight: Weight, key: Key }
 // The amount is in the same units as the one that was divided.
 pub data Portion { payer: Payer, amount: Int }
 
-// Adds up each payer's time in one unit, so that it has one branch however its records are cut.
+// Adds up each payer's time or use in a unit, so it has one branch however its records are cut.
 pub data Tally { weights: Map<Payer, Weight> = Map() }
 
 pub spec fn Tally.total(self) -> Int { @weights.values().sum() }
