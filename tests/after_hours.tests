@@ -1,3 +1,4 @@
+import random
 import ../concourse { settle }
 import ../src/books { AfterHours, Books, ExpenseRun, Run, Scope, Shop, Unit, UnitId }
 import ../src/hours { Hours, Opening, SpecialDay, Times }
@@ -118,4 +119,32 @@ test "a run that's cut into many small pieces isn't lost to rounding" {
   })
 
   expect settle(books).landlord.rounding <= 1
+}
+
+test "a year of nights that are all shared differently loses no more than a yen" {
+  set_time_limit(120s)
+
+  // A chain has 150 units, which close a minute apart, and in another order each night.
+  year = period("2026-04-01", "2027-03-31")
+  nights = year.first.through(year.last)
+  runs = nights.map(night => Run { date: night, times: Times { from: 1200, to: 1350 } })
+  var books = ran(10_000_000, runs)
+  books.expenses[0].period = year
+  books.concourse.plants = []
+  books.concourse.units =
+    List.filled_by(150, i => Unit { id: UnitId(i), zone: 10, area: u32(1000 + i * i) })
+
+  var rng = random.new(1), closings = List.filled_by(150, i => 1201 + i)
+  books.concourse.shops =
+    books.concourse.units.map(unit => Shop { tenant: 1, unit: unit.id, occupancy: year })
+  for night in nights {
+    rng.shuffle(edit closings)
+    for i, to in closings {
+      special = SpecialDay { date: night, times: [Times { from: 600, to }] }
+      books.concourse.shops[i].hours.special_days.push(special)
+    }
+  }
+
+  // One of them is open in every minute, so the whole bill is the chain's.
+  expect 9_999_999 <= settle(books).statements[0].share <= 10_000_000
 }

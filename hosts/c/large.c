@@ -6,7 +6,8 @@
 #include "concourse.h"
 
 enum { UNITS = 1000, ZONES = 20, PLANTS = 10, MONTHS = 12, DAYS = 365 };
-enum { METERS = 1 + ZONES + UNITS, EXPENSES = MONTHS * (3 + 2 * PLANTS) };
+enum { METERS = 1 + ZONES + UNITS, MONTHLY = 3 + 2 * PLANTS, EXPENSES = MONTHS * MONTHLY + 1 };
+enum { MEMORY_LIMIT = 100 << 20 };
 
 static concourse_Date dates[DAYS + 1];
 static int month_starts[MONTHS + 1];  // These are positions in `dates`.
@@ -88,7 +89,7 @@ static int64_t make_expenses(void) {
   for (int month = 0; month < MONTHS; month++) {
     int first = month_starts[month], end = month_starts[month + 1];
     concourse_Scope everywhere = {.kind = concourse_Scope_everywhere};
-    concourse_Basis bases[EXPENSES / MONTHS] = {
+    concourse_Basis bases[MONTHLY] = {
       {.kind = concourse_Basis_area, .area = everywhere},
       {.kind = concourse_Basis_hours, .hours = everywhere},
       {.kind = concourse_Basis_meter, .meter = 0},
@@ -101,14 +102,17 @@ static int64_t make_expenses(void) {
       bases[4 + 2 * i] = (concourse_Basis){.kind = concourse_Basis_after_hours, .after_hours = log};
     }
 
-    for (int i = 0; i < EXPENSES / MONTHS; i++, id++) {
+    for (int i = 0; i < MONTHLY; i++, id++) {
       int64_t yen = 100000 + rand() % 10000000;
       expenses[id] = (concourse_Expense){.id = id, .yen = yen, .period = {dates[first], dates[end - 1]}, .basis = bases[i]};
       total += yen;
     }
   }
 
-  return total;
+  concourse_AfterHours log = {.scope = {.kind = concourse_Scope_everywhere}, .runs = {runs, DAYS, 0}};
+  concourse_Basis basis = {.kind = concourse_Basis_after_hours, .after_hours = log};
+  expenses[id] = (concourse_Expense){.id = id, .yen = 87600000, .period = {dates[0], dates[DAYS - 1]}, .basis = basis};
+  return total + expenses[id].yen;
 }
 
 int main(void) {
@@ -129,7 +133,13 @@ int main(void) {
     .expenses = {expenses, EXPENSES, 0},
   };
 
-  concourse_SettlementOrProblem outcome = concourse_settle(&books);
+  concourse_Heap heap = {.limit = MEMORY_LIMIT};
+  concourse_SettlementOrProblem outcome;
+  if (concourse_try_settle(&heap, &books, &outcome) != concourse_RETURNED) {
+    fprintf(stderr, "The call was stopped: %s\n", concourse_stopped());
+    return 1;
+  }
+
   if (outcome.kind != concourse_SettlementOrProblem_ok) {
     fprintf(stderr, "The books were refused, with problem %d.\n", outcome.failed.kind);
     return 1;
@@ -137,7 +147,7 @@ int main(void) {
 
   int64_t paid = outcome.ok.landlord.total, rounding = outcome.ok.landlord.rounding;
   for (size_t i = 0; i < outcome.ok.statements.size; i++) paid += outcome.ok.statements.data[i].charge;
-  concourse_drop_Settlement(&outcome.ok);
+  concourse_free_heap(&heap);
 
   printf("%" PRId64 " yen of %" PRId64 " were shared out, and rounding came to %" PRId64 ".\n", paid, total, rounding);
   return paid == total && 0 <= rounding && rounding <= EXPENSES * (UNITS + 2) ? 0 : 1;
