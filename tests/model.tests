@@ -9,7 +9,7 @@ import ../src/calendar { Period }
 import ../src/hours { Times }
 import ../src/key { TenantId }
 import ./clock { is_open, later, trading_date }
-import ./worlds { any_times, steps, world }
+import ./worlds { any_times, crowded_world, steps, world }
 
 // Who holds a unit. None stands for a vacancy.
 type Party = TenantId?
@@ -170,6 +170,29 @@ test "each share is the model's, rounded toward zero" (seed: u32) {
     for statement in settlement.statements {
       expect is_near(statement.lines[at].share, part_of(exact, statement.tenant))
     }
+  }
+}
+
+// Looks for a nearby bill of which this part is only just over a whole number of yen. The share of
+// that one comes out a yen short if even a little is lost on the way.
+fn tightest_bill(yen: Int, part: F64) -> Int {
+  for bill in yen..yen + 10_000 {
+    exact = (F64(bill) * part).abs()
+    if 0.0015 < exact - exact.floor() < 0.002 { return bill }
+  }
+
+  yen
+}
+
+test "a share is the model's, in however many ways its minutes are shared" (seed: u32) {
+  set_time_limit(120s)
+
+  var books = crowded_world(seed)
+  parts = fractions_of(books.concourse, books.expenses[0])
+  yen = tightest_bill(books.expenses[0].yen, part_of(parts, books.leases[0].tenant))
+  books.expenses[0].yen = yen
+  for statement in settle(books).statements {
+    expect is_near(statement.share, F64(yen) * part_of(parts, statement.tenant))
   }
 }
 

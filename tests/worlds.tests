@@ -48,6 +48,41 @@ pub fn world(seed: u32) -> Books {
   }
 }
 
+// Makes books with one after-hours bill for ten weeks, in which two chains fill 24 units and hardly
+// any two nights are alike.
+pub fn crowded_world(seed: u32) -> Books {
+  var books = world(seed), rng = random.new(seed)
+  start = books.first_month.first_day()
+  period = Period { first: start, last: later(start, 69) }
+  nights = period.first.through(period.last)
+  units = List.filled_by(24, i => Unit {
+    id: UnitId(i),
+    zone: ZoneId(i % 3),
+    area: u32(1 + rng.below(9000)),
+  })
+
+  shops = units.map(unit => Shop {
+    tenant: TenantId(id_at(rng.below(2))),
+    unit: unit.id,
+    occupancy: period,
+    hours: Hours {
+      special_days: nights.map(date => SpecialDay { date, times: [any_times(edit rng)] }),
+    },
+  })
+
+  books.concourse = Concourse {
+    units,
+    shops,
+    plants: books.concourse.plants,
+    standard_hours: daily(10, 20),
+  }
+
+  runs = nights.map(date => Run { date, times: Times { from: 20 * 60, to: 34 * 60 } })
+  basis = Basis.after_hours(AfterHours { scope: scope(edit rng), runs })
+  books.expenses = [Expense { ..books.expenses[0], period, basis }]
+  books
+}
+
 // Returns its first day. It's often at one end of the year.
 fn fortnight_in(edit rng: Rng, first_month: YearMonth) -> Date {
   next_year = YearMonth { ..first_month, year: first_month.year + 1 }

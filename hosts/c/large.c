@@ -1,12 +1,13 @@
 // Settles a year for a concourse that's several times the size of any in Tokyo. Every shop has its
-// own closing time for each day, and every unit has a meter.
+// own closing time for each day, and every unit has a meter. Each kind of bill comes both monthly
+// and yearly, and they all have to fit in a limited heap.
 #include <inttypes.h>
 #include <stdio.h>
 #include <stdlib.h>
 #include "concourse.h"
 
 enum { UNITS = 1000, ZONES = 20, PLANTS = 10, MONTHS = 12, DAYS = 365 };
-enum { METERS = 1 + ZONES + UNITS, MONTHLY = 3 + 2 * PLANTS, EXPENSES = MONTHS * MONTHLY + 1 };
+enum { METERS = 1 + ZONES + UNITS, BILLS = 1 + 3 * (PLANTS + 1), EXPENSES = (MONTHS + 1) * BILLS };
 enum { MEMORY_LIMIT = 100 << 20 };
 
 static concourse_Date dates[DAYS + 1];
@@ -82,44 +83,36 @@ static void make_meters(void) {
   }
 }
 
-// Returns their total.
-static int64_t make_expenses(void) {
-  int64_t total = 0;
-  int id = 0;
-  for (int month = 0; month < MONTHS; month++) {
-    int first = month_starts[month], end = month_starts[month + 1];
-    concourse_Scope everywhere = {.kind = concourse_Scope_everywhere};
-    concourse_Basis bases[MONTHLY] = {
-      {.kind = concourse_Basis_area, .area = everywhere},
-      {.kind = concourse_Basis_hours, .hours = everywhere},
-      {.kind = concourse_Basis_meter, .meter = 0},
-    };
-
-    for (int i = 0; i < PLANTS; i++) {
-      concourse_Scope plant = {.kind = concourse_Scope_plant, .plant = i};
-      concourse_AfterHours log = {.scope = plant, .runs = {&runs[first], end - first, 0}};
-      bases[3 + 2 * i] = (concourse_Basis){.kind = concourse_Basis_hours, .hours = plant};
-      bases[4 + 2 * i] = (concourse_Basis){.kind = concourse_Basis_after_hours, .after_hours = log};
-    }
-
-    for (int i = 0; i < MONTHLY; i++, id++) {
-      int64_t yen = 100000 + rand() % 10000000;
-      expenses[id] = (concourse_Expense){.id = id, .yen = yen, .period = {dates[first], dates[end - 1]}, .basis = bases[i]};
-      total += yen;
-    }
+// Adds a bill on every basis and for every plant, from one position in `dates` until just before
+// another. Returns their total.
+static int64_t add_bills(int first, int end) {
+  concourse_Basis bases[BILLS] = {{.kind = concourse_Basis_meter, .meter = 0}};
+  for (int i = 0; i <= PLANTS; i++) {
+    concourse_Scope scope = {.kind = i < PLANTS ? concourse_Scope_plant : concourse_Scope_everywhere, .plant = i};
+    concourse_AfterHours log = {.scope = scope, .runs = {&runs[first], end - first, 0}};
+    bases[1 + 3 * i] = (concourse_Basis){.kind = concourse_Basis_area, .area = scope};
+    bases[2 + 3 * i] = (concourse_Basis){.kind = concourse_Basis_hours, .hours = scope};
+    bases[3 + 3 * i] = (concourse_Basis){.kind = concourse_Basis_after_hours, .after_hours = log};
   }
 
-  concourse_AfterHours log = {.scope = {.kind = concourse_Scope_everywhere}, .runs = {runs, DAYS, 0}};
-  concourse_Basis basis = {.kind = concourse_Basis_after_hours, .after_hours = log};
-  expenses[id] = (concourse_Expense){.id = id, .yen = 87600000, .period = {dates[0], dates[DAYS - 1]}, .basis = basis};
-  return total + expenses[id].yen;
+  static int id = 0;
+  int64_t total = 0;
+  for (int i = 0; i < BILLS; i++, id++) {
+    int64_t yen = 100000 + rand() % 10000000;
+    expenses[id] = (concourse_Expense){.id = id, .yen = yen, .period = {dates[first], dates[end - 1]}, .basis = bases[i]};
+    total += yen;
+  }
+
+  return total;
 }
 
 int main(void) {
   make_calendar();
   make_shops();
   make_meters();
-  int64_t total = make_expenses();
+  int64_t total = add_bills(0, DAYS);
+  for (int month = 0; month < MONTHS; month++) total += add_bills(month_starts[month], month_starts[month + 1]);
+
   concourse_Books books = {
     .first_month = {.year = 2026, .month = 1},
     .concourse = {
