@@ -51,7 +51,7 @@ goes to its zones by weights that you give, and then to their shops. Each lease'
 its shares, and then its cap applies. [NOTES.md](NOTES.md) has the finer rules.
 
 A year's expenses may come to a trillion yen. A thousand shops, each with its own hours for every
-day, take about 5 seconds and 70 MB.
+day, take about 55 MB, and 4 seconds for each year of nightly after-hours bills that covers them all.
 
 ## What's proved
 These hold whenever a settlement is returned. The claims are on `settle` in concourse.stet and in
@@ -86,6 +86,6 @@ proved.stet. Those about shares compare them with src/fair.stet, which works fro
 - The C interface, by the programs in hosts/c, which test/hosts.sh runs.
 
 Generated books are compared with a slow model in tests/model.tests. Each has five units, and a
-fortnight of expenses somewhere in its year.
+fortnight of expenses somewhere in its year, or else 24 units and ten weeks of after-hours running.
 
 The ranges of the input, and arithmetic overflow, are checked at run time.

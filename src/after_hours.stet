@@ -1,54 +1,56 @@
-// The key for plant that ran after hours. Every minute of running costs the same, and is shared
+// The keys for plant that ran after hours. Every minute of running costs the same, and is shared
 // among the shops that were open in that minute.
 
 import ./books { Area, Concourse, Problem, Run, Scope, Shop, UnitId }
 import ./calendar { Span, any_has, is_within }
 import ./fair
 import ./hours { days_reaching }
-import ./key { Branch, Key, TenantId, Weight, weight_naming }
+import ./key { Blend, Branch, Key, TenantId, Weight, is_up_to, part_is_limited }
 import ./site { Pool, Site }
+
+part proofs/after_hours
 
 // A pool's shops, with their openings around one run.
 data Zone { weight: Weight, traders: List<Trader> }
 data Trader { shop: read Shop, area: Area, openings: List<Span> }
 
-spec fn minutes_naming(minutes_by_key: Map<Key, Weight>, tenant: TenantId) -> Int {
-  minutes_by_key.entry_list().sum(entry => if entry.key.names(tenant) { entry.value } else { 0 })
+// The tenant's total is at most the whole amount for each minute in which it was served.
+pub spec fn paid_while_served(
+  blend: Blend,
+  concourse: Concourse,
+  scope: Scope,
+  runs: [Run],
+  tenant: TenantId,
+) -> Bool {
+  is_up_to(blend.of(tenant), blend.amount * fair.minutes_served(concourse, scope, runs, tenant))
 }
 
-// Returns a branch for each way in which minutes are shared, whose weight is the number of them.
-pub fn by_open_shops(site: Site, scope: Scope, runs: [Run]) -> List<Branch> fails Problem {
+// Blends the keys for all of the minutes that the plant ran.
+pub fn by_open_shops(site: Site, scope: Scope, runs: [Run], amount: Int) -> Blend fails Problem {
   claim if succeeds {
-    result.sum(branch => branch.weight) == fair.minutes_run(runs) and every tenant: TenantId {
-      weight_naming(result, tenant) <= fair.minutes_served(site.concourse, scope, runs, tenant)
+    result.amount == amount and result.weight == fair.minutes_run(runs) and every tenant: TenantId {
+      paid_while_served(result, site.concourse, scope, runs, tenant)
     }
   }
 
   pools = site.pools(scope)
-
-  // Minutes that are shared in the same way are added up first, which keeps the key small.
-  var minutes_by_key = Map<Key, Weight>()
+  var blend = Blend(amount)
   for at, run in runs {
-    invariant minutes_by_key.values().sum() == fair.minutes_run(runs[..at])
+    invariant blend.amount == amount and blend.weight == fair.minutes_run(runs[..at])
     invariant every tenant: TenantId {
-      minutes_naming(minutes_by_key, tenant)
-        <= fair.minutes_served(site.concourse, scope, runs[..at], tenant)
+      paid_while_served(blend, site.concourse, scope, runs[..at], tenant)
     }
 
+    spec before = blend
+    add_run(edit blend, pools, run.minutes())
     prove every tenant: TenantId {
-      every minute in fair.minutes_of(run) {
-        if is_open_in(pools, tenant, minute) {
-          fair.was_served(site.concourse, scope, tenant, minute)
-        }
-      }
+      paid_while_served(blend, site.concourse, scope, runs[..at + 1], tenant)
     } by {
-      open_means_served(pools, site.concourse, scope, tenant, minute)
+      adds_a_run(before, blend, pools, site.concourse, scope, runs[..at], run, tenant)
     }
-
-    add_run(edit minutes_by_key, pools, run.minutes())
   }
 
-  minutes_by_key.map((key, weight) => Branch { weight, key })
+  blend
 }
 
 spec fn is_open_in(pools: [Pool], tenant: TenantId, minute: Int) -> Bool {
@@ -57,27 +59,24 @@ spec fn is_open_in(pools: [Pool], tenant: TenantId, minute: Int) -> Bool {
   }
 }
 
-proof fn open_means_served(
+// The tenant's total grew by no more than the whole amount for each minute that it was open.
+spec fn paid_while_open(
+  start: Blend,
+  end: Blend,
   pools: [Pool],
-  concourse: Concourse,
-  scope: Scope,
   tenant: TenantId,
-  minute: Int,
-) {
-  spec zones = fair.zones(concourse, scope)
-
-  require pools.size == zones.size
-    and every at, pool in pools { pool.is_for(zones[at], concourse.shops) }
-
-  claim if is_open_in(pools, tenant, minute) { fair.was_served(concourse, scope, tenant, minute) }
+  from: Int,
+  to: Int,
+) -> Bool {
+  open = range_list(from, to).count(minute => is_open_in(pools, tenant, minute))
+  is_up_to(end.of(tenant) - start.of(tenant), start.amount * open)
 }
 
-fn add_run(edit minutes_by_key: Map<Key, Weight>, pools: [Pool], minutes: Span) {
-  claim minutes_by_key.values().sum()
-    == (old minutes_by_key).values().sum() + range_list(minutes.from, minutes.to).size
+fn add_run(edit blend: Blend, pools: [Pool], minutes: Span) {
+  claim blend.amount == old blend.amount
+  claim blend.weight == old blend.weight + range_list(minutes.from, minutes.to).size
   claim every tenant: TenantId {
-    minutes_naming(minutes_by_key, tenant) - minutes_naming(old minutes_by_key, tenant)
-      <= range_list(minutes.from, minutes.to).count(minute => is_open_in(pools, tenant, minute))
+    paid_while_open(old blend, blend, pools, tenant, minutes.from, minutes.to)
   }
 
   zones = pools.map(pool => zone_near(pool, minutes))
@@ -86,11 +85,10 @@ fn add_run(edit minutes_by_key: Map<Key, Weight>, pools: [Pool], minutes: Span) 
   for at, piece in pieces {
     spec reached = minutes.reached(pieces, at)
 
-    invariant minutes_by_key.values().sum()
-      == (old minutes_by_key).values().sum() + reached - minutes.from
+    invariant blend.amount == old blend.amount
+    invariant blend.weight == old blend.weight + reached - minutes.from
     invariant every tenant: TenantId {
-      minutes_naming(minutes_by_key, tenant) - minutes_naming(old minutes_by_key, tenant)
-        <= range_list(minutes.from, reached).count(minute => is_open_in(pools, tenant, minute))
+      paid_while_open(old blend, blend, pools, tenant, minutes.from, reached)
     }
 
     key = key_at(zones, piece.from)
@@ -104,21 +102,12 @@ fn add_run(edit minutes_by_key: Map<Key, Weight>, pools: [Pool], minutes: Span) 
       }
     }
 
+    spec before = blend
+    blend.add(key, piece.size())
     prove every tenant: TenantId {
-      if key.names(tenant) {
-        range_list(piece.from, piece.to).count(minute => is_open_in(pools, tenant, minute))
-          == piece.to - piece.from
-      }
-    }
-
-    proof range_list_join(minutes.from, piece.from, piece.to)
-
-    spec before = minutes_by_key
-    minutes_by_key.get_or_insert(key, 0) += piece.size()
-    prove every tenant: TenantId {
-      minutes_naming(minutes_by_key, tenant)
-        == minutes_naming(before, tenant)
-          + if key.names(tenant) { piece.to - piece.from } else { 0 }
+      paid_while_open(old blend, blend, pools, tenant, minutes.from, piece.to)
+    } by {
+      adds_a_piece(old blend, before, blend, key, pools, tenant, minutes.from, piece)
     }
   }
 }

@@ -1,5 +1,5 @@
 // An allocation key says who pays for an expense, and in what proportions. Each way of sharing a
-// cost only builds a key, and this module does all of the dividing.
+// cost only builds keys, and this module does all of the dividing.
 
 part proofs/key
 
@@ -132,6 +132,62 @@ fn divide_among(branches: [Branch], amount: Int) -> List<Portion> {
     part = pro_rata(amount, branch.weight, whole)
     portions.append(branch.key.divide(part))
     left -= part
+  }
+
+  portions.push(Portion { payer: :landlord(:rounding), amount: left })
+  portions
+}
+
+// Divides an amount by the weighted average of many keys. It keeps only a total for each payer, and
+// each key divides the whole amount, so neither memory nor what's lost to rounding grows with them.
+pub type Blend {
+  pub readonly amount: Int,
+  pub readonly weight: Weight = 0,
+  totals: Map<Payer, i128> = Map(),
+}
+
+pub spec fn Blend.of(self, tenant: TenantId) -> Int { @totals.get(:tenant(tenant)) else 0 }
+
+pub fn Blend.new(amount: Int) -> Blend {
+  claim result.amount == amount and result.weight == 0
+  claim every tenant: TenantId { result.of(tenant) == 0 }
+
+  Blend { amount }
+}
+
+pub fn Blend.add(edit self, key: Key, weight: Weight) {
+  claim @amount == old @amount and @weight == old @weight + weight
+  claim every tenant: TenantId {
+    @of(tenant) == (old self).of(tenant) + weight * key.part(tenant, @amount)
+  }
+
+  portions = key.divide(@amount)
+  for at, portion in portions {
+    invariant every tenant: TenantId {
+      @of(tenant) == (old self).of(tenant) + weight * total_for(portions[..at], tenant)
+    }
+
+    @totals.get_or_insert(portion.payer, 0) += i128(portion.amount) * weight
+  }
+
+  @weight += weight
+}
+
+pub fn Blend.portions(self) -> List<Portion> {
+  require @weight > 0
+  claim result.sum(portion => portion.amount) == @amount
+  claim every tenant: TenantId { total_for(result, tenant) == @of(tenant) / @weight }
+
+  var portions = List<Portion>(), left = @amount
+  for payer, total in @totals {
+    invariant every tenant: TenantId {
+      total_for(portions, tenant)
+        == if _rest.has(:tenant(tenant)) { 0 } else { @of(tenant) / @weight }
+    }
+
+    amount = Int(total / @weight)
+    portions.push(Portion { payer, amount })
+    left -= amount
   }
 
   portions.push(Portion { payer: :landlord(:rounding), amount: left })

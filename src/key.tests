@@ -40,3 +40,16 @@ test "a credit undoes a charge" (weights: List<Weight>, yen: u32) {
   key = to_tenants(weights)
   expect key.divide(-Int(yen)) == key.divide(yen).map(p => Portion { ..p, amount: -p.amount })
 }
+
+test "a blend gives each payer the weighted average of what its keys do" {
+  sign = each(1, -1)
+  var blend = Blend(sign * 1000)
+  blend.add(to_tenants([1, 1]), 1)
+  blend.add(to_tenants([1, 3]), 4)
+  blend.add(to_tenants([]), 2)
+
+  portions = blend.portions()
+  expect paid_by(portions, :tenant(0)) == sign * 214 and paid_by(portions, :tenant(1)) == sign * 500
+  expect paid_by(portions, :landlord(:unused)) == sign * 285
+  expect paid_by(portions, :landlord(:rounding)) == sign
+}

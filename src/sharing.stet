@@ -6,9 +6,7 @@ import ./calendar { Span }
 import ./fair
 import ./floor
 import ./hours { Hours, days_reaching }
-import ./key {
-  Key, Portion, TenantId, fraction, is_up_to, part_is_limited, total_for, weight_naming,
-}
+import ./key { Portion, TenantId, fraction, is_up_to, total_for }
 import ./meters { Meters }
 import ./site { Site }
 
@@ -70,62 +68,33 @@ fn share(site: Site, meters: Meters, year: Span, tenants: [TenantId], expense: E
   }
 
   if not year.covers(expense.period.days()) { fail :outside_year(expense.id) }
-  portions = key_for(site, meters, expense).divide(expense.yen * parts_per_yen)
-  in_whole_yen(add_up(portions, tenants))
+  in_whole_yen(add_up(portions_of(site, meters, expense), tenants))
 }
 
-fn key_for(site: Site, meters: Meters, expense: Expense) -> Key fails Problem {
+fn portions_of(site: Site, meters: Meters, expense: Expense) -> List<Portion> fails Problem {
   proved require identical(meters.site, site)
   claim if succeeds {
+    result.sum(portion => portion.amount) == expense.yen * parts_per_yen
+  }
+
+  claim if succeeds {
     every tenant: TenantId {
-      fair.is_share(
-        result.part(tenant, expense.yen * parts_per_yen) / parts_per_yen,
-        site.concourse,
-        expense,
-        tenant,
-      )
+      fair.is_share(total_for(result, tenant) / parts_per_yen, site.concourse, expense, tenant)
     }
   }
 
   days = expense.period.days()
+  amount = expense.yen * parts_per_yen
   match expense.basis {
-    :area(scope) => floor.by_floor(site, scope, :days(days))
-    :hours(scope) => floor.by_floor(site, scope, :open_minutes(days))
-    :meter(id) => meters.by_use(id, days)
+    :area(scope) => floor.by_floor(site, scope, :days(days)).divide(amount)
+    :hours(scope) => floor.by_floor(site, scope, :open_minutes(days)).divide(amount)
+    :meter(id) => meters.by_use(id, days).divide(amount)
     :after_hours(log) => {
       check_runs(expense, log.runs, site.concourse.standard_hours)
-      key = Key.split(after_hours.by_open_shops(site, log.scope, log.runs))
-      prove every tenant: TenantId {
-        served = fair.minutes_served(site.concourse, log.scope, log.runs, tenant)
-        is_up_to(
-          key.part(tenant, expense.yen * parts_per_yen) / parts_per_yen,
-          fraction(expense.yen, served, fair.minutes_run(log.runs)),
-        )
-      } by {
-        is_limited_in_yen(
-          key,
-          tenant,
-          expense.yen,
-          fair.minutes_served(site.concourse, log.scope, log.runs, tenant),
-          fair.minutes_run(log.runs),
-        )
-      }
-
-      key
+      blend = after_hours.by_open_shops(site, log.scope, log.runs, amount)
+      blend.portions()
     }
   }
-}
-
-proof fn is_limited_in_yen(key: Key, tenant: TenantId, yen: Int, served: Int, whole: Int) {
-  require key is :split(branches)
-    and whole == branches.sum(branch => branch.weight)
-    and weight_naming(branches, tenant) <= served
-  claim is_up_to(
-    key.part(tenant, yen * parts_per_yen) / parts_per_yen,
-    fraction(yen, served, whole),
-  )
-
-  part_is_limited(key, tenant, yen * parts_per_yen)
 }
 
 fn check_runs(expense: Expense, runs: [Run], standard_hours: Hours) fails Problem {
