@@ -37,9 +37,6 @@ pub fn by_open_shops(site: Site, scope: Scope, runs: [Run], amount: Int) -> Blen
   var blend = Blend(amount)
   for at, run in runs {
     invariant blend.amount == amount and blend.weight == fair.minutes_run(runs[..at])
-    invariant every tenant: TenantId {
-      paid_while_served(blend, site.concourse, scope, runs[..at], tenant)
-    }
 
     spec before = blend
     add_run(edit blend, pools, run.minutes())

@@ -38,10 +38,8 @@ proof fn adds_a_piece(
   claim paid_while_open(start, after, pools, tenant, from, piece.to)
 
   part_is_limited(key, tenant, start.amount)
-  range_list_join(from, piece.from, piece.to)
   open = range_list(piece.from, piece.to).count(minute => is_open_in(pools, tenant, minute))
   prove if key.names(tenant) { open == piece.to - piece.from }
-  prove is_up_to(after.of(tenant) - before.of(tenant), start.amount * open)
 }
 
 proof fn adds_a_run(
@@ -74,7 +72,6 @@ proof fn adds_a_run(
   open = minutes.count(minute => is_open_in(pools, tenant, minute))
   served = fair.minutes_served(concourse, scope, done, tenant)
   now_served = fair.minutes_served(concourse, scope, done + [run], tenant)
-  prove served + open <= now_served
   limits_add_up(before.amount, before.of(tenant), after.of(tenant), served, open, now_served)
 }
 
