@@ -87,9 +87,9 @@ test "nights that are shared alike are rounded together" {
 test "runs have to be given, in the expense's period and outside the standard hours" {
   expect settle(ran(1, [])) fails :no_runs(1)
 
-  may_day = ExpenseRun { expense: 1, date: date("2026-05-01") }
-  expect settle(ran(1, [run("2026-05-01", 0, 1)])) fails :run_outside_period(found)
-    and found == may_day
+  outside = each("2026-03-31", "2026-05-01")
+  expect settle(ran(1, [run(outside, 0, 1)])) fails :run_outside_period(found)
+    and found == ExpenseRun { expense: 1, date: date(outside) }
 
   overlapping = each(Times { from: 1199, to: 1260 }, Times { from: 1200, to: 2041 })
   expect settle(ran(1, [

@@ -1,5 +1,5 @@
 import ../concourse { AbsorbedLine, settle }
-import ../src/books { Concourse, Expense, Shop }
+import ../src/books { Concourse, Expense, ServedZone, Shop, Unit, UnitId, ZoneId }
 import ./sample { april_bill, charges, date, period, three_shops }
 
 test "a cost is shared by floor area" {
@@ -50,6 +50,13 @@ test "a concourse with no units leaves everything to the landlord" {
   expect settle(books).landlord.unused == 500
 }
 
+test "a year with no tenants leaves everything to the landlord" {
+  var books = three_shops([april_bill(500)])
+  books.concourse.shops = []
+  books.leases = []
+  expect settle(books).landlord.vacant == 500
+}
+
 test "a zone's cost stays in that zone" {
   expect charges(settle(three_shops([april_bill(1000, :area(:zone(10)))]))) == [250, 750, 0]
 }
@@ -64,4 +71,15 @@ test "a vacant zone keeps its part of a plant's cost" {
 
   settlement = settle(books)
   expect charges(settlement) == [200, 600, 0] and settlement.landlord.vacant == 200
+}
+
+test "a plant may serve many zones" {
+  var books = three_shops([april_bill(1000, :area(:plant(5)))])
+  for id in 200..295 {
+    books.concourse.units.push(Unit { id: UnitId(id), zone: ZoneId(id), area: 1 })
+    books.concourse.plants[0].zones.push(ServedZone { zone: ZoneId(id), weight: 1 })
+  }
+
+  settlement = settle(books)
+  expect charges(settlement) == [10, 30, 10] and settlement.landlord.vacant == 950
 }

@@ -91,6 +91,15 @@ test "readings that are missing or can't be right are refused" {
   expect refusal(books) == "none"
 }
 
+test "a count can't fall, even by one" {
+  var books = metered()
+  books.concourse.meters[0].readings.push(reading("2026-04-15", each(500, 860)))
+  expect refusal(books) == "none"
+
+  books.concourse.meters[0].readings[2].count = 499
+  expect refusal(books) == "meter 3's reading for 2026-04-15 conflicts with an earlier one"
+}
+
 test "meters have to form trees, and supply places that exist" {
   (extra, expected) = each(
     (meter(1, none, :unit(101), 0), "meter 1 is listed twice"),

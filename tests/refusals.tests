@@ -1,7 +1,8 @@
 import time { YearMonth }
-import ../concourse { settle }
-import ../src/books { Expense, Shop, max_yen }
-import ./sample { april_bill, charges, period, three_shops }
+import ../concourse { describe, settle }
+import ../src/books { Expense, ExpenseRun, Shop, max_yen }
+import ../src/key { TenantId }
+import ./sample { april_bill, charges, date, period, three_shops }
 
 test "an id can't be used twice" {
   var books = three_shops([april_bill(1), april_bill(2)])
@@ -50,7 +51,7 @@ test "a shop needs a unit and a lease" {
 test "a unit can't be let twice, even for a day" {
   var books = three_shops([])
   books.concourse.shops.push(Shop {
-    tenant: 1,
+    tenant: TenantId(each(1, 2)),
     unit: 102,
     occupancy: period("2019-01-01", "2020-01-01"),
   })
@@ -79,4 +80,31 @@ test "the largest expenses are settled, and larger ones are refused" {
 
   books.expenses.push(Expense { ..april_bill(-1), id: 2 })
   expect settle(books) fails :expenses_too_large
+}
+
+// Those about meters are in meters.tests.
+test describe {
+  :year_too_late          => "the year has to begin before 9999"
+  :expenses_too_large     => "the expenses add up to more than 1,000,000,000,000 yen"
+  :duplicate_unit(7)      => "unit 7 is listed twice"
+  :duplicate_plant(7)     => "plant 7 is listed twice"
+  :duplicate_lease(7)     => "tenant 7 has two leases"
+  :duplicate_expense(7)   => "expense 7 is listed twice"
+  :duplicate_exclusion(7) => "tenant 7 has two exclusions for one category"
+  :duplicate_standard_day => "the standard hours have two special days on one date"
+  :duplicate_shop_day(7)  => "a shop of tenant 7 has two special days on one date"
+  :unknown_plant(7)       => "there's no plant 7"
+  :bad_plant(7)           => "plant 7 has to list at least one zone, and each just once"
+  :no_lease(7)            => "tenant 7 has a shop but no lease"
+  :let_twice(7)           => "unit 7 has two shops on the same day"
+  :outside_year(7)        => "expense 7 is for days outside the year"
+  :no_runs(7)             => "expense 7 is for after hours, but lists no runs"
+}
+
+test "a problem with a run names its date" {
+  run = ExpenseRun { expense: 7, date: date("2026-05-01") }
+  expect describe(:run_outside_period(run))
+    == "expense 7 has a run on 2026-05-01, outside its period"
+  expect describe(:run_in_standard_hours(run))
+    == "expense 7 has a run on 2026-05-01 in standard hours"
 }
