@@ -6,9 +6,11 @@ SPEC.md is a brief, so these were decided here. Each changes who pays.
 1. **Who pays the odd yen?** The landlord does. A tenant's share of each expense is rounded toward
    zero, since handing the odd yen to a tenant would let one shop's vacancy change another's bill.
 2. **How many hours does a vacant unit count for?** All of the concourse's standard hours. A shop
-   counts only for its hours within those, so a vacancy can't raise a neighbor's share.
-3. **Who pays when the ventilation runs after hours and no shop is open?** The landlord does. If
-   even one shop that the plant serves is open, the open shops pay for the whole of that minute.
+   counts only for its hours within those, so a shop's leaving can't raise what a neighbor pays.
+3. **Does a vacant unit bear any after-hours ventilation?** No. If even one shop that the plant
+   serves is open, the open shops pay for the whole of that minute, and otherwise the landlord does.
+   So when one of two equal late shops leaves, the other's share doubles, even if a whole zone is
+   then vacant. The alternative is for the landlord to pay vacant units' part of each minute.
 4. **Does a yearly cap shrink for part of a year, and does it cover every cost?** Leases differ, so
    each one says.
 5. **May a missing meter reading be estimated?** No. The books are refused, since an estimate could
@@ -20,32 +22,45 @@ SPEC.md is a brief, so these were decided here. Each changes who pays.
    which the old tenant is closed goes to whoever holds the unit next, or is vacant. A minute that's
    in two days' standard hours goes with the later day. So if a shop's last night runs on into the
    next day's standard hours, that part only counts by hours if its tenant still holds the unit.
+   If a new tenant does, and isn't open yet, those hours count for nobody and the neighbors pay a
+   little more. The same goes for a new tenant's first morning after a vacancy. The alternative is
+   to charge the old tenant, or the landlord, up to a set hour. Giving a round-the-clock concourse's
+   hours as 05:00 to 29:00, and not as 00:00 to 24:00, has that effect.
+7. **What if a submeter has a bill of its own?** Each bill is shared in full, as water and drainage
+   should be, so that submeter also takes its part of its parent's bill. If the supplier has already
+   deducted its use from the parent's bill, its shop pays twice. The alternative is to let a bill
+   name the submeters that it leaves out.
 
 ## Rules that must always hold
 1. The tenants' charges and the landlord's share add up to the expenses, to the yen.
-2. I never pay for a vacant unit.
+2. I never pay for a vacant unit. Question 3 says what that means after hours.
 3. I never pay more than my cap allows, or for what my lease excludes.
 4. I never pay for another tenant's cap or exclusions.
 5. I pay for after-hours ventilation only if my shop was open then.
-6. Nothing that a submeter measured is charged again through the meter that feeds it.
+6. Within a bill, nothing that a submeter measured is charged again through the meter that feeds it.
 7. My balance is what I'm charged, less what I paid in advance.
 
 ## Other rules
-- A share is never more than the exact one, and is normally that with its fraction dropped. If the
-  exact share is a whole number that's reached through fractions, such as thirds, it can be a yen less.
-- A credit is shared as a charge would be, so one of the same size and basis exactly undoes it.
+- A share of a charge is never more than the exact one, and is normally that with its fraction
+  dropped. About a millionth of a yen is dropped first for each unit that the tenant holds, and in
+  a metered bill that's so for each common meter. So a share that should be a whole number, or only
+  just over one, can be a yen less: a tenant with all three of three equal units pays 99 yen of 100.
+- A credit is shared as a charge would be, so one of the same size, basis and period exactly undoes
+  it. Whatever lowers a tenant's share of a charge, such as rounding, lowers its refund too.
 - A partial exclusion is rounded on each line, and it's the part left to pay that's rounded toward zero.
 - A cap covers all of a tenant's shops. A company with two separate leases needs two tenant ids.
 - A prorated cap is the full cap times the days on which the tenant held any unit, over the days in
   the year, rounded down.
 - An expense has to lie within the year, so the caller divides a bill that spans the year's end.
+- A bill by hours ends at midnight on its last day. The rest of that night is in the next bill, so a
+  shop that left on the year's last day can have a share of the next year's first bill.
+- Every shop that's listed needs a lease, even if its stay is wholly outside the year.
 - A unit keeps its area and its zone all year.
 - A shop that's let but closed isn't vacant. It pays by area, and its closed time has no weight by hours.
 - Giving a stay as several records changes nothing, if their hours are the same.
 - A shop's hours are its own. If it closes with the concourse on a holiday, it needs that special day too.
 - After-hours running has to be passed as its own expense. A run that overlaps the standard hours is
-  refused, and so is one that's dated outside the expense's period.
-- If a shop stops opening late, those that are still open then share the whole cost of those minutes.
+  refused, and so is one that's dated outside the expense's period, or an expense with no runs.
 - A meter needs readings for the first day of each bill and the day after its last. A unit's meter,
   and the meters directly below it, also need one for each day on which the unit changes hands.
 - A count can't fall, so when a meter rolls over or is replaced, the caller carries the count on.

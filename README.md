@@ -51,7 +51,7 @@ goes to its zones by weights that you give, and then to their shops. Each lease'
 its shares, and then its cap applies. [NOTES.md](NOTES.md) has the finer rules.
 
 A year's expenses may come to a trillion yen. A thousand shops, each with its own hours for every
-day, take about 55 MB, and 4 seconds for each year of nightly after-hours bills that covers them all.
+day, take about 5 seconds and 55 MB for a year in which the plant runs late every night.
 
 ## What's proved
 These hold whenever a settlement is returned. The claims are on `settle` in concourse.stet and in
@@ -62,7 +62,9 @@ proved.stet. Those about shares compare them with src/fair.stet, which works fro
 - **Shares by area, hours or meter** are what the table above says, with the rule for nights that's
   in NOTES.md. Each step is rounded toward zero to a millionth of a yen, and the result to a yen.
 - **Vacant units.** A share by area or meter is the same whichever other units are let. When a shop
-  gives up a unit, no other tenant's share by hours rises. No unit has two tenants on one day.
+  gives up a unit, no other tenant's share of a charge by hours rises, and nor does its refund from a
+  credit. No unit has two tenants on one day. A vacancy can raise a share after hours, and a move-in
+  can raise one by hours: see questions 3 and 6 in NOTES.md.
 - **Submeters.** Each meter is charged only for its use less its submeters', and those net uses add
   up to just what the billed meter measured. So nothing is charged twice within a bill. Two bills
   that name the same meters are each shared in full.
@@ -79,9 +81,11 @@ proved.stet. Those about shares compare them with src/fair.stet, which works fro
 - That good books are settled. No claim would notice a library that refused everything.
 - That bad books are refused, apart from the two refusals above, and that the right problem is named.
   That includes a missing reading, which the proof of a metered share would count as 0.
-- How each after-hours minute is divided among the open shops. The proof only gives the limit above.
+- How each after-hours minute is divided among the open shops. The proof only gives the limit above,
+  which a share of 0 would meet.
 - How the landlord's part of an expense is divided among `vacant`, `unused` and `rounding`.
-- That a share is within a yen of the one that exact fractions would give.
+- That a share is within about a yen of the one that exact fractions would give. It can be further
+  off if a tenant's units, times a bill's common meters, come to over a million.
 - That nothing changes if records are listed in another order, or a stay is cut into several.
 - The C interface, by the programs in hosts/c, which test/hosts.sh runs.
 

@@ -39,6 +39,17 @@ test "a plant's run goes to the zones that have a shop open" {
   expect charges(settle(books)) == [800, 0, 1200]
 }
 
+// See question 3 in NOTES.md.
+test "when a late shop leaves, those that are still open pay for the whole run" {
+  var books = ran(1000, [run("2026-04-10", 20, 22)], :plant(5))
+  books.concourse.shops[0].hours = daily(10, 22)
+  books.concourse.shops[2].hours = daily(10, 22)
+  expect charges(settle(books)) == [800, 0, 200]
+
+  _ = books.concourse.shops.remove(2)
+  expect charges(settle(books)) == [1000, 0, 0]
+}
+
 test "an open shop that the plant doesn't serve pays nothing" {
   var books = ran(1000, [run("2026-04-10", 20, 22)], :zone(10))
   books.concourse.shops[2].hours = daily(10, 22)

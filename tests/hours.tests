@@ -109,6 +109,27 @@ test "what's left of a night after a shop has gone is the next holder's" {
   expect charges(settle(books)) == [90_000, 45_000, 45_000]
 }
 
+// See question 6 in NOTES.md.
+test "a last night in the next day's standard hours counts for nobody, if the unit is let again" {
+  (standard, expected) =
+    each((daily(0, 24), [95_294, 47_647, 37_058]), (daily(5, 29), [90_000, 55_000, 35_000]))
+  var books = two_nights()
+  books.concourse.standard_hours = standard
+  rest = cut_second_stay(edit books)
+  books.concourse.shops.push(Shop { ..rest, tenant: 3 })
+  expect charges(settle(books)) == expected
+}
+
+test "a vacancy lowers a neighbor's credit by hours, just as it does its charge" {
+  sign = each(1, -1)
+  var books = three_shops([april_bill(sign * 7000, :hours(:everywhere))])
+  books.concourse.shops[2].hours = daily(15, 20)
+  expect charges(settle(books))[0] == sign * 1000
+
+  _ = books.concourse.shops.remove(2)
+  expect charges(settle(books))[0] == sign * 700
+}
+
 test "a zone where nothing opened leaves its part of a plant to the landlord" {
   var books = three_shops([april_bill(1000, :hours(:plant(5)))])
   books.concourse.shops[2].hours = Hours {}

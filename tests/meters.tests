@@ -1,5 +1,5 @@
 import ../concourse { describe, settle }
-import ../src/books { Books, Count, Meter, MeterId, Reading, Shop, Supply }
+import ../src/books { Books, Count, Expense, Meter, MeterId, Reading, Shop, Supply }
 import ./sample { april_bill, charges, date, period, three_shops }
 
 fn reading(day: Str, count: Count) -> Reading { Reading { date: date(day), count } }
@@ -35,6 +35,13 @@ test "a bill for a submeter stays below that meter" {
   var books = metered()
   books.expenses[0].basis = :meter(2)
   expect charges(settle(books)) == [9000 + 250, 750, 0]
+}
+
+// See question 7 in NOTES.md.
+test "a submeter with a bill of its own still shares its parent's bill" {
+  var books = metered()
+  books.expenses.push(Expense { ..april_bill(5000, :meter(4)), id: 2 })
+  expect charges(settle(books)) == [3800, 600, 5600 + 5000]
 }
 
 test "a shop doesn't pay for what its meter passes on to a neighbor" {
