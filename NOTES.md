@@ -1,7 +1,8 @@
 # Notes
 
 ## Open questions about the spec
-SPEC.md is a brief, so these were decided here. Each changes who pays.
+SPEC.md is a brief, so these were decided here. Each changes who pays. The owner has answered
+question 5, and let the rest of the first seven stand. Question 8 is new.
 
 1. **Who pays the odd yen?** The landlord does. A tenant's share of each expense is rounded toward
    zero, since handing the odd yen to a tenant would let one shop's vacancy change another's bill.
@@ -13,9 +14,7 @@ SPEC.md is a brief, so these were decided here. Each changes who pays.
    then vacant. The alternative is for the landlord to pay vacant units' part of each minute.
 4. **Does a yearly cap shrink for part of a year, and does it cover every cost?** Leases differ, so
    each one says.
-5. **May a missing meter reading be estimated?** No. The books are refused, since an estimate could
-   put a vacant unit's use on a tenant. They're also refused if submeters show more than the meter
-   that feeds them, however small the difference is.
+5. **May a missing meter reading be estimated?** Answered: yes, within the limits in README.md.
 6. **Whose are the standard hours after midnight, on the day that a unit changes hands?** They go
    with the day on which they began. If the concourse opens from 17:00 to 26:00, a tenant's last
    night is its own until 26:00, and a night that began vacant stays vacant. Any of that night in
@@ -30,15 +29,24 @@ SPEC.md is a brief, so these were decided here. Each changes who pays.
    should be, so that submeter also takes its part of its parent's bill. If the supplier has already
    deducted its use from the parent's bill, its shop pays twice. The alternative is to let a bill
    name the submeters that it leaves out.
+8. **May a unit's meter be estimated if it feeds another unit's?** Yes, unless its own unit changed
+   hands. But then the error falls on its tenant, and not on common use. If the other unit's use was
+   uneven, as during a vacancy, some of it is that tenant's in one bill and comes off in the next.
+   The alternative is to require real readings of such a meter.
 
 ## Rules that must always hold
-1. The tenants' charges and the landlord's share add up to the expenses, to the yen.
-2. I never pay for a vacant unit. Question 3 says what that means after hours.
+1. The tenants' charges, the landlord's share and what's left to other years add up to the expenses,
+   to the yen. A bill that's given to each year that it touches is shared exactly once.
+2. I never pay for a vacant unit. Question 3 says what that means after hours, and questions 5 and 8
+   where a reading is estimated.
 3. I never pay more than my cap allows, or for what my lease excludes.
 4. I never pay for another tenant's cap or exclusions.
 5. I pay for after-hours ventilation only if my shop was open then.
 6. Within a bill, nothing that a submeter measured is charged again through the meter that feeds it.
 7. My balance is what I'm charged, less what I paid in advance.
+8. However the bills are dated, a meter's use from one real reading to another adds up to just what
+   it measured.
+9. No estimate of my use includes what my unit used while vacant or someone else's.
 
 ## Other rules
 - A share of a charge is never more than the exact one, and is normally that with its fraction
@@ -51,7 +59,9 @@ SPEC.md is a brief, so these were decided here. Each changes who pays.
 - A cap covers all of a tenant's shops. A company with two separate leases needs two tenant ids.
 - A prorated cap is the full cap times the days on which the tenant held any unit, over the days in
   the year, rounded down.
-- An expense has to lie within the year, so the caller divides a bill that spans the year's end.
+- A bill that spans the year's end is divided by its days, even if it's by hours or by meter. So each
+  year has its own price for a unit of use.
+- The limit of a trillion yen counts each expense in full, with any part that's left to other years.
 - A bill by hours ends at midnight on its last day. The rest of that night is in the next bill, so a
   shop that left on the year's last day can have a share of the next year's first bill.
 - Every shop that's listed needs a lease, even if its stay is wholly outside the year.
@@ -61,9 +71,17 @@ SPEC.md is a brief, so these were decided here. Each changes who pays.
 - A shop's hours are its own. If it closes with the concourse on a holiday, it needs that special day too.
 - After-hours running has to be passed as its own expense. A run that overlaps the standard hours is
   refused, and so is one that's dated outside the expense's period, or an expense with no runs.
-- A meter needs readings for the first day of each bill and the day after its last. A unit's meter,
-  and the meters directly below it, also need one for each day on which the unit changes hands.
-- A count can't fall, so when a meter rolls over or is replaced, the caller carries the count on.
+- A meter needs a count for the first day of each bill and the day after its last, once the bill is
+  cut to the year. A unit's meter, and the meters directly below it, also need a real reading for
+  each day in the bill on which the unit changes hands.
+- If two readings are too far apart for an estimate, the missing reading that's named is the one
+  that the bill needs, even if the unit also changed hands between them.
+- Estimated counts are checked as real ones are. So with no tolerance, an estimate's error or its
+  rounding can make submeters exceed their meter, and the books are then refused.
+- A tolerated excess changes only that meter's net use. The meter above it still deducts what the
+  tolerated meter itself measured.
+- All of a meter's readings and replacements are checked, even those that no bill needs. Its use from
+  the first to the last has to fit in 64 bits, as a count does.
 - Common use is shared among all the units in its scope, including those with meters of their own.
 - A metered bill is shared wholly by use. To share its standing charge by area, pass that separately.
 - The landlord pays, as `unused`, a cost that has nothing to be shared by: a bill whose meter didn't
