@@ -12,6 +12,7 @@ pub data Settlement {
   // There's a statement for each lease, in the order that they were given.
   statements: List<Statement>,
   landlord: Absorbed,
+  other_years: OtherYears,
 }
 
 // What the landlord absorbs, and why.
@@ -30,14 +31,26 @@ pub data Absorbed {
   lines: List<AbsorbedLine>,
 }
 
-// The part of one expense that's in no tenant's share.
+// What's in no tenant's share, of this year's part of one expense.
 pub data AbsorbedLine { expense: ExpenseId, vacant: Int, unused: Int, rounding: Int }
+
+// The parts of expenses that are for days outside the year. Nobody bears them in this settlement.
+pub data OtherYears {
+  total: Int,
+  // There's a line for each expense, in the order that they were given.
+  lines: List<OtherYearsLine>,
+}
+
+pub data OtherYearsLine { expense: ExpenseId, yen: Int }
 
 // Works out each tenant's balance and the landlord's share, in yen. It keeps nothing between calls.
 export fn settle(books: Books) -> Settlement fails Problem {
-  // The tenants' charges and the landlord's share add up to the expenses.
+  // The tenants' charges, the landlord's share and what's left to other years add up to the
+  // expenses.
   claim if succeeds {
-    result.statements.sum(statement => statement.charge) + result.landlord.total
+    result.statements.sum(statement => statement.charge)
+        + result.landlord.total
+        + result.other_years.total
       == books.expenses.sum(expense => expense.yen)
   }
 
@@ -59,7 +72,14 @@ export fn settle(books: Books) -> Settlement fails Problem {
       }
   }
 
-  // The landlord has a line for each expense, with all of it that's in no tenant's share.
+  // Other years are left just the part of each expense that's for their days.
+  claim if succeeds {
+    calendar.year_from(books.first_month) is some(year)
+      and result.other_years.is_for(books.expenses, year)
+  }
+
+  // The landlord has a line for each expense, with all of this year's part that's in no tenant's
+  // share.
   claim if succeeds {
     result.landlord.lines.size == books.expenses.size and every at, line in result.landlord.lines {
       line.expense == books.expenses[at].id
@@ -67,6 +87,7 @@ export fn settle(books: Books) -> Settlement fails Problem {
             + line.vacant
             + line.unused
             + line.rounding
+            + result.other_years.lines[at].yen
           == books.expenses[at].yen
     }
   }
@@ -78,9 +99,9 @@ export fn settle(books: Books) -> Settlement fails Problem {
   // Vacant units count in the whole, and never in a tenant's part. A share of after-hours running
   // is at most the cost of the minutes in which the tenant had a shop open that the plant serves.
   claim if succeeds {
-    every statement in result.statements {
+    calendar.year_from(books.first_month) is some(year) and every statement in result.statements {
       every at, line in statement.lines {
-        fair.is_share(line.share, books.concourse, books.expenses[at], statement.tenant)
+        fair.is_share(line.share, books.concourse, year, books.expenses[at], statement.tenant)
       }
     }
   }
@@ -106,8 +127,8 @@ export fn settle(books: Books) -> Settlement fails Problem {
     statements.sum(statement => statement.share_of(at)) == each.tenants.sum()
   }
 
-  proof columns_add_up(shares, statements, books.expenses)
-  Settlement { statements, landlord }
+  proof columns_add_up(shares, statements, books.expenses, year)
+  Settlement { statements, landlord, other_years: left_to_other_years(books.expenses, year) }
 }
 
 spec fn Absorbed.totals(self, statements: [Statement]) -> Bool {
@@ -117,6 +138,15 @@ spec fn Absorbed.totals(self, statements: [Statement]) -> Bool {
     and @excluded == statements.sum(statement => statement.excluded)
     and @over_cap == statements.sum(statement => statement.over_cap)
     and @total == @vacant + @unused + @rounding + @excluded + @over_cap
+}
+
+spec fn OtherYears.is_for(self, expenses: [Expense], year: Span) -> Bool {
+  @total == @lines.sum(line => line.yen)
+    and @lines.size == expenses.size
+    and every at, line in @lines {
+      line.expense == expenses[at].id
+        and line.yen == expenses[at].yen - fair.yen_in(expenses[at], year)
+    }
 }
 
 spec fn is_by_the_lease(
@@ -216,11 +246,27 @@ fn absorbed(expenses: [Expense], shares: [Shares], statements: [Statement]) -> A
   Absorbed { vacant, unused, rounding, excluded, over_cap, total, lines }
 }
 
+fn left_to_other_years(expenses: [Expense], year: Span) -> OtherYears {
+  claim result.is_for(expenses, year)
+
+  lines = expenses.map(expense => OtherYearsLine {
+    expense: expense.id,
+    yen: expense.yen - sharing.yen_in(expense, year),
+  })
+
+  OtherYears { total: lines.sum(line => line.yen), lines }
+}
+
 // Adding up the tenants' shares by statement gives the same as adding them up by expense.
-proof fn columns_add_up(shares: [Shares], statements: [Statement], expenses: [Expense]) {
+proof fn columns_add_up(
+  shares: [Shares],
+  statements: [Statement],
+  expenses: [Expense],
+  year: Span,
+) {
   require shares.size == expenses.size
   require every at, each in shares {
-    each.tenants.size == statements.size and each.total() == expenses[at].yen
+    each.tenants.size == statements.size and each.total() == fair.yen_in(expenses[at], year)
   }
 
   require every position, statement in statements {
@@ -230,7 +276,7 @@ proof fn columns_add_up(shares: [Shares], statements: [Statement], expenses: [Ex
 
   claim statements.sum(statement => statement.charge + statement.excluded + statement.over_cap)
       + shares.sum(each => each.vacant + each.unused + each.rounding)
-    == expenses.sum(expense => expense.yen)
+    == expenses.sum(expense => fair.yen_in(expense, year))
 
   positions = range_list(0, statements.size)
 

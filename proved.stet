@@ -30,8 +30,9 @@ pub proof fn other_shops_are_ignored(a: Books, b: Books, position: Size, at: Siz
 
   tenant = a.leases[position].tenant
   expense = a.expenses[at]
-  days = Span { from: expense.period.first.day_number(), to: expense.period.last.day_number() + 1 }
-  amount = expense.yen * 1_000_000
+  year = calendar.year_from(a.first_month) else return
+  days = fair.days_in(expense, year)
+  amount = fair.yen_in(expense, year) * 1_000_000
   if expense.basis is :area(scope) {
     same_by_area(a.concourse, b.concourse, scope, days, tenant, amount)
   }
@@ -94,7 +95,8 @@ pub proof fn leaving_raises_no_share(
   }
 
   expense = a.expenses[at]
-  days = Span { from: expense.period.first.day_number(), to: expense.period.last.day_number() + 1 }
+  year = calendar.year_from(a.first_month) else return
+  days = fair.days_in(expense, year)
   if expense.basis is :hours(scope)
       and fair.is_let_once(a.concourse.shops)
       and fair.is_let_once(b.concourse.shops) {
@@ -105,7 +107,7 @@ pub proof fn leaving_raises_no_share(
       scope,
       days,
       a.leases[position].tenant,
-      expense.yen * 1_000_000,
+      fair.yen_in(expense, year) * 1_000_000,
     )
   }
 }

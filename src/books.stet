@@ -153,7 +153,8 @@ pub data Expense {
   category: Category,
   // A credit or a refund is negative.
   yen: Yen,
-  // The days that the expense is for, which have to be within the year.
+  // The days that the expense is for. The part for any that are outside the year is left to other
+  // years. At least one has to be within it, and for after-hours running they all do.
   period: Period,
   basis: Basis,
 }

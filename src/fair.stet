@@ -263,10 +263,36 @@ pub spec fn is_after_hours(run: Run, standard: Hours) -> Bool {
   }
 }
 
+// Returns the days of an expense that are within the year.
+pub spec fn days_in(expense: Expense, year: Span) -> Span {
+  first = expense.period.first.day_number()
+  last = expense.period.last.day_number()
+  Span { from: max(first, year.from), to: min(last + 1, year.to) }
+}
+
+// Returns the part of an expense that's for the days before this one.
+pub spec fn yen_before(expense: Expense, day: Int) -> Int {
+  first = expense.period.first.day_number()
+  last = expense.period.last.day_number()
+  if day <= first { return 0 }
+  if day > last { return expense.yen }
+  fraction(expense.yen, day - first, last - first + 1)
+}
+
+pub spec fn yen_in(expense: Expense, year: Span) -> Int {
+  yen_before(expense, year.to) - yen_before(expense, year.from)
+}
+
 // Whether this is the tenant's share of the expense, in yen. It's worked out in millionths.
-pub spec fn is_share(share: Int, concourse: Concourse, expense: Expense, tenant: TenantId) -> Bool {
-  days = Span { from: expense.period.first.day_number(), to: expense.period.last.day_number() + 1 }
-  amount = expense.yen * 1_000_000
+pub spec fn is_share(
+  share: Int,
+  concourse: Concourse,
+  year: Span,
+  expense: Expense,
+  tenant: TenantId,
+) -> Bool {
+  days = days_in(expense, year)
+  amount = yen_in(expense, year) * 1_000_000
   match expense.basis {
     :area(scope) => share == by_floor(concourse, scope, :days(days), tenant, amount) / 1_000_000
     :hours(scope) =>
@@ -279,6 +305,7 @@ pub spec fn is_share(share: Int, concourse: Concourse, expense: Expense, tenant:
     :after_hours(log) => {
       served = minutes_served(concourse, log.scope, log.runs, tenant)
       is_up_to(share, fraction(expense.yen, served, minutes_run(log.runs)))
+        and yen_in(expense, year) == expense.yen
         and every run in log.runs { is_after_hours(run, concourse.standard_hours) }
     }
   }

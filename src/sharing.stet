@@ -6,7 +6,7 @@ import ./calendar { Span }
 import ./fair
 import ./floor
 import ./hours { Hours, days_reaching }
-import ./key { Portion, TenantId, fraction, is_up_to, total_for }
+import ./key { Portion, TenantId, fraction, is_up_to, pro_rata, total_for }
 import ./meters { Meters }
 import ./site { Site }
 
@@ -14,7 +14,7 @@ import ./site { Site }
 // of a yen, and only their total is rounded to a whole yen.
 const parts_per_yen = 1_000_000
 
-// Who pays what of one expense.
+// Who pays what of this year's part of one expense.
 pub data Shares {
   // These are in the order of the leases.
   tenants: List<Int>,
@@ -36,7 +36,7 @@ pub fn share_all(
 ) -> List<Shares> fails Problem {
   claim if succeeds {
     result.size == expenses.size and every at, shares in result {
-      shares.tenants.size == tenants.size and shares.total() == expenses[at].yen
+      shares.tenants.size == tenants.size and shares.total() == fair.yen_in(expenses[at], year)
     }
   }
 
@@ -44,7 +44,7 @@ pub fn share_all(
   claim if succeeds and are_distinct(tenants) {
     every at, shares in result {
       every position, tenant in tenants {
-        fair.is_share(shares.of(position), concourse, expenses[at], tenant)
+        fair.is_share(shares.of(position), concourse, year, expenses[at], tenant)
       }
     }
   }
@@ -58,33 +58,39 @@ fn share(site: Site, meters: Meters, year: Span, tenants: [TenantId], expense: E
     fails Problem {
   proved require identical(meters.site, site)
   claim if succeeds {
-    result.tenants.size == tenants.size and result.total() == expense.yen
+    result.tenants.size == tenants.size and result.total() == fair.yen_in(expense, year)
   }
 
   claim if succeeds and are_distinct(tenants) {
     every position, tenant in tenants {
-      fair.is_share(result.of(position), site.concourse, expense, tenant)
+      fair.is_share(result.of(position), site.concourse, year, expense, tenant)
     }
   }
 
-  if not year.covers(expense.period.days()) { fail :outside_year(expense.id) }
-  in_whole_yen(add_up(portions_of(site, meters, expense), tenants))
+  in_whole_yen(add_up(portions_of(site, meters, year, expense), tenants))
 }
 
-fn portions_of(site: Site, meters: Meters, expense: Expense) -> List<Portion> fails Problem {
+fn portions_of(site: Site, meters: Meters, year: Span, expense: Expense) -> List<Portion>
+    fails Problem {
   proved require identical(meters.site, site)
   claim if succeeds {
-    result.sum(portion => portion.amount) == expense.yen * parts_per_yen
+    result.sum(portion => portion.amount) == fair.yen_in(expense, year) * parts_per_yen
   }
 
   claim if succeeds {
     every tenant: TenantId {
-      fair.is_share(total_for(result, tenant) / parts_per_yen, site.concourse, expense, tenant)
+      fair.is_share(
+        total_for(result, tenant) / parts_per_yen,
+        site.concourse,
+        year,
+        expense,
+        tenant,
+      )
     }
   }
 
-  days = expense.period.days()
-  amount = expense.yen * parts_per_yen
+  days = days_in(expense, year)
+  amount = yen_in(expense, year) * parts_per_yen
   match expense.basis {
     :area(scope) => floor.by_floor(site, scope, :days(days)).divide(amount)
     :hours(scope) => floor.by_floor(site, scope, :open_minutes(days)).divide(amount)
@@ -95,6 +101,33 @@ fn portions_of(site: Site, meters: Meters, expense: Expense) -> List<Portion> fa
       blend.portions()
     }
   }
+}
+
+fn days_in(expense: Expense, year: Span) -> Span fails Problem {
+  claim if succeeds {
+    result == fair.days_in(expense, year) and result.from < result.to
+  }
+
+  days = expense.period.days()
+
+  // After-hours running costs by the minute, so its days don't say how much is in each year.
+  if expense.basis is :after_hours(_) and not year.covers(days) { fail :outside_year(expense.id) }
+  days.overlap(year) else fail :outside_year(expense.id)
+}
+
+// Returns this year's part of an expense. Two years round alike at the date between them, so no yen
+// is lost there or shared twice.
+pub fn yen_in(expense: Expense, year: Span) -> Int {
+  claim result == fair.yen_in(expense, year)
+
+  yen_before(expense, year.to) - yen_before(expense, year.from)
+}
+
+fn yen_before(expense: Expense, day: Int) -> Int {
+  claim result == fair.yen_before(expense, day)
+
+  days = expense.period.days()
+  pro_rata(expense.yen, day.clamp(days.from, days.to) - days.from, days.size())
 }
 
 fn check_runs(expense: Expense, runs: [Run], standard_hours: Hours) fails Problem {

@@ -59,11 +59,11 @@ test "a unit can't be let twice, even for a day" {
   expect settle(books) fails :let_twice(102)
 }
 
-test "an expense has to be within the year" {
+test "an expense has to have a day within the year" {
   whole_year = Expense { ..april_bill(10), period: period("2026-04-01", "2027-03-31") }
   expect charges(settle(three_shops([whole_year]))) == [1, 3, 6]
 
-  outside = each(period("2026-03-31", "2026-04-30"), period("2027-03-01", "2027-04-01"))
+  outside = each(period("2026-03-01", "2026-03-31"), period("2027-04-01", "2027-04-30"))
   expect settle(three_shops([Expense { ..whole_year, period: outside }])) fails :outside_year(1)
 }
 

@@ -59,6 +59,23 @@ pub fn three_shops(expenses: [Expense]) -> Books {
   }
 }
 
+// Tenants 1 and 2 have been in units 101 and 102 since 2020, and those have equal areas.
+pub fn two_shops(expenses: [Expense]) -> Books {
+  var books = three_shops(expenses)
+  books.concourse.units = [
+    Unit { id: 101, zone: 10, area: 1000 },
+    Unit { id: 102, zone: 10, area: 1000 },
+  ]
+  books.concourse.shops.truncate(2)
+  books.concourse.plants = []
+  books.leases.truncate(2)
+  books
+}
+
+pub fn bill(yen: Yen, first: Str, last: Str, basis: Basis = :area(:everywhere)) -> Expense {
+  Expense { ..april_bill(yen, basis), period: period(first, last) }
+}
+
 pub fn charges(settlement: Settlement) -> List<Int> {
   settlement.statements.map(statement => statement.charge)
 }
