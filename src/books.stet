@@ -62,6 +62,10 @@ pub data Meter {
   // Where whatever passes through this meter, and through none of its submeters, is used.
   supplies: Supply,
   readings: List<Reading>,
+  replacements: List<Replacement> = [],
+  // The count at which the dial returns to 0, which holds for the replacements too. With this, a
+  // fall from one reading to the next means one rollover.
+  rollover: Rollover? = none,
 }
 
 // Common use, such as a corridor's lights, is shared by floor area.
@@ -70,8 +74,12 @@ pub type Supply = unit(UnitId) | common(Scope)
 // What a meter showed as this date began. So April's bill needs readings for April 1 and May 1.
 pub data Reading { date: Date, count: Count }
 
+// A new meter took the old one's place as this date began. This is a real reading for that date.
+pub data Replacement { date: Date, old_count: Count, new_count: Count }
+
 // This is in any measure, such as liters, so long as a meter and its submeters use the same one.
 pub type Count = Int where it >= 0
+pub type Rollover = Int where it > 0
 
 // How an expense is shared.
 pub type Basis =
@@ -190,11 +198,17 @@ pub type Problem =
   | run_in_standard_hours(ExpenseRun)
   // Following this meter's parents never leads to a main meter.
   | meter_loop(MeterId)
-  // The reading is lower than an earlier one, or differs from another for the same date.
+  // The reading is lower than the one before, on a meter that doesn't roll over, or it differs from
+  // another for the same date.
   | bad_reading(MeterDate)
   | missing_reading(MeterDate)
   // The meter's submeters measured more than it did, in the days before this date.
   | submeters_exceed(MeterDate)
+  | replaced_twice(MeterDate)
+  // A count for this date is at or above the one at which the dial returns to 0.
+  | beyond_rollover(MeterDate)
+  // The meter's use, from its first reading to this date, doesn't fit in 64 bits.
+  | use_too_large(MeterDate)
 
 pub data MeterDate { meter: MeterId, date: Date }
 pub data ExpenseRun { expense: ExpenseId, date: Date }
@@ -229,6 +243,9 @@ Problem is Shown {
       :bad_reading(at) => "meter {at.meter}'s reading for {at.date} conflicts with an earlier one"
       :missing_reading(at) => "meter {at.meter} needs a reading for {at.date}"
       :submeters_exceed(at) => "meter {at.meter} measured less than its submeters, up to {at.date}"
+      :replaced_twice(at) => "meter {at.meter} has two replacements on {at.date}"
+      :beyond_rollover(at) => "meter {at.meter}'s count for {at.date} is at or above its rollover"
+      :use_too_large(at) => "meter {at.meter} measured too much to add up, by {at.date}"
     }
   }
 }

@@ -8,6 +8,9 @@ import ./floor { Time }
 import ./hours { Hours }
 import ./key { Payer, TenantId, fraction, is_up_to }
 
+// The day number of the calendar's first date.
+const first_day = -719_528
+
 // Units that share one part of a cost.
 pub spec data Zone { weight: Int, units: [Unit] }
 
@@ -146,10 +149,53 @@ pub spec fn is_tree(tree: [MeterId], meters: [Meter], billed: MeterId) -> Bool {
     and every at in 0..tree.size { at <= all_submeters(meters, tree[..at]).size }
 }
 
+// Whether the meter has a real reading for this day.
+pub spec fn is_read(meter: Meter, day: Int) -> Bool {
+  any reading in meter.readings { reading.date.day_number() == day }
+    or any replacement in meter.replacements { replacement.date.day_number() == day }
+}
+
+// Returns the nearest day before this one that has a real reading.
+pub spec fn read_before(meter: Meter, day: Int) -> Int? {
+  decreases day - first_day
+
+  if day <= first_day { return none }
+  if is_read(meter, day - 1) { day - 1 } else { read_before(meter, day - 1) }
+}
+
+// Returns the count that use is measured from, after a day's reading.
+pub spec fn opening_count(meter: Meter, day: Int) -> Int {
+  if meter.replacements.first_where(each => each.date.day_number() == day) is some(replacement) {
+    return replacement.new_count
+  }
+
+  meter.readings.first_where(reading => reading.date.day_number() == day)?.count else 0
+}
+
+// Returns the count that use is measured up to, before a day's reading.
+pub spec fn closing_count(meter: Meter, day: Int) -> Int {
+  meter.replacements.first_where(each => each.date.day_number() == day)?.old_count
+    else opening_count(meter, day)
+}
+
+// Returns what a meter measured from one real reading to the next.
+pub spec fn measured(meter: Meter, from: Int, to: Int) -> Int {
+  rise = closing_count(meter, to) - opening_count(meter, from)
+  if rise < 0 and meter.rollover is some(limit) { rise + limit } else { rise }
+}
+
+// Returns what a meter measured from its first real reading to this one.
+pub spec fn measured_by(meter: Meter, day: Int) -> Int {
+  decreases day - first_day
+
+  earlier = read_before(meter, day) else return 0
+  measured_by(meter, earlier) + measured(meter, earlier, day)
+}
+
 // A day with no reading counts as 0. That cancels out when the use of a run of days is added up.
 pub spec fn count_on(meters: [Meter], id: MeterId, day: Int) -> Int {
   meter = meters.first_where(meter => meter.id == id) else return 0
-  meter.readings.first_where(reading => reading.date.day_number() == day)?.count else 0
+  if is_read(meter, day) { measured_by(meter, day) } else { 0 }
 }
 
 pub spec fn gross_use(meters: [Meter], id: MeterId, from: Int, to: Int) -> Int {

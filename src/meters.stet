@@ -4,6 +4,7 @@
 import time { Date }
 import ./books { Concourse, Meter, MeterDate, MeterId, Problem, Supply, UnitId }
 import ./calendar { Span }
+import ./dial { Dial }
 import ./fair
 import ./floor
 import ./key { Ask, Branch, Key, Tally, TenantId, Weight, fraction, part_of }
@@ -18,20 +19,12 @@ pub type Meters { pub readonly site: read Site, nodes: Map<MeterId, Node> }
       and node.submeters == fair.submeters(@site.concourse.meters, id)
   }
 
-// The readings are by day number.
-type Node { supplies: Supply, readings: Map<Int, Int>, submeters: List<MeterId> = [] }
+type Node { supplies: Supply, dial: Dial, submeters: List<MeterId> = [] }
 
 spec fn Node.is_for(self, id: MeterId, meters: [Meter]) -> Bool {
   meters.first_where(meter => meter.id == id) is some(meter)
     and @supplies == meter.supplies
-    and are_read_from(@readings, meter)
-}
-
-spec fn are_read_from(readings: Map<Int, Int>, meter: Meter) -> Bool {
-  every day, count in readings {
-    meter.readings.first_where(reading => reading.date.day_number() == day) is some(reading)
-      and reading.count == count
-  }
+    and @dial.is_for(meter)
 }
 
 spec fn Meters.records(self) -> [Meter] { @site.concourse.meters }
@@ -51,7 +44,7 @@ pub fn Meters.new(site: Site) -> Meters fails Problem {
       :common(scope) => { _ = site.pools(scope) }
     }
 
-    nodes[meter.id] = Node { supplies: meter.supplies, readings: readings_of(meter) }
+    nodes[meter.id] = Node { supplies: meter.supplies, dial: Dial(meter) }
   }
 
   for at, meter in meters {
@@ -73,28 +66,6 @@ pub fn Meters.new(site: Site) -> Meters fails Problem {
   }
 
   trees
-}
-
-fn readings_of(meter: Meter) -> Map<Int, Int> fails Problem {
-  claim if succeeds { are_read_from(result, meter) }
-
-  readings = meter.readings.sorted_by(reading => reading.date.day_number())
-  for i in 1..readings.size {
-    invariant every a in 0..min(i, readings.size) {
-      every b in 0..min(i, readings.size) {
-        readings[a].date.day_number() != readings[b].date.day_number()
-          or readings[a].count == readings[b].count
-      }
-    }
-
-    (earlier, later) = (readings[i - 1], readings[i])
-    if later.count < earlier.count
-        or (later.date.day_number() == earlier.date.day_number() and later.count != earlier.count) {
-      fail :bad_reading(MeterDate { meter: meter.id, date: later.date })
-    }
-  }
-
-  Map.of(readings, reading => (Int(reading.date.day_number()), Int(reading.count)))
 }
 
 pub spec fn is_by_use(
@@ -261,7 +232,7 @@ fn Meters.gross_use(self, id: MeterId, days: Span) -> Int fails Problem {
 fn Meters.count_on(self, id: MeterId, day: Int) -> Int fails Problem {
   claim if succeeds { result == fair.count_on(@records(), id, day) }
 
-  @node(id).readings.get(day) else fail :missing_reading(meter_date(id, day))
+  @node(id).dial.total_on(day) else fail :missing_reading(meter_date(id, day))
 }
 
 fn Meters.node(self, id: MeterId) -> read Node {

@@ -1,8 +1,6 @@
-import ../concourse { describe, settle }
-import ../src/books { Books, Count, Expense, Meter, MeterId, Reading, Shop, Supply }
-import ./sample { april_bill, charges, date, period, three_shops }
-
-fn reading(day: Str, count: Count) -> Reading { Reading { date: date(day), count } }
+import ../concourse { settle }
+import ../src/books { Books, Count, Expense, Meter, MeterId, Shop, Supply }
+import ./sample { april_bill, charges, date, period, reading, refusal, three_shops }
 
 fn meter(id: MeterId, parent: MeterId?, supplies: Supply, used_in_april: Count) -> Meter {
   readings = [reading("2026-05-01", 500 + used_in_april), reading("2026-04-01", 500)]
@@ -20,11 +18,6 @@ fn metered() -> Books {
   ]
 
   books
-}
-
-fn refusal(books: Books) -> Text {
-  _ = settle(books) catch problem { return describe(problem) }
-  "none"
 }
 
 test "a shop pays for its own meter, and shares what's left at each level by area" {

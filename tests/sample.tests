@@ -1,8 +1,11 @@
 // A small concourse for the other tests to vary.
 
 import time { Date, YearMonth }
-import ../concourse { Settlement }
-import ../src/books { Basis, Books, Concourse, Expense, Lease, Plant, ServedZone, Shop, Unit, Yen }
+import ../concourse { Settlement, describe, settle }
+import ../src/books {
+  Basis, Books, Concourse, Count, Expense, Lease, Meter, Plant, Reading, ServedZone, Shop, Unit,
+  Yen,
+}
 import ../src/calendar { Period }
 import ../src/hours { Hours, Opening, Times }
 
@@ -74,6 +77,30 @@ pub fn two_shops(expenses: [Expense]) -> Books {
 
 pub fn bill(yen: Yen, first: Str, last: Str, basis: Basis = :area(:everywhere)) -> Expense {
   Expense { ..april_bill(yen, basis), period: period(first, last) }
+}
+
+pub fn reading(day: Str, count: Count) -> Reading { Reading { date: date(day), count } }
+
+// Adds main meter 1 to `two_shops`, for common use. It feeds meters 2 and 3, which are the units'.
+pub fn two_metered_shops(
+  expenses: [Expense],
+  main: [Reading],
+  first: [Reading],
+  second: [Reading],
+) -> Books {
+  var books = two_shops(expenses)
+  books.concourse.meters = [
+    Meter { id: 1, supplies: :common(:everywhere), readings: main },
+    Meter { id: 2, parent: 1, supplies: :unit(101), readings: first },
+    Meter { id: 3, parent: 1, supplies: :unit(102), readings: second },
+  ]
+
+  books
+}
+
+pub fn refusal(books: Books) -> Text {
+  _ = settle(books) catch problem { return describe(problem) }
+  "none"
 }
 
 pub fn charges(settlement: Settlement) -> List<Int> {
