@@ -40,7 +40,11 @@ pub data Concourse {
   meters: List<Meter> = [],
   // When the concourse is open to the public. Any other time is after hours.
   standard_hours: Hours = Hours {},
+  // How far a common meter's submeters may exceed it in a bill, as a percent of its own use.
+  tolerance: Tolerance = 0,
 }
+
+pub type Tolerance = Int where 0 <= it <= 10
 
 // A zone is just the units that name it.
 pub data Unit { id: UnitId, zone: ZoneId, area: Area }
@@ -202,7 +206,8 @@ pub type Problem =
   // another for the same date.
   | bad_reading(MeterDate)
   | missing_reading(MeterDate)
-  // The meter's submeters measured more than it did, in the days before this date.
+  // The meter's submeters measured more than it did, beyond any tolerance, in the days before this
+  // date.
   | submeters_exceed(MeterDate)
   | replaced_twice(MeterDate)
   // A count for this date is at or above the one at which the dial returns to 0.

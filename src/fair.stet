@@ -207,6 +207,20 @@ pub spec fn net_use(meters: [Meter], id: MeterId, from: Int, to: Int) -> Int {
     - submeters(meters, id).sum(each => gross_use(meters, each, from, to))
 }
 
+// Returns how much more a meter's submeters measured than it did.
+pub spec fn excess(meters: [Meter], id: MeterId, days: Span) -> Int {
+  max(-net_use(meters, id, days.from, days.to), 0)
+}
+
+// An excess that's tolerated leaves a net use of 0.
+pub spec fn charged_use(meters: [Meter], id: MeterId, days: Span) -> Int {
+  net_use(meters, id, days.from, days.to) + excess(meters, id, days)
+}
+
+pub spec fn is_within_tolerance(meters: [Meter], id: MeterId, days: Span, percent: Int) -> Bool {
+  excess(meters, id, days) * 100 <= gross_use(meters, id, days.from, days.to) * percent
+}
+
 // Returns a meter's net use on the days that a unit was let to the tenant.
 pub spec fn own_use(
   concourse: Concourse,
@@ -223,7 +237,7 @@ pub spec fn own_use(
   })
 }
 
-// Returns a tenant's part of a bill on account of one meter, if the billed one measured `whole`.
+// Returns a tenant's part of a bill on account of one meter, if all the net uses come to `whole`.
 pub spec fn for_meter(
   concourse: Concourse,
   id: MeterId,
@@ -236,10 +250,15 @@ pub spec fn for_meter(
   match meter.supplies {
     :unit(unit) => fraction(amount, own_use(concourse, id, unit, tenant, days.from, days.to), whole)
     :common(scope) => {
-      used = net_use(concourse.meters, id, days.from, days.to)
+      used = charged_use(concourse.meters, id, days)
       by_floor(concourse, scope, :days(days), tenant, fraction(amount, used, whole))
     }
   }
+}
+
+// A bill is shared over what the billed meter measured, and any excess that's tolerated.
+pub spec fn whole_use(meters: [Meter], billed: MeterId, tree: [MeterId], days: Span) -> Int {
+  gross_use(meters, billed, days.from, days.to) + tree.sum(id => excess(meters, id, days))
 }
 
 pub spec fn by_use(
@@ -250,7 +269,7 @@ pub spec fn by_use(
   tenant: TenantId,
   amount: Int,
 ) -> Int {
-  whole = gross_use(concourse.meters, billed, days.from, days.to)
+  whole = whole_use(concourse.meters, billed, tree, days)
   tree.sum(id => for_meter(concourse, id, days, tenant, amount, whole))
 }
 
@@ -264,6 +283,7 @@ pub proof fn nothing_is_measured_twice(
   require is_tree(tree, meters, billed)
   claim tree.sum(id => net_use(meters, id, days.from, days.to))
     == gross_use(meters, billed, days.from, days.to)
+  claim tree.sum(id => charged_use(meters, id, days)) == whole_use(meters, billed, tree, days)
 
   net_is_gross_less_submeters(tree, meters, days)
 }

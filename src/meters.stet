@@ -2,12 +2,12 @@
 // it and through none of its submeters.
 
 import time { Date }
-import ./books { Concourse, Meter, MeterDate, MeterId, Problem, Supply, UnitId }
+import ./books { Concourse, Meter, MeterDate, MeterId, Problem, Supply, Tolerance, UnitId }
 import ./calendar { Span }
 import ./dial { Dial }
 import ./fair
 import ./floor
-import ./key { Ask, Branch, Key, Tally, TenantId, Weight, fraction, part_of }
+import ./key { Ask, Branch, Key, Tally, TenantId, Weight, fraction, part_of, pro_rata }
 import ./site { Room, Site, Spell, tells_the_same }
 
 part proofs/meters
@@ -94,7 +94,7 @@ pub fn Meters.by_use(self, billed: MeterId, days: Span) -> Key fails Problem {
   var branches = List<Branch>()
   for at, id in tree {
     invariant branches.sum(branch => branch.weight)
-      == tree[..at].sum(each => fair.net_use(@records(), each, days.from, days.to))
+      == tree[..at].sum(each => fair.charged_use(@records(), each, days))
     invariant every ask: Ask {
       part_of(branches, ask) == tree[..at].sum(
         each => fair.for_meter(@site.concourse, each, days, ask.tenant, ask.amount, ask.whole)
@@ -117,7 +117,7 @@ pub fn Meters.by_use(self, billed: MeterId, days: Span) -> Key fails Problem {
 fn Meters.branches_for(self, id: MeterId, days: Span) -> List<Branch> fails Problem {
   require days.from <= days.to
   claim if succeeds {
-    result.sum(branch => branch.weight) == fair.net_use(@records(), id, days.from, days.to)
+    result.sum(branch => branch.weight) == fair.charged_use(@records(), id, days)
       and every ask: Ask {
         part_of(result, ask)
           == fair.for_meter(@site.concourse, id, days, ask.tenant, ask.amount, ask.whole)
@@ -127,7 +127,7 @@ fn Meters.branches_for(self, id: MeterId, days: Span) -> List<Branch> fails Prob
   match @node(id).supplies {
     :unit(unit) => @use_by_holder(id, unit, days).branches(1)
     :common(scope) => {
-      weight = @net_use(id, days)
+      weight = @net_use(id, days, @site.concourse.tolerance)
       key = floor.by_floor(@site, scope, :days(days))
       prove every ask: Ask {
         part = fraction(ask.amount, weight, ask.whole)
@@ -180,7 +180,7 @@ fn Meters.use_by_holder(self, id: MeterId, unit: UnitId, days: Span) -> Tally fa
       use_in_a_spell(concourse, id, room, spell, tenant, spell.days.to)
     }
 
-    tally.add(spell.payer, @net_use(id, spell.days))
+    tally.add(spell.payer, @net_use(id, spell.days, tolerance: 0))
   }
 
   tally
@@ -207,10 +207,16 @@ fn Meters.with_submeters(self, tops: [MeterId]) -> List<MeterId> {
   found
 }
 
-fn Meters.net_use(self, id: MeterId, days: Span) -> Weight fails Problem {
-  claim if succeeds { result == fair.net_use(@records(), id, days.from, days.to) }
+// It's 0 if the submeters exceed the meter by no more than the tolerance.
+fn Meters.net_use(self, id: MeterId, days: Span, tolerance: Tolerance) -> Weight fails Problem {
+  claim if succeeds {
+    result == fair.charged_use(@records(), id, days)
+      and fair.is_within_tolerance(@records(), id, days, tolerance)
+  }
 
-  var left = @gross_use(id, days)
+  gross = @gross_use(id, days)
+  allowed = pro_rata(gross, tolerance, 100)
+  var left = i128(gross)
   submeters = @node(id).submeters
   for at, submeter in submeters {
     invariant left
@@ -218,10 +224,10 @@ fn Meters.net_use(self, id: MeterId, days: Span) -> Weight fails Problem {
         - submeters[..at].sum(each => fair.gross_use(@records(), each, days.from, days.to))
 
     left -= @gross_use(submeter, days)
-    if left < 0 { fail :submeters_exceed(meter_date(id, days.to)) }
+    if left < -allowed { fail :submeters_exceed(meter_date(id, days.to)) }
   }
 
-  left
+  Int(max(left, 0))
 }
 
 fn Meters.gross_use(self, id: MeterId, days: Span) -> Int fails Problem {

@@ -80,7 +80,7 @@ proof fn same_for_meter(
         scope,
         days,
         tenant,
-        fraction(amount, fair.net_use(a.meters, id, days.from, days.to), whole),
+        fraction(amount, fair.charged_use(a.meters, id, days), whole),
       )
     }
   }
@@ -99,7 +99,7 @@ proof fn same_by_use(
   claim fair.by_use(a, billed, tree, days, tenant, amount)
     == fair.by_use(b, billed, tree, days, tenant, amount)
 
-  whole = fair.gross_use(a.meters, billed, days.from, days.to)
+  whole = fair.whole_use(a.meters, billed, tree, days)
   prove every id in tree {
     fair.for_meter(a, id, days, tenant, amount, whole)
       == fair.for_meter(b, id, days, tenant, amount, whole)
