@@ -40,10 +40,14 @@ pub data Concourse {
   meters: List<Meter> = [],
   // When the concourse is open to the public. Any other time is after hours.
   standard_hours: Hours = Hours {},
+  // A count with no reading is estimated if the real readings on either side are no more days apart
+  // than this.
+  longest_gap: DayCount = 0,
   // How far a common meter's submeters may exceed it in a bill, as a percent of its own use.
   tolerance: Tolerance = 0,
 }
 
+pub type DayCount = Int where it >= 0
 pub type Tolerance = Int where 0 <= it <= 10
 
 // A zone is just the units that name it.
@@ -205,6 +209,7 @@ pub type Problem =
   // The reading is lower than the one before, on a meter that doesn't roll over, or it differs from
   // another for the same date.
   | bad_reading(MeterDate)
+  // There's no reading for this date, and a bill can't be shared without one.
   | missing_reading(MeterDate)
   // The meter's submeters measured more than it did, beyond any tolerance, in the days before this
   // date.

@@ -1,13 +1,19 @@
 // One meter's readings, as a running total that carries on across replacements and rollovers.
 
 import ./books { Count, Meter, MeterDate, Problem, Reading, Rollover }
+import ./calendar { Span }
 import ./fair
+import ./key { pro_rata }
 
 // There's a mark for each day with a real reading, in order.
 pub type Dial { marks: List<Mark> }
 
 // All that the meter had measured as this day began, since its first reading.
 data Mark { day: Int, total: Int }
+
+// The days from one real reading to the next, with the running total as they began and the use in
+// them.
+pub data Gap { days: Span, total: Int, used: Int }
 
 pub spec fn Dial.is_for(self, meter: Meter) -> Bool {
   every mark in @marks {
@@ -78,3 +84,17 @@ pub fn Dial.total_on(self, day: Int) -> Int? {
   mark = try @marks.get(@marks.partition_point(mark => mark.day < day))
   if mark.day == day { mark.total } else { none }
 }
+
+// Returns none unless there's a real reading both before and after this day, which has none.
+pub fn Dial.gap_around(self, day: Int) -> Gap? {
+  at = @marks.partition_point(mark => mark.day < day)
+  (earlier, later) = (try @marks.get(at - 1), try @marks.get(at))
+  Gap {
+    days: Span { from: earlier.day, to: later.day },
+    total: earlier.total,
+    used: later.total - earlier.total,
+  }
+}
+
+// Estimates the use from the earlier reading until this day began, as if every day's was the same.
+pub fn Gap.used_by(self, day: Int) -> Int { pro_rata(@used, day - @days.from, @days.size()) }

@@ -8,8 +8,9 @@ import ./floor { Time }
 import ./hours { Hours }
 import ./key { Payer, TenantId, fraction, is_up_to }
 
-// The day number of the calendar's first date.
+// The day numbers of the calendar's first and last dates.
 const first_day = -719_528
+const last_day = 2_932_896
 
 // Units that share one part of a cost.
 pub spec data Zone { weight: Int, units: [Unit] }
@@ -163,6 +164,14 @@ pub spec fn read_before(meter: Meter, day: Int) -> Int? {
   if is_read(meter, day - 1) { day - 1 } else { read_before(meter, day - 1) }
 }
 
+// Returns the nearest day after this one that has a real reading.
+pub spec fn read_after(meter: Meter, day: Int) -> Int? {
+  decreases last_day - day
+
+  if day >= last_day { return none }
+  if is_read(meter, day + 1) { day + 1 } else { read_after(meter, day + 1) }
+}
+
 // Returns the count that use is measured from, after a day's reading.
 pub spec fn opening_count(meter: Meter, day: Int) -> Int {
   if meter.replacements.first_where(each => each.date.day_number() == day) is some(replacement) {
@@ -192,10 +201,20 @@ pub spec fn measured_by(meter: Meter, day: Int) -> Int {
   measured_by(meter, earlier) + measured(meter, earlier, day)
 }
 
-// A day with no reading counts as 0. That cancels out when the use of a run of days is added up.
+// Returns the estimated use since the last real reading, for a day that has none.
+pub spec fn estimate(meter: Meter, day: Int) -> Int {
+  earlier = read_before(meter, day) else return 0
+  later = read_after(meter, day) else return 0
+  fraction(measured(meter, earlier, later), day - earlier, later - earlier)
+}
+
+// Returns a meter's running total as a day began. It has one for every day, whether or not an
+// estimate is allowed, but only the first and last matter when a run of days is added up.
 pub spec fn count_on(meters: [Meter], id: MeterId, day: Int) -> Int {
   meter = meters.first_where(meter => meter.id == id) else return 0
-  if is_read(meter, day) { measured_by(meter, day) } else { 0 }
+  if is_read(meter, day) { return measured_by(meter, day) }
+  earlier = read_before(meter, day) else return 0
+  measured_by(meter, earlier) + estimate(meter, day)
 }
 
 pub spec fn gross_use(meters: [Meter], id: MeterId, from: Int, to: Int) -> Int {

@@ -4,7 +4,7 @@
 import time { Date }
 import ./books { Concourse, Meter, MeterDate, MeterId, Problem, Supply, Tolerance, UnitId }
 import ./calendar { Span }
-import ./dial { Dial }
+import ./dial { Dial, Gap }
 import ./fair
 import ./floor
 import ./key { Ask, Branch, Key, Tally, TenantId, Weight, fraction, part_of, pro_rata }
@@ -19,10 +19,11 @@ pub type Meters { pub readonly site: read Site, nodes: Map<MeterId, Node> }
       and node.submeters == fair.submeters(@site.concourse.meters, id)
   }
 
-type Node { supplies: Supply, dial: Dial, submeters: List<MeterId> = [] }
+type Node { parent: MeterId?, supplies: Supply, dial: Dial, submeters: List<MeterId> = [] }
 
 spec fn Node.is_for(self, id: MeterId, meters: [Meter]) -> Bool {
   meters.first_where(meter => meter.id == id) is some(meter)
+    and @parent == meter.parent
     and @supplies == meter.supplies
     and @dial.is_for(meter)
 }
@@ -44,7 +45,7 @@ pub fn Meters.new(site: Site) -> Meters fails Problem {
       :common(scope) => { _ = site.pools(scope) }
     }
 
-    nodes[meter.id] = Node { supplies: meter.supplies, dial: Dial(meter) }
+    nodes[meter.id] = Node { parent: meter.parent, supplies: meter.supplies, dial: Dial(meter) }
   }
 
   for at, meter in meters {
@@ -238,7 +239,29 @@ fn Meters.gross_use(self, id: MeterId, days: Span) -> Int fails Problem {
 fn Meters.count_on(self, id: MeterId, day: Int) -> Int fails Problem {
   claim if succeeds { result == fair.count_on(@records(), id, day) }
 
-  @node(id).dial.total_on(day) else fail :missing_reading(meter_date(id, day))
+  if @node(id).dial.total_on(day) is some(total) { return total }
+  gap = @gap_around(id, day)
+  gap.total + gap.used_by(day)
+}
+
+// Returns the readings to estimate between, for a day that has none, if an estimate is allowed.
+fn Meters.gap_around(self, id: MeterId, day: Int) -> Gap fails Problem {
+  node = @node(id)
+  gap = node.dial.gap_around(day) else fail :missing_reading(meter_date(id, day))
+  if gap.days.size() > @site.concourse.longest_gap { fail :missing_reading(meter_date(id, day)) }
+
+  // A unit's use is its meter's less that of the meters directly below. An estimate of either
+  // across a handover would give one holder some of the other's use.
+  var handovers = List<Int>()
+  for each in [id, node.parent else id] {
+    if @node(each).supplies is :unit(unit)
+        and @site.room(unit).first_handover(gap.days) is some(handover) {
+      handovers.push(handover)
+    }
+  }
+
+  if handovers.min() is some(first) { fail :missing_reading(meter_date(id, first)) }
+  gap
 }
 
 fn Meters.node(self, id: MeterId) -> read Node {

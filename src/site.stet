@@ -261,3 +261,14 @@ pub fn Room.spells(self, days: Span) -> List<Spell> {
 
   spells
 }
+
+// Returns the first of these days on which the unit changed hands, apart from the day they begin.
+pub fn Room.first_handover(self, days: Span) -> Int? {
+  claim if result is none {
+    every day in days.from..days.to {
+      fair.holder(@shops, @unit.id, day) == fair.holder(@shops, @unit.id, days.from)
+    }
+  }
+
+  @spells(days).get(1).map(spell => spell.days.from)
+}

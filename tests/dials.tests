@@ -1,5 +1,5 @@
 import ../concourse { settle }
-import ../src/books { Books, Count, Replacement }
+import ../src/books { Books, Count, Expense, Replacement }
 import ./sample { april_bill, bill, charges, date, reading, refusal, two_metered_shops }
 
 fn replacement(day: Str, old_count: Count, new_count: Count) -> Replacement {
@@ -8,7 +8,7 @@ fn replacement(day: Str, old_count: Count, new_count: Count) -> Replacement {
 
 // In April the main measures 1,000. Meter 2 measures 300 and is replaced, and meter 3 measures 100
 // and rolls over.
-pub fn replaced_and_rolled_over() -> Books {
+fn replaced_and_rolled_over() -> Books {
   var books = two_metered_shops(
     [april_bill(100_000, :meter(1))],
     [reading("2026-04-01", 0), reading("2026-05-01", 1000)],
@@ -108,4 +108,17 @@ test "a meter's whole use has to fit in 64 bits" {
 
   books.concourse.meters[2].readings[2].count = 9951
   expect refusal(books) == "meter 3 measured too much to add up, by 2026-06-01"
+}
+
+test "a count is estimated from the nearest replacement, or across a rollover" {
+  var books = replaced_and_rolled_over()
+  books.concourse.longest_gap = 31
+  books.expenses = [
+    bill(50_000, "2026-04-01", "2026-04-15", :meter(1)),
+    Expense { ..bill(50_000, "2026-04-16", "2026-04-30", :meter(1)), id: 2 },
+  ]
+
+  settlement = settle(books)
+  expect settlement.statements.map(statement => statement.lines.map(line => line.share))
+    == [[30_750, 29_250], [19_250, 20_750]]
 }
