@@ -5,6 +5,7 @@ import ./src/books {
 }
 import ./src/calendar { Span }
 import ./src/fair
+import ./src/meters { Estimate }
 import ./src/sharing { Shares }
 import ./src/statement { Line, Statement }
 
@@ -13,6 +14,8 @@ pub data Settlement {
   statements: List<Statement>,
   landlord: Absorbed,
   other_years: OtherYears,
+  // Each estimate that was used is here once, in the order of the meters and then by date.
+  estimates: List<Estimate>,
 }
 
 // What the landlord absorbs, and why.
@@ -109,7 +112,7 @@ export fn settle(books: Books) -> Settlement fails Problem {
   year = calendar.year_from(books.first_month) else fail :year_too_late
   check_accounts(books)
   tenants = books.leases.map(lease => lease.tenant)
-  shares = sharing.share_all(books.concourse, year, tenants, books.expenses)
+  (shares, estimates) = sharing.share_all(books.concourse, year, tenants, books.expenses)
   statements = List.filled_by(
     books.leases.size,
     position => statement_for(
@@ -128,7 +131,12 @@ export fn settle(books: Books) -> Settlement fails Problem {
   }
 
   proof columns_add_up(shares, statements, books.expenses, year)
-  Settlement { statements, landlord, other_years: left_to_other_years(books.expenses, year) }
+  Settlement {
+    statements,
+    landlord,
+    other_years: left_to_other_years(books.expenses, year),
+    estimates,
+  }
 }
 
 spec fn Absorbed.totals(self, statements: [Statement]) -> Bool {

@@ -21,6 +21,9 @@ pub type Meters { pub readonly site: read Site, nodes: Map<MeterId, Node> }
 
 type Node { parent: MeterId?, supplies: Supply, dial: Dial, submeters: List<MeterId> = [] }
 
+// A count that was estimated. `used` is the use from the last real reading until this date began.
+pub data Estimate { meter: MeterId, date: Date, used: Int }
+
 spec fn Node.is_for(self, id: MeterId, meters: [Meter]) -> Bool {
   meters.first_where(meter => meter.id == id) is some(meter)
     and @parent == meter.parent
@@ -185,6 +188,30 @@ fn Meters.use_by_holder(self, id: MeterId, unit: UnitId, days: Span) -> Tally fa
   }
 
   tally
+}
+
+// Returns the estimates that these bills need, in the order of the meters and then by date. Those
+// are only for a bill's two ends, since a handover within it needs a real reading.
+pub fn Meters.estimates(self, bills: [(MeterId, Span)]) -> List<Estimate> fails Problem {
+  var unread = Map<MeterId, Set<Int>>()
+  for (billed, days) in bills {
+    for id in @with_submeters([billed]) {
+      for day in [days.from, days.to] {
+        if @node(id).dial.total_on(day) is none { unread.get_or_insert(id, Set()).add(day) }
+      }
+    }
+  }
+
+  var estimates = List<Estimate>()
+  for meter in @site.concourse.meters {
+    days = unread.get(meter.id) else continue
+    for day in days.keys().sorted() {
+      used = @gap_around(meter.id, day).used_by(day)
+      estimates.push(Estimate { meter: meter.id, date: Date.from_day_number(day), used })
+    }
+  }
+
+  estimates
 }
 
 // Returns these meters and all that are below them. It doesn't recurse, since the caller decides

@@ -1,13 +1,13 @@
 // Shares each expense among the tenants and the landlord, before any lease's terms are applied.
 
 import ./after_hours
-import ./books { Concourse, Expense, ExpenseRun, Problem, Run, are_distinct }
+import ./books { Concourse, Expense, ExpenseRun, MeterId, Problem, Run, are_distinct }
 import ./calendar { Span }
 import ./fair
 import ./floor
 import ./hours { Hours, days_reaching }
 import ./key { Portion, TenantId, fraction, is_up_to, pro_rata, total_for }
-import ./meters { Meters }
+import ./meters { Estimate, Meters }
 import ./site { Site }
 
 // A tenant may have thousands of small portions of one expense, so they're worked out in millionths
@@ -27,22 +27,24 @@ pub spec fn Shares.total(self) -> Int { @tenants.sum() + @vacant + @unused + @ro
 
 pub spec fn Shares.of(self, position: Int) -> Int { @tenants.get(position) else 0 }
 
+// Returns each expense's shares, and the estimates that they rest on.
+//
 // It's given only the tenants' ids, so no lease's terms can affect a share.
 pub fn share_all(
   concourse: Concourse,
   year: Span,
   tenants: [TenantId],
   expenses: [Expense],
-) -> List<Shares> fails Problem {
+) -> (List<Shares>, List<Estimate>) fails Problem {
   claim if succeeds {
-    result.size == expenses.size and every at, shares in result {
+    result.0.size == expenses.size and every at, shares in result.0 {
       shares.tenants.size == tenants.size and shares.total() == fair.yen_in(expenses[at], year)
     }
   }
 
   claim if succeeds { fair.is_let_once(concourse.shops) }
   claim if succeeds and are_distinct(tenants) {
-    every at, shares in result {
+    every at, shares in result.0 {
       every position, tenant in tenants {
         fair.is_share(shares.of(position), concourse, year, expenses[at], tenant)
       }
@@ -51,7 +53,17 @@ pub fn share_all(
 
   site = Site(concourse)
   meters = Meters(site)
-  expenses.map(expense => share(site, meters, year, tenants, expense))
+  shares = expenses.map(expense => share(site, meters, year, tenants, expense))
+  (shares, meters.estimates(metered_bills(expenses, year)))
+}
+
+fn metered_bills(expenses: [Expense], year: Span) -> List<(MeterId, Span)> fails Problem {
+  var bills = List<(MeterId, Span)>()
+  for expense in expenses {
+    if expense.basis is :meter(id) { bills.push((id, days_in(expense, year))) }
+  }
+
+  bills
 }
 
 fn share(site: Site, meters: Meters, year: Span, tenants: [TenantId], expense: Expense) -> Shares

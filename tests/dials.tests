@@ -1,6 +1,6 @@
 import ../concourse { settle }
 import ../src/books { Books, Count, Expense, Replacement }
-import ./sample { april_bill, bill, charges, date, reading, refusal, two_metered_shops }
+import ./sample { april_bill, bill, charges, date, estimates, reading, refusal, two_metered_shops }
 
 fn replacement(day: Str, old_count: Count, new_count: Count) -> Replacement {
   Replacement { date: date(day), old_count, new_count }
@@ -22,7 +22,10 @@ fn replaced_and_rolled_over() -> Books {
 }
 
 test "use carries on across a replacement and a rollover" {
-  expect charges(settle(replaced_and_rolled_over())) == [60_000, 40_000]
+  var books = replaced_and_rolled_over()
+  books.concourse.longest_gap = each(0, 31)
+  settlement = settle(books)
+  expect charges(settlement) == [60_000, 40_000] and settlement.estimates.is_empty()
 }
 
 test "a fall is refused without a rollover figure" {
@@ -121,4 +124,6 @@ test "a count is estimated from the nearest replacement, or across a rollover" {
   settlement = settle(books)
   expect settlement.statements.map(statement => statement.lines.map(line => line.share))
     == [[30_750, 29_250], [19_250, 20_750]]
+  expect estimates(settlement)
+    == ["1 on 2026-04-16: 500", "2 on 2026-04-16: 45", "3 on 2026-04-16: 50"]
 }

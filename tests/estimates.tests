@@ -1,6 +1,6 @@
 import ../concourse { settle }
-import ../src/books { Books, Meter, Shop }
-import ./sample { bill, charges, date, period, reading, refusal, two_metered_shops }
+import ../src/books { Books, Expense, Meter, Shop }
+import ./sample { bill, charges, date, estimates, period, reading, refusal, two_metered_shops }
 
 // The main is read with its bill, on the 16th, and the units' meters are read on the 1st.
 fn read_on_the_first() -> Books {
@@ -18,6 +18,26 @@ fn read_on_the_first() -> Books {
 test "a count between two readings is estimated, and rounded down" {
   settlement = settle(read_on_the_first())
   expect charges(settlement) == [67_550, 32_450]
+  expect estimates(settlement) == [
+    "2 on 2026-04-16: 150",
+    "2 on 2026-05-16: 300",
+    "3 on 2026-04-16: 50",
+    "3 on 2026-05-16: 48",
+  ]
+}
+
+test "the estimates that were used are listed once, as the meters were given and then by date" {
+  var books = read_on_the_first()
+  books.concourse.meters.reverse()
+  books.expenses = [
+    bill(100, "2026-05-16", "2026-05-31", :meter(2)),
+    Expense { ..bill(100, "2026-04-16", "2026-05-15", :meter(2)), id: 2 },
+    Expense { ..bill(100, "2026-05-01", "2026-05-20", :meter(3)), id: 3 },
+    Expense { ..bill(100, "2026-04-20", "2026-04-25"), id: 4 },
+  ]
+
+  expect estimates(settle(books))
+    == ["3 on 2026-05-21: 64", "2 on 2026-04-16: 150", "2 on 2026-05-16: 300"]
 }
 
 test "the readings can't be further apart than the longest gap" {
@@ -45,6 +65,7 @@ test "a unit's meter has to be read when it's let, even before the bill begins" 
   books.concourse.meters[2].readings.push(reading("2026-04-10", 17))
   settlement = settle(books)
   expect charges(settlement) == [67_100, 32_900]
+  expect estimates(settlement)[2] == "3 on 2026-04-16: 24"
 }
 
 test "only a handover strictly between the readings stops an estimate" {
@@ -164,4 +185,6 @@ test "a metered bill that spans the year's end needs counts only up to that" {
   settlement = settle(books)
   expect charges(settlement) == [22_400, 0] and settlement.other_years.total == 30_000
   expect settlement.landlord.vacant == 9600 and settlement.landlord.total == 9600
+  expect estimates(settlement)
+    == ["1 on 2027-04-01: 320", "2 on 2027-03-16: 150", "3 on 2027-03-16: 30"]
 }

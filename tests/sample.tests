@@ -98,6 +98,10 @@ pub fn two_metered_shops(
   books
 }
 
+pub fn estimates(settlement: Settlement) -> List<Text> {
+  settlement.estimates.map(each => "{each.meter} on {each.date}: {each.used}")
+}
+
 pub fn refusal(books: Books) -> Text {
   _ = settle(books) catch problem { return describe(problem) }
   "none"
