@@ -3,13 +3,17 @@
 
 import random
 import time { Date }
-import ../concourse { settle }
+import ../concourse { Settlement, settle }
 import ../src/books { AfterHours, Books, Concourse, Expense, Lease, Meter, Run, Scope, Shop, Unit }
 import ../src/calendar { Period }
 import ../src/hours { Times }
 import ../src/key { TenantId }
 import ./clock { is_open, later, trading_date }
-import ./worlds { any_times, crowded_world, steps, world }
+import ../src/meters { Estimate }
+import ./meter_model {
+  dates_read, meter_of, needs_reading, net_use, problems, submeters, tree, used_since_read,
+}
+import ./worlds { any_times, crowded_world, rough_world, steps, world }
 
 // Who holds a unit. None stands for a vacancy.
 type Party = TenantId?
@@ -93,25 +97,19 @@ fn minutes_counted(site: Concourse, unit: Unit, date: Date) -> Parts {
   minutes
 }
 
-fn used(meter: Meter, date: Date) -> Int { count_on(meter, later(date, 1)) - count_on(meter, date) }
-
-fn count_on(meter: Meter, date: Date) -> Int {
-  meter.readings.filter(reading => reading.date == date)[0].count
-}
-
 // Returns whose use it was that passed through a meter.
 fn use_below(site: Concourse, meter: Meter, period: Period) -> Parts {
-  submeters = site.meters.filter(each => each.parent == meter.id)
-  var use: Parts = []
-  for date in dates(period) {
-    net = F64(used(meter, date) - submeters.sum(each => used(each, date)))
-    match meter.supplies {
-      :unit(id) => use.push((holder(site, site.units.filter(unit => unit.id == id)[0], date), net))
-      :common(scope) => use += times(by_area(site, scope, period), net)
-    }
+  var use: Parts = match meter.supplies {
+    :unit(id) => dates(period).map(
+      date => (
+        holder(site, site.units.filter(unit => unit.id == id)[0], date),
+        F64(net_use(site, meter, Period { first: date, last: date })),
+      )
+    )
+    :common(scope) => times(by_area(site, scope, period), F64(max(net_use(site, meter, period), 0)))
   }
 
-  for each in submeters { use += use_below(site, each, period) }
+  for each in submeters(site, meter) { use += use_below(site, each, period) }
   use
 }
 
@@ -145,8 +143,7 @@ fn fractions_of(site: Concourse, expense: Expense) -> Parts {
     :hours(scope) =>
       by_floor(site, scope, period, (unit, date) => minutes_counted(site, unit, date))
     :after_hours(log) => after_hours(site, log.scope, log.runs)
-    :meter(id) =>
-      scaled_to(use_below(site, site.meters.filter(meter => meter.id == id)[0], period), 1.0)
+    :meter(id) => scaled_to(use_below(site, meter_of(site, id), period), 1.0)
   }
 }
 
@@ -157,10 +154,29 @@ fn is_near(share: Int, exact: F64) -> Bool {
   -float_error <= shortfall <= 1.0 + float_error
 }
 
-test "each share is the model's, rounded toward zero" (seed: u32) {
-  books = world(seed)
-  settlement = settle(books)
-  for at, expense in books.expenses {
+fn year_of(books: Books) -> List<Date> {
+  first_day = books.first_month.first_day()
+  first_day.through(later(Date { ..first_day, year: first_day.year + 1 }, -1))
+}
+
+// Returns the expense that's shared in the books' year.
+fn this_year(books: Books, expense: Expense) -> Expense {
+  (all, year) = (dates(expense.period), year_of(books))
+  (first, last) = (year[0], year[year.size - 1])
+  within = all.filter(date => first <= date <= last)
+  Expense {
+    ..expense,
+    yen: expense.yen * all.count(date => date <= last) / all.size
+      - expense.yen * all.count(date => date < first) / all.size,
+    period: Period { first: within[0], last: within[within.size - 1] },
+  }
+}
+
+fn expect_the_models_shares(books: Books, settlement: Settlement) {
+  for at, given in books.expenses {
+    expense = this_year(books, given)
+    expect settlement.other_years.lines[at].yen == given.yen - expense.yen
+
     exact = times(fractions_of(books.concourse, expense), F64(expense.yen))
     landlord = settlement.landlord.lines[at]
     expect landlord.expense == expense.id
@@ -170,6 +186,56 @@ test "each share is the model's, rounded toward zero" (seed: u32) {
     for statement in settlement.statements {
       expect is_near(statement.lines[at].share, part_of(exact, statement.tenant))
     }
+  }
+}
+
+test "each share is the model's, rounded toward zero" (seed: u32) {
+  books = world(seed)
+  expect_the_models_shares(books, settle(books))
+}
+
+fn estimates_for(site: Concourse, bills: [(Meter, Period)]) -> List<Estimate> {
+  var estimates = List<Estimate>()
+  for meter in site.meters {
+    own = bills.filter(((billed, _)) => tree(site, billed).has(meter))
+    ends = Set.of(own.map(bill => bill.1.first) + own.map(bill => later(bill.1.last, 1)))
+    for date in ends.keys().sorted() {
+      if dates_read(meter).has(date) { continue }
+      estimates.push(Estimate { meter: meter.id, date, used: used_since_read(meter, date, 0) })
+    }
+  }
+
+  estimates
+}
+
+fn expect_the_models_answer(books: Books) {
+  site = books.concourse
+  var bills = List<(Meter, Period)>()
+  for expense in books.expenses {
+    if expense.basis is :meter(id) {
+      bills.push((meter_of(site, id), this_year(books, expense).period))
+    }
+  }
+
+  reasons = bills.flat_map(((meter, period)) => problems(site, meter, period))
+  settlement = settle(books) catch problem {
+    expect reasons.has(problem)
+    return
+  }
+
+  expect reasons.is_empty()
+  expect settlement.estimates == estimates_for(site, bills)
+  expect_the_models_shares(books, settlement)
+}
+
+// One refusal hides the other bills, so each is also tried by itself.
+test "real bills and readings are settled or refused as the model says" (seed: u32) {
+  set_time_limit(120s)
+
+  books = rough_world(seed)
+  expect_the_models_answer(books)
+  for expense in books.expenses {
+    expect_the_models_answer(Books { ..books, expenses: [expense] })
   }
 }
 
@@ -196,23 +262,17 @@ test "a share is the model's, in however many ways its minutes are shared" (seed
   }
 }
 
-fn changes_hands(site: Concourse, meter: Meter, date: Date) -> Bool {
-  :unit(id) = meter.supplies else return false
-  unit = site.units.filter(unit => unit.id == id)[0]
-  holder(site, unit, date) != holder(site, unit, later(date, -1))
-}
-
 test "meters only have to be read for a bill, and when a unit changes hands" (seed: u32) {
   var books = world(seed)
   before = settle(books)
   site = books.concourse
   bills = books.expenses.filter(expense => expense.basis is :meter(_)).map(bill => bill.period)
   for edit meter in books.concourse.meters {
-    with_parent = site.meters.filter(each => each.id == meter.id or meter.parent == each.id)
+    whole = meter_of(site, meter.id)
     meter.readings.retain(
       reading => bills.any(
         bill => reading.date == bill.first or reading.date == later(bill.last, 1)
-      ) or with_parent.any(each => changes_hands(site, each, reading.date))
+      ) or needs_reading(site, whole, reading.date)
     )
   }
 
@@ -247,8 +307,7 @@ fn charge_for(books: Books, lease: Lease, shares: [Int]) -> Int {
   }
 
   cap = lease.cap else return uncapped
-  first_day = books.first_month.first_day()
-  year = first_day.through(later(Date { ..first_day, year: first_day.year + 1 }, -1))
+  year = year_of(books)
   own = books.concourse.shops.filter(shop => shop.tenant == lease.tenant)
   held = year.count(date => own.any(shop => shop.occupancy.first <= date <= shop.occupancy.last))
   uncapped + min(capped, if cap.is_prorated { cap.yen * held / year.size } else { cap.yen })

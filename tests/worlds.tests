@@ -5,7 +5,8 @@ import random { Rng }
 import time { Date, YearMonth }
 import ../src/books {
   AfterHours, Basis, Books, Cap, Category, Concourse, Exclusion, Expense, ExpenseId, Lease, Meter,
-  MeterId, Plant, PlantId, Reading, Run, Scope, ServedZone, Shop, Supply, Unit, UnitId, ZoneId,
+  MeterId, Plant, PlantId, Reading, Replacement, Run, Scope, ServedZone, Shop, Supply, Unit, UnitId,
+  ZoneId,
 }
 import ../src/calendar { Period }
 import ../src/hours { Hours, Opening, SpecialDay, Times }
@@ -26,6 +27,10 @@ pub fn world(seed: u32) -> Books {
   var rng = random.new(seed)
   first_month = YearMonth { year: [1969, 2026, 2027, 2099][rng.below(4)], month: 1 + rng.below(12) }
   start = fortnight_in(edit rng, first_month)
+  world_from(edit rng, first_month, start)
+}
+
+fn world_from(edit rng: Rng, first_month: YearMonth, start: Date) -> Books {
   units = List.filled_by(unit_count, i => Unit {
     id: UnitId(id_at(i)),
     zone: ZoneId(i % 3),
@@ -46,6 +51,55 @@ pub fn world(seed: u32) -> Books {
     leases: List.filled_by(tenant_count, i => lease(edit rng, TenantId(id_at(i)))),
     expenses: List.filled_by(6, i => expense(edit rng, start, concourse, ExpenseId(id_at(i)))),
   }
+}
+
+// Makes books whose fortnight often spans one of the year's ends, and whose meters are read as they
+// really are. Some have a reading missing, or submeters that exceed their meter.
+pub fn rough_world(seed: u32) -> Books {
+  var rng = random.new(seed)
+  first_month = YearMonth { year: 2027, month: 1 + rng.below(12) }
+  year = Period {
+    first: first_month.first_day(),
+    last: later(YearMonth { ..first_month, year: 2028 }.first_day(), -1),
+  }
+
+  start = later([year.first, year.last][rng.below(2)], -rng.below(day_count))
+  var books = world_from(edit rng, first_month, start)
+  books.concourse.longest_gap = [0, 2, 3, 4, day_count, day_count][rng.below(6)]
+  books.concourse.tolerance = rng.below(11)
+  for edit meter in books.concourse.meters { roughen(edit rng, edit meter) }
+
+  for edit expense in books.expenses {
+    if expense.basis is :after_hours(_) { expense.basis = :meter(MeterId(id_at(0))) }
+  }
+
+  books.expenses.retain(each => each.period.first <= year.last and year.first <= each.period.last)
+  books
+}
+
+// The meter may run slow, be replaced and roll over, and some of its readings are dropped.
+fn roughen(edit rng: Rng, edit meter: Meter) {
+  percent = if rng.below(4) == 0 { 80 + rng.below(20) } else { 100 }
+  limit = if rng.below(2) == 0 { 300 + rng.below(1000) } else { 1_000_000 }
+  if limit < 1_000_000 { meter.rollover = limit }
+
+  var kept = List<Reading>(), offset = 0
+  for reading in meter.readings {
+    measured = reading.count * percent / 100
+    if rng.below(10) == 0 {
+      (old_count, new_count) = ((measured + offset) % limit, rng.below(300))
+      meter.replacements.push(Replacement { date: reading.date, old_count, new_count })
+      offset = new_count - measured
+    }
+
+    if rng.below(8) > 0 {
+      kept.push(Reading { date: reading.date, count: (measured + offset) % limit })
+    }
+  }
+
+  rng.shuffle(edit kept)
+  rng.shuffle(edit meter.replacements)
+  meter.readings = kept
 }
 
 // Makes books with one after-hours bill for ten weeks, in which two chains fill 24 units and hardly
