@@ -1,13 +1,14 @@
 // Settles a year for a concourse that's several times the size of any in Tokyo. Every shop has its
 // own closing time for each day, and every unit has a meter. Each kind of bill comes both monthly
-// and yearly, and they all have to fit in a limited heap.
+// and yearly, and they all have to fit in a limited heap. The main meter is also billed from the
+// 16th to the 15th, for which every meter's count is estimated.
 #include <inttypes.h>
 #include <stdio.h>
 #include <stdlib.h>
 #include "concourse.h"
 
 enum { UNITS = 1000, ZONES = 20, PLANTS = 10, MONTHS = 12, DAYS = 365 };
-enum { METERS = 1 + ZONES + UNITS, BILLS = 1 + 3 * (PLANTS + 1), EXPENSES = (MONTHS + 1) * BILLS };
+enum { METERS = 1 + ZONES + UNITS, BILLS = 1 + 3 * (PLANTS + 1), EXPENSES = (MONTHS + 1) * (BILLS + 1) };
 enum { MEMORY_LIMIT = 100 << 20 };
 
 static concourse_Date dates[DAYS + 1];
@@ -106,12 +107,28 @@ static int64_t add_bills(int first, int end) {
   return total;
 }
 
+// Adds the last of the expenses, of which two reach outside the year. Returns their total.
+static int64_t add_mid_month_bills(void) {
+  int64_t total = 0;
+  for (int month = 0; month <= MONTHS; month++) {
+    int id = (MONTHS + 1) * BILLS + month;
+    concourse_Date first = month > 0 ? dates[month_starts[month - 1] + 15] : (concourse_Date){2025, 12, 16};
+    concourse_Date last = month < MONTHS ? dates[month_starts[month] + 14] : (concourse_Date){2027, 1, 15};
+    concourse_Basis basis = {.kind = concourse_Basis_meter, .meter = 0};
+    expenses[id] = (concourse_Expense){.id = id, .yen = 100000 + rand() % 10000000, .period = {first, last}, .basis = basis};
+    total += expenses[id].yen;
+  }
+
+  return total;
+}
+
 int main(void) {
   make_calendar();
   make_shops();
   make_meters();
   int64_t total = add_bills(0, DAYS);
   for (int month = 0; month < MONTHS; month++) total += add_bills(month_starts[month], month_starts[month + 1]);
+  total += add_mid_month_bills();
 
   concourse_Books books = {
     .first_month = {.year = 2026, .month = 1},
@@ -121,6 +138,7 @@ int main(void) {
       .plants = {plants, PLANTS, 0},
       .meters = {meters, METERS, 0},
       .standard_hours = {.weekly = {standard_week, 7, 0}},
+      .longest_gap = 31,
     },
     .leases = {leases, UNITS, 0},
     .expenses = {expenses, EXPENSES, 0},
@@ -138,10 +156,11 @@ int main(void) {
     return 1;
   }
 
-  int64_t paid = outcome.ok.landlord.total, rounding = outcome.ok.landlord.rounding;
+  int64_t paid = outcome.ok.landlord.total + outcome.ok.other_years.total, rounding = outcome.ok.landlord.rounding;
+  size_t estimates = outcome.ok.estimates.size;
   for (size_t i = 0; i < outcome.ok.statements.size; i++) paid += outcome.ok.statements.data[i].charge;
   concourse_free_heap(&heap);
 
   printf("%" PRId64 " yen of %" PRId64 " were shared out, and rounding came to %" PRId64 ".\n", paid, total, rounding);
-  return paid == total && 0 <= rounding && rounding <= EXPENSES * (UNITS + 2) ? 0 : 1;
+  return paid == total && estimates == METERS * MONTHS && 0 <= rounding && rounding <= EXPENSES * (UNITS + 2) ? 0 : 1;
 }

@@ -71,15 +71,52 @@ static void a_refusal_names_the_record(void) {
   concourse_drop_Text(&why);
 }
 
-// Returns whether the call is stopped before it begins, with a message that has these words.
-static bool is_stopped(Records records, const char *words) {
+// The bill is for March 16 to April 15. The meter rolls over, is replaced, and is read on the 1st.
+static void a_bill_is_taken_as_it_comes(void) {
+  concourse_Reading readings[] = {{{2026, 3, 1}, 990}, {{2026, 5, 1}, 307}};
+  concourse_Replacement replacement = {.date = {2026, 4, 1}, .old_count = 20, .new_count = 7};
+  concourse_Meter meter = {
+    .id = 4,
+    .supplies = {.kind = concourse_Supply_unit, .unit = 101},
+    .readings = {readings, 2, 0},
+    .replacements = {&replacement, 1, 0},
+    .rollover = {.is_some = true, .value = 1000},
+  };
+
+  Records records = one_shop();
+  records.expense.yen = 3100;
+  records.expense.period = (concourse_Period){.first = {2026, 3, 16}, .last = {2026, 4, 15}};
+  records.expense.basis = (concourse_Basis){.kind = concourse_Basis_meter, .meter = 4};
   concourse_Books books = books_of(&records);
+  books.concourse.meters.data = &meter;
+  books.concourse.meters.size = 1;
+
+  // Left zeroed, the longest gap allows no estimates.
+  concourse_SettlementOrProblem outcome = concourse_settle(&books);
+  EXPECT(outcome.kind == concourse_SettlementOrProblem_failed);
+  EXPECT(outcome.failed.kind == concourse_Problem_missing_reading && outcome.failed.missing_reading.date.day == 16);
+
+  books.concourse.longest_gap = 30;
+  outcome = concourse_settle(&books);
+  EXPECT(outcome.kind == concourse_SettlementOrProblem_ok);
+  EXPECT(outcome.ok.statements.data[0].charge == 1500 && outcome.ok.landlord.total == 0);
+  EXPECT(outcome.ok.other_years.total == 1600 && outcome.ok.other_years.lines.data[0].yen == 1600);
+  EXPECT(outcome.ok.estimates.size == 1);
+  EXPECT(outcome.ok.estimates.data[0].meter == 4 && outcome.ok.estimates.data[0].date.day == 16);
+  EXPECT(outcome.ok.estimates.data[0].used == 150);
+  concourse_drop_Settlement(&outcome.ok);
+}
+
+// Returns whether the call is stopped before it begins, with a message that has these words.
+static bool are_books_stopped(concourse_Books books, const char *words) {
   concourse_Heap heap = {0};
   concourse_SettlementOrProblem outcome;
   concourse_TryStatus status = concourse_try_settle(&heap, &books, &outcome);
   concourse_free_heap(&heap);
   return status == concourse_PANICKED && strstr(concourse_stopped(), words) != NULL;
 }
+
+static bool is_stopped(Records records, const char *words) { return are_books_stopped(books_of(&records), words); }
 
 static void a_value_out_of_range_stops_the_call(void) {
   Records records = one_shop();
@@ -97,12 +134,22 @@ static void a_value_out_of_range_stops_the_call(void) {
   records = one_shop();
   records.expense.yen = INT64_MIN;
   EXPECT(is_stopped(records, "valid Yen"));
+
+  records = one_shop();
+  concourse_Books books = books_of(&records);
+  books.concourse.tolerance = 11;
+  EXPECT(are_books_stopped(books, "valid Tolerance"));
+
+  books = books_of(&records);
+  books.concourse.longest_gap = -1;
+  EXPECT(are_books_stopped(books, "valid DayCount"));
 }
 
 int main(void) {
   a_settlement_outlives_its_books();
   lists_may_be_left_zeroed();
   a_refusal_names_the_record();
+  a_bill_is_taken_as_it_comes();
   a_value_out_of_range_stops_the_call();
   puts("The C tests passed.");
 }
