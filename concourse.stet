@@ -109,6 +109,12 @@ export fn settle(books: Books) -> Settlement fails Problem {
     }
   }
 
+  // Each estimate that's listed assumes even use between the nearest real readings. Those are
+  // within the longest gap, and no unit whose use it affects directly changed hands between them.
+  claim if succeeds {
+    every estimate in result.estimates { estimate.is_fair(books.concourse) }
+  }
+
   year = calendar.year_from(books.first_month) else fail :year_too_late
   check_accounts(books)
   tenants = books.leases.map(lease => lease.tenant)

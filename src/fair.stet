@@ -159,6 +159,8 @@ pub spec fn is_read(meter: Meter, day: Int) -> Bool {
 // Returns the nearest day before this one that has a real reading.
 pub spec fn read_before(meter: Meter, day: Int) -> Int? {
   decreases day - first_day
+  claim if result is some(earlier) { first_day <= earlier < day and is_read(meter, earlier) }
+  claim every other in (result else first_day - 1) + 1..day { not is_read(meter, other) }
 
   if day <= first_day { return none }
   if is_read(meter, day - 1) { day - 1 } else { read_before(meter, day - 1) }
@@ -167,6 +169,8 @@ pub spec fn read_before(meter: Meter, day: Int) -> Int? {
 // Returns the nearest day after this one that has a real reading.
 pub spec fn read_after(meter: Meter, day: Int) -> Int? {
   decreases last_day - day
+  claim if result is some(later) { day < later <= last_day and is_read(meter, later) }
+  claim every other in day + 1..(result else last_day + 1) { not is_read(meter, other) }
 
   if day >= last_day { return none }
   if is_read(meter, day + 1) { day + 1 } else { read_after(meter, day + 1) }
@@ -217,6 +221,41 @@ pub spec fn count_on(meters: [Meter], id: MeterId, day: Int) -> Int {
   measured_by(meter, earlier) + estimate(meter, day)
 }
 
+// Whether any unit that this meter supplies had the same tenant, or none, for all of these days.
+pub spec fn has_one_holder(concourse: Concourse, id: MeterId, from: Int, to: Int) -> Bool {
+  meter = concourse.meters.first_where(meter => meter.id == id) else return true
+  :unit(unit) = meter.supplies else return true
+  every day in from..to {
+    holder(concourse.shops, unit, day) == holder(concourse.shops, unit, from)
+  }
+}
+
+pub spec fn may_estimate(concourse: Concourse, meter: Meter, day: Int) -> Bool {
+  not is_read(meter, day)
+    and read_before(meter, day) is some(earlier)
+    and read_after(meter, day) is some(later)
+    and later - earlier <= concourse.longest_gap
+    and has_one_holder(concourse, meter.id, earlier, later)
+    and if meter.parent is some(parent) { has_one_holder(concourse, parent, earlier, later) }
+}
+
+pub spec fn is_estimate(used: Int, concourse: Concourse, id: MeterId, day: Int) -> Bool {
+  concourse.meters.first_where(meter => meter.id == id) is some(meter)
+    and may_estimate(concourse, meter, day)
+    and used == estimate(meter, day)
+}
+
+pub spec fn has_count(concourse: Concourse, id: MeterId, day: Int) -> Bool {
+  concourse.meters.first_where(meter => meter.id == id) is some(meter)
+    and (is_read(meter, day) or may_estimate(concourse, meter, day))
+}
+
+// Whether there are all the counts that a meter's net use needs for this day.
+pub spec fn has_counts(concourse: Concourse, id: MeterId, day: Int) -> Bool {
+  has_count(concourse, id, day)
+    and every each in submeters(concourse.meters, id) { has_count(concourse, each, day) }
+}
+
 pub spec fn gross_use(meters: [Meter], id: MeterId, from: Int, to: Int) -> Int {
   count_on(meters, id, to) - count_on(meters, id, from)
 }
@@ -238,6 +277,34 @@ pub spec fn charged_use(meters: [Meter], id: MeterId, days: Span) -> Int {
 
 pub spec fn is_within_tolerance(meters: [Meter], id: MeterId, days: Span, percent: Int) -> Bool {
   excess(meters, id, days) * 100 <= gross_use(meters, id, days.from, days.to) * percent
+}
+
+// Whether there are counts for the first of these days, and each on which the unit changed hands.
+pub spec fn has_counts_by_holder(
+  concourse: Concourse,
+  id: MeterId,
+  unit: UnitId,
+  from: Int,
+  to: Int,
+) -> Bool {
+  every day in from..to {
+    if day == from or holder(concourse.shops, unit, day) != holder(concourse.shops, unit, day - 1) {
+      has_counts(concourse, id, day)
+    }
+  }
+}
+
+// Whether a bill may use this meter: it has every count that's needed, and no excess that can't be
+// tolerated.
+pub spec fn is_billable(concourse: Concourse, id: MeterId, days: Span) -> Bool {
+  meter = concourse.meters.first_where(meter => meter.id == id) else return false
+  has_counts(concourse, id, days.from)
+    and has_counts(concourse, id, days.to)
+    and match meter.supplies {
+      :unit(unit) => has_counts_by_holder(concourse, id, unit, days.from, days.to)
+        and excess(concourse.meters, id, days) == 0
+      :common(_) => is_within_tolerance(concourse.meters, id, days, concourse.tolerance)
+    }
 }
 
 // Returns a meter's net use on the days that a unit was let to the tenant.
@@ -384,6 +451,7 @@ pub spec fn is_share(
       share == by_floor(concourse, scope, :open_minutes(days), tenant, amount) / 1_000_000
     :meter(billed) => any tree: List<MeterId> {
       is_tree(tree, concourse.meters, billed)
+        and every id in tree { is_billable(concourse, id, days) }
         and share == by_use(concourse, billed, tree, days, tenant, amount) / 1_000_000
     }
     // This one is only a limit: the whole cost of the minutes in which the tenant was served.

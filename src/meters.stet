@@ -24,6 +24,10 @@ type Node { parent: MeterId?, supplies: Supply, dial: Dial, submeters: List<Mete
 // A count that was estimated. `used` is the use from the last real reading until this date began.
 pub data Estimate { meter: MeterId, date: Date, used: Int }
 
+pub spec fn Estimate.is_fair(self, concourse: Concourse) -> Bool {
+  fair.is_estimate(@used, concourse, @meter, @date.day_number())
+}
+
 spec fn Node.is_for(self, id: MeterId, meters: [Meter]) -> Bool {
   meters.first_where(meter => meter.id == id) is some(meter)
     and @parent == meter.parent
@@ -79,15 +83,17 @@ pub spec fn is_by_use(
   tree: [MeterId],
   days: Span,
 ) -> Bool {
-  fair.is_tree(tree, concourse.meters, billed) and every ask: Ask {
-    key.part(ask.tenant, ask.amount)
-      == fair.by_use(concourse, billed, tree, days, ask.tenant, ask.amount)
-  }
+  fair.is_tree(tree, concourse.meters, billed)
+    and every id in tree { fair.is_billable(concourse, id, days) }
+    and every ask: Ask {
+      key.part(ask.tenant, ask.amount)
+        == fair.by_use(concourse, billed, tree, days, ask.tenant, ask.amount)
+    }
 }
 
 // Weighs the billed meter, and each one below it, by its net use.
 pub fn Meters.by_use(self, billed: MeterId, days: Span) -> Key fails Problem {
-  require days.from <= days.to
+  require days.from < days.to
   claim if succeeds {
     any tree: List<MeterId> { is_by_use(result, @site.concourse, billed, tree, days) }
   }
@@ -97,6 +103,7 @@ pub fn Meters.by_use(self, billed: MeterId, days: Span) -> Key fails Problem {
   tree = @with_submeters([billed])
   var branches = List<Branch>()
   for at, id in tree {
+    invariant every each in tree[..at] { fair.is_billable(@site.concourse, each, days) }
     invariant branches.sum(branch => branch.weight)
       == tree[..at].sum(each => fair.charged_use(@records(), each, days))
     invariant every ask: Ask {
@@ -119,7 +126,8 @@ pub fn Meters.by_use(self, billed: MeterId, days: Span) -> Key fails Problem {
 }
 
 fn Meters.branches_for(self, id: MeterId, days: Span) -> List<Branch> fails Problem {
-  require days.from <= days.to
+  require days.from < days.to
+  claim if succeeds { fair.is_billable(@site.concourse, id, days) }
   claim if succeeds {
     result.sum(branch => branch.weight) == fair.charged_use(@records(), id, days)
       and every ask: Ask {
@@ -151,12 +159,18 @@ fn Meters.branches_for(self, id: MeterId, days: Span) -> List<Branch> fails Prob
 
 fn Meters.use_by_holder(self, id: MeterId, unit: UnitId, days: Span) -> Tally fails Problem {
   spec concourse = @site.concourse
-  require days.from <= days.to
+  require days.from < days.to
   claim if succeeds {
     result.total() == fair.net_use(concourse.meters, id, days.from, days.to)
       and every tenant: TenantId {
         result.of(tenant) == fair.own_use(concourse, id, unit, tenant, days.from, days.to)
       }
+  }
+
+  claim if succeeds {
+    fair.has_counts_by_holder(concourse, id, unit, days.from, days.to)
+      and fair.has_counts(concourse, id, days.to)
+      and fair.excess(concourse.meters, id, days) == 0
   }
 
   room = @site.room(unit)
@@ -165,7 +179,9 @@ fn Meters.use_by_holder(self, id: MeterId, unit: UnitId, days: Span) -> Tally fa
   for at, spell in spells {
     spec reached = days.reached(spells.map(each => each.days), at)
 
-    invariant tally.total() == fair.net_use(concourse.meters, id, days.from, reached)
+    invariant fair.has_counts_by_holder(concourse, id, unit, days.from, reached)
+    invariant at == 0 or fair.has_counts(concourse, id, reached)
+    invariant 0 <= tally.total() == fair.net_use(concourse.meters, id, days.from, reached)
     invariant every tenant: TenantId {
       tally.of(tenant) == fair.own_use(concourse, id, unit, tenant, days.from, reached)
     }
@@ -184,6 +200,12 @@ fn Meters.use_by_holder(self, id: MeterId, unit: UnitId, days: Span) -> Tally fa
       use_in_a_spell(concourse, id, room, spell, tenant, spell.days.to)
     }
 
+    prove every day in spell.days.from..spell.days.to {
+      fair.holder(concourse.shops, unit, day) == spell.payer
+    } by {
+      tells_the_same(room, concourse.shops, day)
+    }
+
     tally.add(spell.payer, @net_use(id, spell.days, tolerance: 0))
   }
 
@@ -193,19 +215,22 @@ fn Meters.use_by_holder(self, id: MeterId, unit: UnitId, days: Span) -> Tally fa
 // Returns the estimates that these bills need, in the order of the meters and then by date. Those
 // are only for a bill's two ends, since a handover within it needs a real reading.
 pub fn Meters.estimates(self, bills: [(MeterId, Span)]) -> List<Estimate> fails Problem {
-  var unread = Map<MeterId, Set<Int>>()
+  claim if succeeds {
+    every estimate in result { estimate.is_fair(@site.concourse) }
+  }
+
+  var needed = Map<MeterId, Set<Int>>()
   for (billed, days) in bills {
     for id in @with_submeters([billed]) {
-      for day in [days.from, days.to] {
-        if @node(id).dial.total_on(day) is none { unread.get_or_insert(id, Set()).add(day) }
-      }
+      needed.get_or_insert(id, Set()).extend([days.from, days.to])
     }
   }
 
   var estimates = List<Estimate>()
   for meter in @site.concourse.meters {
-    days = unread.get(meter.id) else continue
+    days = needed.get(meter.id) else continue
     for day in days.keys().sorted() {
+      if @node(meter.id).dial.total_on(day) is not none { continue }
       used = @gap_around(meter.id, day).used_by(day)
       estimates.push(Estimate { meter: meter.id, date: Date.from_day_number(day), used })
     }
@@ -242,11 +267,22 @@ fn Meters.net_use(self, id: MeterId, days: Span, tolerance: Tolerance) -> Weight
       and fair.is_within_tolerance(@records(), id, days, tolerance)
   }
 
+  claim if succeeds {
+    fair.has_counts(@site.concourse, id, days.from)
+      and fair.has_counts(@site.concourse, id, days.to)
+  }
+
   gross = @gross_use(id, days)
   allowed = pro_rata(gross, tolerance, 100)
   var left = i128(gross)
   submeters = @node(id).submeters
   for at, submeter in submeters {
+    invariant left >= -allowed
+    invariant every each in submeters[..at] {
+      fair.has_count(@site.concourse, each, days.from)
+        and fair.has_count(@site.concourse, each, days.to)
+    }
+
     invariant left
       == fair.gross_use(@records(), id, days.from, days.to)
         - submeters[..at].sum(each => fair.gross_use(@records(), each, days.from, days.to))
@@ -258,13 +294,15 @@ fn Meters.net_use(self, id: MeterId, days: Span, tolerance: Tolerance) -> Weight
   Int(max(left, 0))
 }
 
-fn Meters.gross_use(self, id: MeterId, days: Span) -> Int fails Problem {
+fn Meters.gross_use(self, id: MeterId, days: Span) -> Weight fails Problem {
   opening = @count_on(id, days.from)
   @count_on(id, days.to) - opening
 }
 
 fn Meters.count_on(self, id: MeterId, day: Int) -> Int fails Problem {
-  claim if succeeds { result == fair.count_on(@records(), id, day) }
+  claim if succeeds {
+    result == fair.count_on(@records(), id, day) and fair.has_count(@site.concourse, id, day)
+  }
 
   if @node(id).dial.total_on(day) is some(total) { return total }
   gap = @gap_around(id, day)
@@ -273,22 +311,41 @@ fn Meters.count_on(self, id: MeterId, day: Int) -> Int fails Problem {
 
 // Returns the readings to estimate between, for a day that has none, if an estimate is allowed.
 fn Meters.gap_around(self, id: MeterId, day: Int) -> Gap fails Problem {
+  claim if succeeds and @node(id).dial.total_on(day) is none {
+    @records().first_where(meter => meter.id == id) is some(meter)
+      and result.is_around(day, meter)
+      and fair.may_estimate(@site.concourse, meter, day)
+  }
+
   node = @node(id)
   gap = node.dial.gap_around(day) else fail :missing_reading(meter_date(id, day))
   if gap.days.size() > @site.concourse.longest_gap { fail :missing_reading(meter_date(id, day)) }
 
   // A unit's use is its meter's less that of the meters directly below. An estimate of either
   // across a handover would give one holder some of the other's use.
-  var handovers = List<Int>()
-  for each in [id, node.parent else id] {
-    if @node(each).supplies is :unit(unit)
-        and @site.room(unit).first_handover(gap.days) is some(handover) {
-      handovers.push(handover)
-    }
+  above = if node.parent is some(parent) { @first_handover(parent, gap.days) } else { none }
+  if [@first_handover(id, gap.days), above].filter_map(each => each).min() is some(handover) {
+    fail :missing_reading(meter_date(id, handover))
   }
 
-  if handovers.min() is some(first) { fail :missing_reading(meter_date(id, first)) }
   gap
+}
+
+// Returns none for a common meter.
+fn Meters.first_handover(self, id: MeterId, days: Span) -> Int? fails Problem {
+  claim if succeeds and result is none {
+    fair.has_one_holder(@site.concourse, id, days.from, days.to)
+  }
+
+  :unit(unit) = @node(id).supplies else return none
+  room = @site.room(unit)
+  prove every day in days.from..days.to {
+    fair.holder(room.shops, unit, day) == fair.holder(@site.concourse.shops, unit, day)
+  } by {
+    tells_the_same(room, @site.concourse.shops, day)
+  }
+
+  room.first_handover(days)
 }
 
 fn Meters.node(self, id: MeterId) -> read Node {

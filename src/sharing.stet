@@ -43,6 +43,10 @@ pub fn share_all(
   }
 
   claim if succeeds { fair.is_let_once(concourse.shops) }
+  claim if succeeds {
+    every estimate in result.1 { estimate.is_fair(concourse) }
+  }
+
   claim if succeeds and are_distinct(tenants) {
     every at, shares in result.0 {
       every position, tenant in tenants {
@@ -118,6 +122,10 @@ fn portions_of(site: Site, meters: Meters, year: Span, expense: Expense) -> List
 fn days_in(expense: Expense, year: Span) -> Span fails Problem {
   claim if succeeds {
     result == fair.days_in(expense, year) and result.from < result.to
+  }
+
+  claim if succeeds and expense.basis is :after_hours(_) {
+    fair.yen_in(expense, year) == expense.yen
   }
 
   days = expense.period.days()
