@@ -1,9 +1,9 @@
-// What happens to a tenant's shares when its neighbors come and go. Each rule compares two
-// settlements, and its words don't rely on src/fair.stet, so it checks that file too.
+// Rules that reach beyond one bill or one settlement: what happens to a tenant's shares when its
+// neighbors come and go, and what's left after a meter's use or an expense is cut up by dates.
 
 import time { Date }
 import ./concourse { settle }
-import ./src/books { Books, Concourse, MeterId, Scope, Shop, Unit, UnitId }
+import ./src/books { Books, Concourse, Expense, Meter, MeterId, Scope, Shop, Unit, UnitId }
 import ./src/calendar { Period, Span }
 import ./src/fair
 import ./src/floor { Time }
@@ -11,7 +11,8 @@ import ./src/key { TenantId, fraction, is_up_to }
 
 part src/proofs/proved
 
-// A share by area or by meter is the same whichever other units are let, and to whom.
+// A share by area or by meter is the same whichever other units are let, and to whom. This rule and
+// the next don't rely on src/fair.stet for their words, so they check that file too.
 pub proof fn other_shops_are_ignored(a: Books, b: Books, position: Size, at: Size) {
   require identical(a, Books {
     ..b,
@@ -110,4 +111,45 @@ pub proof fn leaving_raises_no_share(
       fair.yen_in(expense, year) * 1_000_000,
     )
   }
+}
+
+// However the bills between two real readings are dated, their uses add up to what the meter
+// measured from each real reading to the next. So no estimate adds any use, or loses any.
+pub proof fn bills_add_up_to_what_was_measured(
+  meters: [Meter],
+  meter: Meter,
+  days: Span,
+  bills: [Span],
+) {
+  require meters.first_where(each => each.id == meter.id) == meter
+  require fair.is_read(meter, days.from) and fair.is_read(meter, days.to)
+  require days.from <= days.to and days.is_made_of(bills)
+
+  claim bills.sum(bill => fair.gross_use(meters, meter.id, bill.from, bill.to))
+    == range_list(days.from + 1, days.to + 1).sum(day => measured_at(meter, day))
+
+  uses_add_up(meters, meter.id, days, bills, bills.size)
+  readings_add_up(meter, days.from, days.to)
+}
+
+// Returns what a real reading on this day adds to the one before.
+spec fn measured_at(meter: Meter, day: Int) -> Int {
+  if fair.is_read(meter, day) and fair.read_before(meter, day) is some(earlier) {
+    fair.measured(meter, earlier, day)
+  } else {
+    0
+  }
+}
+
+// The parts that the years take of an expense add up to all of it, and a year that it doesn't touch
+// has no part.
+pub proof fn an_expense_is_shared_once(expense: Expense, days: Span, years: [Span]) {
+  require days.is_made_of(years) and days.covers(expense.period.days())
+
+  claim years.sum(year => fair.yen_in(expense, year)) == expense.yen
+  claim every year in years {
+    if year.overlap(expense.period.days()) is none { fair.yen_in(expense, year) == 0 }
+  }
+
+  parts_add_up(expense, days, years, years.size)
 }

@@ -325,3 +325,34 @@ proof fn no_more_by_hours(
     no_more_in_zone(a, b, leaving, zone.units, days, tenant, fraction(amount, zone.weight, whole))
   }
 }
+
+proof fn uses_add_up(meters: [Meter], id: MeterId, days: Span, bills: [Span], count: Int) {
+  require days.begins_with(bills) and 0 <= count <= bills.size
+  decreases count
+
+  claim bills[..count].sum(bill => fair.gross_use(meters, id, bill.from, bill.to))
+    == fair.gross_use(meters, id, days.from, days.reached(bills, count))
+
+  if count > 0 { uses_add_up(meters, id, days, bills, count - 1) }
+}
+
+proof fn readings_add_up(meter: Meter, from: Int, to: Int) {
+  require fair.is_read(meter, from) and from <= to
+  decreases to - from
+
+  claim fair.read_before(meter, to + 1) is some(last)
+    and range_list(from + 1, to + 1).sum(day => measured_at(meter, day))
+      == fair.measured_by(meter, last) - fair.measured_by(meter, from)
+
+  if to > from { readings_add_up(meter, from, to - 1) }
+}
+
+proof fn parts_add_up(expense: Expense, days: Span, years: [Span], count: Int) {
+  require days.begins_with(years) and 0 <= count <= years.size
+  decreases count
+
+  claim years[..count].sum(year => fair.yen_in(expense, year))
+    == fair.yen_before(expense, days.reached(years, count)) - fair.yen_before(expense, days.from)
+
+  if count > 0 { parts_add_up(expense, days, years, count - 1) }
+}
