@@ -311,10 +311,11 @@ fn Meters.count_on(self, id: MeterId, day: Int) -> Int fails Problem {
 
 // Returns the readings to estimate between, for a day that has none, if an estimate is allowed.
 fn Meters.gap_around(self, id: MeterId, day: Int) -> Gap fails Problem {
-  claim if succeeds and @node(id).dial.total_on(day) is none {
+  claim if succeeds {
     @records().first_where(meter => meter.id == id) is some(meter)
-      and result.is_around(day, meter)
-      and fair.may_estimate(@site.concourse, meter, day)
+      and if not fair.is_read(meter, day) {
+        result.is_around(day, meter) and fair.may_estimate(@site.concourse, meter, day)
+      }
   }
 
   node = @node(id)
