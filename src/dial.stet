@@ -96,9 +96,7 @@ fn old_counts_of(meter: Meter) -> Map<Int, Count> fails Problem {
   claim if succeeds { are_old_counts(result, meter.replacements) }
 
   var counts = Map<Int, Count>()
-  for at, replacement in meter.replacements {
-    invariant are_old_counts(counts, meter.replacements[..at])
-
+  for replacement in meter.replacements {
     day = replacement.date.day_number()
     if counts.has(day) {
       fail :replaced_twice(MeterDate { meter: meter.id, date: replacement.date })

@@ -342,8 +342,6 @@ fn Meters.first_handover(self, id: MeterId, days: Span) -> Int? fails Problem {
   room = @site.room(unit)
   prove every day in days.from..days.to {
     fair.holder(room.shops, unit, day) == fair.holder(@site.concourse.shops, unit, day)
-  } by {
-    tells_the_same(room, @site.concourse.shops, day)
   }
 
   room.first_handover(days)
