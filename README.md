@@ -31,7 +31,8 @@ place of `build`.
 Fill in a `concourse_Books`, and pass it to `concourse_try_settle`. The call ends in one of three ways:
 
 - **A settlement,** with a statement for each lease and the landlord's share. Each has a line for
-  every expense. A positive balance is owed by the tenant, and a negative one is a refund.
+  every expense. A positive balance is owed by the tenant, and a negative one is a refund. It also
+  has `other_years` and `estimates`, which are described below.
 - **A problem,** if the records disagree, as when a unit is let twice or a reading is missing.
   `concourse_describe` puts it into words.
 - **A stop,** if a value is out of range, such as February 30 or an area of 0. `concourse_stopped`
@@ -53,21 +54,66 @@ its shares, and then its cap applies. [NOTES.md](NOTES.md) has the finer rules.
 A year's expenses may come to a trillion yen. A thousand shops, each with its own hours for every
 day, take about 5 seconds and 55 MB for a year in which the plant runs late every night.
 
+## Bills and readings as they come
+Left zeroed, the fields below allow no estimates, rollovers or tolerance.
+
+**Estimates.** Set the concourse's `longest_gap`, in days. If a bill needs a count for a date with no
+reading, it's estimated from the meter's nearest real readings before and after, so long as those
+are no further apart than that. The use since the earlier one is the use between them, times the
+days since it, over the days between them, rounded down. The settlement's `estimates` lists each one
+that was used, in the order of the meters and then by date.
+
+**An estimate assumes even use, and its error can fall on common use,** which every unit in that
+scope shares. That's so even if the estimated meter is a vacant unit's. If the meter above is a
+unit's, the error falls on that unit: see question 8 in NOTES.md.
+
+A unit's meter, and those directly below it, are never estimated between two readings if the unit
+changed hands strictly between them, even outside the bill or the year. Becoming vacant or let counts.
+The books are refused, and the earliest such day is named as the missing reading.
+
+**Replacements.** Each of a meter's `replacements` has a date, the old meter's last count and the new
+one's first. That's a real reading, and use carries on across it. A date can have only one
+replacement, and any other reading that day has to be the new count.
+
+**Rollover.** A meter's `rollover` is the count at which its dial returns to 0, and holds for its
+replacements too. A fall from one reading to the next then means one rollover, and a count at or
+above the figure is refused. Without it, a fall is refused.
+
+**Tolerance.** The concourse's `tolerance` is a whole percent from 0 to 10. If a common meter's
+submeters exceed its use in a bill by no more than that percent of its use, its net use is 0. The
+bill is shared over all the net uses, at one price. A larger excess is refused, and so is any under a
+unit's meter.
+
+**The year's ends.** An expense by area, hours or meter may reach outside the year, so give the whole
+of it to each year that it touches. Its part before a date is its yen, times its days before that
+date, over all its days, rounded toward zero. A year takes the part before the next year's first day,
+less the part before its own, and shares that over just its own days. The rest is in the settlement's
+`other_years`, by expense and in total, and isn't absorbed by the landlord. An expense that's wholly
+outside the year is refused, and so is an after-hours one that's partly outside.
+
 ## What's proved
 These hold whenever a settlement is returned. The claims are on `settle` in concourse.stet and in
 proved.stet. Those about shares compare them with src/fair.stet, which works from the books alone.
 
-- **Totals.** The tenants' charges and the landlord's total add up to the expenses, to the yen. So do
-  the lines for each expense, and each total is the sum of its lines.
-- **Shares by area, hours or meter** are what the table above says, with the rule for nights that's
-  in NOTES.md. Each step is rounded toward zero to a millionth of a yen, and the result to a yen.
+- **Totals.** The tenants' charges, the landlord's total and what's left to other years add up to the
+  expenses, to the yen. So do the lines for each expense, and each total is the sum of its lines.
+- **The year's ends.** A year takes just the part of an expense that's described above. The parts of
+  consecutive years that cover it add up to the whole.
+- **Shares by area, hours or meter** are what the table and the rules above say, with the rule for
+  nights that's in NOTES.md. Each step is rounded toward zero to a millionth of a yen, and the result
+  to a yen.
+- **Readings.** Every count that a bill needs is a real reading or an estimate that's allowed above,
+  so none is estimated across a handover. Each listed estimate is allowed, and has the right use.
+  However the bills between two real readings are dated, their uses add up to what the meter
+  measured, across any replacements and rollovers.
 - **Vacant units.** A share by area or meter is the same whichever other units are let. When a shop
   gives up a unit, no other tenant's share of a charge by hours rises, and nor does its refund from a
   credit. No unit has two tenants on one day. A vacancy can raise a share after hours, and a move-in
   can raise one by hours: see questions 3 and 6 in NOTES.md.
 - **Submeters.** Each meter is charged only for its use less its submeters', and those net uses add
-  up to just what the billed meter measured. So nothing is charged twice within a bill. Two bills
-  that name the same meters are each shared in full.
+  up to just what the billed meter measured, plus any excess that's tolerated. So nothing is charged
+  twice within a bill. Only a common meter has an excess over a bill, and it's within the tolerance.
+  Two bills that name the same meters are each shared in full.
 - **After hours.** A tenant's share is at most the cost of the minutes in which it had a shop open in
   a unit that the expense covers, and so is 0 if there were none. No run overlaps the standard hours.
 - **Leases.** A tenant's charge is its shares, less its exclusions, up to its cap. Only the categories
@@ -79,17 +125,20 @@ proved.stet. Those about shares compare them with src/fair.stet, which works fro
 
 ## What's only tested
 - That good books are settled. No claim would notice a library that refused everything.
-- That bad books are refused, apart from the two refusals above, and that the right problem is named.
-  That includes a missing reading, which the proof of a metered share would count as 0.
+- That bad books are refused, apart from the refusals above, and that the right problem is named.
+  That includes readings or replacements that conflict, and a count that's beyond the rollover.
+- That every estimate that was used is listed, just once and in order, and that no others are.
 - How each after-hours minute is divided among the open shops. The proof only gives the limit above,
   which a share of 0 would meet.
 - How the landlord's part of an expense is divided among `vacant`, `unused` and `rounding`.
 - That a share is within about a yen of the one that exact fractions would give. It can be further
   off if a tenant's units, times a bill's common meters, come to over a million.
-- That nothing changes if records are listed in another order, or a stay is cut into several.
+- That no share changes if records are listed in another order, or a stay is cut into several.
 - The C interface, by the programs in hosts/c, which test/hosts.sh runs.
 
 Generated books are compared with a slow model in tests/model.tests. Each has five units, and a
 fortnight of expenses somewhere in its year, or else 24 units and ten weeks of after-hours running.
+Some fortnights span the year's ends, with meters that are replaced, roll over, run slow and miss
+readings. The model says whether those are refused, and which estimates are listed.
 
 The ranges of the input, and arithmetic overflow, are checked at run time.
