@@ -2,16 +2,17 @@
 
 ## Open questions about the spec
 SPEC.md is a brief, so these were decided here. Each changes who pays. The owner has answered
-question 5, and let the rest of the first seven stand. Question 8 is new.
+question 5, and let the rest of the first eight stand. Question 9 is new.
 
 1. **Who pays the odd yen?** The landlord does. A tenant's share of each expense is rounded toward
    zero, since handing the odd yen to a tenant would let one shop's vacancy change another's bill.
 2. **How many hours does a vacant unit count for?** All of the concourse's standard hours. A shop
    counts only for its hours within those, so a shop's leaving can't raise what a neighbor pays.
-3. **Does a vacant unit bear any after-hours ventilation?** No. If even one shop that the plant
-   serves is open, the open shops pay for the whole of that minute, and otherwise the landlord does.
-   So when one of two equal late shops leaves, the other's share doubles, even if a whole zone is
-   then vacant. The alternative is for the landlord to pay vacant units' part of each minute.
+3. **Does a vacant unit bear any ventilation outside the standard hours?** No. If even one shop that
+   the plant serves is open, the open shops pay for the whole of that minute, and otherwise the
+   landlord does. So when one of two equal late shops leaves, the other's share doubles, even if a
+   whole zone is then vacant. The alternative is for the landlord to pay vacant units' part of each
+   minute.
 4. **Does a yearly cap shrink for part of a year, and does it cover every cost?** Leases differ, so
    each one says.
 5. **May a missing meter reading be estimated?** Answered: yes, within the limits in README.md.
@@ -33,20 +34,28 @@ question 5, and let the rest of the first seven stand. Question 8 is new.
    hands. But then the error falls on its tenant, and not on common use. If the other unit's use was
    uneven, as during a vacancy, some of it is that tenant's in one bill and comes off in the next.
    The alternative is to require real readings of such a meter.
+9. **Does a vacant unit bear any of a run within the standard hours?** Yes. The ticket that allowed
+   such runs doesn't mention vacancies, and sharing those minutes among the open shops alone would
+   break rule 2. So a vacant unit counts as if it were open, as in question 2, and keeps its zone's
+   weight in a plant. The landlord pays its part as `vacant`, even if no shop is open. Question 6
+   says which minutes are vacant when a unit changes hands, except that a shop that's open always
+   pays, and its unit isn't then vacant too. The alternative is to treat every minute as question 3
+   does, so that a shop's leaving raises its neighbors' daytime shares.
 
 ## Rules that must always hold
 1. The tenants' charges, the landlord's share and what's left to other years add up to the expenses,
    to the yen. A bill that's given to each year that it touches is shared exactly once.
-2. I never pay for a vacant unit. Question 3 says what that means after hours, and questions 5 and 8
-   where a reading is estimated.
+2. I never pay for a vacant unit. Questions 3 and 9 say what that means for a plant's runs, and
+   questions 5 and 8 where a reading is estimated.
 3. I never pay more than my cap allows, or for what my lease excludes.
 4. I never pay for another tenant's cap or exclusions.
-5. I pay for after-hours ventilation only if my shop was open then.
+5. I pay for a minute of running only if my shop was open in it.
 6. Within a bill, nothing that a submeter measured is charged again through the meter that feeds it.
 7. My balance is what I'm charged, less what I paid in advance.
 8. However the bills are dated, a meter's use from one real reading to another adds up to just what
    it measured.
 9. No estimate of my use includes what my unit used while vacant or someone else's.
+10. Cutting a run into several that cover the same minutes changes no share.
 
 ## Other rules
 - A share of a charge is never more than the exact one, and is normally that with its fraction
@@ -69,8 +78,9 @@ question 5, and let the rest of the first seven stand. Question 8 is new.
 - A shop that's let but closed isn't vacant. It pays by area, and its closed time has no weight by hours.
 - Giving a stay as several records changes nothing, if their hours are the same.
 - A shop's hours are its own. If it closes with the concourse on a holiday, it needs that special day too.
-- After-hours running has to be passed as its own expense. A run that overlaps the standard hours is
-  refused, and so is one that's dated outside the expense's period, or an expense with no runs.
+- A run that's dated outside its expense's period is refused, and so is an after-hours expense with
+  no runs.
+- If a unit's last tenant and its next are both open in a minute of running, each pays for its area.
 - A meter needs a count for the first day of each bill and the day after its last, once the bill is
   cut to the year. A unit's meter, and the meters directly below it, also need a real reading for
   each day in the bill on which the unit changes hands.
