@@ -1,18 +1,18 @@
 // The keys for plant that ran after hours. Every minute of running costs the same, and is shared
 // among the shops that were open in that minute.
 
-import ./books { Area, Concourse, Problem, Run, Scope, Shop, UnitId }
+import ./books { Area, Concourse, Problem, Run, Scope }
 import ./calendar { Span, any_has, is_within }
 import ./fair
 import ./hours { days_reaching }
-import ./key { Blend, Branch, Key, TenantId, Weight, is_up_to, part_is_limited }
-import ./site { Pool, Site }
+import ./key { Blend, Branch, Key, Payer, TenantId, Weight, is_up_to, part_is_limited }
+import ./site { Pool, Room, Site }
 
 part proofs/after_hours
 
 // A pool's shops, with their openings around one run.
 data Zone { weight: Weight, traders: List<Trader> }
-data Trader { shop: read Shop, area: Area, openings: List<Span> }
+data Trader { payer: Payer, area: Area, openings: List<Span> }
 
 // The tenant's total is at most the whole amount for each minute in which it was served.
 pub spec fn paid_while_served(
@@ -111,19 +111,28 @@ fn add_run(edit blend: Blend, pools: [Pool], minutes: Span) {
 
 fn zone_near(pool: Pool, minutes: Span) -> Zone {
   claim every trader in result.traders {
-    pool.has_shop(trader.shop) and every span in trader.openings {
-      every minute in span.from..span.to { trader.shop.was_open(minute) }
+    every minute in minutes.from..minutes.to {
+      if trader.payer is :tenant(tenant) and is_within(minute, trader.openings) {
+        any room in pool.rooms { fair.is_open(room.shops, room.unit.id, tenant, minute) }
+      }
     }
   }
 
   var traders = List<Trader>()
-  for room in pool.rooms {
-    for shop in room.shops_during(days_reaching(minutes)) {
-      traders.push(Trader { shop, area: room.unit.area, openings: shop.openings_near(minutes) })
-    }
-  }
-
+  for room in pool.rooms { traders.append(traders_in(room, minutes)) }
   Zone { weight: pool.weight, traders }
+}
+
+fn traders_in(room: Room, minutes: Span) -> List<Trader> {
+  // A record's last night may overlap the next one's first opening, and that's still one shop.
+  var tenants = List<TenantId>()
+  for shop in room.shops_during(days_reaching(minutes)) { tenants.push_unique(shop.tenant) }
+
+  tenants.map(tenant => Trader {
+    payer: :tenant(tenant),
+    area: room.unit.area,
+    openings: room.openings_near(tenant, minutes),
+  })
 }
 
 // A zone with no shop open is left out, since the plant wasn't running for it. If that leaves no
@@ -133,7 +142,7 @@ fn key_at(zones: [Zone], minute: Int) -> Key {
     if result.names(tenant) {
       any zone in zones {
         any trader in zone.traders {
-          trader.shop.tenant == tenant
+          trader.payer == :tenant(tenant)
             and any span in trader.openings { span.from <= minute < span.to }
         }
       }
@@ -142,13 +151,10 @@ fn key_at(zones: [Zone], minute: Int) -> Key {
 
   var open_zones = List<Branch>()
   for zone in zones {
-    var open_shops = List<Branch>(), last_open: (UnitId, TenantId)? = none
+    var open_shops = List<Branch>()
     for trader in zone.traders {
-      // A record's last night may overlap the next one's first opening, and that's still one shop.
-      shop = (trader.shop.unit, trader.shop.tenant)
-      if any_has(trader.openings, minute) and last_open != shop {
-        last_open = shop
-        open_shops.push(Branch { weight: trader.area, key: :payer(:tenant(trader.shop.tenant)) })
+      if any_has(trader.openings, minute) {
+        open_shops.push(Branch { weight: trader.area, key: :payer(trader.payer) })
       }
     }
 

@@ -53,10 +53,6 @@ pub spec fn Pool.is_for(self, zone: fair.Zone, shops: [Shop]) -> Bool {
     and every room in @rooms { room.is_in(shops) }
 }
 
-pub spec fn Pool.has_shop(self, shop: Shop) -> Bool {
-  any room in @rooms { room.shops.has(shop) }
-}
-
 pub fn Site.new(concourse: Concourse) -> Site fails Problem {
   claim if succeeds {
     identical(result.concourse, concourse) and fair.is_let_once(concourse.shops)
