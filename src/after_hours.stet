@@ -1,16 +1,17 @@
-// The keys for plant that ran after hours. Every minute of running costs the same, and is shared
-// among the shops that were open in that minute.
+// The keys for a plant's log of runs. Every minute of running costs the same, and is shared among
+// the shops that were open in that minute. Within the standard hours, vacant units share it too.
 
 import ./books { Area, Concourse, Problem, Run, Scope }
 import ./calendar { Span, any_has, is_within }
 import ./fair
-import ./hours { days_reaching }
+import ./floor
+import ./hours { Hours, days_reaching }
 import ./key { Blend, Branch, Key, Payer, TenantId, Weight, is_up_to, part_is_limited }
 import ./site { Pool, Room, Site }
 
 part proofs/after_hours
 
-// A pool's shops, with their openings around one run.
+// A pool's shops and vacant units, with the times around one run at which they count.
 data Zone { weight: Weight, traders: List<Trader> }
 data Trader { payer: Payer, area: Area, openings: List<Span> }
 
@@ -39,7 +40,7 @@ pub fn by_open_shops(site: Site, scope: Scope, runs: [Run], amount: Int) -> Blen
     invariant blend.amount == amount and blend.weight == fair.minutes_run(runs[..at])
 
     spec before = blend
-    add_run(edit blend, pools, run.minutes())
+    add_run(edit blend, pools, run.minutes(), site.concourse.standard_hours)
     prove every tenant: TenantId {
       paid_while_served(blend, site.concourse, scope, runs[..at + 1], tenant)
     } by {
@@ -69,14 +70,14 @@ spec fn paid_while_open(
   is_up_to(end.of(tenant) - start.of(tenant), start.amount * open)
 }
 
-fn add_run(edit blend: Blend, pools: [Pool], minutes: Span) {
+fn add_run(edit blend: Blend, pools: [Pool], minutes: Span, standard_hours: Hours) {
   claim blend.amount == old blend.amount
   claim blend.weight == old blend.weight + range_list(minutes.from, minutes.to).size
   claim every tenant: TenantId {
     paid_while_open(old blend, blend, pools, tenant, minutes.from, minutes.to)
   }
 
-  zones = pools.map(pool => zone_near(pool, minutes))
+  zones = pools.map(pool => zone_near(pool, minutes, standard_hours))
   openings = zones.flat_map(zone => zone.traders.flat_map(trader => trader.openings))
   pieces = minutes.cut_by(openings)
   for at, piece in pieces {
@@ -109,7 +110,7 @@ fn add_run(edit blend: Blend, pools: [Pool], minutes: Span) {
   }
 }
 
-fn zone_near(pool: Pool, minutes: Span) -> Zone {
+fn zone_near(pool: Pool, minutes: Span, standard_hours: Hours) -> Zone {
   claim every trader in result.traders {
     every minute in minutes.from..minutes.to {
       if trader.payer is :tenant(tenant) and is_within(minute, trader.openings) {
@@ -119,24 +120,34 @@ fn zone_near(pool: Pool, minutes: Span) -> Zone {
   }
 
   var traders = List<Trader>()
-  for room in pool.rooms { traders.append(traders_in(room, minutes)) }
+  for room in pool.rooms { traders.append(traders_in(room, minutes, standard_hours)) }
   Zone { weight: pool.weight, traders }
 }
 
-fn traders_in(room: Room, minutes: Span) -> List<Trader> {
+fn traders_in(room: Room, minutes: Span, standard_hours: Hours) -> List<Trader> {
   // A record's last night may overlap the next one's first opening, and that's still one shop.
   var tenants = List<TenantId>()
   for shop in room.shops_during(days_reaching(minutes)) { tenants.push_unique(shop.tenant) }
 
-  tenants.map(tenant => Trader {
+  var traders = tenants.map(tenant => Trader {
     payer: :tenant(tenant),
     area: room.unit.area,
     openings: room.openings_near(tenant, minutes),
   })
+
+  // In the standard hours the plant serves vacant units too, and the open shops mustn't pay for
+  // those. But a unit isn't empty while a shop's last night or first morning goes on in it.
+  vacant = floor.vacant_times(room, minutes, standard_hours)
+  if not vacant.is_empty() {
+    openings = minutes.within(vacant, but_not: traders.flat_map(trader => trader.openings))
+    traders.push(Trader { payer: :landlord(:vacant), area: room.unit.area, openings })
+  }
+
+  traders
 }
 
-// A zone with no shop open is left out, since the plant wasn't running for it. If that leaves no
-// zones, the key has no weights, and so the landlord pays.
+// A zone in which no unit counts is left out, since the plant wasn't running for it. If that leaves
+// no zones, the key has no weights, and so the landlord pays.
 fn key_at(zones: [Zone], minute: Int) -> Key {
   claim every tenant: TenantId {
     if result.names(tenant) {

@@ -97,13 +97,14 @@ pub type Basis =
   | hours(Scope)
   // By what this meter and all of those below it measured.
   | meter(MeterId)
-  // By floor area, among the shops that were open in each minute that the plant ran.
+  // By floor area, among the shops that were open in each minute that the plant ran. Within the
+  // standard hours, vacant units count too.
   | after_hours(AfterHours)
 
 pub data AfterHours { scope: Scope, runs: List<Run> }
 
-// A time when plant ran outside the standard hours. Runs that overlap, as two fans' may, each
-// count.
+// A time when plant ran, which may be partly or wholly within the standard hours. Runs that
+// overlap, as two fans' may, each count.
 pub data Run { date: Date, times: Times }
 
 pub fn Run.minutes(self) -> Span { @times.on(@date.day_number()) }
@@ -203,6 +204,7 @@ pub type Problem =
   // An after-hours expense has to say when the plant ran.
   | no_runs(ExpenseId)
   | run_outside_period(ExpenseRun)
+  // This is never returned. It keeps its place so that the cases below keep their numbers in C.
   | run_in_standard_hours(ExpenseRun)
   // Following this meter's parents never leads to a main meter.
   | meter_loop(MeterId)

@@ -94,6 +94,12 @@ pub fn Span.cut_by(self, others: [Span]) -> List<Span> {
   pieces
 }
 
+// Returns the parts of this span that are in any of `spans`, and in none of the others.
+pub fn Span.within(self, spans: [Span], but_not: [Span]) -> List<Span> {
+  @cut_by(spans + but_not)
+    .filter(piece => any_has(spans, piece.from) and not any_has(but_not, piece.from))
+}
+
 pub fn any_has(spans: [Span], point: Int) -> Bool {
   claim result == is_within(point, spans)
 

@@ -408,13 +408,6 @@ pub spec fn minutes_served(
   runs.sum(run => minutes_of(run).count(minute => was_served(concourse, scope, tenant, minute)))
 }
 
-pub spec fn is_after_hours(run: Run, standard: Hours) -> Bool {
-  every minute in minutes_of(run) {
-    day = minute.floor_div(1440)
-    not standard.includes(day, minute) and not standard.includes(day - 1, minute)
-  }
-}
-
 // Returns the days of an expense that are within the year.
 pub spec fn days_in(expense: Expense, year: Span) -> Span {
   first = expense.period.first.day_number()
@@ -459,7 +452,6 @@ pub spec fn is_share(
       served = minutes_served(concourse, log.scope, log.runs, tenant)
       is_up_to(share, fraction(expense.yen, served, minutes_run(log.runs)))
         and yen_in(expense, year) == expense.yen
-        and every run in log.runs { is_after_hours(run, concourse.standard_hours) }
     }
   }
 }

@@ -4,7 +4,7 @@
 import ./books { Concourse, Problem, Scope }
 import ./calendar { Span, any_has, is_within }
 import ./fair
-import ./hours { Hours, minutes_in }
+import ./hours { Hours, minutes_in, minutes_per_day }
 import ./key { Ask, Branch, Key, Payer, Tally, TenantId, fraction, part_of }
 import ./site { Pool, Room, Site, tells_the_same }
 
@@ -206,6 +206,19 @@ fn minutes_open(room: Room, days: Span, standard_hours: Hours) -> Tally {
   }
 
   tally
+}
+
+// Returns the standard hours in which a unit counts as vacant, on the days of these minutes.
+pub fn vacant_times(room: Room, minutes: Span, standard_hours: Hours) -> List<Span> {
+  var spans = List<Span>()
+  for day in minutes.from.floor_div(minutes_per_day)..minutes.to.ceil_div(minutes_per_day) {
+    if room.holder(day - 1) is :tenant(_) and room.holder(day) is :tenant(_) { continue }
+    for (piece, payer) in counted_pieces(room, day, standard_hours) {
+      if payer == some(:landlord(:vacant)) { spans.push(piece) }
+    }
+  }
+
+  spans
 }
 
 // Cuts a day's minutes into pieces, each of which counts for one payer or for nobody.

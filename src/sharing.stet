@@ -5,7 +5,6 @@ import ./books { Concourse, Expense, ExpenseRun, MeterId, Problem, Run, are_dist
 import ./calendar { Span }
 import ./fair
 import ./floor
-import ./hours { Hours, days_reaching }
 import ./key { Portion, TenantId, fraction, is_up_to, pro_rata, total_for }
 import ./meters { Estimate, Meters }
 import ./site { Site }
@@ -112,7 +111,7 @@ fn portions_of(site: Site, meters: Meters, year: Span, expense: Expense) -> List
     :hours(scope) => floor.by_floor(site, scope, :open_minutes(days)).divide(amount)
     :meter(id) => meters.by_use(id, days).divide(amount)
     :after_hours(log) => {
-      check_runs(expense, log.runs, site.concourse.standard_hours)
+      check_runs(expense, log.runs)
       blend = after_hours.by_open_shops(site, log.scope, log.runs, amount)
       blend.portions()
     }
@@ -150,20 +149,11 @@ fn yen_before(expense: Expense, day: Int) -> Int {
   pro_rata(expense.yen, day.clamp(days.from, days.to) - days.from, days.size())
 }
 
-fn check_runs(expense: Expense, runs: [Run], standard_hours: Hours) fails Problem {
-  claim if succeeds {
-    every run in runs { fair.is_after_hours(run, standard_hours) }
-  }
-
+fn check_runs(expense: Expense, runs: [Run]) fails Problem {
   if runs.is_empty() { fail :no_runs(expense.id) }
   for run in runs {
-    culprit = ExpenseRun { expense: expense.id, date: run.date }
-    if not expense.period.days().has(run.date.day_number()) { fail :run_outside_period(culprit) }
-
-    // In standard hours the plant serves vacant units too, so the open shops would pay for those.
-    standard = standard_hours.openings(days_reaching(run.minutes()))
-    if standard.any(opening => opening.overlap(run.minutes()) is not none) {
-      fail :run_in_standard_hours(culprit)
+    if not expense.period.days().has(run.date.day_number()) {
+      fail :run_outside_period(ExpenseRun { expense: expense.id, date: run.date })
     }
   }
 }

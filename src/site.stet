@@ -186,8 +186,8 @@ pub fn Room.shops_during(self, days: Span) -> [Shop] {
 pub fn Room.holder(self, day: Int) -> Payer {
   claim result == fair.holder(@shops, @unit.id, day)
 
-  shop = @shops.get(@shops.partition_point(shop => shop.occupancy.days().to <= day))
-  if shop is some(next) and next.occupancy.days().has(day) {
+  at = @shops.partition_point(shop => shop.occupancy.days().to <= day)
+  if @shops.get(at) is some(next) and next.occupancy.days().has(day) {
     :tenant(next.tenant)
   } else {
     :landlord(:vacant)

@@ -95,26 +95,30 @@ test "nights that are shared alike are rounded together" {
   expect charges(settle(books)) == [25, 75, 0]
 }
 
-test "runs have to be given, in the expense's period and outside the standard hours" {
+test "runs have to be given, and in the expense's period" {
   expect settle(ran(1, [])) fails :no_runs(1)
 
   outside = each("2026-03-31", "2026-05-01")
   expect settle(ran(1, [run(outside, 0, 1)])) fails :run_outside_period(found)
     and found == ExpenseRun { expense: 1, date: date(outside) }
-
-  overlapping = each(Times { from: 1199, to: 1260 }, Times { from: 1200, to: 2041 })
-  expect settle(ran(1, [
-    Run { date: date("2026-04-10"), times: overlapping },
-  ])) fails :run_in_standard_hours(_)
 }
 
-test "a run can't be in standard hours that began the day before" {
-  var books = ran(1, [Run { date: date("2026-04-01"), times: Times { from: 119, to: 180 } }])
-  books.concourse.standard_hours = daily(17, 26)
-  expect settle(books) fails :run_in_standard_hours(_)
+test "a vacant unit counts from the first minute of the standard hours to the last" {
+  (from, to, vacant) = each((1199, 1260, 60), (1200, 2040, 0), (1200, 2041, 60))
+  var books =
+    ran(u32(100 * (to - from)), [Run { date: date("2026-04-10"), times: Times { from, to } }])
+  _ = books.concourse.shops.remove(2)
+  expect settle(books).landlord.vacant == vacant
+}
 
-  books.expenses = ran(1, [run("2026-04-01", 2, 17)]).expenses
-  expect settle(books) succeeds
+test "a vacant unit counts in standard hours that began the day before" {
+  var books = ran(6100, [Run { date: date("2026-04-01"), times: Times { from: 119, to: 180 } }])
+  books.concourse.standard_hours = daily(17, 26)
+  _ = books.concourse.shops.remove(2)
+  expect settle(books).landlord.vacant == 100
+
+  books.expenses = ran(1500, [run("2026-04-01", 2, 17)]).expenses
+  expect settle(books).landlord.vacant == 0 and charges(settle(books)) == [175, 525, 0]
 }
 
 test "a run that's cut into many small pieces isn't lost to rounding" {

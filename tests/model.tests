@@ -113,6 +113,12 @@ fn use_below(site: Concourse, meter: Meter, period: Period) -> Parts {
   use
 }
 
+// The minute is in the standard hours, and the unit was vacant when those began or is vacant now.
+fn stands_vacant(site: Concourse, unit: Unit, date: Date, minute: Int) -> Bool {
+  began = trading_date(site, date, minute) else return false
+  holder(site, unit, began) is none or holder(site, unit, later(date, minute / 1440)) is none
+}
+
 fn after_hours(site: Concourse, scope: Scope, runs: [Run]) -> Parts {
   var minutes_paid: Parts = []
   for run in runs {
@@ -121,8 +127,10 @@ fn after_hours(site: Concourse, scope: Scope, runs: [Run]) -> Parts {
       for (weight, units) in zones(site, scope) {
         var in_zone: Parts = []
         for unit in units {
-          for tenant in open_tenants(site, unit, run.date, minute) {
-            in_zone.push((tenant, F64(unit.area)))
+          tenants = open_tenants(site, unit, run.date, minute)
+          for tenant in tenants { in_zone.push((tenant, F64(unit.area))) }
+          if tenants.is_empty() and stands_vacant(site, unit, run.date, minute) {
+            in_zone.push((none, F64(unit.area)))
           }
         }
 
@@ -279,18 +287,12 @@ test "meters only have to be read for a bill, and when a unit changes hands" (se
   expect settle(books) == before
 }
 
-test "a run is refused just if one of its minutes is in the standard hours" (seed: u32) {
+test "a run is shared as the model says, whether or not it's in the standard hours" (seed: u32) {
   var books = world(seed), rng = random.new(seed)
   run = Run { date: books.expenses[0].period.first, times: any_times(edit rng) }
   books.expenses.truncate(1)
   books.expenses[0].basis = :after_hours(AfterHours { scope: :everywhere, runs: [run] })
-
-  site = books.concourse
-  if steps(run.times).any(((minute, _)) => trading_date(site, run.date, minute) is not none) {
-    expect settle(books) fails :run_in_standard_hours(_)
-  } else {
-    expect settle(books) succeeds
-  }
+  expect_the_models_shares(books, settle(books))
 }
 
 fn charge_for(books: Books, lease: Lease, shares: [Int]) -> Int {
