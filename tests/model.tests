@@ -13,7 +13,7 @@ import ../src/meters { Estimate }
 import ./meter_model {
   dates_read, meter_of, needs_reading, net_use, problems, submeters, tree, used_since_read,
 }
-import ./worlds { any_times, crowded_world, rough_world, steps, world }
+import ./worlds { any_times, crowded_world, logged_world, rough_world, steps, world }
 
 // Who holds a unit. None stands for a vacancy.
 type Party = TenantId?
@@ -292,6 +292,11 @@ test "a run is shared as the model says, whether or not it's in the standard hou
   run = Run { date: books.expenses[0].period.first, times: any_times(edit rng) }
   books.expenses.truncate(1)
   books.expenses[0].basis = :after_hours(AfterHours { scope: :everywhere, runs: [run] })
+  expect_the_models_shares(books, settle(books))
+}
+
+test "a fortnight's whole log is shared as the model says" (seed: u32) {
+  books = logged_world(seed)
   expect_the_models_shares(books, settle(books))
 }
 

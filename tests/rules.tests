@@ -1,10 +1,11 @@
 // Settles generated books twice, with one thing changed, to see who is affected.
 
 import ../concourse { settle }
-import ../src/books { Expense, ExpenseId, Lease, Shop }
+import ../src/books { Concourse, Expense, ExpenseId, Lease, Run, Shop }
 import ../src/calendar { Period }
 import ../src/hours { SpecialDay }
-import ./worlds { world }
+import ./clock { trading_date }
+import ./worlds { steps, world }
 
 fn stays_on(shop: Shop, shops: [Shop]) -> Bool {
   shops.any(
@@ -12,6 +13,10 @@ fn stays_on(shop: Shop, shops: [Shop]) -> Bool {
       and next.tenant == shop.tenant
       and shop.occupancy.last.plus_days(1) == next.occupancy.first
   )
+}
+
+fn is_after_hours(site: Concourse, run: Run) -> Bool {
+  steps(run.times).all(((minute, _)) => trading_date(site, run.date, minute) is none)
 }
 
 test "a shop's leaving never raises another tenant's share" (seed: u32, pick: u8) {
@@ -38,8 +43,11 @@ test "a shop's leaving never raises another tenant's share" (seed: u32, pick: u8
       match expense.basis {
         :area(_) | :meter(_) => expect now == was
         :hours(_) => expect now.abs() <= was.abs()
-        // No part of this is for a vacant unit. The shops that are still open then share all of it.
-        :after_hours(_) => expect before.landlord.lines[at].vacant == 0
+        // Outside the standard hours, no part is for a vacant unit. The shops that are still open
+        // share all of it. log_rules.tests has the runs within them.
+        :after_hours(log) => if log.runs.all(run => is_after_hours(books.concourse, run)) {
+          expect before.landlord.lines[at].vacant == 0
+        }
       }
     }
   }

@@ -137,6 +137,19 @@ pub fn crowded_world(seed: u32) -> Books {
   books
 }
 
+// Makes books with just one expense, for which a plant ran on every day of the fortnight.
+pub fn logged_world(seed: u32) -> Books {
+  var rng = random.new(seed)
+  first_month = YearMonth { year: [1969, 2026][rng.below(2)], month: 1 + rng.below(12) }
+  start = fortnight_in(edit rng, first_month)
+  var books = world_from(edit rng, first_month, start)
+  period = Period { first: start, last: later(start, day_count - 1) }
+  runs = start.through(period.last).map(date => Run { date, times: any_times(edit rng) })
+  basis = Basis.after_hours(AfterHours { scope: scope(edit rng), runs })
+  books.expenses = [Expense { ..books.expenses[0], period, basis }]
+  books
+}
+
 // Returns its first day. It's often at one end of the year.
 fn fortnight_in(edit rng: Rng, first_month: YearMonth) -> Date {
   next_year = YearMonth { ..first_month, year: first_month.year + 1 }
@@ -299,12 +312,18 @@ fn expense(edit rng: Rng, start: Date, site: Concourse, id: ExpenseId) -> Expens
   }
 }
 
-// Each run is cut short where the standard hours begin.
+// Half of the logs are whole. In the others, each run is cut short where the standard hours begin.
 fn runs_in(edit rng: Rng, period: Period, site: Concourse) -> List<Run> {
   dates = period.first.through(period.last)
+  is_whole = rng.below(2) == 0
   var runs = List<Run>()
   for _ in 0..1 + rng.below(6) {
     (date, times) = (dates[rng.below(dates.size)], any_times(edit rng))
+    if is_whole {
+      runs.push(Run { date, times })
+      continue
+    }
+
     (from, _) = steps(times).first_where(((minute, _)) => trading_date(site, date, minute) is none)
       else continue
     rest = steps(Times { from, to: times.to })
