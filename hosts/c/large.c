@@ -1,7 +1,8 @@
 // Settles a year for a concourse that's several times the size of any in Tokyo. Every shop has its
 // own closing time for each day, and every unit has a meter. Each kind of bill comes both monthly
 // and yearly, and they all have to fit in a limited heap. The main meter is also billed from the
-// 16th to the 15th, for which every meter's count is estimated.
+// 16th to the 15th, for which every meter's count is estimated. The yearly bills for running have
+// each day's whole log, and the monthly ones have just the nights.
 #include <inttypes.h>
 #include <stdio.h>
 #include <stdlib.h>
@@ -24,7 +25,7 @@ static concourse_ServedZone served[PLANTS][2];
 static concourse_Plant plants[PLANTS];
 static concourse_Reading readings[METERS][MONTHS + 1];
 static concourse_Meter meters[METERS];
-static concourse_Run runs[DAYS];
+static concourse_Run nights[DAYS], whole_days[DAYS];
 static concourse_Expense expenses[EXPENSES];
 
 static void make_calendar(void) {
@@ -38,7 +39,10 @@ static void make_calendar(void) {
   month_starts[MONTHS] = at;
   dates[at] = (concourse_Date){2027, 1, 1};
   for (int day = 0; day < 7; day++) standard_week[day] = (concourse_Opening){day + 1, {600, 1260}};
-  for (int day = 0; day < DAYS; day++) runs[day] = (concourse_Run){dates[day], {1260, 1500}};
+  for (int day = 0; day < DAYS; day++) {
+    nights[day] = (concourse_Run){dates[day], {1260, 1500}};
+    whole_days[day] = (concourse_Run){dates[day], {420, 1500}};
+  }
 }
 
 // Every tenth shop leaves at the end of June, and every third has a cap.
@@ -86,7 +90,7 @@ static void make_meters(void) {
 
 // Adds a bill on every basis and for every plant, from one position in `dates` until just before
 // another. Returns their total.
-static int64_t add_bills(int first, int end) {
+static int64_t add_bills(int first, int end, concourse_Run *runs) {
   concourse_Basis bases[BILLS] = {{.kind = concourse_Basis_meter, .meter = 0}};
   for (int i = 0; i <= PLANTS; i++) {
     concourse_Scope scope = {.kind = i < PLANTS ? concourse_Scope_plant : concourse_Scope_everywhere, .plant = i};
@@ -126,8 +130,8 @@ int main(void) {
   make_calendar();
   make_shops();
   make_meters();
-  int64_t total = add_bills(0, DAYS);
-  for (int month = 0; month < MONTHS; month++) total += add_bills(month_starts[month], month_starts[month + 1]);
+  int64_t total = add_bills(0, DAYS, whole_days);
+  for (int month = 0; month < MONTHS; month++) total += add_bills(month_starts[month], month_starts[month + 1], nights);
   total += add_mid_month_bills();
 
   concourse_Books books = {

@@ -107,6 +107,30 @@ static void a_bill_is_taken_as_it_comes(void) {
   concourse_drop_Settlement(&outcome.ok);
 }
 
+// The fan runs from 07:00 to 25:00 on a Monday. The shop opens with it and closes with the concourse,
+// and its neighbor is vacant.
+static void a_log_is_taken_as_it_comes(void) {
+  concourse_Opening standard = {.weekday = 1, .times = {10 * 60, 21 * 60}};
+  concourse_Opening early = {.weekday = 1, .times = {7 * 60, 21 * 60}};
+  concourse_Run run = {.date = {2026, 4, 6}, .times = {7 * 60, 25 * 60}};
+  Records records = one_shop();
+  records.shop.hours = (concourse_Hours){.weekly = {&early, 1, 0}};
+  records.expense.yen = 18000;
+  records.expense.basis = (concourse_Basis){.kind = concourse_Basis_after_hours, .after_hours = {.runs = {&run, 1, 0}}};
+
+  concourse_Unit units[] = {records.unit, {.id = 102, .area = 1000}};
+  concourse_Books books = books_of(&records);
+  books.concourse.units.data = units;
+  books.concourse.units.size = 2;
+  books.concourse.standard_hours = (concourse_Hours){.weekly = {&standard, 1, 0}};
+
+  concourse_SettlementOrProblem outcome = concourse_settle(&books);
+  EXPECT(outcome.kind == concourse_SettlementOrProblem_ok);
+  EXPECT(outcome.ok.statements.data[0].charge == 8500);
+  EXPECT(outcome.ok.landlord.vacant == 5500 && outcome.ok.landlord.unused == 4000);
+  concourse_drop_Settlement(&outcome.ok);
+}
+
 // Returns whether the call is stopped before it begins, with a message that has these words.
 static bool are_books_stopped(concourse_Books books, const char *words) {
   concourse_Heap heap = {0};
@@ -150,6 +174,7 @@ int main(void) {
   lists_may_be_left_zeroed();
   a_refusal_names_the_record();
   a_bill_is_taken_as_it_comes();
+  a_log_is_taken_as_it_comes();
   a_value_out_of_range_stops_the_call();
   puts("The C tests passed.");
 }
