@@ -99,8 +99,9 @@ export fn settle(books: Books) -> Settlement fails Problem {
   claim if succeeds { result.landlord.totals(result.statements) }
 
   // Each share by area, hours or meter is the tenant's own part of the floor or of the net use.
-  // Vacant units count in the whole, and never in a tenant's part. A share of after-hours running
-  // is at most the cost of the minutes in which the tenant had a shop open that the plant serves.
+  // Vacant units count in the whole, and never in a tenant's part. A share of a plant's runs is
+  // the tenant's part of each minute, in which vacant units count if it's in the standard hours.
+  // It's at most the cost of the minutes in which the tenant had a shop open that the plant serves.
   claim if succeeds {
     calendar.year_from(books.first_month) is some(year) and every statement in result.statements {
       every at, line in statement.lines {

@@ -96,8 +96,25 @@ pub fn Span.cut_by(self, others: [Span]) -> List<Span> {
 
 // Returns the parts of this span that are in any of `spans`, and in none of the others.
 pub fn Span.within(self, spans: [Span], but_not: [Span]) -> List<Span> {
-  @cut_by(spans + but_not)
-    .filter(piece => any_has(spans, piece.from) and not any_has(but_not, piece.from))
+  claim every point in @from..@to {
+    is_within(point, result) == (is_within(point, spans) and not is_within(point, but_not))
+  }
+
+  pieces = @cut_by(spans + but_not)
+  var kept = List<Span>()
+  for at, piece in pieces {
+    invariant every point in @from..@to {
+      is_within(point, kept)
+        == (point < @reached(pieces, at)
+          and is_within(point, spans)
+          and not is_within(point, but_not))
+    }
+
+    prove piece.is_uncut_by(spans) and piece.is_uncut_by(but_not)
+    if any_has(spans, piece.from) and not any_has(but_not, piece.from) { kept.push(piece) }
+  }
+
+  kept
 }
 
 pub fn any_has(spans: [Span], point: Int) -> Bool {

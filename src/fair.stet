@@ -408,6 +408,89 @@ pub spec fn minutes_served(
   runs.sum(run => minutes_of(run).count(minute => was_served(concourse, scope, tenant, minute)))
 }
 
+// Returns how many times a unit's area counts in a minute of running: once for each tenant that has
+// a shop open in it, or else once if it's vacant in the standard hours. An opening begins on the
+// minute's own day or the one before, so only those days' holders can be open.
+pub spec fn times_served(shops: [Shop], standard: Hours, unit: UnitId, minute: Int) -> Int {
+  claim 0 <= result <= 2
+
+  day = minute.floor_div(1440)
+  (now, last) = (holder(shops, unit, day), holder(shops, unit, day - 1))
+  is_now_open = now is :tenant(tenant) and is_open(shops, unit, tenant, minute)
+  is_last_open = last is :tenant(tenant) and is_open(shops, unit, tenant, minute)
+  if is_now_open and is_last_open and now != last { return 2 }
+  if is_now_open or is_last_open { return 1 }
+  if minute_of(shops, standard, unit, minute) == some(:landlord(:vacant)) { 1 } else { 0 }
+}
+
+pub spec fn area_served(concourse: Concourse, units: [Unit], minute: Int) -> Int {
+  units.sum(
+    unit => unit.area * times_served(concourse.shops, concourse.standard_hours, unit.id, minute)
+  )
+}
+
+// Returns a tenant's part of an amount for its open shops, if the area that's served is `whole`.
+pub spec fn for_open_shops(
+  concourse: Concourse,
+  units: [Unit],
+  minute: Int,
+  tenant: TenantId,
+  amount: Int,
+  whole: Int,
+) -> Int {
+  units.sum(unit => if is_open(concourse.shops, unit.id, tenant, minute) {
+    fraction(amount, unit.area, whole)
+  } else {
+    0
+  })
+}
+
+// A zone has no weight in a minute in which none of its area is served.
+pub spec fn weight_served(concourse: Concourse, zone: Zone, minute: Int) -> Int {
+  if area_served(concourse, zone.units, minute) > 0 { zone.weight } else { 0 }
+}
+
+// Returns a tenant's part of an amount by way of one zone, if the zones that are served weigh
+// `whole`.
+pub spec fn through_zone(
+  concourse: Concourse,
+  zone: Zone,
+  minute: Int,
+  tenant: TenantId,
+  amount: Int,
+  whole: Int,
+) -> Int {
+  part = fraction(amount, weight_served(concourse, zone, minute), whole)
+  area = area_served(concourse, zone.units, minute)
+  for_open_shops(concourse, zone.units, minute, tenant, part, area)
+}
+
+// Returns a tenant's part of an amount that's shared as this minute of running is.
+pub spec fn for_minute(
+  concourse: Concourse,
+  served: [Zone],
+  minute: Int,
+  tenant: TenantId,
+  amount: Int,
+) -> Int {
+  whole = served.sum(zone => weight_served(concourse, zone, minute))
+  served.sum(zone => through_zone(concourse, zone, minute, tenant, amount, whole))
+}
+
+// Adds those parts up. Every minute costs the same, so a share is this over the minutes that ran.
+pub spec fn for_runs(
+  concourse: Concourse,
+  scope: Scope,
+  runs: [Run],
+  tenant: TenantId,
+  amount: Int,
+) -> Int {
+  served = zones(concourse, scope)
+  runs.sum(
+    run => minutes_of(run).sum(minute => for_minute(concourse, served, minute, tenant, amount))
+  )
+}
+
 // Returns the days of an expense that are within the year.
 pub spec fn days_in(expense: Expense, year: Span) -> Span {
   first = expense.period.first.day_number()
@@ -447,10 +530,13 @@ pub spec fn is_share(
         and every id in tree { is_billable(concourse, id, days) }
         and share == by_use(concourse, billed, tree, days, tenant, amount) / 1_000_000
     }
-    // This one is only a limit: the whole cost of the minutes in which the tenant was served.
+    // This one also has a limit: the whole cost of the minutes in which the tenant was served.
     :after_hours(log) => {
       served = minutes_served(concourse, log.scope, log.runs, tenant)
-      is_up_to(share, fraction(expense.yen, served, minutes_run(log.runs)))
+      minutes = minutes_run(log.runs)
+      minutes > 0
+        and share == for_runs(concourse, log.scope, log.runs, tenant, amount) / minutes / 1_000_000
+        and is_up_to(share, fraction(expense.yen, served, minutes))
         and yen_in(expense, year) == expense.yen
     }
   }

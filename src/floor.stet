@@ -208,12 +208,31 @@ fn minutes_open(room: Room, days: Span, standard_hours: Hours) -> Tally {
   tally
 }
 
+pub spec fn is_vacant(room: Room, standard: Hours, minute: Int) -> Bool {
+  fair.minute_of(room.shops, standard, room.unit.id, minute) == some(:landlord(:vacant))
+}
+
 // Returns the standard hours in which a unit counts as vacant, on the days of these minutes.
 pub fn vacant_times(room: Room, minutes: Span, standard_hours: Hours) -> List<Span> {
+  claim every minute in minutes.from..minutes.to {
+    is_within(minute, result) == is_vacant(room, standard_hours, minute)
+  }
+
   var spans = List<Span>()
   for day in minutes.from.floor_div(minutes_per_day)..minutes.to.ceil_div(minutes_per_day) {
+    invariant every minute in minutes.from..minutes.to {
+      is_within(minute, spans) == (minute < day * 1440 and is_vacant(room, standard_hours, minute))
+    }
+
     if room.holder(day - 1) is :tenant(_) and room.holder(day) is :tenant(_) { continue }
-    for (piece, payer) in counted_pieces(room, day, standard_hours) {
+    pieces = counted_pieces(room, day, standard_hours)
+    for at, (piece, payer) in pieces {
+      invariant every minute in minutes.from..minutes.to {
+        is_within(minute, spans)
+          == (minute < minutes_in(day).reached(pieces.map(each => each.0), at)
+            and is_vacant(room, standard_hours, minute))
+      }
+
       if payer == some(:landlord(:vacant)) { spans.push(piece) }
     }
   }

@@ -113,9 +113,29 @@ fn portions_of(site: Site, meters: Meters, year: Span, expense: Expense) -> List
     :after_hours(log) => {
       check_runs(expense, log.runs)
       blend = after_hours.by_open_shops(site, log.scope, log.runs, amount)
+      prove every tenant: TenantId {
+        served = fair.minutes_served(site.concourse, log.scope, log.runs, tenant)
+        is_up_to(
+          blend.of(tenant) / blend.weight / parts_per_yen,
+          fraction(expense.yen, served, blend.weight),
+        )
+      } by {
+        limit_in_yen(
+          blend.of(tenant),
+          expense.yen,
+          fair.minutes_served(site.concourse, log.scope, log.runs, tenant),
+          blend.weight,
+        )
+      }
+
       blend.portions()
     }
   }
+}
+
+proof fn limit_in_yen(total: Int, yen: Int, served: Int, minutes: Int) {
+  require minutes > 0 and is_up_to(total, yen * parts_per_yen * served)
+  claim is_up_to(total / minutes / parts_per_yen, fraction(yen, served, minutes))
 }
 
 fn days_in(expense: Expense, year: Span) -> Span fails Problem {
