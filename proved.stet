@@ -1,9 +1,9 @@
 // Rules that reach beyond one bill or one settlement: what happens to a tenant's shares when its
-// neighbors come and go, and what's left after a meter's use or an expense is cut up by dates.
+// neighbors come and go, and what's left after a run, a meter's use or an expense is cut up.
 
 import time { Date }
 import ./concourse { settle }
-import ./src/books { Books, Concourse, Expense, Meter, MeterId, Scope, Shop, Unit, UnitId }
+import ./src/books { Books, Concourse, Expense, Meter, MeterId, Run, Scope, Shop, Unit, UnitId }
 import ./src/calendar { Period, Span }
 import ./src/fair
 import ./src/floor { Time }
@@ -112,6 +112,93 @@ pub proof fn leaving_raises_no_share(
     )
   }
 }
+
+// The minute is in the standard hours, and nobody else has the unit on its day or the day before.
+spec fn Leaving.empties(self, concourse: Concourse, minute: Int) -> Bool {
+  day = minute.floor_div(1440)
+  (concourse.standard_hours.includes(day, minute)
+      or concourse.standard_hours.includes(day - 1, minute))
+    and every shop in concourse.shops {
+      shop.unit != @unit
+        or shop.tenant == @tenant
+        or not (shop.was_there(day) or shop.was_there(day - 1))
+    }
+}
+
+// When a shop leaves its unit vacant, no other tenant's share of runs in the standard hours rises.
+pub proof fn leaving_raises_no_share_of_a_run(
+  a: Books,
+  b: Books,
+  leaving: Leaving,
+  position: Size,
+  at: Size,
+) {
+  require identical(b, Books { ..a, concourse: b.concourse })
+    and leaving.turns(a.concourse, b.concourse)
+  require position < a.leases.size and a.leases[position].tenant != leaving.tenant
+  require at < a.expenses.size
+    and a.expenses[at].basis is :after_hours(log)
+    and every run in log.runs {
+      every minute in fair.minutes_of(run) { leaving.empties(a.concourse, minute) }
+    }
+
+  claim if settle(a) returns before {
+    if settle(b) returns after {
+      is_up_to(
+        after.statements[position].lines[at].share,
+        before.statements[position].lines[at].share,
+      )
+    }
+  }
+
+  expense = a.expenses[at]
+  year = calendar.year_from(a.first_month) else return
+  if expense.basis is :after_hours(given)
+      and fair.minutes_run(given.runs) > 0
+      and fair.is_let_once(a.concourse.shops)
+      and fair.is_let_once(b.concourse.shops) {
+    no_more_for_runs(
+      a.concourse,
+      b.concourse,
+      leaving,
+      given.scope,
+      given.runs,
+      a.leases[position].tenant,
+      fair.yen_in(expense, year) * 1_000_000,
+    )
+  }
+}
+
+// Two logs that cover the same minutes, each as often, give the same shares. So it doesn't matter
+// how the runs are cut, ordered or dated.
+pub proof fn cutting_runs_changes_no_share(a: Books, b: Books, position: Size, at: Size) {
+  require identical(b, Books { ..a, expenses: b.expenses })
+  require position < a.leases.size and at < a.expenses.size and at < b.expenses.size
+  require a.expenses[at].yen == b.expenses[at].yen
+  require a.expenses[at].basis is :after_hours(whole)
+    and b.expenses[at].basis is :after_hours(cut)
+    and whole.scope == cut.scope
+    and is_permutation(all_minutes(whole.runs), all_minutes(cut.runs))
+
+  claim if settle(a) returns first {
+    if settle(b) returns second {
+      first.statements[position].lines[at].share == second.statements[position].lines[at].share
+    }
+  }
+
+  if a.expenses[at].basis is :after_hours(one) and b.expenses[at].basis is :after_hours(other) {
+    same_for_runs(
+      a.concourse,
+      one.scope,
+      one.runs,
+      other.runs,
+      a.leases[position].tenant,
+      a.expenses[at].yen * 1_000_000,
+    )
+  }
+}
+
+spec fn all_minutes(runs: [Run]) -> [Int] { runs.flat_map(run => fair.minutes_of(run)) }
 
 // However the bills between two real readings are dated, their uses add up to what the meter
 // measured from each real reading to the next. So no estimate adds any use, or loses any.

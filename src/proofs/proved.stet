@@ -326,6 +326,245 @@ proof fn no_more_by_hours(
   }
 }
 
+proof fn served_after_leaving(
+  a: Concourse,
+  b: Concourse,
+  leaving: Leaving,
+  unit: UnitId,
+  tenant: TenantId,
+  minute: Int,
+) {
+  require leaving.is_between(a, b) and tenant != leaving.tenant and leaving.empties(a, minute)
+
+  spec before = fair.times_served(a.shops, a.standard_hours, unit, minute)
+  claim before <= fair.times_served(b.shops, b.standard_hours, unit, minute)
+  claim fair.is_open(a.shops, unit, tenant, minute) == fair.is_open(b.shops, unit, tenant, minute)
+  claim if fair.is_open(a.shops, unit, tenant, minute) { before > 0 }
+
+  day = minute.floor_div(1440)
+  holder_after_leaving(a, b, leaving, unit, day)
+  holder_after_leaving(a, b, leaving, unit, day - 1)
+  open_after_leaving(a, b, leaving, unit, tenant, minute)
+  if fair.holder(a.shops, unit, day) is :tenant(holder) {
+    open_after_leaving(a, b, leaving, unit, holder, minute)
+  }
+
+  if fair.holder(a.shops, unit, day - 1) is :tenant(holder) {
+    open_after_leaving(a, b, leaving, unit, holder, minute)
+  }
+
+  prove if unit == leaving.unit {
+    fair.holder(a.shops, unit, day) is not :tenant(_)
+      or fair.holder(a.shops, unit, day) == :tenant(leaving.tenant)
+  }
+
+  prove if unit == leaving.unit {
+    fair.holder(a.shops, unit, day - 1) is not :tenant(_)
+      or fair.holder(a.shops, unit, day - 1) == :tenant(leaving.tenant)
+  }
+}
+
+// The units' area is served no less than before, and the tenant's shops in them are open as before.
+spec fn is_served_no_less(
+  a: Concourse,
+  b: Concourse,
+  units: [Unit],
+  tenant: TenantId,
+  minute: Int,
+) -> Bool {
+  0 <= fair.area_served(a, units, minute) <= fair.area_served(b, units, minute)
+    and every unit in units {
+      fair.is_open(a.shops, unit.id, tenant, minute)
+          == fair.is_open(b.shops, unit.id, tenant, minute)
+        and if fair.is_open(a.shops, unit.id, tenant, minute) {
+          fair.area_served(a, units, minute) > 0
+        }
+    }
+}
+
+proof fn area_after_leaving(
+  a: Concourse,
+  b: Concourse,
+  leaving: Leaving,
+  units: [Unit],
+  tenant: TenantId,
+  minute: Int,
+) {
+  require leaving.is_between(a, b) and tenant != leaving.tenant and leaving.empties(a, minute)
+  decreases units.size
+
+  claim is_served_no_less(a, b, units, tenant, minute)
+
+  if units.last() is some(last) {
+    area_after_leaving(a, b, leaving, units[..units.size - 1], tenant, minute)
+    served_after_leaving(a, b, leaving, last.id, tenant, minute)
+  }
+}
+
+proof fn fraction_of_less(less: Int, part: Int, amount: Int, weight: Int, whole: Int, more: Int) {
+  require is_no_more(less, part, amount) and 0 <= weight and 0 < whole <= more
+  claim is_no_more(fraction(less, weight, more), fraction(part, weight, whole), amount)
+}
+
+proof fn no_more_through_zone(
+  a: Concourse,
+  b: Concourse,
+  zone: fair.Zone,
+  tenant: TenantId,
+  minute: Int,
+  amount: Int,
+  whole: Int,
+  more: Int,
+) {
+  require is_served_no_less(a, b, zone.units, tenant, minute)
+  require zone.weight > 0 and fair.weight_served(a, zone, minute) <= whole <= more
+
+  claim is_no_more(
+    fair.through_zone(b, zone, minute, tenant, amount, more),
+    fair.through_zone(a, zone, minute, tenant, amount, whole),
+    amount,
+  )
+
+  (area, more_area) =
+    (fair.area_served(a, zone.units, minute), fair.area_served(b, zone.units, minute))
+  if area > 0 {
+    (less, part) = (fraction(amount, zone.weight, more), fraction(amount, zone.weight, whole))
+    smaller_fraction(amount, zone.weight, zone.weight, whole, more)
+    prove every unit in zone.units {
+      is_no_more(fraction(less, unit.area, more_area), fraction(part, unit.area, area), amount)
+    } by {
+      fraction_of_less(less, part, amount, unit.area, area, more_area)
+    }
+
+    prove is_no_more(
+      fair.for_open_shops(b, zone.units, minute, tenant, less, more_area),
+      fair.for_open_shops(a, zone.units, minute, tenant, part, area),
+      amount,
+    )
+  }
+}
+
+proof fn no_more_for_minute(
+  a: Concourse,
+  b: Concourse,
+  leaving: Leaving,
+  zones: [fair.Zone],
+  tenant: TenantId,
+  minute: Int,
+  amount: Int,
+) {
+  require leaving.is_between(a, b) and tenant != leaving.tenant and leaving.empties(a, minute)
+  require every zone in zones { zone.weight > 0 }
+
+  claim is_no_more(
+    fair.for_minute(b, zones, minute, tenant, amount),
+    fair.for_minute(a, zones, minute, tenant, amount),
+    amount,
+  )
+
+  prove every zone in zones { is_served_no_less(a, b, zone.units, tenant, minute) } by {
+    area_after_leaving(a, b, leaving, zone.units, tenant, minute)
+  }
+
+  whole = zones.sum(zone => fair.weight_served(a, zone, minute))
+  more = zones.sum(zone => fair.weight_served(b, zone, minute))
+  prove every zone in zones {
+    0 <= fair.weight_served(a, zone, minute) <= fair.weight_served(b, zone, minute)
+  }
+
+  prove whole <= more
+  prove every zone in zones { fair.weight_served(a, zone, minute) <= whole }
+  prove every zone in zones {
+    is_no_more(
+      fair.through_zone(b, zone, minute, tenant, amount, more),
+      fair.through_zone(a, zone, minute, tenant, amount, whole),
+      amount,
+    )
+  } by {
+    no_more_through_zone(a, b, zone, tenant, minute, amount, whole, more)
+  }
+}
+
+proof fn no_more_for_runs(
+  a: Concourse,
+  b: Concourse,
+  leaving: Leaving,
+  scope: Scope,
+  runs: [Run],
+  tenant: TenantId,
+  amount: Int,
+) {
+  require leaving.is_between(a, b) and tenant != leaving.tenant and fair.minutes_run(runs) > 0
+  require every run in runs {
+    every minute in fair.minutes_of(run) { leaving.empties(a, minute) }
+  }
+
+  spec after = fair.for_runs(b, scope, runs, tenant, amount)
+  spec before = fair.for_runs(a, scope, runs, tenant, amount)
+  claim is_up_to(
+    after / fair.minutes_run(runs) / 1_000_000,
+    before / fair.minutes_run(runs) / 1_000_000,
+  )
+
+  zones = fair.zones(a, scope)
+  prove identical(zones, fair.zones(b, scope))
+  prove every zone in zones { zone.weight > 0 }
+  prove every minute in all_minutes(runs) {
+    is_no_more(
+      fair.for_minute(b, zones, minute, tenant, amount),
+      fair.for_minute(a, zones, minute, tenant, amount),
+      amount,
+    )
+  } by {
+    no_more_for_minute(a, b, leaving, zones, tenant, minute, amount)
+  }
+
+  minute_by_minute(a, scope, runs, tenant, amount)
+  minute_by_minute(b, scope, runs, tenant, amount)
+  prove is_no_more(after, before, amount)
+  divided_alike(after, before, fair.minutes_run(runs))
+}
+
+proof fn divided_alike(after: Int, before: Int, minutes: Int) {
+  require is_up_to(after, before) and minutes > 0
+  claim is_up_to(after / minutes, before / minutes)
+}
+
+proof fn minute_by_minute(
+  concourse: Concourse,
+  scope: Scope,
+  runs: [Run],
+  tenant: TenantId,
+  amount: Int,
+) {
+  decreases runs.size
+
+  claim fair.minutes_run(runs) == all_minutes(runs).size
+  claim fair.for_runs(concourse, scope, runs, tenant, amount) == all_minutes(runs)
+    .sum(minute => fair.for_minute(concourse, fair.zones(concourse, scope), minute, tenant, amount))
+
+  if runs.size > 0 {
+    minute_by_minute(concourse, scope, runs[..runs.size - 1], tenant, amount)
+  }
+}
+
+proof fn same_for_runs(
+  concourse: Concourse,
+  scope: Scope,
+  a: [Run],
+  b: [Run],
+  tenant: TenantId,
+  amount: Int,
+) {
+  require is_permutation(all_minutes(a), all_minutes(b))
+  claim fair.minutes_run(a) == fair.minutes_run(b)
+  claim fair.for_runs(concourse, scope, a, tenant, amount)
+    == fair.for_runs(concourse, scope, b, tenant, amount)
+
+  minute_by_minute(concourse, scope, a, tenant, amount)
+  minute_by_minute(concourse, scope, b, tenant, amount)
+}
+
 proof fn uses_add_up(meters: [Meter], id: MeterId, days: Span, bills: [Span], count: Int) {
   require days.begins_with(bills) and 0 <= count <= bills.size
   decreases count
