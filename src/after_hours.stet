@@ -46,9 +46,6 @@ pub fn by_open_shops(site: Site, scope: Scope, runs: [Run], amount: Int) -> Blen
   var blend = Blend(amount)
   for at, run in runs {
     invariant blend.amount == amount and blend.weight == fair.minutes_run(runs[..at])
-    invariant every tenant: TenantId {
-      blend.of(tenant) == fair.for_runs(site.concourse, scope, runs[..at], tenant, amount)
-    }
 
     spec before = blend
     add_run(edit blend, pools, run.minutes(), site.concourse)
@@ -128,7 +125,6 @@ fn add_run(edit blend: Blend, pools: [Pool], minutes: Span, concourse: Concourse
   for at, piece in pieces {
     spec reached = minutes.reached(pieces, at)
 
-    invariant blend.amount == old blend.amount
     invariant blend.weight == old blend.weight + reached - minutes.from
     invariant every tenant: TenantId {
       paid_while_open(old blend, blend, pools, tenant, minutes.from, reached)

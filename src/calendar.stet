@@ -110,6 +110,7 @@ pub fn Span.within(self, spans: [Span], but_not: [Span]) -> List<Span> {
           and not is_within(point, but_not))
     }
 
+    // No span begins or ends within the piece, so its first point speaks for all of it.
     prove piece.is_uncut_by(spans) and piece.is_uncut_by(but_not)
     if any_has(spans, piece.from) and not any_has(but_not, piece.from) { kept.push(piece) }
   }

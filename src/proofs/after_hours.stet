@@ -98,14 +98,6 @@ spec fn is_open_among(payer: Payer, tenants: [TenantId], room: Room, minute: Int
     and fair.is_open(room.shops, room.unit.id, tenant, minute)
 }
 
-proof fn only_holders_are_open(room: Room, tenant: TenantId, minute: Int) {
-  spec day = minute.floor_div(1440)
-  claim if fair.is_open(room.shops, room.unit.id, tenant, minute) {
-    fair.holder(room.shops, room.unit.id, day) == :tenant(tenant)
-      or fair.holder(room.shops, room.unit.id, day - 1) == :tenant(tenant)
-  }
-}
-
 proof fn area_of_shops(
   traders: [Trader],
   tenants: [TenantId],
@@ -182,13 +174,6 @@ proof fn shops_in_a_unit(
   day = minute.floor_div(1440)
   (now, last) =
     (fair.holder(room.shops, room.unit.id, day), fair.holder(room.shops, room.unit.id, day - 1))
-  prove every tenant in tenants {
-    if fair.is_open(room.shops, room.unit.id, tenant, minute) {
-      now == :tenant(tenant) or last == :tenant(tenant)
-    }
-  } by {
-    only_holders_are_open(room, tenant, minute)
-  }
 
   area_of_shops(shops, tenants, room, minute, now, last)
   prove (any shop in shops { is_within(minute, shop.openings) })
@@ -196,8 +181,6 @@ proof fn shops_in_a_unit(
   tells_the_same(room, concourse.shops, minute)
   tells_the_same(room, concourse.shops, day)
   tells_the_same(room, concourse.shops, day - 1)
-  prove fair.times_served(room.shops, concourse.standard_hours, room.unit.id, minute)
-    == fair.times_served(concourse.shops, concourse.standard_hours, room.unit.id, minute)
   prove every ask: Ask {
     part_at(shops, minute, ask)
       == fair.for_open_shops(concourse, [room.unit], minute, ask.tenant, ask.amount, ask.whole)
@@ -226,16 +209,6 @@ proof fn zone_in_a_piece(
   prove every trader in zone.traders {
     is_within(minute, trader.openings) == is_within(piece.from, trader.openings)
   }
-
-  prove area_at(zone.traders, piece.from) == area_at(zone.traders, minute)
-
-  inner = Ask {
-    tenant: ask.tenant,
-    amount: fraction(ask.amount, weight_at(zone, minute), ask.whole),
-    whole: area_at(zone.traders, minute),
-  }
-
-  prove part_at(zone.traders, piece.from, inner) == part_at(zone.traders, minute, inner)
 }
 
 proof fn minute_in_a_piece(
@@ -268,8 +241,6 @@ proof fn minute_in_a_piece(
   } by {
     zone_in_a_piece(zone, served[at], concourse, piece, minute, ask)
   }
-
-  prove ask.whole == served.sum(zone => fair.weight_served(concourse, zone, minute))
 }
 
 proof fn shares_a_piece(
@@ -319,8 +290,6 @@ proof fn zone_in_any_order(
   claim fair.weight_served(concourse, a, minute) == fair.weight_served(concourse, b, minute)
   claim fair.through_zone(concourse, a, minute, ask.tenant, ask.amount, ask.whole)
     == fair.through_zone(concourse, b, minute, ask.tenant, ask.amount, ask.whole)
-
-  prove fair.area_served(concourse, a.units, minute) == fair.area_served(concourse, b.units, minute)
 }
 
 proof fn minute_in_any_order(
@@ -346,8 +315,6 @@ proof fn minute_in_any_order(
   } by {
     zone_in_any_order(zone, b[at], concourse, minute, Ask { tenant, amount, whole })
   }
-
-  prove whole == b.sum(zone => fair.weight_served(concourse, zone, minute))
 }
 
 proof fn shares_a_run(

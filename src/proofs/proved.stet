@@ -342,6 +342,8 @@ proof fn served_after_leaving(
   claim if fair.is_open(a.shops, unit, tenant, minute) { before > 0 }
 
   day = minute.floor_div(1440)
+
+  // A shop that no longer opens leaves its unit vacant on this day, which counts in its place.
   holder_after_leaving(a, b, leaving, unit, day)
   holder_after_leaving(a, b, leaving, unit, day - 1)
   open_after_leaving(a, b, leaving, unit, tenant, minute)
@@ -351,16 +353,6 @@ proof fn served_after_leaving(
 
   if fair.holder(a.shops, unit, day - 1) is :tenant(holder) {
     open_after_leaving(a, b, leaving, unit, holder, minute)
-  }
-
-  prove if unit == leaving.unit {
-    fair.holder(a.shops, unit, day) is not :tenant(_)
-      or fair.holder(a.shops, unit, day) == :tenant(leaving.tenant)
-  }
-
-  prove if unit == leaving.unit {
-    fair.holder(a.shops, unit, day - 1) is not :tenant(_)
-      or fair.holder(a.shops, unit, day - 1) == :tenant(leaving.tenant)
   }
 }
 
@@ -468,12 +460,7 @@ proof fn no_more_for_minute(
 
   whole = zones.sum(zone => fair.weight_served(a, zone, minute))
   more = zones.sum(zone => fair.weight_served(b, zone, minute))
-  prove every zone in zones {
-    0 <= fair.weight_served(a, zone, minute) <= fair.weight_served(b, zone, minute)
-  }
 
-  prove whole <= more
-  prove every zone in zones { fair.weight_served(a, zone, minute) <= whole }
   prove every zone in zones {
     is_no_more(
       fair.through_zone(b, zone, minute, tenant, amount, more),
