@@ -45,14 +45,28 @@ Each expense has a period and a basis:
 | `area` | By floor area times days. |
 | `hours` | By floor area times the minutes that a shop was open within the concourse's standard hours. |
 | `meter` | By each meter's use, less that of its submeters. A unit's meter is charged to whoever held the unit, and common use is shared by area. |
-| `after_hours` | You list when the plant ran. Each of those minutes is shared by area among the shops that were open in it. |
+| `after_hours` | You list when the plant ran, at any time of day. Each of those minutes is shared by area among the shops that were open in it, and within the standard hours the vacant units too. |
 
 Apart from a metered one, an expense covers the whole concourse, one zone or a plant. A plant's cost
 goes to its zones by weights that you give, and then to their shops. Each lease's exclusions come off
 its shares, and then its cap applies. [NOTES.md](NOTES.md) has the finer rules.
 
 A year's expenses may come to a trillion yen. A thousand shops, each with its own hours for every
-day, take about 5 seconds and 55 MB for a year in which the plant runs late every night.
+day, take about 5 seconds and 55 MB for a year in which the plant runs late every night. Whole
+days' logs take about 60% longer, in the same memory.
+
+## A fan's whole log
+Pass a log as it comes, from switching on to switching off, as one `after_hours` expense with its
+whole bill. A run may lie partly or wholly within the standard hours, and there's nothing to set.
+
+Every minute of running costs the same, and runs that overlap each count. A minute is shared by floor
+area among the shops that were open in it, so a closed shop pays none of it. **Within the standard
+hours a vacant unit counts as if it were open, and the landlord pays its part:** see question 9 in
+NOTES.md. A plant's minute goes first to the zones in which some unit counts. If none does, the
+landlord pays for that minute as `unused`. Each statement has one line for the expense, to which
+exclusions and caps apply.
+
+The problem `run_in_standard_hours` is still in the header, but is never returned.
 
 ## Bills and readings as they come
 Left zeroed, the fields below allow no estimates, rollovers or tolerance.
@@ -108,14 +122,18 @@ proved.stet. Those about shares compare them with src/fair.stet, which works fro
   measured, across any replacements and rollovers.
 - **Vacant units.** A share by area or meter is the same whichever other units are let. When a shop
   gives up a unit, no other tenant's share of a charge by hours rises, and nor does its refund from a
-  credit. No unit has two tenants on one day. A vacancy can raise a share after hours, and a move-in
-  can raise one by hours: see questions 3 and 6 in NOTES.md.
+  credit. No unit has two tenants on one day. A share of runs that are all within the standard hours
+  doesn't rise either, unless the unit has another tenant on a day of that running or the day before.
+  A vacancy can raise a share of running outside those hours, and a move-in can raise one by hours or
+  of a run: see questions 3, 6 and 9 in NOTES.md.
 - **Submeters.** Each meter is charged only for its use less its submeters', and those net uses add
   up to just what the billed meter measured, plus any excess that's tolerated. So nothing is charged
   twice within a bill. Only a common meter has an excess over a bill, and it's within the tolerance.
   Two bills that name the same meters are each shared in full.
-- **After hours.** A tenant's share is at most the cost of the minutes in which it had a shop open in
-  a unit that the expense covers, and so is 0 if there were none. No run overlaps the standard hours.
+- **Runs.** A tenant's share is its part of each minute, as described above and rounded as other
+  shares are. It's at most the cost of the minutes in which it had a shop open in a unit that the
+  expense covers, and so is 0 if there were none. Two logs that cover the same minutes, each as often,
+  give a tenant the same share, however their runs are cut.
 - **Leases.** A tenant's charge is its shares, less its exclusions, up to its cap. Only the categories
   that the lease puts outside the cap come on top. A prorated cap is the full one times the part of
   the year in which the tenant had a shop, rounded down, and so is whole for a whole year.
@@ -128,8 +146,6 @@ proved.stet. Those about shares compare them with src/fair.stet, which works fro
 - That bad books are refused, apart from the refusals above, and that the right problem is named.
   That includes readings or replacements that conflict, and a count that's beyond the rollover.
 - That every estimate that was used is listed, just once and in order, and that no others are.
-- How each after-hours minute is divided among the open shops. The proof only gives the limit above,
-  which a share of 0 would meet.
 - How the landlord's part of an expense is divided among `vacant`, `unused` and `rounding`.
 - That a share is within about a yen of the one that exact fractions would give. It can be further
   off if a tenant's units, times a bill's common meters, come to over a million.
@@ -138,7 +154,8 @@ proved.stet. Those about shares compare them with src/fair.stet, which works fro
 
 Generated books are compared with a slow model in tests/model.tests. Each has five units, and a
 fortnight of expenses somewhere in its year, or else 24 units and ten weeks of after-hours running.
-Some fortnights span the year's ends, with meters that are replaced, roll over, run slow and miss
-readings. The model says whether those are refused, and which estimates are listed.
+Some fortnights have whole logs, which ignore the standard hours. Some span the year's ends, with
+meters that are replaced, roll over, run slow and miss readings. The model says whether those are
+refused, and which estimates are listed.
 
 The ranges of the input, and arithmetic overflow, are checked at run time.
