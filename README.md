@@ -113,27 +113,35 @@ proved.stet. Those about shares compare them with src/fair.stet, which works fro
   expenses, to the yen. So do the lines for each expense, and each total is the sum of its lines.
 - **The year's ends.** A year takes just the part of an expense that's described above. The parts of
   consecutive years that cover it add up to the whole.
-- **Shares by area, hours or meter** are what the table and the rules above say, with the rule for
-  nights that's in NOTES.md. Each step is rounded toward zero to a millionth of a yen, and the result
-  to a yen.
-- **Readings.** Every count that a bill needs is a real reading or an estimate that's allowed above,
-  so none is estimated across a handover. Each listed estimate is allowed, and has the right use.
-  However the bills between two real readings are dated, their uses add up to what the meter
-  measured, across any replacements and rollovers.
-- **Vacant units.** A share by area or meter is the same whichever other units are let. When a shop
-  gives up a unit, no other tenant's share of a charge by hours rises, and nor does its refund from a
-  credit. No unit has two tenants on one day. A share of runs that are all within the standard hours
-  doesn't rise either, unless the unit has another tenant on a day of that running or the day before.
-  A vacancy can raise a share of running outside those hours, and a move-in can raise one by hours or
-  of a run: see questions 3, 6 and 9 in NOTES.md.
-- **Submeters.** Each meter is charged only for its use less its submeters', and those net uses add
-  up to just what the billed meter measured, plus any excess that's tolerated. So nothing is charged
-  twice within a bill. Only a common meter has an excess over a bill, and it's within the tolerance.
-  Two bills that name the same meters are each shared in full.
+- **Shares by area, hours or meter** are what the table and the rules above say. A vacant unit counts
+  for all of its days and standard hours, and question 6 in NOTES.md says whose a night is at a
+  handover. Each step is rounded toward zero to a millionth of a yen, and the result to a yen.
+- **Readings.** Every count that a bill needs is a real reading or an estimate that's allowed above.
+  So a unit's meter, and those directly below it, are never estimated across that unit's handover.
+  Other meters may be. Each listed estimate is allowed, and has the right use.
+- **Bills' dates.** If bills follow one another from one real reading to another, their uses add up
+  to what the meter measured, across any replacements and rollovers. Nothing checks that your bills
+  do follow one another: two that overlap are each shared in full.
+- **Submeters.** Each meter is charged only for its use less its submeters', so nothing is charged
+  twice within a bill. Those net uses add up to what the billed meter measured, plus any excess that's
+  tolerated. Submeters may exceed only a common meter, and only within the tolerance. A submeter that
+  has a bill of its own still shares its parent's.
 - **Runs.** A tenant's share is its part of each minute, as described above and rounded as other
   shares are. It's at most the cost of the minutes in which it had a shop open in a unit that the
   expense covers, and so is 0 if there were none. Two logs that cover the same minutes, each as often,
   give a tenant the same share, however their runs are cut.
+- **Vacant units.**
+  - A share by area is the same whichever other units are let. So is one by meter, given the same
+    readings. But if a vacant unit has no meter, or an estimate misses some of its use, that use is
+    charged through the meter that feeds it, usually as common use.
+  - When a shop gives up a unit, no other tenant's share by hours rises, whether of a charge or of a
+    refund.
+  - The same goes for a log that's wholly within the standard hours, unless the unit has another
+    tenant on a day of that running or the day before.
+  - **A vacancy can raise a share of any other log,** such as one from 07:00 to 25:00, since the shops
+    that are open outside the standard hours pay for all of those minutes. A move-in can raise a share
+    by hours or of a log, as when the new shop is still closed. See questions 3, 6 and 9 in NOTES.md.
+- **Double letting.** Books in which a unit has two tenants on one day are refused.
 - **Leases.** A tenant's charge is its shares, less its exclusions, up to its cap. Only the categories
   that the lease puts outside the cap come on top. A prorated cap is the full one times the part of
   the year in which the tenant had a shop, rounded down, and so is whole for a whole year.
