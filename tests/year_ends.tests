@@ -1,9 +1,12 @@
 import time { YearMonth }
-import ../concourse { OtherYears, OtherYearsLine, settle }
-import ../src/books { AfterHours, Basis, Expense, Run, Yen, max_yen }
+import ../concourse { OtherYears, OtherYearsLine, Settlement, settle }
+import ../src/books { AfterHours, Basis, Books, Expense, Run, Yen, max_yen }
 import ../src/calendar { Period }
 import ./clock { later }
-import ./sample { april_bill, bill, charges, daily, date, times, two_shops }
+import ./sample {
+  april_bill, bill, charges, daily, date, estimates, reading, refusal, times, two_metered_shops,
+  two_shops,
+}
 
 test "a charge or a credit that spans the year's end is divided by its days" {
   sign = each(1, -1)
@@ -75,4 +78,115 @@ test "a bill that's given to each year that it touches is shared exactly once" (
   }
 
   expect shared == yen
+}
+
+// The bill is for March 16 to April 15, 2027, and the meters are also read as the year turns.
+// Tenant 1 uses a tenth of it, and the vacant unit uses the rest, in April.
+fn metered(year: Int, yen: Yen = 310_000) -> Books {
+  var books = two_metered_shops(
+    [bill(yen, "2027-03-16", "2027-04-15", :meter(1))],
+    [reading("2027-03-16", 0), reading("2027-04-01", 160), reading("2027-04-16", 3100)],
+    [reading("2027-03-16", 0), reading("2027-04-01", 160), reading("2027-04-16", 310)],
+    [reading("2027-03-16", 0), reading("2027-04-01", 0), reading("2027-04-16", 2790)],
+  )
+
+  books.first_month.year = year
+  books.concourse.shops.truncate(1)
+  books
+}
+
+test "a metered bill that spans the year's end is divided by its meter's use" {
+  first = settle(metered(2026))
+  expect charges(first) == [16_000, 0] and first.landlord.total == 0
+  expect first.other_years.total == 294_000
+
+  second = settle(metered(2027))
+  expect charges(second) == [15_000, 0] and second.other_years.total == 16_000
+  expect second.landlord.vacant == 279_000 and second.landlord.total == 279_000
+}
+
+test "a tenant that comes with the new year pays for all of its own use" {
+  var books = metered(2027)
+  books.concourse.shops = two_shops([]).concourse.shops
+  books.concourse.shops[1].occupancy.first = date("2027-04-01")
+  expect charges(settle(books)) == [15_000, 279_000]
+}
+
+test "a metered credit's parts are rounded toward zero" {
+  first = settle(metered(2026, -100_000))
+  expect charges(first) == [-5161, 0] and first.other_years.total == -94_839
+
+  second = settle(metered(2027, -100_000))
+  expect charges(second) == [-4838, 0] and second.other_years.total == -5161
+  expect second.landlord.vacant == -90_000 and second.landlord.rounding == -1
+}
+
+test "each year needs the billed meter's count for the bill's end, which may be estimated" {
+  whole = metered(each(2026, 2027))
+  var books = copy whole
+  books.concourse.meters[0].readings[2] = reading("2027-05-01", 6040)
+  expect refusal(books) == "meter 1 needs a reading for 2027-04-16"
+
+  books.concourse.longest_gap = 30
+  settlement = settle(books)
+  expect estimates(settlement) == ["1 on 2027-04-16: 2940"]
+  expect Settlement { ..settlement, estimates: [] } == settle(whole)
+}
+
+test "each year needs the billed meter's count for the bill's start, which may be estimated" {
+  whole = metered(each(2026, 2027))
+  var books = copy whole
+  books.concourse.meters[0].readings = [
+    reading("2027-02-28", 0),
+    reading("2027-04-01", 320),
+    reading("2027-04-16", 3260),
+  ]
+  expect refusal(books) == "meter 1 needs a reading for 2027-03-16"
+
+  books.concourse.longest_gap = 32
+  settlement = settle(books)
+  expect estimates(settlement) == ["1 on 2027-03-16: 160"]
+  expect Settlement { ..settlement, estimates: [] } == settle(whole)
+}
+
+test "submeters need no readings outside the year" {
+  (year, outside) = each((2026, 2), (2027, 0))
+  var books = metered(year)
+  for at in 1..=2 { _ = books.concourse.meters[at].readings.remove(outside) }
+  expect settle(books) == settle(metered(year))
+}
+
+test "a billed meter isn't estimated across a handover in another year" {
+  var books = metered(2026)
+  books.expenses[0].basis = :meter(2)
+  books.concourse.longest_gap = 30
+  books.concourse.meters[1].readings[2] = reading("2027-05-01", 460)
+  expect charges(settle(books)) == [160_000, 0]
+
+  books.concourse.shops[0].occupancy.last = date("2027-04-09")
+  expect refusal(books) == "meter 2 needs a reading for 2027-04-10"
+}
+
+test "a bill whose meter didn't move is divided by its days" {
+  (year, unused) = each((2026, 160_000), (2027, 150_000))
+  var books = metered(year)
+  for edit meter in books.concourse.meters {
+    for edit taken in meter.readings { taken.count = 0 }
+  }
+
+  settlement = settle(books)
+  expect settlement.landlord.unused == unused and settlement.other_years.total == 310_000 - unused
+}
+
+test "a year in which the meter didn't move takes none of a bill in which it did" {
+  var books = metered(2026)
+  for edit meter in books.concourse.meters { meter.readings[1].count = 0 }
+  settlement = settle(books)
+  expect settlement.landlord.total == 0 and settlement.other_years.total == 310_000
+}
+
+test "a metered bill that runs to the end of the calendar can have no closing reading" {
+  var books = metered(2026)
+  books.expenses[0].period.last = date("9999-12-31")
+  expect refusal(books) == "meter 1 needs a reading for 9999-12-31"
 }
