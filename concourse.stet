@@ -81,6 +81,19 @@ export fn settle(books: Books) -> Settlement fails Problem {
       and result.other_years.is_for(books.expenses, year)
   }
 
+  // A metered bill has one price, wherever the year's end falls in it. So this year's part is within
+  // a yen of what this year's use costs at the whole bill's price.
+  claim if succeeds {
+    calendar.year_from(books.first_month) is some(year) and every at, expense in books.expenses {
+      fair.is_at_one_price(
+        expense.yen - result.other_years.lines[at].yen,
+        books.concourse.meters,
+        expense,
+        year,
+      )
+    }
+  }
+
   // The landlord has a line for each expense, with all of this year's part that's in no tenant's
   // share.
   claim if succeeds {

@@ -511,6 +511,16 @@ pub spec fn yen_in(expense: Expense, year: Span) -> Int {
   yen_before(expense, year.to) - yen_before(expense, year.from)
 }
 
+// Whether a year's part of a metered bill is within a yen of its use, at the whole bill's price.
+pub spec fn is_at_one_price(part: Int, meters: [Meter], expense: Expense, year: Span) -> Bool {
+  :meter(billed) = expense.basis else return true
+  (first, last) = (expense.period.first.day_number(), expense.period.last.day_number())
+  days = days_in(expense, year)
+  whole = gross_use(meters, billed, first, last + 1)
+  used = gross_use(meters, billed, days.from, days.to)
+  whole == 0 or (part - 1) * whole < expense.yen * used < (part + 1) * whole
+}
+
 // Whether this is the tenant's share of the expense, in yen. It's worked out in millionths.
 pub spec fn is_share(
   share: Int,

@@ -102,6 +102,19 @@ fn roughen(edit rng: Rng, edit meter: Meter) {
   meter.readings = kept
 }
 
+// Makes books with one metered bill for the fortnight, in which a month turns. Their year has all of
+// it.
+pub fn turning_world(seed: u32) -> Books {
+  var rng = random.new(seed)
+  turn = YearMonth { year: 2027, month: 2 + rng.below(11) }.first_day()
+  start = later(turn, -1 - rng.below(day_count - 1))
+  var books = world_from(edit rng, YearMonth { year: 2027, month: 1 }, start)
+  period = Period { first: start, last: later(start, day_count - 1) }
+  basis = Basis.meter(MeterId(id_at(rng.below(2))))
+  books.expenses = [Expense { ..books.expenses[0], period, basis }]
+  books
+}
+
 // Makes books with one after-hours bill for ten weeks, in which two chains fill 24 units and hardly
 // any two nights are alike.
 pub fn crowded_world(seed: u32) -> Books {

@@ -7,6 +7,7 @@ import ./sample {
   april_bill, bill, charges, daily, date, estimates, reading, refusal, times, two_metered_shops,
   two_shops,
 }
+import ./worlds { turning_world }
 
 test "a charge or a credit that spans the year's end is divided by its days" {
   sign = each(1, -1)
@@ -189,4 +190,41 @@ test "a metered bill that runs to the end of the calendar can have no closing re
   var books = metered(2026)
   books.expenses[0].period.last = date("9999-12-31")
   expect refusal(books) == "meter 1 needs a reading for 9999-12-31"
+}
+
+// Settles the bill in one year, and then in two that turn within it.
+fn expect_the_same_over_two_years(books: Books) {
+  turn = books.expenses[0].period.last.year_month()
+  first = settle(Books { ..books, first_month: YearMonth { ..turn, year: turn.year - 1 } })
+  second = settle(Books { ..books, first_month: turn })
+  whole = settle(books)
+
+  // Each year's share is rounded, and so is the part that it's a share of.
+  for at, statement in whole.statements {
+    expect (first.statements[at].share + second.statements[at].share - statement.share).abs() <= 3
+  }
+
+  expect first.other_years.total + second.other_years.total == books.expenses[0].yen
+}
+
+test "a unit's use costs the same wherever the year's end falls, whoever comes or goes" (
+  seed: u32,
+) {
+  var books = turning_world(seed)
+  for at, edit meter in books.concourse.meters {
+    if meter.supplies is :common(_) { meter.supplies = :unit(books.concourse.units[at].id) }
+  }
+
+  expect_the_same_over_two_years(books)
+}
+
+// Common use is shared by each year's own days, so a handover does move some of it.
+test "common use costs the same wherever the year's end falls, if no unit changes hands" (
+  seed: u32,
+) {
+  var books = turning_world(seed)
+  period = books.expenses[0].period
+  books.concourse.shops.retain(shop => shop.occupancy.first <= period.first)
+  for edit shop in books.concourse.shops { shop.occupancy = period }
+  expect_the_same_over_two_years(books)
 }
