@@ -2,7 +2,7 @@
 
 ## Open questions about the spec
 SPEC.md is a brief, so these were decided here. Each changes who pays. The owner has answered
-question 5, and let the rest of the first eight stand. Question 9 is new.
+question 5, and let the rest of the first nine stand. Question 10 is new.
 
 1. **Who pays the odd yen?** The landlord does. A tenant's share of each expense is rounded toward
    zero, since handing the odd yen to a tenant would let one shop's vacancy change another's bill.
@@ -41,10 +41,18 @@ question 5, and let the rest of the first eight stand. Question 9 is new.
    says which minutes are vacant when a unit changes hands, except that a shop that's open always
    pays, and its unit isn't then vacant too. The alternative is to treat every minute as question 3
    does, so that a shop's leaving raises its neighbors' daytime shares.
+10. **May the year's end move common use between tenants?** Yes, if a unit changes hands in the bill.
+    The owner asks that I pay the same for a metered bill wherever the year's end falls, and also that
+    each year shares its part over its own days. Those clash if common use is uneven. Say that it all
+    came in March, and I came on April 1: I pay none of it if the year turns then, and my days' part if
+    the bill is in one year. A tolerated excess is judged by each year's days too, so it can move a
+    share, or get one year refused. The alternative is to share the whole bill in each year, which
+    needs the other year's stays and every submeter's readings.
 
 ## Rules that must always hold
 1. The tenants' charges, the landlord's share and what's left to other years add up to the expenses,
-   to the yen. A bill that's given to each year that it touches is shared exactly once.
+   to the yen. Given the same readings, a bill that's given to each year that it touches is shared
+   exactly once.
 2. I never pay for a vacant unit. Questions 3 and 9 say what that means for a plant's runs, and
    questions 5 and 8 where a reading is estimated.
 3. I never pay more than my cap allows, or for what my lease excludes.
@@ -56,6 +64,8 @@ question 5, and let the rest of the first eight stand. Question 9 is new.
    it measured.
 9. No estimate of my use includes what my unit used while vacant or someone else's.
 10. Cutting a run into several that cover the same minutes changes no share.
+11. Where the meters were really read, I pay the same for a metered bill, but for rounding, wherever
+    the year's end falls in it. Question 10 has the exceptions.
 
 ## Other rules
 - A share of a charge is never more than the exact one, and is normally that with its fraction
@@ -68,8 +78,8 @@ question 5, and let the rest of the first eight stand. Question 9 is new.
 - A cap covers all of a tenant's shops. A company with two separate leases needs two tenant ids.
 - A prorated cap is the full cap times the days on which the tenant held any unit, over the days in
   the year, rounded down.
-- A bill that spans the year's end is divided by its days, even if it's by hours or by meter. So each
-  year has its own price for a unit of use.
+- A bill by hours that spans the year's end is divided by its days, so each year has its own price
+  for a minute.
 - The limit of a trillion yen counts each expense in full, with any part that's left to other years.
 - A bill by hours ends at midnight on its last day. The rest of that night is in the next bill, so a
   shop that left on the year's last day can have a share of the next year's first bill.
@@ -83,7 +93,9 @@ question 5, and let the rest of the first eight stand. Question 9 is new.
 - If a unit's last tenant and its next are both open in a minute of running, each pays for its area.
 - A meter needs a count for the first day of each bill and the day after its last, once the bill is
   cut to the year. A unit's meter, and the meters directly below it, also need a real reading for
-  each day in the bill on which the unit changes hands.
+  each of those days on which the unit changes hands.
+- A metered bill that ends on 9999-12-31 can have no closing reading. It's refused as missing one for
+  that date.
 - If two readings are too far apart for an estimate, the missing reading that's named is the one
   that the bill needs, even if the unit also changed hands between them.
 - Estimated counts are checked as real ones are. So with no tolerance, an estimate's error or its

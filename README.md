@@ -100,10 +100,16 @@ unit's meter.
 
 **The year's ends.** An expense by area, hours or meter may reach outside the year, so give the whole
 of it to each year that it touches. Its part before a date is its yen, times its days before that
-date, over all its days, rounded toward zero. A year takes the part before the next year's first day,
-less the part before its own, and shares that over just its own days. The rest is in the settlement's
-`other_years`, by expense and in total, and isn't absorbed by the landlord. An expense that's wholly
-outside the year is refused, and so is an after-hours one that's partly outside.
+date, over all its days, rounded toward zero. A metered bill goes by the billed meter's use in place
+of days, unless that meter didn't move in the whole bill. A year takes the part before the next year's
+first day, less the part before its own, and shares that over just its own days. The rest is in the
+settlement's `other_years`, by expense and in total, and isn't absorbed by the landlord. An expense
+that's wholly outside the year is refused, and so is an after-hours one that's partly outside.
+
+So the billed meter needs counts for both ends of the whole bill, even outside the year. They may be
+estimated, and are then listed. Its submeters need counts only for the days in the year. **Give each
+year the same readings of the billed meter,** since a bill that's estimated in one year and really
+read in the next may not be shared exactly once.
 
 ## What's proved
 These hold whenever a settlement is returned. The claims are on `settle` in concourse.stet and in
@@ -111,8 +117,9 @@ proved.stet. Those about shares compare them with src/fair.stet, which works fro
 
 - **Totals.** The tenants' charges, the landlord's total and what's left to other years add up to the
   expenses, to the yen. So do the lines for each expense, and each total is the sum of its lines.
-- **The year's ends.** A year takes just the part of an expense that's described above. The parts of
-  consecutive years that cover it add up to the whole.
+- **The year's ends.** A year takes just the part of an expense that's described above. Given the same
+  readings, the parts of consecutive years that cover it add up to the whole. If the billed meter
+  moved, a year's part of a metered bill is within a yen of that year's use at the whole bill's price.
 - **Shares by area, hours or meter** are what the table and the rules above say. A vacant unit counts
   for all of its days and standard hours, and question 6 in NOTES.md says whose a night is at a
   handover. Each step is rounded toward zero to a millionth of a yen, and the result to a yen.
@@ -157,6 +164,8 @@ proved.stet. Those about shares compare them with src/fair.stet, which works fro
 - How the landlord's part of an expense is divided among `vacant`, `unused` and `rounding`.
 - That a share is within about a yen of the one that exact fractions would give. It can be further
   off if a tenant's units, times a bill's common meters, come to over a million.
+- That a tenant pays the same for a metered bill, within 3 yen, wherever the year's end falls in it.
+  That's tried with real readings and no excess. Question 10 in NOTES.md says where it doesn't hold.
 - That no share changes if records are listed in another order, or a stay is cut into several.
 - The C interface, by the programs in hosts/c, which test/hosts.sh runs.
 

@@ -1,7 +1,7 @@
 // Shares a shopping concourse's running costs for one year among its tenants and its landlord.
 
 import ./src/books {
-  Books, Expense, ExpenseId, Lease, Problem, Shop, are_distinct, first_repeat, max_yen,
+  Books, Expense, ExpenseId, Lease, Meter, Problem, Shop, are_distinct, first_repeat, max_yen,
 }
 import ./src/calendar { Span }
 import ./src/fair
@@ -75,14 +75,14 @@ export fn settle(books: Books) -> Settlement fails Problem {
       }
   }
 
-  // Other years are left just the part of each expense that's for their days.
+  // Other years are left just the part of each expense that's for their days, or for their use.
   claim if succeeds {
     calendar.year_from(books.first_month) is some(year)
-      and result.other_years.is_for(books.expenses, year)
+      and result.other_years.is_for(books.expenses, books.concourse.meters, year)
   }
 
-  // A metered bill has one price, wherever the year's end falls in it. So this year's part is within
-  // a yen of what this year's use costs at the whole bill's price.
+  // A metered bill has one price, wherever the year's end falls in it. So this year's part is
+  // within a yen of what this year's use costs at the whole bill's price.
   claim if succeeds {
     calendar.year_from(books.first_month) is some(year) and every at, expense in books.expenses {
       fair.is_at_one_price(
@@ -150,11 +150,11 @@ export fn settle(books: Books) -> Settlement fails Problem {
     statements.sum(statement => statement.share_of(at)) == each.tenants.sum()
   }
 
-  proof columns_add_up(shares, statements, books.expenses, year)
+  proof columns_add_up(shares, statements, books.expenses)
   Settlement {
     statements,
     landlord,
-    other_years: left_to_other_years(books.expenses, year),
+    other_years: left_to_other_years(books.expenses, shares),
     estimates,
   }
 }
@@ -168,12 +168,12 @@ spec fn Absorbed.totals(self, statements: [Statement]) -> Bool {
     and @total == @vacant + @unused + @rounding + @excluded + @over_cap
 }
 
-spec fn OtherYears.is_for(self, expenses: [Expense], year: Span) -> Bool {
+spec fn OtherYears.is_for(self, expenses: [Expense], meters: [Meter], year: Span) -> Bool {
   @total == @lines.sum(line => line.yen)
     and @lines.size == expenses.size
     and every at, line in @lines {
       line.expense == expenses[at].id
-        and line.yen == expenses[at].yen - fair.yen_in(expenses[at], year)
+        and line.yen == expenses[at].yen - fair.yen_in(meters, expenses[at], year)
     }
 }
 
@@ -274,27 +274,25 @@ fn absorbed(expenses: [Expense], shares: [Shares], statements: [Statement]) -> A
   Absorbed { vacant, unused, rounding, excluded, over_cap, total, lines }
 }
 
-fn left_to_other_years(expenses: [Expense], year: Span) -> OtherYears {
-  claim result.is_for(expenses, year)
+fn left_to_other_years(expenses: [Expense], shares: [Shares]) -> OtherYears {
+  claim result.total == result.lines.sum(line => line.yen) == shares.sum(each => each.other_years)
+  claim result.lines.size == shares.size and every at, line in result.lines {
+    line.expense == expenses[at].id and line.yen == shares[at].other_years
+  }
 
-  lines = expenses.map(expense => OtherYearsLine {
-    expense: expense.id,
-    yen: expense.yen - sharing.yen_in(expense, year),
+  lines = List.filled_by(shares.size, at => OtherYearsLine {
+    expense: expenses[at].id,
+    yen: shares[at].other_years,
   })
 
   OtherYears { total: lines.sum(line => line.yen), lines }
 }
 
 // Adding up the tenants' shares by statement gives the same as adding them up by expense.
-proof fn columns_add_up(
-  shares: [Shares],
-  statements: [Statement],
-  expenses: [Expense],
-  year: Span,
-) {
+proof fn columns_add_up(shares: [Shares], statements: [Statement], expenses: [Expense]) {
   require shares.size == expenses.size
   require every at, each in shares {
-    each.tenants.size == statements.size and each.total() == fair.yen_in(expenses[at], year)
+    each.tenants.size == statements.size and each.total() + each.other_years == expenses[at].yen
   }
 
   require every position, statement in statements {
@@ -304,7 +302,8 @@ proof fn columns_add_up(
 
   claim statements.sum(statement => statement.charge + statement.excluded + statement.over_cap)
       + shares.sum(each => each.vacant + each.unused + each.rounding)
-    == expenses.sum(expense => fair.yen_in(expense, year))
+      + shares.sum(each => each.other_years)
+    == expenses.sum(expense => expense.yen)
 
   positions = range_list(0, statements.size)
 

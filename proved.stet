@@ -33,7 +33,7 @@ pub proof fn other_shops_are_ignored(a: Books, b: Books, position: Size, at: Siz
   expense = a.expenses[at]
   year = calendar.year_from(a.first_month) else return
   days = fair.days_in(expense, year)
-  amount = fair.yen_in(expense, year) * 1_000_000
+  amount = fair.yen_in(a.concourse.meters, expense, year) * 1_000_000
   if expense.basis is :area(scope) {
     same_by_area(a.concourse, b.concourse, scope, days, tenant, amount)
   }
@@ -108,7 +108,7 @@ pub proof fn leaving_raises_no_share(
       scope,
       days,
       a.leases[position].tenant,
-      fair.yen_in(expense, year) * 1_000_000,
+      fair.yen_in(a.concourse.meters, expense, year) * 1_000_000,
     )
   }
 }
@@ -164,7 +164,7 @@ pub proof fn leaving_raises_no_share_of_a_run(
       given.scope,
       given.runs,
       a.leases[position].tenant,
-      fair.yen_in(expense, year) * 1_000_000,
+      fair.yen_in(a.concourse.meters, expense, year) * 1_000_000,
     )
   }
 }
@@ -228,15 +228,20 @@ spec fn measured_at(meter: Meter, day: Int) -> Int {
   }
 }
 
-// The parts that the years take of an expense add up to all of it, and a year that it doesn't touch
-// has no part.
-pub proof fn an_expense_is_shared_once(expense: Expense, days: Span, years: [Span]) {
+// Given the same readings, the parts that the years take of an expense add up to all of it, and a
+// year that it doesn't touch has no part.
+pub proof fn an_expense_is_shared_once(
+  meters: [Meter],
+  expense: Expense,
+  days: Span,
+  years: [Span],
+) {
   require days.is_made_of(years) and days.covers(expense.period.days())
 
-  claim years.sum(year => fair.yen_in(expense, year)) == expense.yen
+  claim years.sum(year => fair.yen_in(meters, expense, year)) == expense.yen
   claim every year in years {
-    if year.overlap(expense.period.days()) is none { fair.yen_in(expense, year) == 0 }
+    if year.overlap(expense.period.days()) is none { fair.yen_in(meters, expense, year) == 0 }
   }
 
-  parts_add_up(expense, days, years, years.size)
+  parts_add_up(meters, expense, days, years, years.size)
 }

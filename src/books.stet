@@ -171,7 +171,8 @@ pub data Expense {
   // A credit or a refund is negative.
   yen: Yen,
   // The days that the expense is for. The part for any that are outside the year is left to other
-  // years. At least one has to be within it, and for after-hours running they all do.
+  // years. At least one has to be within it, and for after-hours running they all do. A metered
+  // bill is divided by its meter's use, so that meter needs counts for both ends of all these days.
   period: Period,
   basis: Basis,
 }

@@ -498,21 +498,38 @@ pub spec fn days_in(expense: Expense, year: Span) -> Span {
   Span { from: max(first, year.from), to: min(last + 1, year.to) }
 }
 
-// Returns the part of an expense that's for the days before this one.
-pub spec fn yen_before(expense: Expense, day: Int) -> Int {
+// Returns the part of an expense that's for the days before this one. A metered bill goes by its
+// meter's use, unless there was none.
+pub spec fn yen_before(meters: [Meter], expense: Expense, day: Int) -> Int {
   first = expense.period.first.day_number()
   last = expense.period.last.day_number()
   if day <= first { return 0 }
   if day > last { return expense.yen }
+  if expense.basis is :meter(billed) {
+    whole = gross_use(meters, billed, first, last + 1)
+    if whole != 0 {
+      return fraction(expense.yen, gross_use(meters, billed, first, day), whole)
+    }
+  }
+
   fraction(expense.yen, day - first, last - first + 1)
 }
 
-pub spec fn yen_in(expense: Expense, year: Span) -> Int {
-  yen_before(expense, year.to) - yen_before(expense, year.from)
+pub spec fn yen_in(meters: [Meter], expense: Expense, year: Span) -> Int {
+  yen_before(meters, expense, year.to) - yen_before(meters, expense, year.from)
+}
+
+// Whether a bill's meter has counts for both ends of the whole bill, even outside the year.
+pub spec fn has_end_counts(concourse: Concourse, expense: Expense) -> Bool {
+  :meter(billed) = expense.basis else return true
+  has_count(concourse, billed, expense.period.first.day_number())
+    and has_count(concourse, billed, expense.period.last.day_number() + 1)
 }
 
 // Whether a year's part of a metered bill is within a yen of its use, at the whole bill's price.
 pub spec fn is_at_one_price(part: Int, meters: [Meter], expense: Expense, year: Span) -> Bool {
+  opaque
+
   :meter(billed) = expense.basis else return true
   (first, last) = (expense.period.first.day_number(), expense.period.last.day_number())
   days = days_in(expense, year)
@@ -530,12 +547,12 @@ pub spec fn is_share(
   tenant: TenantId,
 ) -> Bool {
   days = days_in(expense, year)
-  amount = yen_in(expense, year) * 1_000_000
+  amount = yen_in(concourse.meters, expense, year) * 1_000_000
   match expense.basis {
     :area(scope) => share == by_floor(concourse, scope, :days(days), tenant, amount) / 1_000_000
     :hours(scope) =>
       share == by_floor(concourse, scope, :open_minutes(days), tenant, amount) / 1_000_000
-    :meter(billed) => any tree: List<MeterId> {
+    :meter(billed) => has_end_counts(concourse, expense) and any tree: List<MeterId> {
       is_tree(tree, concourse.meters, billed)
         and every id in tree { is_billable(concourse, id, days) }
         and share == by_use(concourse, billed, tree, days, tenant, amount) / 1_000_000
@@ -547,7 +564,7 @@ pub spec fn is_share(
       minutes > 0
         and share == for_runs(concourse, log.scope, log.runs, tenant, amount) / minutes / 1_000_000
         and is_up_to(share, fraction(expense.yen, served, minutes))
-        and yen_in(expense, year) == expense.yen
+        and yen_in(concourse.meters, expense, year) == expense.yen
     }
   }
 }

@@ -24,6 +24,9 @@ type Node { parent: MeterId?, supplies: Supply, dial: Dial, submeters: List<Mete
 // A count that was estimated. `used` is the use from the last real reading until this date began.
 pub data Estimate { meter: MeterId, date: Date, used: Int }
 
+// A bill's meter, all of its days, and those of them that are in the year.
+pub data Bill { meter: MeterId, days: Span, in_year: Span }
+
 pub spec fn Estimate.is_fair(self, concourse: Concourse) -> Bool {
   fair.is_estimate(@used, concourse, @meter, @date.day_number())
 }
@@ -213,16 +216,18 @@ fn Meters.use_by_holder(self, id: MeterId, unit: UnitId, days: Span) -> Tally fa
 }
 
 // Returns the estimates that these bills need, in the order of the meters and then by date. Those
-// are only for a bill's two ends, since a handover within it needs a real reading.
-pub fn Meters.estimates(self, bills: [(MeterId, Span)]) -> List<Estimate> fails Problem {
+// are only for the ends of a bill and of its days in the year, since a handover needs a real
+// reading.
+pub fn Meters.estimates(self, bills: [Bill]) -> List<Estimate> fails Problem {
   claim if succeeds {
     every estimate in result { estimate.is_fair(@site.concourse) }
   }
 
   var needed = Map<MeterId, Set<Int>>()
-  for (billed, days) in bills {
-    for id in @with_submeters([billed]) {
-      needed.get_or_insert(id, Set()).extend([days.from, days.to])
+  for bill in bills {
+    needed.get_or_insert(bill.meter, Set()).extend([bill.days.from, bill.days.to])
+    for id in @with_submeters([bill.meter]) {
+      needed.get_or_insert(id, Set()).extend([bill.in_year.from, bill.in_year.to])
     }
   }
 
@@ -294,7 +299,14 @@ fn Meters.net_use(self, id: MeterId, days: Span, tolerance: Tolerance) -> Weight
   Int(max(left, 0))
 }
 
-fn Meters.gross_use(self, id: MeterId, days: Span) -> Weight fails Problem {
+// Returns all that passed through a meter, including what its submeters measured.
+pub fn Meters.gross_use(self, id: MeterId, days: Span) -> Weight fails Problem {
+  claim if succeeds {
+    result == fair.gross_use(@records(), id, days.from, days.to)
+      and fair.has_count(@site.concourse, id, days.from)
+      and fair.has_count(@site.concourse, id, days.to)
+  }
+
   opening = @count_on(id, days.from)
   @count_on(id, days.to) - opening
 }
@@ -351,6 +363,8 @@ fn Meters.node(self, id: MeterId) -> read Node {
   @nodes.get(id) else panic("a meter's id is checked before it's used")
 }
 
+// A bill that ends with the calendar needs a count for a day that has no date. Its last is named.
 fn meter_date(meter: MeterId, day: Int) -> MeterDate {
-  MeterDate { meter, date: Date.from_day_number(day) }
+  last = Date { year: 9999, month: 12, day: 31 }
+  MeterDate { meter, date: if day > last.day_number() { last } else { Date.from_day_number(day) } }
 }

@@ -1,12 +1,12 @@
 // Shares each expense among the tenants and the landlord, before any lease's terms are applied.
 
 import ./after_hours
-import ./books { Concourse, Expense, ExpenseRun, MeterId, Problem, Run, are_distinct }
+import ./books { Concourse, Expense, ExpenseRun, Problem, Run, are_distinct }
 import ./calendar { Span }
 import ./fair
 import ./floor
 import ./key { Portion, TenantId, fraction, is_up_to, pro_rata, total_for }
-import ./meters { Estimate, Meters }
+import ./meters { Bill, Estimate, Meters }
 import ./site { Site }
 
 // A tenant may have thousands of small portions of one expense, so they're worked out in millionths
@@ -20,11 +20,20 @@ pub data Shares {
   vacant: Int = 0,
   unused: Int = 0,
   rounding: Int = 0,
+  // The rest of the expense, which isn't in this year's total.
+  other_years: Int = 0,
 }
 
 pub spec fn Shares.total(self) -> Int { @tenants.sum() + @vacant + @unused + @rounding }
 
 pub spec fn Shares.of(self, position: Int) -> Int { @tenants.get(position) else 0 }
+
+// They add up to this year's part of the expense, and leave the rest to other years.
+pub spec fn Shares.is_part_of(self, expense: Expense, concourse: Concourse, year: Span) -> Bool {
+  @total() == fair.yen_in(concourse.meters, expense, year)
+    and @other_years == expense.yen - @total()
+    and fair.is_at_one_price(@total(), concourse.meters, expense, year)
+}
 
 // Returns each expense's shares, and the estimates that they rest on.
 //
@@ -37,7 +46,7 @@ pub fn share_all(
 ) -> (List<Shares>, List<Estimate>) fails Problem {
   claim if succeeds {
     result.0.size == expenses.size and every at, shares in result.0 {
-      shares.tenants.size == tenants.size and shares.total() == fair.yen_in(expenses[at], year)
+      shares.tenants.size == tenants.size and shares.is_part_of(expenses[at], concourse, year)
     }
   }
 
@@ -60,10 +69,12 @@ pub fn share_all(
   (shares, meters.estimates(metered_bills(expenses, year)))
 }
 
-fn metered_bills(expenses: [Expense], year: Span) -> List<(MeterId, Span)> fails Problem {
-  var bills = List<(MeterId, Span)>()
+fn metered_bills(expenses: [Expense], year: Span) -> List<Bill> fails Problem {
+  var bills = List<Bill>()
   for expense in expenses {
-    if expense.basis is :meter(id) { bills.push((id, days_in(expense, year))) }
+    if expense.basis is :meter(id) {
+      bills.push(Bill { meter: id, days: expense.period.days(), in_year: days_in(expense, year) })
+    }
   }
 
   bills
@@ -73,7 +84,7 @@ fn share(site: Site, meters: Meters, year: Span, tenants: [TenantId], expense: E
     fails Problem {
   proved require identical(meters.site, site)
   claim if succeeds {
-    result.tenants.size == tenants.size and result.total() == fair.yen_in(expense, year)
+    result.tenants.size == tenants.size and result.is_part_of(expense, site.concourse, year)
   }
 
   claim if succeeds and are_distinct(tenants) {
@@ -82,14 +93,16 @@ fn share(site: Site, meters: Meters, year: Span, tenants: [TenantId], expense: E
     }
   }
 
-  in_whole_yen(add_up(portions_of(site, meters, year, expense), tenants))
+  shares = in_whole_yen(add_up(portions_of(site, meters, year, expense), tenants))
+  Shares { ..shares, other_years: expense.yen - yen_in(meters, expense, year) }
 }
 
 fn portions_of(site: Site, meters: Meters, year: Span, expense: Expense) -> List<Portion>
     fails Problem {
   proved require identical(meters.site, site)
   claim if succeeds {
-    result.sum(portion => portion.amount) == fair.yen_in(expense, year) * parts_per_yen
+    result.sum(portion => portion.amount)
+      == fair.yen_in(site.concourse.meters, expense, year) * parts_per_yen
   }
 
   claim if succeeds {
@@ -105,14 +118,13 @@ fn portions_of(site: Site, meters: Meters, year: Span, expense: Expense) -> List
   }
 
   days = days_in(expense, year)
-  amount = yen_in(expense, year) * parts_per_yen
-  match expense.basis {
-    :area(scope) => floor.by_floor(site, scope, :days(days)).divide(amount)
-    :hours(scope) => floor.by_floor(site, scope, :open_minutes(days)).divide(amount)
-    :meter(id) => meters.by_use(id, days).divide(amount)
+  key = match expense.basis {
+    :area(scope) => floor.by_floor(site, scope, :days(days))
+    :hours(scope) => floor.by_floor(site, scope, :open_minutes(days))
+    :meter(id) => meters.by_use(id, days)
     :after_hours(log) => {
       check_runs(expense, log.runs)
-      blend = after_hours.by_open_shops(site, log.scope, log.runs, amount)
+      blend = after_hours.by_open_shops(site, log.scope, log.runs, expense.yen * parts_per_yen)
       prove every tenant: TenantId {
         served = fair.minutes_served(site.concourse, log.scope, log.runs, tenant)
         is_up_to(
@@ -128,9 +140,11 @@ fn portions_of(site: Site, meters: Meters, year: Span, expense: Expense) -> List
         )
       }
 
-      blend.portions()
+      return blend.portions()
     }
   }
+
+  key.divide(yen_in(meters, expense, year) * parts_per_yen)
 }
 
 proof fn limit_in_yen(total: Int, yen: Int, served: Int, minutes: Int) {
@@ -143,9 +157,7 @@ fn days_in(expense: Expense, year: Span) -> Span fails Problem {
     result == fair.days_in(expense, year) and result.from < result.to
   }
 
-  claim if succeeds and expense.basis is :after_hours(_) {
-    fair.yen_in(expense, year) == expense.yen
-  }
+  claim if succeeds and expense.basis is :after_hours(_) { result == expense.period.days() }
 
   days = expense.period.days()
 
@@ -156,17 +168,47 @@ fn days_in(expense: Expense, year: Span) -> Span fails Problem {
 
 // Returns this year's part of an expense. Two years round alike at the date between them, so no yen
 // is lost there or shared twice.
-pub fn yen_in(expense: Expense, year: Span) -> Int {
-  claim result == fair.yen_in(expense, year)
+fn yen_in(meters: Meters, expense: Expense, year: Span) -> Int fails Problem {
+  spec concourse = meters.site.concourse
+  claim if succeeds {
+    result == fair.yen_in(concourse.meters, expense, year)
+      and fair.has_end_counts(concourse, expense)
+  }
 
-  yen_before(expense, year.to) - yen_before(expense, year.from)
+  claim if succeeds and year.overlap(expense.period.days()) is not none {
+    fair.is_at_one_price(result, concourse.meters, expense, year)
+  }
+
+  yen_before(meters, expense, year.to) - yen_before(meters, expense, year.from)
 }
 
-fn yen_before(expense: Expense, day: Int) -> Int {
-  claim result == fair.yen_before(expense, day)
+// A metered bill is divided by its meter's use, so that a unit of use has one price in every year.
+fn yen_before(meters: Meters, expense: Expense, day: Int) -> Int fails Problem {
+  spec concourse = meters.site.concourse
+  claim if succeeds {
+    result == fair.yen_before(concourse.meters, expense, day)
+      and fair.has_end_counts(concourse, expense)
+  }
+
+  // What's dropped is less than a yen.
+  claim if succeeds and expense.basis is :meter(id) {
+    all = expense.period.days()
+    whole = fair.gross_use(concourse.meters, id, all.from, all.to)
+    used = fair.gross_use(concourse.meters, id, all.from, min(max(day, all.from), all.to))
+    dropped = expense.yen * used - result * whole
+    whole == 0 or if expense.yen >= 0 { 0 <= dropped < whole } else { -whole < dropped <= 0 }
+  }
 
   days = expense.period.days()
-  pro_rata(expense.yen, day.clamp(days.from, days.to) - days.from, days.size())
+  before = Span { from: days.from, to: day.clamp(days.from, days.to) }
+  if expense.basis is :meter(id) {
+    used = meters.gross_use(id, days)
+    if used > 0 {
+      return pro_rata(expense.yen, meters.gross_use(id, before), used)
+    }
+  }
+
+  pro_rata(expense.yen, before.size(), days.size())
 }
 
 fn check_runs(expense: Expense, runs: [Run]) fails Problem {

@@ -172,7 +172,7 @@ test "the error in estimating a unit's meter that feeds another falls on its ten
   expect charges(settle(books)) == [1500 + 4250, 0]
 }
 
-test "a metered bill that spans the year's end needs counts only up to that" {
+test "the counts at the year's end may be estimated" {
   var books = two_metered_shops(
     [bill(62_000, "2027-03-16", "2027-04-15", :meter(1))],
     [reading("2027-03-16", 0), reading("2027-04-16", 620)],

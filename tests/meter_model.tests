@@ -50,7 +50,7 @@ pub fn used_since_read(meter: Meter, date: Date, days: Int) -> Int {
   between * (days_between(earlier, date) + days) / days_between(earlier, next)
 }
 
-fn used(meter: Meter, period: Period) -> Int {
+pub fn used(meter: Meter, period: Period) -> Int {
   period.first.through(period.last)
     .sum(date => used_since_read(meter, date, 1) - used_since_read(meter, date, 0))
 }
@@ -88,7 +88,14 @@ fn missing_for(site: Concourse, meter: Meter, date: Date) -> Date? {
   later(earlier, 1).through(later(next, -1)).first_where(day => needs_reading(site, meter, day))
 }
 
-// Returns every reason to refuse a bill on this meter.
+// Returns a problem for each end of these days for which the meter has no count.
+pub fn missing_ends(site: Concourse, meter: Meter, period: Period) -> List<Problem> {
+  [period.first, later(period.last, 1)]
+    .filter_map(date => missing_for(site, meter, date))
+    .map(date => Problem.missing_reading(MeterDate { meter: meter.id, date }))
+}
+
+// Returns every reason not to share these days of a bill on this meter.
 pub fn problems(site: Concourse, billed: Meter, period: Period) -> List<Problem> {
   var found = List<Problem>()
   for meter in tree(site, billed) {
@@ -106,16 +113,16 @@ pub fn problems(site: Concourse, billed: Meter, period: Period) -> List<Problem>
 }
 
 fn problems_between(site: Concourse, meter: Meter, from: Date, to: Date) -> List<Problem> {
+  period = Period { first: from, last: later(to, -1) }
   var found = List<Problem>(), counted = List<Meter>()
   for each in [meter] + submeters(site, meter) {
-    missing = [from, to].filter_map(date => missing_for(site, each, date))
-    found += missing.map(date => Problem.missing_reading(MeterDate { meter: each.id, date }))
+    missing = missing_ends(site, each, period)
     if missing.is_empty() { counted.push(each) }
+    found += missing
   }
 
   // The submeters that have counts may be enough to exceed it.
   if counted.first()?.id != meter.id { return found }
-  period = Period { first: from, last: later(to, -1) }
   excess = counted[1..].sum(each => used(each, period)) - used(meter, period)
   percent = if meter.supplies is :common(_) { site.tolerance } else { 0 }
   if excess * 100 > used(meter, period) * percent {

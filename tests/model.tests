@@ -11,7 +11,8 @@ import ../src/key { TenantId }
 import ./clock { is_open, later, trading_date }
 import ../src/meters { Estimate }
 import ./meter_model {
-  dates_read, meter_of, needs_reading, net_use, problems, submeters, tree, used_since_read,
+  dates_read, meter_of, missing_ends, needs_reading, net_use, problems, submeters, tree, used,
+  used_since_read,
 }
 import ./worlds { any_times, crowded_world, logged_world, rough_world, steps, world }
 
@@ -167,17 +168,30 @@ fn year_of(books: Books) -> List<Date> {
   first_day.through(later(Date { ..first_day, year: first_day.year + 1 }, -1))
 }
 
+fn in_year(books: Books, period: Period) -> Period {
+  year = year_of(books)
+  within = dates(period).filter(date => year[0] <= date <= year[year.size - 1])
+  Period { first: within[0], last: within[within.size - 1] }
+}
+
+// Returns the part of an expense that's for some of its dates.
+fn yen_for(site: Concourse, expense: Expense, part: [Date]) -> Int {
+  if expense.basis is :meter(id) {
+    meter = meter_of(site, id)
+    whole = used(meter, expense.period)
+    own = part.sum(date => used(meter, Period { first: date, last: date }))
+    if whole > 0 { return expense.yen * own / whole }
+  }
+
+  expense.yen * part.size / dates(expense.period).size
+}
+
 // Returns the expense that's shared in the books' year.
 fn this_year(books: Books, expense: Expense) -> Expense {
-  (all, year) = (dates(expense.period), year_of(books))
-  (first, last) = (year[0], year[year.size - 1])
-  within = all.filter(date => first <= date <= last)
-  Expense {
-    ..expense,
-    yen: expense.yen * all.count(date => date <= last) / all.size
-      - expense.yen * all.count(date => date < first) / all.size,
-    period: Period { first: within[0], last: within[within.size - 1] },
-  }
+  (all, period) = (dates(expense.period), in_year(books, expense.period))
+  yen = yen_for(books.concourse, expense, all.filter(date => date <= period.last))
+    - yen_for(books.concourse, expense, all.filter(date => date < period.first))
+  Expense { ..expense, yen, period }
 }
 
 fn expect_the_models_shares(books: Books, settlement: Settlement) {
@@ -202,11 +216,14 @@ test "each share is the model's, rounded toward zero" (seed: u32) {
   expect_the_models_shares(books, settle(books))
 }
 
-fn estimates_for(site: Concourse, bills: [(Meter, Period)]) -> List<Estimate> {
+fn estimates_for(books: Books, bills: [(Meter, Period)]) -> List<Estimate> {
+  site = books.concourse
   var estimates = List<Estimate>()
   for meter in site.meters {
     own = bills.filter(((billed, _)) => tree(site, billed).has(meter))
-    ends = Set.of(own.map(bill => bill.1.first) + own.map(bill => later(bill.1.last, 1)))
+    periods = own.map(bill => in_year(books, bill.1))
+      + own.filter(bill => bill.0 == meter).map(bill => bill.1)
+    ends = Set.of(periods.map(each => each.first) + periods.map(each => later(each.last, 1)))
     for date in ends.keys().sorted() {
       if dates_read(meter).has(date) { continue }
       estimates.push(Estimate { meter: meter.id, date, used: used_since_read(meter, date, 0) })
@@ -220,19 +237,20 @@ fn expect_the_models_answer(books: Books) {
   site = books.concourse
   var bills = List<(Meter, Period)>()
   for expense in books.expenses {
-    if expense.basis is :meter(id) {
-      bills.push((meter_of(site, id), this_year(books, expense).period))
-    }
+    if expense.basis is :meter(id) { bills.push((meter_of(site, id), expense.period)) }
   }
 
-  reasons = bills.flat_map(((meter, period)) => problems(site, meter, period))
+  reasons = bills.flat_map(
+    ((meter, period)) => problems(site, meter, in_year(books, period))
+      + missing_ends(site, meter, period)
+  )
   settlement = settle(books) catch problem {
     expect reasons.has(problem)
     return
   }
 
   expect reasons.is_empty()
-  expect settlement.estimates == estimates_for(site, bills)
+  expect settlement.estimates == estimates_for(books, bills)
   expect_the_models_shares(books, settlement)
 }
 

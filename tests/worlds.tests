@@ -102,8 +102,8 @@ fn roughen(edit rng: Rng, edit meter: Meter) {
   meter.readings = kept
 }
 
-// Makes books with one metered bill for the fortnight, in which a month turns. Their year has all of
-// it.
+// Makes books with one metered bill for the fortnight, in which a month turns. Their year has all
+// of it.
 pub fn turning_world(seed: u32) -> Books {
   var rng = random.new(seed)
   turn = YearMonth { year: 2027, month: 2 + rng.below(11) }.first_day()

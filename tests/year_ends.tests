@@ -9,7 +9,7 @@ import ./sample {
 }
 import ./worlds { turning_world }
 
-test "a charge or a credit that spans the year's end is divided by its days" {
+test "a charge or a credit by area that spans the year's end is divided by its days" {
   sign = each(1, -1)
   var books = two_shops([bill(sign * 100_000, "2027-03-16", "2027-04-15")])
   first = settle(books)

@@ -23,7 +23,7 @@ static concourse_SpecialDay shop_days[UNITS][DAYS];
 static concourse_Opening standard_week[7];
 static concourse_ServedZone served[PLANTS][2];
 static concourse_Plant plants[PLANTS];
-static concourse_Reading readings[METERS][MONTHS + 1];
+static concourse_Reading readings[METERS][MONTHS + 3];
 static concourse_Meter meters[METERS];
 static concourse_Run nights[DAYS], whole_days[DAYS];
 static concourse_Expense expenses[EXPENSES];
@@ -83,7 +83,13 @@ static void make_meters(void) {
     }
 
     for (int month = 0; month <= MONTHS; month++) {
-      readings[i][month] = (concourse_Reading){dates[month_starts[month]], month * monthly};
+      readings[i][month] = (concourse_Reading){dates[month_starts[month]], (1 + month) * monthly};
+    }
+
+    // Only the main has to be read outside the year, at the ends of the bills that reach there.
+    if (i == 0) {
+      readings[i][meter->readings.size++] = (concourse_Reading){{2025, 12, 16}, monthly / 2};
+      readings[i][meter->readings.size++] = (concourse_Reading){{2027, 1, 16}, (1 + MONTHS) * monthly + monthly / 2};
     }
   }
 }

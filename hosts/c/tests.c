@@ -96,14 +96,16 @@ static void a_bill_is_taken_as_it_comes(void) {
   EXPECT(outcome.kind == concourse_SettlementOrProblem_failed);
   EXPECT(outcome.failed.kind == concourse_Problem_missing_reading && outcome.failed.missing_reading.date.day == 16);
 
-  books.concourse.longest_gap = 30;
+  // The whole bill used 16 and then 150, of which the first is estimated across the rollover.
+  books.concourse.longest_gap = 31;
   outcome = concourse_settle(&books);
   EXPECT(outcome.kind == concourse_SettlementOrProblem_ok);
-  EXPECT(outcome.ok.statements.data[0].charge == 1500 && outcome.ok.landlord.total == 0);
-  EXPECT(outcome.ok.other_years.total == 1600 && outcome.ok.other_years.lines.data[0].yen == 1600);
-  EXPECT(outcome.ok.estimates.size == 1);
-  EXPECT(outcome.ok.estimates.data[0].meter == 4 && outcome.ok.estimates.data[0].date.day == 16);
-  EXPECT(outcome.ok.estimates.data[0].used == 150);
+  EXPECT(outcome.ok.statements.data[0].charge == 2802 && outcome.ok.landlord.total == 0);
+  EXPECT(outcome.ok.other_years.total == 298 && outcome.ok.other_years.lines.data[0].yen == 298);
+  EXPECT(outcome.ok.estimates.size == 2);
+  const concourse_Estimate *estimates = outcome.ok.estimates.data;
+  EXPECT(estimates[0].meter == 4 && estimates[0].date.month == 3 && estimates[0].date.day == 16 && estimates[0].used == 14);
+  EXPECT(estimates[1].meter == 4 && estimates[1].date.month == 4 && estimates[1].date.day == 16 && estimates[1].used == 150);
   concourse_drop_Settlement(&outcome.ok);
 }
 

@@ -573,12 +573,13 @@ proof fn readings_add_up(meter: Meter, from: Int, to: Int) {
   if to > from { readings_add_up(meter, from, to - 1) }
 }
 
-proof fn parts_add_up(expense: Expense, days: Span, years: [Span], count: Int) {
+proof fn parts_add_up(meters: [Meter], expense: Expense, days: Span, years: [Span], count: Int) {
   require days.begins_with(years) and 0 <= count <= years.size
   decreases count
 
-  claim years[..count].sum(year => fair.yen_in(expense, year))
-    == fair.yen_before(expense, days.reached(years, count)) - fair.yen_before(expense, days.from)
+  claim years[..count].sum(year => fair.yen_in(meters, expense, year))
+    == fair.yen_before(meters, expense, days.reached(years, count))
+      - fair.yen_before(meters, expense, days.from)
 
-  if count > 0 { parts_add_up(expense, days, years, count - 1) }
+  if count > 0 { parts_add_up(meters, expense, days, years, count - 1) }
 }
