@@ -18,3 +18,6 @@ dist/tests
 
 compile large
 dist/large
+
+compile speed
+dist/speed

@@ -1,0 +1,124 @@
+// Tests that books which come in many small pieces settle in seconds. Times are the processor's, so
+// other work on the machine doesn't count.
+#include <stdio.h>
+#include <stdlib.h>
+#include <time.h>
+#include "concourse.h"
+
+#define EXPECT(condition) \
+  do { \
+    if (!(condition)) { \
+      fprintf(stderr, "%s:%d: failed: %s\n", __FILE__, __LINE__, #condition); \
+      exit(1); \
+    } \
+  } while (0)
+
+enum { HOUR = 60, MONTHS = 12, DAYS = 365, MAX_UNITS = 1000, MAX_RUNS = 360 * DAYS };
+
+static concourse_Date dates[DAYS];
+static int month_starts[MONTHS + 1];  // These are positions in `dates`.
+
+static concourse_Unit units[MAX_UNITS];
+static concourse_Shop shops[MAX_UNITS];
+static concourse_Lease leases[MAX_UNITS];
+static concourse_Times shop_times[MAX_UNITS][DAYS];
+static concourse_SpecialDay shop_days[MAX_UNITS][DAYS];
+static concourse_Opening standard_week[7];
+static concourse_Run runs[MAX_RUNS];
+
+static void make_calendar(void) {
+  static const int lengths[MONTHS] = {30, 31, 30, 31, 31, 30, 31, 30, 31, 31, 28, 31};
+  int at = 0;
+  for (int month = 0; month < MONTHS; month++) {
+    month_starts[month] = at;
+    for (int day = 1; day <= lengths[month]; day++) {
+      dates[at++] = (concourse_Date){2026 + (month + 3) / 12, (month + 3) % 12 + 1, day};
+    }
+  }
+
+  month_starts[MONTHS] = at;
+  for (int day = 0; day < 7; day++) standard_week[day] = (concourse_Opening){day + 1, {10 * HOUR, 21 * HOUR}};
+}
+
+// Each unit is let all year to its own tenant, which takes turns to close up to 90 minutes late.
+static concourse_Books shops_closing_from(int closing, int count) {
+  for (int i = 0; i < count; i++) {
+    for (int day = 0; day < DAYS; day++) {
+      shop_times[i][day] = (concourse_Times){10 * HOUR, closing + (i + day) % 4 * 30};
+      shop_days[i][day] = (concourse_SpecialDay){dates[day], {&shop_times[i][day], 1, 0}};
+    }
+
+    units[i] = (concourse_Unit){.id = i, .area = 5000};
+    shops[i] = (concourse_Shop){i, i, {dates[0], dates[DAYS - 1]}, {.special_days = {shop_days[i], DAYS, 0}}};
+    leases[i] = (concourse_Lease){.tenant = i};
+  }
+
+  return (concourse_Books){
+    .first_month = {.year = 2026, .month = 4},
+    .concourse = {.units = {units, count, 0}, .shops = {shops, count, 0}, .standard_hours = {.weekly = {standard_week, 7, 0}}},
+    .leases = {leases, count, 0},
+  };
+}
+
+// What the first four tenants pay, and how long that took to work out.
+typedef struct {
+  int64_t charges[4], rounding;
+  double seconds;
+} Outcome;
+
+static Outcome settle(const char *name, concourse_Books books, concourse_Expense *expenses, int count) {
+  books.expenses = (concourse_ExpenseList){expenses, count, 0};
+  clock_t start = clock();
+  concourse_SettlementOrProblem result = concourse_settle(&books);
+  Outcome outcome = {.seconds = (double)(clock() - start) / CLOCKS_PER_SEC};
+  printf("%6.2f s  %s\n", outcome.seconds, name);
+
+  EXPECT(result.kind == concourse_SettlementOrProblem_ok);
+  for (int i = 0; i < 4; i++) outcome.charges[i] = result.ok.statements.data[i].charge;
+  outcome.rounding = result.ok.landlord.rounding;
+  concourse_drop_Settlement(&result.ok);
+  return outcome;
+}
+
+static bool pay(Outcome outcome, int64_t a, int64_t b, int64_t c, int64_t d) {
+  return outcome.charges[0] == a && outcome.charges[1] == b && outcome.charges[2] == c && outcome.charges[3] == d;
+}
+
+// Settles one bill for the year, whose log is the first `count` of the runs.
+static Outcome settle_log(const char *name, concourse_Books books, int count) {
+  concourse_Basis basis = {.kind = concourse_Basis_after_hours, .after_hours = {.runs = {runs, count, 0}}};
+  concourse_Expense bill = {.yen = 100000000, .period = {dates[0], dates[DAYS - 1]}, .basis = basis};
+  return settle(name, books, &bill, 1);
+}
+
+static void a_log_may_come_ten_minutes_at_a_time(void) {
+  int count = 0;
+  for (int day = 0; day < DAYS; day++) {
+    for (int from = 7 * HOUR; from < 25 * HOUR; from += 10) runs[count++] = (concourse_Run){dates[day], {from, from + 10}};
+  }
+
+  Outcome outcome = settle_log("ten-minute runs", shops_closing_from(21 * HOUR, 1000), count);
+  EXPECT(pay(outcome, 69421, 69431, 69446, 69477));
+  EXPECT(outcome.seconds < 10);
+}
+
+static void ten_fans_may_cycle_twice_an_hour(void) {
+  int count = 0;
+  for (int fan = 0; fan < 10; fan++) {
+    for (int day = 0; day < DAYS; day++) {
+      for (int from = 7 * HOUR + 2 * fan; from < 25 * HOUR; from += 30) {
+        runs[count++] = (concourse_Run){dates[day], {from, from + 10}};
+      }
+    }
+  }
+
+  Outcome outcome = settle_log("ten fans", shops_closing_from(21 * HOUR, 300), count);
+  EXPECT(pay(outcome, 231405, 231439, 231489, 231591));
+  EXPECT(outcome.seconds < 10);
+}
+
+int main(void) {
+  make_calendar();
+  a_log_may_come_ten_minutes_at_a_time();
+  ten_fans_may_cycle_twice_an_hour();
+}
