@@ -117,8 +117,41 @@ static void ten_fans_may_cycle_twice_an_hour(void) {
   EXPECT(outcome.seconds < 10);
 }
 
+// The shops keep any hours, and some leave during the year.
+static concourse_Books drawn_shops(void) {
+  concourse_Books books = shops_closing_from(21 * HOUR, 100);
+  for (size_t i = 0; i < books.concourse.shops.size; i++) {
+    for (int day = 0; day < DAYS; day++) {
+      shop_times[i][day] = (concourse_Times){8 * HOUR + rand() % (3 * HOUR), 20 * HOUR + rand() % (6 * HOUR)};
+    }
+
+    if (rand() % 5 == 0) shops[i].occupancy.last = dates[rand() % DAYS];
+  }
+
+  return books;
+}
+
+// Most of the work is in the year's days, so no log should cost much more than one that covers them
+// all once. These have runs of every length, which overlap and come in no order.
+static void no_log_costs_much_more_than_one_run_a_day(void) {
+  concourse_Books books = drawn_shops();
+  for (int day = 0; day < DAYS; day++) runs[day] = (concourse_Run){dates[day], {0, 24 * HOUR}};
+  double plain = settle_log("one run a day", books, DAYS).seconds;
+
+  for (int longest = 1; longest <= 24 * HOUR; longest *= 10) {
+    int count = 50 * DAYS;
+    for (int i = 0; i < count; i++) {
+      int from = rand() % (24 * HOUR);
+      runs[i] = (concourse_Run){dates[rand() % DAYS], {from, from + 1 + rand() % longest}};
+    }
+
+    EXPECT(settle_log("drawn runs", books, count).seconds < 4 * plain);
+  }
+}
+
 int main(void) {
   make_calendar();
+  no_log_costs_much_more_than_one_run_a_day();
   a_log_may_come_ten_minutes_at_a_time();
   ten_fans_may_cycle_twice_an_hour();
 }
