@@ -59,6 +59,8 @@ days' logs take about 60% longer, in the same memory.
 Pass a log as it comes, from switching on to switching off, as one `after_hours` expense with its
 whole bill. A run may lie partly or wholly within the standard hours, and there's nothing to set.
 
+A log of many short runs takes about as long to settle as one with a run a day.
+
 Every minute of running costs the same, and runs that overlap each count. A minute is shared by floor
 area among the shops that were open in it, so a closed shop pays none of it. **Within the standard
 hours a vacant unit counts as if it were open, and the landlord pays its part:** see question 9 in

@@ -5,7 +5,7 @@ import ./books { Area, Concourse, Problem, Run, Scope, Unit, are_distinct }
 import ./calendar { Span, any_has, is_within }
 import ./fair
 import ./floor
-import ./hours { days_reaching }
+import ./hours { days_reaching, minutes_in }
 import ./key {
   Ask, Blend, Branch, Key, Payer, TenantId, Weight, fraction, is_up_to, part_is_limited, part_of,
 }
@@ -13,7 +13,7 @@ import ./site { Pool, Room, Site, tells_the_same }
 
 part proofs/after_hours
 
-// A pool's shops and vacant units, with the times around one run at which they count.
+// A pool's shops and vacant units, with the times around one day at which they count.
 data Zone { weight: Weight, traders: List<Trader> }
 data Trader { payer: Payer, area: Area, openings: List<Span> }
 
@@ -28,8 +28,12 @@ pub spec fn paid_while_served(
   is_up_to(blend.of(tenant), blend.amount * fair.minutes_served(concourse, scope, runs, tenant))
 }
 
-// Blends the keys for all of the minutes that the plant ran.
-pub fn by_open_shops(site: Site, scope: Scope, runs: [Run], amount: Int) -> Blend fails Problem {
+// Blends the keys for all of the minutes that the plant ran, which have to be on these days.
+//
+// It goes a day at a time, so each day's shops are looked at once, however the log is cut up.
+pub fn by_open_shops(site: Site, scope: Scope, runs: [Run], days: Span, amount: Int) -> Blend
+    fails Problem {
+  proved require days.from <= days.to and every run in runs { run.is_within(days) }
   claim if succeeds {
     result.amount == amount and result.weight == fair.minutes_run(runs) and every tenant: TenantId {
       paid_while_served(result, site.concourse, scope, runs, tenant)
@@ -43,25 +47,24 @@ pub fn by_open_shops(site: Site, scope: Scope, runs: [Run], amount: Int) -> Blen
   }
 
   pools = site.pools(scope)
+  log = runs.map(run => run.minutes())
   var blend = Blend(amount)
-  for at, run in runs {
-    invariant blend.amount == amount and blend.weight == fair.minutes_run(runs[..at])
+  proof nothing_ran_before(log, days.from * 1440)
+  for day in days.from..days.to {
+    invariant blend.amount == amount
+    invariant has_shared(blend, pools, site.concourse, ran_before(log, day * 1440))
 
-    spec before = blend
-    add_run(edit blend, pools, run.minutes(), site.concourse)
-    prove every tenant: TenantId {
-      paid_while_served(blend, site.concourse, scope, runs[..at + 1], tenant)
-    } by {
-      adds_a_run(before, blend, pools, site.concourse, scope, runs[..at], run, tenant)
-    }
-
-    prove every tenant: TenantId {
-      blend.of(tenant) == fair.for_runs(site.concourse, scope, runs[..at + 1], tenant, amount)
-    } by {
-      shares_a_run(pools, site.concourse, scope, runs[..at], run, tenant, amount)
-    }
+    add_day(edit blend, pools, log, minutes_in(day), site.concourse)
   }
 
+  prove every tenant: TenantId {
+    blend.of(tenant) == fair.for_runs(site.concourse, scope, runs, tenant, amount)
+      and paid_while_served(blend, site.concourse, scope, runs, tenant)
+  } by {
+    shares_the_log(blend, pools, site.concourse, scope, runs, log, days.to * 1440, tenant)
+  }
+
+  proof all_ran_before(runs, log, days.to * 1440, site.concourse, scope, TenantId(0), amount)
   blend
 }
 
@@ -69,19 +72,6 @@ spec fn is_open_in(pools: [Pool], tenant: TenantId, minute: Int) -> Bool {
   any pool in pools {
     any room in pool.rooms { fair.is_open(room.shops, room.unit.id, tenant, minute) }
   }
-}
-
-// The tenant's total grew by no more than the whole amount for each minute that it was open.
-spec fn paid_while_open(
-  start: Blend,
-  end: Blend,
-  pools: [Pool],
-  tenant: TenantId,
-  from: Int,
-  to: Int,
-) -> Bool {
-  open = range_list(from, to).count(minute => is_open_in(pools, tenant, minute))
-  is_up_to(end.of(tenant) - start.of(tenant), start.amount * open)
 }
 
 spec fn has_all_shops(pool: Pool, concourse: Concourse) -> Bool {
@@ -92,48 +82,59 @@ spec fn as_zone(pool: Pool) -> fair.Zone {
   fair.Zone { weight: pool.weight, units: pool.rooms.map(room => room.unit) }
 }
 
-// Returns the total of a tenant's parts of some minutes.
-spec fn due(
-  pools: [Pool],
-  concourse: Concourse,
-  tenant: TenantId,
-  amount: Int,
-  from: Int,
-  to: Int,
-) -> Int {
-  range_list(from, to)
-    .sum(minute => fair.for_minute(concourse, pools.map(as_zone), minute, tenant, amount))
+// Returns each minute of running before this one, once for each run that has it.
+spec fn ran_before(log: [Span], until: Int) -> [Int] {
+  log.flat_map(run => range_list(run.from, min(run.to, until)))
 }
 
-fn add_run(edit blend: Blend, pools: [Pool], minutes: Span, concourse: Concourse) {
-  proved require every pool in pools { has_all_shops(pool, concourse) }
-  claim every tenant: TenantId {
-    blend.of(tenant)
-      == (old blend).of(tenant)
-        + due(pools, concourse, tenant, blend.amount, minutes.from, minutes.to)
-  }
+// The tenant's total is that of its parts of these minutes, and no more than the whole amount for
+// each in which it was open.
+spec fn has_paid(
+  blend: Blend,
+  pools: [Pool],
+  concourse: Concourse,
+  minutes: [Int],
+  tenant: TenantId,
+) -> Bool {
+  zones = pools.map(as_zone)
+  open = minutes.count(minute => is_open_in(pools, tenant, minute))
+  blend.of(tenant)
+      == minutes.sum(minute => fair.for_minute(concourse, zones, minute, tenant, blend.amount))
+    and is_up_to(blend.of(tenant), blend.amount * open)
+}
 
+spec fn has_shared(blend: Blend, pools: [Pool], concourse: Concourse, minutes: [Int]) -> Bool {
+  blend.weight == minutes.size
+    and every tenant: TenantId { has_paid(blend, pools, concourse, minutes, tenant) }
+}
+
+// Cuts the day wherever a shop opens or closes, and weighs each piece by the running in it.
+fn add_day(edit blend: Blend, pools: [Pool], log: [Span], minutes: Span, concourse: Concourse) {
+  proved require every pool in pools { has_all_shops(pool, concourse) }
+  proved require minutes.from < minutes.to
+  proved require has_shared(blend, pools, concourse, ran_before(log, minutes.from))
   claim blend.amount == old blend.amount
-  claim blend.weight == old blend.weight + range_list(minutes.from, minutes.to).size
-  claim every tenant: TenantId {
-    paid_while_open(old blend, blend, pools, tenant, minutes.from, minutes.to)
+  claim has_shared(blend, pools, concourse, ran_before(log, minutes.to))
+
+  running = log.filter(run => run.overlap(minutes) is not none)
+  if running.is_empty() {
+    proof weighs_a_piece(log, minutes, minutes)
+    proof adds_nothing(blend, pools, concourse, log, minutes)
+    return
   }
 
   zones = pools.map(pool => zone_near(pool, minutes, concourse))
   openings = zones.flat_map(zone => zone.traders.flat_map(trader => trader.openings))
   pieces = minutes.cut_by(openings)
   for at, piece in pieces {
-    spec reached = minutes.reached(pieces, at)
+    invariant blend.amount == old blend.amount
+    invariant has_shared(blend, pools, concourse, ran_before(log, minutes.reached(pieces, at)))
 
-    invariant blend.weight == old blend.weight + reached - minutes.from
-    invariant every tenant: TenantId {
-      paid_while_open(old blend, blend, pools, tenant, minutes.from, reached)
-    }
-
-    invariant every tenant: TenantId {
-      blend.of(tenant)
-        == (old blend).of(tenant)
-          + due(pools, concourse, tenant, blend.amount, minutes.from, reached)
+    weight = minutes_run(running, piece)
+    proof weighs_a_piece(log, minutes, piece)
+    if weight == 0 {
+      proof adds_nothing(blend, pools, concourse, log, piece)
+      continue
     }
 
     key = key_at(zones, piece.from)
@@ -148,21 +149,38 @@ fn add_run(edit blend: Blend, pools: [Pool], minutes: Span, concourse: Concourse
     }
 
     spec before = blend
-    blend.add(key, piece.size())
+    blend.add(key, weight)
+    prove has_shared(before, pools, concourse, ran_before(log, piece.from))
     prove every tenant: TenantId {
-      paid_while_open(old blend, blend, pools, tenant, minutes.from, piece.to)
+      has_paid(blend, pools, concourse, ran_before(log, piece.to), tenant)
     } by {
-      adds_a_piece(old blend, before, blend, key, pools, tenant, minutes.from, piece)
-    }
+      shares_a_piece(zones, pools, concourse, minutes, piece, tenant, before.amount)
+      prove key.part(tenant, before.amount) == key_part_at(zones, piece.from, tenant, before.amount)
+      prove has_paid(before, pools, concourse, ran_before(log, piece.from), tenant)
+      prove blend.of(tenant)
+        == before.of(tenant) + ran_in(log, piece).size * key.part(tenant, before.amount)
+      prove every minute in piece.from..piece.to {
+        fair.for_minute(concourse, pools.map(as_zone), minute, tenant, before.amount)
+          == key.part(tenant, before.amount)
+      }
 
-    prove every tenant: TenantId {
-      blend.of(tenant)
-        == (old blend).of(tenant)
-          + due(pools, concourse, tenant, blend.amount, minutes.from, piece.to)
-    } by {
-      shares_a_piece(zones, pools, concourse, minutes, piece, tenant, blend.amount)
+      adds_a_piece(before, blend, key, pools, concourse, log, piece, tenant)
     }
   }
+}
+
+// Runs that overlap each count.
+fn minutes_run(log: [Span], piece: Span) -> Weight {
+  claim result == ran_in(log, piece).size
+
+  var minutes = 0
+  for at, run in log {
+    invariant minutes == ran_in(log[..at], piece).size
+
+    if run.overlap(piece) is some(shared) { minutes += shared.size() }
+  }
+
+  minutes
 }
 
 spec fn area_at(traders: [Trader], minute: Int) -> Int {

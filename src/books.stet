@@ -109,6 +109,11 @@ pub data Run { date: Date, times: Times }
 
 pub fn Run.minutes(self) -> Span { @times.on(@date.day_number()) }
 
+pub spec fn Run.is_within(self, days: Span) -> Bool {
+  day = @date.day_number()
+  days.from <= day and day * 1440 + @times.to <= days.to * 1440
+}
+
 // A tenant's stay in a unit. A tenant may have several, at once or one after another.
 pub data Shop {
   tenant: TenantId,

@@ -123,8 +123,9 @@ fn portions_of(site: Site, meters: Meters, year: Span, expense: Expense) -> List
     :hours(scope) => floor.by_floor(site, scope, :open_minutes(days))
     :meter(id) => meters.by_use(id, days)
     :after_hours(log) => {
-      check_runs(expense, log.runs)
-      blend = after_hours.by_open_shops(site, log.scope, log.runs, expense.yen * parts_per_yen)
+      running = days_running(expense, log.runs)
+      blend =
+        after_hours.by_open_shops(site, log.scope, log.runs, running, expense.yen * parts_per_yen)
       prove every tenant: TenantId {
         served = fair.minutes_served(site.concourse, log.scope, log.runs, tenant)
         is_up_to(
@@ -211,13 +212,22 @@ fn yen_before(meters: Meters, expense: Expense, day: Int) -> Int fails Problem {
   pro_rata(expense.yen, before.size(), days.size())
 }
 
-fn check_runs(expense: Expense, runs: [Run]) fails Problem {
+// Checks an expense's runs, and returns the days that they may reach. Those include the day after
+// its last, for that night's running.
+fn days_running(expense: Expense, runs: [Run]) -> Span fails Problem {
+  claim if succeeds {
+    result.from < result.to and every run in runs { run.is_within(result) }
+  }
+
+  days = expense.period.days()
   if runs.is_empty() { fail :no_runs(expense.id) }
   for run in runs {
-    if not expense.period.days().has(run.date.day_number()) {
+    if not days.has(run.date.day_number()) {
       fail :run_outside_period(ExpenseRun { expense: expense.id, date: run.date })
     }
   }
+
+  Span { ..days, to: days.to + 1 }
 }
 
 fn add_up(portions: [Portion], tenants: [TenantId]) -> Shares {

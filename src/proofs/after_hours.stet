@@ -18,62 +18,90 @@ proof fn open_means_served(
   claim if is_open_in(pools, tenant, minute) { fair.was_served(concourse, scope, tenant, minute) }
 }
 
+// Returns each minute of running in a piece, once for each run that has it.
+spec fn ran_in(log: [Span], piece: Span) -> [Int] {
+  log.flat_map(run => range_list(max(run.from, piece.from), min(run.to, piece.to)))
+}
+
+proof fn nothing_ran_before(log: [Span], until: Int) {
+  require every run in log { until <= run.from }
+  claim ran_before(log, until).size == 0
+
+  if log.size > 0 { nothing_ran_before(log[..log.size - 1], until) }
+}
+
+proof fn runs_on(log: [Span], piece: Span) {
+  require piece.from <= piece.to
+  claim is_permutation(ran_before(log, piece.to), ran_before(log, piece.from) + ran_in(log, piece))
+  claim every minute in ran_in(log, piece) { piece.from <= minute < piece.to }
+
+  if log.last() is some(run) {
+    runs_on(log[..log.size - 1], piece)
+    prove range_list(run.from, min(run.to, piece.to))
+      == range_list(run.from, min(run.to, piece.from))
+        + range_list(max(run.from, piece.from), min(run.to, piece.to))
+  }
+}
+
+// Only the runs that reach into a day can be in a piece of it.
+proof fn weighs_a_piece(log: [Span], minutes: Span, piece: Span) {
+  require minutes.from <= piece.from <= piece.to <= minutes.to
+
+  spec running = log.filter(run => run.overlap(minutes) is not none)
+  claim ran_in(log, piece).size == ran_in(running, piece).size
+  claim ran_before(log, piece.to).size == ran_before(log, piece.from).size + ran_in(log, piece).size
+
+  if log.size > 0 { weighs_a_piece(log[..log.size - 1], minutes, piece) }
+}
+
+proof fn adds_nothing(blend: Blend, pools: [Pool], concourse: Concourse, log: [Span], piece: Span) {
+  require piece.from <= piece.to and ran_in(log, piece).size == 0
+  require has_shared(blend, pools, concourse, ran_before(log, piece.from))
+  claim has_shared(blend, pools, concourse, ran_before(log, piece.to))
+
+  runs_on(log, piece)
+  prove is_permutation(ran_before(log, piece.to), ran_before(log, piece.from))
+}
+
 proof fn adds_a_piece(
-  start: Blend,
   before: Blend,
   after: Blend,
   key: Key,
   pools: [Pool],
-  tenant: TenantId,
-  from: Int,
+  concourse: Concourse,
+  log: [Span],
   piece: Span,
+  tenant: TenantId,
 ) {
-  require from <= piece.from <= piece.to
-  require paid_while_open(start, before, pools, tenant, from, piece.from)
-  require after.of(tenant)
-    == before.of(tenant) + (piece.to - piece.from) * key.part(tenant, start.amount)
+  spec (amount, ran) = (before.amount, ran_in(log, piece))
+
+  require piece.from <= piece.to and after.amount == amount
+  require has_paid(before, pools, concourse, ran_before(log, piece.from), tenant)
+  require after.of(tenant) == before.of(tenant) + ran.size * key.part(tenant, amount)
+  require every minute in piece.from..piece.to {
+    fair.for_minute(concourse, pools.map(as_zone), minute, tenant, amount)
+      == key.part(tenant, amount)
+  }
+
   require if key.names(tenant) {
     every minute in piece.from..piece.to { is_open_in(pools, tenant, minute) }
   }
 
-  claim paid_while_open(start, after, pools, tenant, from, piece.to)
+  claim has_paid(after, pools, concourse, ran_before(log, piece.to), tenant)
 
-  part_is_limited(key, tenant, start.amount)
-  open = range_list(piece.from, piece.to).count(minute => is_open_in(pools, tenant, minute))
-  prove if key.names(tenant) { open == piece.to - piece.from }
-}
+  runs_on(log, piece)
+  part_is_limited(key, tenant, amount)
+  zones = pools.map(as_zone)
+  prove ran.sum(minute => fair.for_minute(concourse, zones, minute, tenant, amount))
+    == ran.size * key.part(tenant, amount)
 
-proof fn adds_a_run(
-  before: Blend,
-  after: Blend,
-  pools: [Pool],
-  concourse: Concourse,
-  scope: Scope,
-  done: [Run],
-  run: Run,
-  tenant: TenantId,
-) {
-  spec zones = fair.zones(concourse, scope)
-
-  require pools.size == zones.size
-    and every at, pool in pools { pool.is_for(zones[at], concourse.shops) }
-  require after.amount == before.amount
-    and paid_while_served(before, concourse, scope, done, tenant)
-  require paid_while_open(before, after, pools, tenant, run.minutes().from, run.minutes().to)
-
-  claim paid_while_served(after, concourse, scope, done + [run], tenant)
-
-  minutes = fair.minutes_of(run)
-  prove every minute in minutes {
-    if is_open_in(pools, tenant, minute) { fair.was_served(concourse, scope, tenant, minute) }
-  } by {
-    open_means_served(pools, concourse, scope, tenant, minute)
-  }
-
-  open = minutes.count(minute => is_open_in(pools, tenant, minute))
-  served = fair.minutes_served(concourse, scope, done, tenant)
-  now_served = fair.minutes_served(concourse, scope, done + [run], tenant)
-  limits_add_up(before.amount, before.of(tenant), after.of(tenant), served, open, now_served)
+  earlier = ran_before(log, piece.from).count(minute => is_open_in(pools, tenant, minute))
+  open = ran.count(minute => is_open_in(pools, tenant, minute))
+  both = ran_before(log, piece.to).count(minute => is_open_in(pools, tenant, minute))
+  prove if key.names(tenant) { open == ran.size }
+  prove both == earlier + open
+  prove is_up_to(ran.size * key.part(tenant, amount), amount * open)
+  limits_add_up(amount, before.of(tenant), after.of(tenant), earlier, open, both)
 }
 
 proof fn limits_add_up(amount: Int, before: Int, after: Int, first: Int, second: Int, both: Int) {
@@ -262,21 +290,12 @@ proof fn shares_a_piece(
       and stand_for(zone.traders, as_zone(pools[at]).units, concourse, minutes)
   }
 
-  claim due(pools, concourse, tenant, amount, minutes.from, piece.to)
-    == due(pools, concourse, tenant, amount, minutes.from, piece.from)
-      + (piece.to - piece.from) * key_part_at(zones, piece.from, tenant, amount)
-
-  served = pools.map(as_zone)
-  part = key_part_at(zones, piece.from, tenant, amount)
-  prove every minute in range_list(piece.from, piece.to) {
-    fair.for_minute(concourse, served, minute, tenant, amount) == part
+  claim every minute in piece.from..piece.to {
+    fair.for_minute(concourse, pools.map(as_zone), minute, tenant, amount)
+      == key_part_at(zones, piece.from, tenant, amount)
   } by {
-    minute_in_a_piece(zones, served, concourse, piece, minute, tenant, amount)
+    minute_in_a_piece(zones, pools.map(as_zone), concourse, piece, minute, tenant, amount)
   }
-
-  prove due(pools, concourse, tenant, amount, piece.from, piece.to)
-    == (piece.to - piece.from) * part
-  range_list_join(minutes.from, piece.from, piece.to)
 }
 
 proof fn zone_in_any_order(
@@ -317,28 +336,73 @@ proof fn minute_in_any_order(
   }
 }
 
-proof fn shares_a_run(
-  pools: [Pool],
+// The log has these runs' minutes, which all come before `until`.
+spec fn is_log_of(log: [Span], runs: [Run], until: Int) -> Bool {
+  log.size == runs.size and every at, span in log {
+    range_list(span.from, span.to) == fair.minutes_of(runs[at]) and span.to <= until
+  }
+}
+
+proof fn all_ran_before(
+  runs: [Run],
+  log: [Span],
+  until: Int,
   concourse: Concourse,
   scope: Scope,
-  done: [Run],
-  run: Run,
   tenant: TenantId,
   amount: Int,
 ) {
-  spec zones = fair.zones(concourse, scope)
+  require is_log_of(log, runs, until)
+  decreases runs.size
+
+  spec (all, zones) = (ran_before(log, until), fair.zones(concourse, scope))
+  claim fair.minutes_run(runs) == all.size
+  claim fair.minutes_served(concourse, scope, runs, tenant)
+    == all.count(minute => fair.was_served(concourse, scope, tenant, minute))
+  claim fair.for_runs(concourse, scope, runs, tenant, amount)
+    == all.sum(minute => fair.for_minute(concourse, zones, minute, tenant, amount))
+
+  if runs.size > 0 {
+    last = runs.size - 1
+    all_ran_before(runs[..last], log[..last], until, concourse, scope, tenant, amount)
+    prove all == ran_before(log[..last], until) + fair.minutes_of(runs[last])
+  }
+}
+
+proof fn shares_the_log(
+  blend: Blend,
+  pools: [Pool],
+  concourse: Concourse,
+  scope: Scope,
+  runs: [Run],
+  log: [Span],
+  until: Int,
+  tenant: TenantId,
+) {
+  spec (all, zones) = (ran_before(log, until), fair.zones(concourse, scope))
 
   require pools.size == zones.size
     and every at, pool in pools { pool.is_for(zones[at], concourse.shops) }
+  require is_log_of(log, runs, until) and has_paid(blend, pools, concourse, all, tenant)
 
-  claim fair.for_runs(concourse, scope, done + [run], tenant, amount)
-    == fair.for_runs(concourse, scope, done, tenant, amount)
-      + due(pools, concourse, tenant, amount, run.minutes().from, run.minutes().to)
+  claim blend.of(tenant) == fair.for_runs(concourse, scope, runs, tenant, blend.amount)
+  claim paid_while_served(blend, concourse, scope, runs, tenant)
 
-  prove every minute in fair.minutes_of(run) {
-    fair.for_minute(concourse, pools.map(as_zone), minute, tenant, amount)
-      == fair.for_minute(concourse, zones, minute, tenant, amount)
+  all_ran_before(runs, log, until, concourse, scope, tenant, blend.amount)
+  prove every minute in all {
+    fair.for_minute(concourse, pools.map(as_zone), minute, tenant, blend.amount)
+      == fair.for_minute(concourse, zones, minute, tenant, blend.amount)
   } by {
-    minute_in_any_order(pools.map(as_zone), zones, concourse, minute, tenant, amount)
+    minute_in_any_order(pools.map(as_zone), zones, concourse, minute, tenant, blend.amount)
   }
+
+  prove every minute in all {
+    if is_open_in(pools, tenant, minute) { fair.was_served(concourse, scope, tenant, minute) }
+  } by {
+    open_means_served(pools, concourse, scope, tenant, minute)
+  }
+
+  open = all.count(minute => is_open_in(pools, tenant, minute))
+  served = fair.minutes_served(concourse, scope, runs, tenant)
+  limits_add_up(blend.amount, 0, blend.of(tenant), 0, open, served)
 }
