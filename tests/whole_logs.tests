@@ -2,8 +2,8 @@
 
 import ../concourse { settle }
 import ../src/books { AfterHours, Books, Cap, Exclusion, Run, Scope, Shop, Yen }
-import ../src/hours { SpecialDay }
-import ./sample { april_bill, charges, daily, date, period, three_shops, times }
+import ../src/hours { SpecialDay, Times }
+import ./sample { april_bill, charges, daily, date, period, refusal, three_shops, times }
 
 fn run(from_hour: Int, to_hour: Int, day: Str = "2026-04-06") -> Run {
   Run { date: date(day), times: times(from_hour, to_hour) }
@@ -69,6 +69,28 @@ test "a whole day's run still has to be in its expense's period, and that in the
   var books = logged()
   books.expenses[0].period = period("2026-03-31", "2026-04-30")
   expect settle(books) fails :outside_year(1)
+}
+
+test "a fan that's left on for days is shared as it is when cut into days" {
+  whole = settle(logged(660_000, [run(7, 73, "2026-04-03")]))
+  expect charges(whole) == [198_000, 162_000, 180_000]
+  expect whole.landlord.unused == 120_000 and whole.landlord.total == 120_000
+
+  days = [run(7, 24, "2026-04-03"), run(0, 24, "2026-04-04"), run(0, 25, "2026-04-05")]
+  expect settle(logged(660_000, days)) == whole
+}
+
+test "a run may end as late as 48:00 of its expense's last day" {
+  longest = run(7, 72, "2026-04-29")
+  settlement = settle(logged(650_000, [longest]))
+  expect charges(settlement) == [198_000, 162_000, 170_000]
+  expect settlement.landlord.unused == 120_000 and settlement.landlord.total == 120_000
+
+  for to in [72 * 60 + 1, Int.max_value()] {
+    late = Run { ..longest, times: Times { from: 7 * 60, to } }
+    expect refusal(logged(650_000, [late]))
+      == "expense 1 has a run on 2026-04-29, outside its period"
+  }
 }
 
 // The rest are about question 9 in NOTES.md.

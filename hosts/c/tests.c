@@ -133,6 +133,42 @@ static void a_log_is_taken_as_it_comes(void) {
   concourse_drop_Settlement(&outcome.ok);
 }
 
+// The fan is left on from Friday 07:00 to Monday 01:00. Every day the shops are open from 07:00 to
+// 21:00, 10:00 to 21:00 and 17:00 to 25:00.
+static void a_fan_may_be_left_on_for_days(void) {
+  const concourse_Times hours[] = {{7 * 60, 21 * 60}, {10 * 60, 21 * 60}, {17 * 60, 25 * 60}};
+  concourse_Unit units[] = {{.id = 0, .area = 4000}, {.id = 1, .area = 6000}, {.id = 2, .area = 10000}};
+  concourse_Opening weeks[3][7];
+  concourse_Shop shops[3];
+  concourse_Lease leases[3];
+  for (int i = 0; i < 3; i++) {
+    for (int day = 0; day < 7; day++) weeks[i][day] = (concourse_Opening){day + 1, hours[i]};
+    shops[i] = (concourse_Shop){i + 1, i, {{2020, 1, 1}, {2030, 12, 31}}, {.weekly = {weeks[i], 7, 0}}};
+    leases[i] = (concourse_Lease){.tenant = i + 1};
+  }
+
+  // Jobs give a run's times and a shop's in the same type, so that has to go on compiling.
+  concourse_Times times = {7 * 60, 73 * 60};
+  concourse_Run run = {.date = {2026, 4, 3}, .times = times};
+  Records records = one_shop();
+  records.expense.yen = 660000;
+  records.expense.basis = (concourse_Basis){.kind = concourse_Basis_after_hours, .after_hours = {.runs = {&run, 1, 0}}};
+  concourse_Books books = books_of(&records);
+  books.leases = (concourse_LeaseList){leases, 3, 0};
+  books.concourse = (concourse_Concourse){
+    .units = {units, 3, 0},
+    .shops = {shops, 3, 0},
+    .standard_hours = {.weekly = {weeks[1], 7, 0}},
+  };
+
+  concourse_SettlementOrProblem outcome = concourse_settle(&books);
+  EXPECT(outcome.kind == concourse_SettlementOrProblem_ok);
+  const concourse_Statement *statements = outcome.ok.statements.data;
+  EXPECT(statements[0].charge == 198000 && statements[1].charge == 162000 && statements[2].charge == 180000);
+  EXPECT(outcome.ok.landlord.unused == 120000 && outcome.ok.landlord.total == 120000);
+  concourse_drop_Settlement(&outcome.ok);
+}
+
 // Returns whether the call is stopped before it begins, with a message that has these words.
 static bool are_books_stopped(concourse_Books books, const char *words) {
   concourse_Heap heap = {0};
@@ -177,6 +213,7 @@ int main(void) {
   a_refusal_names_the_record();
   a_bill_is_taken_as_it_comes();
   a_log_is_taken_as_it_comes();
+  a_fan_may_be_left_on_for_days();
   a_value_out_of_range_stops_the_call();
   puts("The C tests passed.");
 }
