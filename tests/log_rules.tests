@@ -53,6 +53,33 @@ test "cutting runs, or dating their nights by the next day, changes nothing" (se
   expect settle(with_runs(books, runs)) == settle(books)
 }
 
+test "a run of any length is shared as its days are, or refused if it ends too late" (seed: u32) {
+  var rng = random.new(seed)
+  books = logged_world(seed)
+  period = books.expenses[0].period
+  dates = period.first.through(period.last)
+  at = rng.below(dates.size)
+  (from, latest) = (rng.below(48 * 60), (dates.size - at + 1) * 1440)
+  to = [latest, from + 1 + rng.below(latest - from)][rng.below(2)]
+
+  // The last day's piece has the night after it too.
+  var days = List<Run>()
+  for day, date in dates[at..] {
+    start = max(from - day * 1440, 0)
+    end = min(to - day * 1440, if date == period.last { 2880 } else { 1440 })
+    if start < end {
+      days.push(Run { date, times: Times { from: start, to: end } })
+    }
+  }
+
+  others = log_of(books).runs
+  whole = Run { date: dates[at], times: Times { from, to } }
+  expect settle(with_runs(books, others + [whole])) == settle(with_runs(books, others + days))
+
+  late = Run { ..whole, times: Times { from, to: latest + 1 + rng.below(2) * rng.below(100_000) } }
+  expect settle(with_runs(books, others + [late])) fails :run_outside_period(_)
+}
+
 test "a tenant pays nothing for the minutes in which its shops were closed" (seed: u32) {
   books = logged_world(seed)
   own = books.concourse.shops.filter(shop => shop.tenant == books.leases[0].tenant)

@@ -318,6 +318,14 @@ test "a fortnight's whole log is shared as the model says" (seed: u32) {
   expect_the_models_shares(books, settle(books))
 }
 
+test "a fan that's left on for days is shared as the model says" (seed: u32) {
+  var books = logged_world(seed), rng = random.new(seed)
+  times_on = Times { from: rng.below(48) * 60, to: (49 + rng.below(13 * 24)) * 60 }
+  run = Run { date: books.expenses[0].period.first, times: times_on }
+  books.expenses[0].basis = :after_hours(AfterHours { scope: :everywhere, runs: [run] })
+  expect_the_models_shares(books, settle(books))
+}
+
 fn charge_for(books: Books, lease: Lease, shares: [Int]) -> Int {
   var capped = 0, uncapped = 0
   for at, expense in books.expenses {
