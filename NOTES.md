@@ -88,8 +88,7 @@ question 5, and let the rest of the first nine stand. Question 10 is new.
 - A shop that's let but closed isn't vacant. It pays by area, and its closed time has no weight by hours.
 - Giving a stay as several records changes nothing, if their hours are the same.
 - A shop's hours are its own. If it closes with the concourse on a holiday, it needs that special day too.
-- A run that's dated outside its expense's period is refused, and so is an after-hours expense with
-  no runs.
+- An after-hours expense with no runs is refused.
 - If a unit's last tenant and its next are both open in a minute of running, each pays for its area.
 - A meter needs a count for the first day of each bill and the day after its last, once the bill is
   cut to the year. A unit's meter, and the meters directly below it, also need a real reading for

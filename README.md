@@ -59,7 +59,10 @@ days' logs take about 60% longer, in the same memory.
 Pass a log as it comes, from switching on to switching off, as one `after_hours` expense with its
 whole bill. A run may lie partly or wholly within the standard hours, and there's nothing to set.
 
-A log of many short runs takes about as long to settle as one with a run a day.
+A run is dated in its expense's period, and starts before 48:00 of that date. It may last for days:
+Friday 07:00 to Monday 01:00 is 07:00 to 73:00. If it ends after 48:00 of the expense's last day, the
+books are refused, so cut it there and give the rest to the next bill. Shops' hours and the standard
+hours end by 48:00. A log of many short runs takes about as long to settle as one with a run a day.
 
 Every minute of running costs the same, and runs that overlap each count. A minute is shared by floor
 area among the shops that were open in it, so a closed shop pays none of it. **Within the standard

@@ -104,7 +104,8 @@ pub type Basis =
 pub data AfterHours { scope: Scope, runs: List<Run> }
 
 // A time when plant ran, which may be partly or wholly within the standard hours. Runs that
-// overlap, as two fans' may, each count.
+// overlap, as two fans' may, each count. Its date is in its expense's period, and it ends by 48:00
+// of that period's last day.
 pub data Run { date: Date, times: Times }
 
 pub fn Run.minutes(self) -> Span { @times.on(@date.day_number()) }
@@ -209,6 +210,7 @@ pub type Problem =
   | outside_year(ExpenseId)
   // An after-hours expense has to say when the plant ran.
   | no_runs(ExpenseId)
+  // The run is dated outside the expense's period, or ends after 48:00 of its last day.
   | run_outside_period(ExpenseRun)
   // This is never returned. It keeps its place so that the cases below keep their numbers in C.
   | run_in_standard_hours(ExpenseRun)

@@ -6,19 +6,24 @@ import ./calendar { Span, is_within }
 pub const minutes_per_day = 1440
 
 // Minutes after midnight. As on a Japanese shop's sign, 26:00 (1560) is 2 a.m. on the next day.
-pub type Minute = Int where 0 <= it <= 2 * minutes_per_day
+pub type Minute = Int where it >= 0
 
-// From one time until just before another.
-pub data Times { from: Minute, to: Minute } where from < to, "times have to end after they begin"
+// From one time, which is before 48:00, until just before another.
+pub data Times { from: Minute, to: Minute }
+  where from < to, "times have to end after they begin",
+    from < 2 * minutes_per_day, "times have to begin before 48:00"
+
+// A shop's hours and the standard hours also end by 48:00. A plant's run may go on for longer.
+pub type OpeningTimes = Times where it.to <= 2 * minutes_per_day
 
 // Monday is 1 and Sunday is 7.
 pub type Weekday = Int where 1 <= it <= 7
 
 // A weekday may have several of these, and if they overlap, the time counts once.
-pub data Opening { weekday: Weekday, times: Times }
+pub data Opening { weekday: Weekday, times: OpeningTimes }
 
 // This replaces the weekly openings that would begin on its date. With no times, it's a day off.
-pub data SpecialDay { date: Date, times: List<Times> }
+pub data SpecialDay { date: Date, times: List<OpeningTimes> }
 
 pub data Hours { weekly: List<Opening> = [], special_days: List<SpecialDay> = [] }
 
@@ -67,7 +72,7 @@ pub fn Hours.openings(self, days: Span) -> List<Span> {
   spans
 }
 
-fn Hours.times_on(self, day: Int) -> List<Times> {
+fn Hours.times_on(self, day: Int) -> List<OpeningTimes> {
   claim every minute: Int {
     @includes(day, minute) == any times in result { times.from <= minute - day * 1440 < times.to }
   }

@@ -5,6 +5,7 @@ import ./books { Concourse, Expense, ExpenseRun, Problem, Run, are_distinct }
 import ./calendar { Span }
 import ./fair
 import ./floor
+import ./hours { minutes_per_day }
 import ./key { Portion, TenantId, fraction, is_up_to, pro_rata, total_for }
 import ./meters { Bill, Estimate, Meters }
 import ./site { Site }
@@ -220,14 +221,16 @@ fn days_running(expense: Expense, runs: [Run]) -> Span fails Problem {
   }
 
   days = expense.period.days()
+  running = Span { ..days, to: days.to + 1 }
   if runs.is_empty() { fail :no_runs(expense.id) }
   for run in runs {
-    if not days.has(run.date.day_number()) {
+    day = run.date.day_number()
+    if not days.has(day) or run.times.to > (running.to - day) * minutes_per_day {
       fail :run_outside_period(ExpenseRun { expense: expense.id, date: run.date })
     }
   }
 
-  Span { ..days, to: days.to + 1 }
+  running
 }
 
 fn add_up(portions: [Portion], tenants: [TenantId]) -> Shares {

@@ -138,11 +138,12 @@ static void no_log_costs_much_more_than_one_run_a_day(void) {
   for (int day = 0; day < DAYS; day++) runs[day] = (concourse_Run){dates[day], {0, 24 * HOUR}};
   double plain = settle_log("one run a day", books, DAYS).seconds;
 
-  for (int longest = 1; longest <= 24 * HOUR; longest *= 10) {
+  for (int longest = 1; longest <= 100 * 24 * HOUR; longest *= 10) {
     int count = 50 * DAYS;
     for (int i = 0; i < count; i++) {
-      int from = rand() % (24 * HOUR);
-      runs[i] = (concourse_Run){dates[rand() % DAYS], {from, from + 1 + rand() % longest}};
+      int day = rand() % DAYS, from = rand() % (24 * HOUR);
+      int to = from + 1 + rand() % longest, latest = (DAYS - day + 1) * 24 * HOUR;
+      runs[i] = (concourse_Run){dates[day], {from, to < latest ? to : latest}};
     }
 
     EXPECT(settle_log("drawn runs", books, count).seconds < 4 * plain);

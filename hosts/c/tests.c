@@ -197,8 +197,23 @@ static void a_value_out_of_range_stops_the_call(void) {
   records.expense.yen = INT64_MIN;
   EXPECT(is_stopped(records, "valid Yen"));
 
+  concourse_Run run = {.date = {2026, 4, 6}, .times = {48 * 60, 49 * 60}};
+  records = one_shop();
+  records.expense.basis = (concourse_Basis){.kind = concourse_Basis_after_hours, .after_hours = {.runs = {&run, 1, 0}}};
+  EXPECT(is_stopped(records, "valid Times"));
+
+  concourse_Opening opening = {.weekday = 1, .times = {10 * 60, 48 * 60 + 1}};
+  concourse_SpecialDay special = {.date = {2026, 4, 6}, .times = {&opening.times, 1, 0}};
+  records = one_shop();
+  records.shop.hours = (concourse_Hours){.special_days = {&special, 1, 0}};
+  EXPECT(is_stopped(records, "valid OpeningTimes"));
+
   records = one_shop();
   concourse_Books books = books_of(&records);
+  books.concourse.standard_hours = (concourse_Hours){.weekly = {&opening, 1, 0}};
+  EXPECT(are_books_stopped(books, "valid OpeningTimes"));
+
+  books = books_of(&records);
   books.concourse.tolerance = 11;
   EXPECT(are_books_stopped(books, "valid Tolerance"));
 
