@@ -13,7 +13,7 @@
     } \
   } while (0)
 
-enum { HOUR = 60, MONTHS = 12, DAYS = 365, MAX_UNITS = 1000, MAX_RUNS = 360 * DAYS };
+enum { HOUR = 60, MONTHS = 12, DAYS = 365, MAX_UNITS = 1000, MAX_RUNS = 360 * DAYS, MAX_INVOICES = 1200 };
 
 static concourse_Date dates[DAYS];
 static int month_starts[MONTHS + 1];  // These are positions in `dates`.
@@ -25,6 +25,7 @@ static concourse_Times shop_times[MAX_UNITS][DAYS];
 static concourse_SpecialDay shop_days[MAX_UNITS][DAYS];
 static concourse_Opening standard_week[7];
 static concourse_Run runs[MAX_RUNS];
+static concourse_Expense invoices[MAX_INVOICES];
 
 static void make_calendar(void) {
   static const int lengths[MONTHS] = {30, 31, 30, 31, 31, 30, 31, 30, 31, 31, 28, 31};
@@ -117,6 +118,17 @@ static void ten_fans_may_cycle_twice_an_hour(void) {
   EXPECT(outcome.seconds < 10);
 }
 
+static void a_month_may_have_a_hundred_invoices_by_hours(void) {
+  for (int i = 0; i < 100 * MONTHS; i++) {
+    concourse_Period month = {dates[month_starts[i / 100]], dates[month_starts[i / 100 + 1] - 1]};
+    invoices[i] = (concourse_Expense){.id = i, .yen = 100000, .period = month, .basis = {.kind = concourse_Basis_hours}};
+  }
+
+  Outcome outcome = settle("100 invoices a month", shops_closing_from(20 * HOUR, 1000), invoices, 100 * MONTHS);
+  EXPECT(pay(outcome, 119500, 119300, 119400, 119600) && outcome.rounding == 550000);
+  EXPECT(outcome.seconds < 10);
+}
+
 // The shops keep any hours, and some leave during the year.
 static concourse_Books drawn_shops(void) {
   concourse_Books books = shops_closing_from(21 * HOUR, 100);
@@ -155,4 +167,5 @@ int main(void) {
   no_log_costs_much_more_than_one_run_a_day();
   a_log_may_come_ten_minutes_at_a_time();
   ten_fans_may_cycle_twice_an_hour();
+  a_month_may_have_a_hundred_invoices_by_hours();
 }
