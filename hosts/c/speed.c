@@ -129,7 +129,7 @@ static void a_month_may_have_a_hundred_invoices_by_hours(void) {
   EXPECT(outcome.seconds < 10);
 }
 
-// The shops keep any hours, and some leave during the year.
+// The shops are in four zones and keep any hours, and some leave during the year.
 static concourse_Books drawn_shops(void) {
   concourse_Books books = shops_closing_from(21 * HOUR, 100);
   for (size_t i = 0; i < books.concourse.shops.size; i++) {
@@ -137,6 +137,7 @@ static concourse_Books drawn_shops(void) {
       shop_times[i][day] = (concourse_Times){8 * HOUR + rand() % (3 * HOUR), 20 * HOUR + rand() % (6 * HOUR)};
     }
 
+    units[i].zone = i % 4;
     if (rand() % 5 == 0) shops[i].occupancy.last = dates[rand() % DAYS];
   }
 
@@ -162,9 +163,35 @@ static void no_log_costs_much_more_than_one_run_a_day(void) {
   }
 }
 
+// Counting the year's hours costs what one invoice for all of it does. Beyond that, invoices by hours
+// should cost about what they would by area, even if no two have the same period and scope.
+static void no_invoices_by_hours_cost_much_more_than_by_area(void) {
+  concourse_Books books = drawn_shops();
+  concourse_Expense yearly = {.yen = 100000, .period = {dates[0], dates[DAYS - 1]}, .basis = {.kind = concourse_Basis_hours}};
+  double counting = settle("one invoice by hours", books, &yearly, 1).seconds;
+
+  for (int longest = 1; longest <= DAYS; longest *= 18) {
+    int count = 600;
+    for (int i = 0; i < count; i++) {
+      int first = rand() % (DAYS - longest + 1), last = first + rand() % longest;
+      concourse_Scope scope = {.kind = rand() % 2 ? concourse_Scope_zone : concourse_Scope_everywhere, .zone = rand() % 4};
+      concourse_Basis basis = {.kind = concourse_Basis_area, .area = scope};
+      invoices[i] = (concourse_Expense){.id = i, .yen = 1 + rand() % 1000000, .period = {dates[first], dates[last]}, .basis = basis};
+    }
+
+    double by_area = settle("drawn invoices by area", books, invoices, count).seconds;
+    for (int i = 0; i < count; i++) {
+      invoices[i].basis = (concourse_Basis){.kind = concourse_Basis_hours, .hours = invoices[i].basis.area};
+    }
+
+    EXPECT(settle("drawn invoices by hours", books, invoices, count).seconds < 4 * (counting + by_area));
+  }
+}
+
 int main(void) {
   make_calendar();
   no_log_costs_much_more_than_one_run_a_day();
+  no_invoices_by_hours_cost_much_more_than_by_area();
   a_log_may_come_ten_minutes_at_a_time();
   ten_fans_may_cycle_twice_an_hour();
   a_month_may_have_a_hundred_invoices_by_hours();
