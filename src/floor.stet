@@ -1,12 +1,13 @@
 // Keys that share a cost by floor area. A vacant unit keeps its weight, and the landlord pays its
 // part.
 
-import ./books { Concourse, Problem, Scope }
+import ./books { Concourse, Problem, Scope, UnitId }
 import ./calendar { Span, any_has, is_within }
 import ./fair
 import ./hours { Hours, minutes_in, minutes_per_day }
 import ./key { Ask, Branch, Key, Payer, Tally, TenantId, fraction, part_of }
-import ./site { Pool, Room, Site, tells_the_same }
+import ./timesheets { DayMinutes, Timesheets, all_minutes, minutes_add_up, minutes_for }
+import ./site { Pool, Room, Site, Spell, tells_the_same }
 
 part proofs/floor
 
@@ -18,7 +19,11 @@ pub type Time =
   // those, so a shop's leaving can't raise another's share.
   | open_minutes(Span)
 
-pub fn by_floor(site: Site, scope: Scope, time: Time) -> Key fails Problem {
+// Only a key by open minutes uses the timesheets.
+pub fn by_floor(site: Site, scope: Scope, time: Time, edit sheets: Timesheets) -> Key
+    fails Problem {
+  proved require sheets.are_for(site.concourse)
+  claim sheets.are_for(site.concourse)
   claim if succeeds {
     every ask: Ask {
       result.part(ask.tenant, ask.amount)
@@ -29,6 +34,7 @@ pub fn by_floor(site: Site, scope: Scope, time: Time) -> Key fails Problem {
   spec served = fair.zones(site.concourse, scope)
   var zones = List<Branch>()
   for at, pool in site.pools(scope) {
+    invariant sheets.are_for(site.concourse)
     invariant zones.sum(zone => zone.weight) == served[..at].sum(zone => zone.weight)
     invariant every ask: Ask {
       part_of(zones, ask) == served[..at].sum(
@@ -42,7 +48,7 @@ pub fn by_floor(site: Site, scope: Scope, time: Time) -> Key fails Problem {
       )
     }
 
-    key = pool_key(pool, site.concourse, time)
+    key = pool_key(pool, site.concourse, time, edit sheets)
     prove every ask: Ask {
       amount = fraction(ask.amount, pool.weight, ask.whole)
       key.part(ask.tenant, amount)
@@ -72,14 +78,15 @@ spec fn is_key_for(key: Key, pool: Pool, concourse: Concourse, time: Time) -> Bo
   }
 }
 
-fn pool_key(pool: Pool, concourse: Concourse, time: Time) -> Key {
-  proved require fair.is_let_once(concourse.shops)
+fn pool_key(pool: Pool, concourse: Concourse, time: Time, edit sheets: Timesheets) -> Key {
+  proved require fair.is_let_once(concourse.shops) and sheets.are_for(concourse)
   proved require every room in pool.rooms { room.is_in(concourse.shops) }
-  claim is_key_for(result, pool, concourse, time)
+  claim is_key_for(result, pool, concourse, time) and sheets.are_for(concourse)
 
   spec units = pool.rooms.map(room => room.unit)
   var shops = List<Branch>()
   for at, room in pool.rooms {
+    invariant sheets.are_for(concourse)
     invariant shops.sum(shop => shop.weight) == units[..at].sum(
       unit => unit.area * fair.whole_time(concourse.shops, concourse.standard_hours, unit.id, time)
     )
@@ -94,14 +101,16 @@ fn pool_key(pool: Pool, concourse: Concourse, time: Time) -> Key {
       )
     }
 
-    shops.append(time_in(room, concourse, time).branches(room.unit.area))
+    shops.append(time_in(room, concourse, time, edit sheets).branches(room.unit.area))
   }
 
   :split(shops)
 }
 
-fn time_in(room: Room, concourse: Concourse, time: Time) -> Tally {
+fn time_in(room: Room, concourse: Concourse, time: Time, edit sheets: Timesheets) -> Tally {
   proved require room.is_in(concourse.shops) and fair.is_let_once(concourse.shops)
+  proved require sheets.are_for(concourse)
+  claim sheets.are_for(concourse)
   claim result.total()
     == fair.whole_time(concourse.shops, concourse.standard_hours, room.unit.id, time)
   claim every tenant: TenantId {
@@ -120,18 +129,7 @@ fn time_in(room: Room, concourse: Concourse, time: Time) -> Tally {
 
       days_held(room, days)
     }
-    :open_minutes(days) => {
-      prove every minute in days.from * 1440..days.to * 1440 {
-        fair.minute_of(room.shops, concourse.standard_hours, room.unit.id, minute)
-          == fair.minute_of(concourse.shops, concourse.standard_hours, room.unit.id, minute)
-      } by {
-        tells_the_same(room, concourse.shops, minute)
-        tells_the_same(room, concourse.shops, minute.floor_div(1440))
-        tells_the_same(room, concourse.shops, minute.floor_div(1440) - 1)
-      }
-
-      minutes_open(room, days, concourse.standard_hours)
-    }
+    :open_minutes(days) => minutes_open(room, days, sheets.on(room, days, concourse), concourse)
   }
 }
 
@@ -168,41 +166,35 @@ fn days_held(room: Room, days: Span) -> Tally {
   tally
 }
 
-// The tally has just these minutes of the room's.
-spec fn has_minutes(tally: Tally, room: Room, standard: Hours, from: Int, to: Int) -> Bool {
-  minutes = range_list(from, to)
-  tally.total() == minutes.count(
-    minute => fair.minute_of(room.shops, standard, room.unit.id, minute) is not none
-  )
-    and every tenant: TenantId {
-      tally.of(tenant) == minutes.count(
-        minute => fair.minute_of(room.shops, standard, room.unit.id, minute)
-          == some(:tenant(tenant))
-      )
-    }
+// The tally has just the unit's minutes on these days.
+spec fn has_minutes(tally: Tally, concourse: Concourse, unit: UnitId, from: Int, to: Int) -> Bool {
+  (shops, standard) = (concourse.shops, concourse.standard_hours)
+  time = Time.open_minutes(Span { from, to })
+  tally.total() == fair.whole_time(shops, standard, unit, time) and every tenant: TenantId {
+    tally.of(tenant) == fair.own_time(shops, standard, unit, time, tenant)
+  }
 }
 
-fn minutes_open(room: Room, days: Span, standard_hours: Hours) -> Tally {
-  claim has_minutes(result, room, standard_hours, days.from * 1440, days.to * 1440)
+// The sheet has the room's minutes for each of these days.
+fn minutes_open(room: Room, days: Span, sheet: [DayMinutes], concourse: Concourse) -> Tally {
+  proved require room.is_in(concourse.shops) and fair.is_let_once(concourse.shops)
+  proved require timesheets.is_sheet(sheet, concourse, room.unit.id, days)
+  claim has_minutes(result, concourse, room.unit.id, days.from, days.to)
 
+  spells = room.spells(days)
   var tally = Tally {}
-  for day in days.from..days.to {
-    invariant has_minutes(tally, room, standard_hours, days.from * 1440, day * 1440)
+  for at, spell in spells {
+    spec reached = days.reached(spells.map(each => each.days), at)
 
-    pieces = counted_pieces(room, day, standard_hours)
-    for at, (piece, payer) in pieces {
-      invariant has_minutes(
-        tally,
-        room,
-        standard_hours,
-        days.from * 1440,
-        minutes_in(day).reached(pieces.map(each => each.0), at),
-      )
+    invariant has_minutes(tally, concourse, room.unit.id, days.from, reached)
 
-      spec before = tally
-      if payer is some(counted) { tally.add(counted, piece.size()) }
-      proof adds_a_piece(before, tally, room, standard_hours, days.from * 1440, piece, payer)
-    }
+    // Only a spell's first day can have minutes that count for the holder before.
+    held = sheet[spell.days.from - days.from..spell.days.to - days.from]
+    spec before = tally
+    tally.add(room.holder(spell.days.from - 1), held[0].last_holder)
+    tally.add(spell.payer, held.sum(day => Int(day.holder)))
+    prove spell.days.from == reached
+    proof adds_a_spell(before, tally, room, concourse, days.from, spell, held)
   }
 
   tally
@@ -244,7 +236,7 @@ pub fn vacant_times(room: Room, minutes: Span, standard_hours: Hours) -> List<Sp
 //
 // Standard hours that run past midnight go with the day on which they began. So on the day that a
 // unit changes hands, its last holder comes first for those, and the new one has what's left.
-fn counted_pieces(room: Room, day: Int, standard_hours: Hours) -> List<(Span, Payer?)> {
+pub fn counted_pieces(room: Room, day: Int, standard_hours: Hours) -> List<(Span, Payer?)> {
   claim minutes_in(day).is_made_of(result.map(each => each.0))
   claim every (piece, payer) in result {
     every minute in piece.from..piece.to {

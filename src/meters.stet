@@ -9,6 +9,7 @@ import ./fair
 import ./floor
 import ./key { Ask, Branch, Key, Tally, TenantId, Weight, fraction, part_of, pro_rata }
 import ./site { Room, Site, Spell, tells_the_same }
+import ./timesheets { Timesheets }
 
 part proofs/meters
 
@@ -143,7 +144,8 @@ fn Meters.branches_for(self, id: MeterId, days: Span) -> List<Branch> fails Prob
     :unit(unit) => @use_by_holder(id, unit, days).branches(1)
     :common(scope) => {
       weight = @net_use(id, days, @site.concourse.tolerance)
-      key = floor.by_floor(@site, scope, :days(days))
+      var sheets = Timesheets(days)
+      key = floor.by_floor(@site, scope, :days(days), edit sheets)
       prove every ask: Ask {
         part = fraction(ask.amount, weight, ask.whole)
         key.part(ask.tenant, part)

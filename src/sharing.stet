@@ -9,6 +9,7 @@ import ./hours { minutes_per_day }
 import ./key { Portion, TenantId, fraction, is_up_to, pro_rata, total_for }
 import ./meters { Bill, Estimate, Meters }
 import ./site { Site }
+import ./timesheets { Timesheets }
 
 // A tenant may have thousands of small portions of one expense, so they're worked out in millionths
 // of a yen, and only their total is rounded to a whole yen.
@@ -66,8 +67,25 @@ pub fn share_all(
 
   site = Site(concourse)
   meters = Meters(site)
-  shares = expenses.map(expense => share(site, meters, year, tenants, expense))
-  (shares, meters.estimates(metered_bills(expenses, year)))
+  var sheets = Timesheets(year), all = List<Shares>()
+  for at, expense in expenses {
+    invariant sheets.are_for(concourse) and all.size == at
+    invariant every done, shares in all {
+      shares.tenants.size == tenants.size and shares.is_part_of(expenses[done], concourse, year)
+    }
+
+    invariant if are_distinct(tenants) {
+      every done, shares in all {
+        every position, tenant in tenants {
+          fair.is_share(shares.of(position), concourse, year, expenses[done], tenant)
+        }
+      }
+    }
+
+    all.push(share(site, meters, edit sheets, year, tenants, expense))
+  }
+
+  (all, meters.estimates(metered_bills(expenses, year)))
 }
 
 fn metered_bills(expenses: [Expense], year: Span) -> List<Bill> fails Problem {
@@ -81,9 +99,16 @@ fn metered_bills(expenses: [Expense], year: Span) -> List<Bill> fails Problem {
   bills
 }
 
-fn share(site: Site, meters: Meters, year: Span, tenants: [TenantId], expense: Expense) -> Shares
-    fails Problem {
-  proved require identical(meters.site, site)
+fn share(
+  site: Site,
+  meters: Meters,
+  edit sheets: Timesheets,
+  year: Span,
+  tenants: [TenantId],
+  expense: Expense,
+) -> Shares fails Problem {
+  proved require identical(meters.site, site) and sheets.are_for(site.concourse)
+  claim sheets.are_for(site.concourse)
   claim if succeeds {
     result.tenants.size == tenants.size and result.is_part_of(expense, site.concourse, year)
   }
@@ -94,13 +119,19 @@ fn share(site: Site, meters: Meters, year: Span, tenants: [TenantId], expense: E
     }
   }
 
-  shares = in_whole_yen(add_up(portions_of(site, meters, year, expense), tenants))
+  shares = in_whole_yen(add_up(portions_of(site, meters, edit sheets, year, expense), tenants))
   Shares { ..shares, other_years: expense.yen - yen_in(meters, expense, year) }
 }
 
-fn portions_of(site: Site, meters: Meters, year: Span, expense: Expense) -> List<Portion>
-    fails Problem {
-  proved require identical(meters.site, site)
+fn portions_of(
+  site: Site,
+  meters: Meters,
+  edit sheets: Timesheets,
+  year: Span,
+  expense: Expense,
+) -> List<Portion> fails Problem {
+  proved require identical(meters.site, site) and sheets.are_for(site.concourse)
+  claim sheets.are_for(site.concourse)
   claim if succeeds {
     result.sum(portion => portion.amount)
       == fair.yen_in(site.concourse.meters, expense, year) * parts_per_yen
@@ -120,8 +151,8 @@ fn portions_of(site: Site, meters: Meters, year: Span, expense: Expense) -> List
 
   days = days_in(expense, year)
   key = match expense.basis {
-    :area(scope) => floor.by_floor(site, scope, :days(days))
-    :hours(scope) => floor.by_floor(site, scope, :open_minutes(days))
+    :area(scope) => floor.by_floor(site, scope, :days(days), edit sheets)
+    :hours(scope) => floor.by_floor(site, scope, :open_minutes(days), edit sheets)
     :meter(id) => meters.by_use(id, days)
     :after_hours(log) => {
       running = days_running(expense, log.runs)
