@@ -188,10 +188,33 @@ static void no_invoices_by_hours_cost_much_more_than_by_area(void) {
   }
 }
 
+// A shop's hours for each date may also come as a record for each date. Those take a while to file,
+// but shouldn't be gone through again for each invoice.
+static void daily_records_cost_no_more_for_each_invoice(void) {
+  static concourse_Shop records[100 * DAYS];
+  concourse_Books books = drawn_shops();
+  for (int i = 0; i < 100 * DAYS; i++) {
+    int unit = i / DAYS, day = i % DAYS;
+    records[i] = (concourse_Shop){unit, unit, {dates[day], dates[day]}, {.special_days = {&shop_days[unit][day], 1, 0}}};
+  }
+
+  for (int i = 0; i < MAX_INVOICES; i++) {
+    concourse_Period period = {dates[rand() % 100], dates[DAYS - 1 - rand() % 100]};
+    concourse_Basis basis = {.kind = i % 2 ? concourse_Basis_area : concourse_Basis_hours};
+    invoices[i] = (concourse_Expense){.id = i, .yen = 100000, .period = period, .basis = basis};
+  }
+
+  double whole = settle("invoices with whole stays", books, invoices, MAX_INVOICES).seconds;
+  books.concourse.shops = (concourse_ShopList){records, 100 * DAYS, 0};
+  double filing = settle("one invoice with daily records", books, invoices, 1).seconds;
+  EXPECT(settle("invoices with daily records", books, invoices, MAX_INVOICES).seconds < 4 * (whole + filing));
+}
+
 int main(void) {
   make_calendar();
   no_log_costs_much_more_than_one_run_a_day();
   no_invoices_by_hours_cost_much_more_than_by_area();
+  daily_records_cost_no_more_for_each_invoice();
   a_log_may_come_ten_minutes_at_a_time();
   ten_fans_may_cycle_twice_an_hour();
   a_month_may_have_a_hundred_invoices_by_hours();
