@@ -20,7 +20,13 @@ pub type Site {
   }
 
 // A unit, with its shops in order of their dates.
-pub type Room { pub readonly unit: Unit, pub readonly shops: List<Shop> }
+pub type Room {
+  pub readonly unit: Unit,
+  pub readonly shops: List<Shop> = [],
+  // A tenant's records that follow one another are joined here, since it may have one for each day.
+  stays: List<Spell> = [],
+}
+  claim are_stays(@stays, @shops, @unit.id)
   claim every shop in @shops { shop.unit == @unit.id }
   claim every later, shop in @shops {
     every earlier in 0..later {
@@ -33,6 +39,22 @@ pub data Pool { weight: Weight, rooms: List<read Room> }
 
 // Some days in which a unit had one tenant, or none.
 pub data Spell { days: Span, payer: Payer }
+
+// The stays have just the days on which the unit was let, each with its tenant.
+spec fn are_stays(stays: [Spell], shops: [Shop], unit: UnitId) -> Bool {
+  every day: Int {
+    if fair.holder(shops, unit, day) is :tenant(_) {
+      any stay in stays { stay.days.has(day) }
+    }
+  }
+    and every stay in stays {
+      stay.payer is :tenant(_)
+        and stay.days.from < stay.days.to
+        and every day in stay.days.from..stay.days.to {
+          fair.holder(shops, unit, day) == stay.payer
+        }
+    }
+}
 
 // It has all of its unit's shops, and no others.
 pub spec fn Room.is_in(self, shops: [Shop]) -> Bool {
@@ -92,7 +114,7 @@ fn rooms_of(concourse: Concourse) -> Map<UnitId, Room> fails Problem {
     invariant every id, room in rooms { room.unit.id == id and room.shops.is_empty() }
 
     if rooms.has(unit.id) { fail :duplicate_unit(unit.id) }
-    rooms[unit.id] = Room { unit, shops: [] }
+    rooms[unit.id] = Room { unit }
   }
 
   shops = concourse.shops.sorted_by(shop => shop.occupancy.first)
@@ -108,10 +130,35 @@ fn rooms_of(concourse: Concourse) -> Map<UnitId, Room> fails Problem {
     }
 
     if repeats_a_day(shop.hours) { fail :duplicate_shop_day(shop.tenant) }
-    room.shops.push(shop)
+    room.add(shop)
   }
 
   rooms
+}
+
+fn Room.add(edit self, shop: Shop) {
+  proved require shop.unit == @unit.id and every earlier in @shops {
+    earlier.occupancy.last.day_number() < shop.occupancy.first.day_number()
+  }
+
+  claim @unit == old @unit and identical(@shops, old @shops + [shop])
+
+  stay = Spell { days: shop.occupancy.days(), payer: :tenant(shop.tenant) }
+  prove every day: Int {
+    fair.holder(@shops + [shop], @unit.id, day)
+      == if stay.days.has(day) { stay.payer } else { fair.holder(@shops, @unit.id, day) }
+  }
+
+  prove every day in stay.days.from..stay.days.to {
+    fair.holder(@shops, @unit.id, day) is not :tenant(_)
+  }
+
+  @shops.push(shop)
+  if @stays.last() is some(last) and last.payer == stay.payer and last.days.to == stay.days.from {
+    @stays[@stays.size - 1].days.to = stay.days.to
+  } else {
+    @stays.push(stay)
+  }
 }
 
 pub fn Site.room(self, id: UnitId) -> read Room fails Problem {
@@ -239,8 +286,7 @@ pub fn Room.spells(self, days: Span) -> List<Spell> {
   claim days.is_made_of(result.map(spell => spell.days))
   claim every spell in result { @is_held_through(spell) }
 
-  stays = @shops.map(shop => shop.occupancy.days())
-  pieces = days.cut_by(stays)
+  pieces = days.cut_by(@stays.map(stay => stay.days))
   var spells = List<Spell>()
   for at, piece in pieces {
     invariant days.begins_with(spells.map(spell => spell.days))
