@@ -77,7 +77,9 @@ fn Hours.times_on(self, day: Int) -> List<OpeningTimes> {
     @includes(day, minute) == any times in result { times.from <= minute - day * 1440 < times.to }
   }
 
-  if @special_days.first_where(special => special.date.day_number() == day) is some(special) {
+  // Comparing dates is much quicker than working out each one's number.
+  date = Date { year: 1970, month: 1, day: 1 }.plus_days(day)
+  if @special_days.first_where(special => special.date == date) is some(special) {
     return special.times
   }
 
