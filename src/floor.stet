@@ -6,8 +6,8 @@ import ./calendar { Span, any_has, is_within }
 import ./fair
 import ./hours { Hours, minutes_in, minutes_per_day }
 import ./key { Ask, Branch, Key, Payer, Tally, TenantId, fraction, part_of }
-import ./timesheets { DayMinutes, Timesheets, all_minutes, minutes_add_up, minutes_for }
 import ./site { Pool, Room, Site, Spell, tells_the_same }
+import ./timesheets { DayMinutes, Timesheets, all_minutes, minutes_add_up, minutes_for }
 
 part proofs/floor
 

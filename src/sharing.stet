@@ -177,6 +177,7 @@ fn portions_of(
     }
   }
 
+  // This comes after the key, which checks that a bill's meter exists.
   key.divide(yen_in(meters, expense, year) * parts_per_yen)
 }
 

@@ -136,7 +136,7 @@ fn rooms_of(concourse: Concourse) -> Map<UnitId, Room> fails Problem {
   rooms
 }
 
-fn Room.add(edit self, shop: Shop) {
+fn Room.add(edit self, take shop: Shop) {
   proved require shop.unit == @unit.id and every earlier in @shops {
     earlier.occupancy.last.day_number() < shop.occupancy.first.day_number()
   }
