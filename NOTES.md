@@ -33,6 +33,7 @@ question 5, and let the rest of the first nine stand. Question 10 is new.
 8. **May a unit's meter be estimated if it feeds another unit's?** Yes, unless its own unit changed
    hands. But then the error falls on its tenant, and not on common use. If the other unit's use was
    uneven, as during a vacancy, some of it is that tenant's in one bill and comes off in the next.
+   If it's the billed meter, the error changes the bill's price too, and so the other unit's share.
    The alternative is to require real readings of such a meter.
 9. **Does a vacant unit bear any of a run within the standard hours?** Yes. The ticket that allowed
    such runs doesn't mention vacancies, and sharing those minutes among the open shops alone would
@@ -91,8 +92,9 @@ question 5, and let the rest of the first nine stand. Question 10 is new.
 - An after-hours expense with no runs is refused.
 - If a unit's last tenant and its next are both open in a minute of running, each pays for its area.
 - A meter needs a count for the first day of each bill and the day after its last, once the bill is
-  cut to the year. A unit's meter, and the meters directly below it, also need a real reading for
-  each of those days on which the unit changes hands.
+  cut to the year, and the billed meter for the whole bill's too. A unit's meter, and the meters
+  directly below it, also need a real reading for each of the bill's days in the year on which the
+  unit changes hands.
 - A metered bill that ends on 9999-12-31 can have no closing reading. It's refused as missing one for
   that date.
 - If two readings are too far apart for an estimate, the missing reading that's named is the one

@@ -51,9 +51,10 @@ Apart from a metered one, an expense covers the whole concourse, one zone or a p
 goes to its zones by weights that you give, and then to their shops. Each lease's exclusions come off
 its shares, and then its cap applies. [NOTES.md](NOTES.md) has the finer rules.
 
-A year's expenses may come to a trillion yen. A thousand shops, each with its own hours for every
-day, take about 5 seconds and 55 MB for a year in which the plant runs late every night. Whole
-days' logs take about 60% longer, in the same memory.
+A year's expenses may come to a trillion yen. For a thousand shops, each with its own hours for every
+day, a year's log or 1,200 invoices by hours take about a second. Each log is shared separately, and
+takes longer if few shops close at the same time. hosts/c/large.c has 455 bills for such shops, 143 of
+them with logs, and takes about 9 seconds and 55 MB.
 
 ## A fan's whole log
 Pass a log as it comes, from switching on to switching off, as one `after_hours` expense with its
@@ -83,8 +84,10 @@ days since it, over the days between them, rounded down. The settlement's `estim
 that was used, in the order of the meters and then by date.
 
 **An estimate assumes even use, and its error can fall on common use,** which every unit in that
-scope shares. That's so even if the estimated meter is a vacant unit's. If the meter above is a
-unit's, the error falls on that unit: see question 8 in NOTES.md.
+scope shares. That's so even if the estimated meter is a vacant unit's, so have those read on each
+bill's dates. If the meter above is a unit's, the error falls on that unit: see question 8 in NOTES.md.
+An estimate of the billed meter also changes the price for every unit, even one that was really read.
+To avoid that, have the billed meter read at both ends of its bill.
 
 A unit's meter, and those directly below it, are never estimated between two readings if the unit
 changed hands strictly between them, even outside the bill or the year. Becoming vacant or let counts.
@@ -115,6 +118,44 @@ So the billed meter needs counts for both ends of the whole bill, even outside t
 estimated, and are then listed. Its submeters need counts only for the days in the year. **Give each
 year the same readings of the billed meter,** since a bill that's estimated in one year and really
 read in the next may not be shared exactly once.
+
+## Limits, and what to do about them
+These are settled by the rules, with no warning.
+
+- **No standard hours.** A vacant unit counts in a log only within the standard hours. So if they're
+  left zeroed, or a date is a day off in them, the open shops pay its part. Give them for every day
+  that the concourse trades.
+- **A shop that's fitting out.** A unit that's let but closed counts for nothing by hours or in a log,
+  so its neighbors pay more than while it was vacant. Begin its stay on the day that it opens, which
+  leaves all of its earlier costs to the landlord, or give it hours for the work.
+- **A vacancy after hours.** The open shops pay for all running outside the standard hours, so one's
+  leaving raises the others' shares. For the landlord to bear that, list a shop with the old hours in
+  the vacant unit, under a tenant id and a lease of the landlord's own.
+- **A zone that's hardly open.** By hours, a plant's zone bears its whole weight if it counts for even
+  one minute, so one shop can pay it all. Share such a cost by hours everywhere, or give it a log.
+- **A stay that's cut to the year** loses the night before its first day, so the others pay for that
+  night's hours after midnight. Give each stay's true dates, and list last year's leavers too.
+- **A misread dial.** On a meter with a `rollover`, any fall is taken for one, so 5,000 and then 4,999
+  is nearly a whole turn of use. Check each fall before you settle, or set `rollover` only on a meter
+  that did roll over.
+- **A submeter whose `parent` is left zeroed** is a main meter. It's ignored unless it has a bill, and
+  its use is charged through the meter that really feeds it, usually as common use. Check that only
+  your main meters lack a parent.
+- **A submeter with a bill of its own** also takes its part of its parent's. If the supplier has
+  already deducted that use, give the submeter no parent, and subtract its use from the counts of the
+  meters above it.
+- **A late refund** is refused if its dates are all in an earlier year. Dated in this one, it's shared
+  as this year's, so a capped tenant can get back what the landlord bore. Instead, add it to the
+  earlier year's books, settle those again, and bill the differences.
+
+These can get the books refused.
+
+- **A submeter that's fitted or removed during the year** still needs counts for all of the year's
+  bills on the meters above it. Give its first count as a reading for the day it was fitted and each
+  earlier date that's needed, and likewise its last count from the day it was removed.
+- **An estimate at the year's end** can let one year settle its part of a bill, and make the submeters
+  exceed their meter in the next. The message doesn't say that an estimate caused it. Read every meter
+  on the year's first day. If that was missed, try the next year's part before you bill this one's.
 
 ## What's proved
 These hold whenever a settlement is returned. The claims are on `settle` in concourse.stet and in
@@ -173,11 +214,12 @@ proved.stet. Those about shares compare them with src/fair.stet, which works fro
   That's tried with real readings and no excess. Question 10 in NOTES.md says where it doesn't hold.
 - That no share changes if records are listed in another order, or a stay is cut into several.
 - The C interface, by the programs in hosts/c, which test/hosts.sh runs.
+- That many short runs, invoices or daily records add little time, by hosts/c/speed.c.
 
 Generated books are compared with a slow model in tests/model.tests. Each has five units, and a
 fortnight of expenses somewhere in its year, or else 24 units and ten weeks of after-hours running.
-Some fortnights have whole logs, which ignore the standard hours. Some span the year's ends, with
-meters that are replaced, roll over, run slow and miss readings. The model says whether those are
-refused, and which estimates are listed.
+Some fortnights have whole logs, which ignore the standard hours, or a run that lasts for days. Some
+span the year's ends, with meters that are replaced, roll over, run slow and miss readings. The model
+says whether those are refused, and which estimates are listed.
 
 The ranges of the input, and arithmetic overflow, are checked at run time.

@@ -192,6 +192,29 @@ test "a metered bill that runs to the end of the calendar can have no closing re
   expect refusal(books) == "meter 1 needs a reading for 9999-12-31"
 }
 
+test "an estimate at the year's end can settle one year and get the next refused" {
+  var books = metered(2026)
+  _ = books.concourse.meters[0].readings.remove(1)
+  books.concourse.longest_gap = 31
+  books.concourse.tolerance = 10
+  expect charges(settle(books)) == [88_000, 0]
+
+  books.first_month.year = 2027
+  expect settle(books) fails :submeters_exceed(_)
+}
+
+// See question 10 in NOTES.md. All of the use is common, and in March.
+test "the year's end can move common use, if a unit changes hands in the bill" {
+  var books = metered(2027)
+  books.concourse.meters.truncate(1)
+  books.concourse.meters[0].readings[1].count = 3100
+  books.concourse.shops[0].occupancy.first = date("2027-04-01")
+  expect charges(settle(books)) == [0, 0]
+
+  books.first_month.month = 1
+  expect charges(settle(books)) == [75_000, 0]
+}
+
 // Settles the bill in one year, and then in two that turn within it.
 fn expect_the_same_over_two_years(books: Books) {
   turn = books.expenses[0].period.last.year_month()

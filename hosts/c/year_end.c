@@ -36,12 +36,14 @@ static concourse_Unit units[] = {
 static concourse_ServedZone airflow[] = {{.zone = EAST, .weight = 7000}, {.zone = WEST, .weight = 5000}};
 static concourse_Plant plants[] = {{.id = AIR_HANDLER, .zones = LIST(airflow)}};
 
+// Give each stay's true dates. One that's cut to the year loses the night before its first day.
+#define SINCE_2020 {.first = {2020, 4, 1}, .last = {2030, 3, 31}}
 static concourse_Shop shops[] = {
-  {.tenant = BAKERY, .unit = 101, .occupancy = WHOLE_YEAR, .hours = {.weekly = LIST(bakery_week)}},
+  {.tenant = BAKERY, .unit = 101, .occupancy = SINCE_2020, .hours = {.weekly = LIST(bakery_week)}},
   // The bookshop's unit is vacant from January.
   {.tenant = BOOKSHOP, .unit = 102, .occupancy = {.first = {2019, 10, 1}, .last = {2026, 12, 31}},
    .hours = {.weekly = LIST(standard_week)}},
-  {.tenant = IZAKAYA, .unit = 201, .occupancy = WHOLE_YEAR, .hours = {.weekly = LIST(izakaya_week)}},
+  {.tenant = IZAKAYA, .unit = 201, .occupancy = SINCE_2020, .hours = {.weekly = LIST(izakaya_week)}},
 };
 
 // The main's other 200 cubic meters went to the washrooms.
