@@ -51,7 +51,6 @@ pub fn by_open_shops(site: Site, scope: Scope, runs: [Run], days: Span, amount: 
   var blend = Blend(amount)
   proof nothing_ran_before(log, days.from * 1440)
   for day in days.from..days.to {
-    invariant blend.amount == amount
     invariant has_shared(blend, pools, site.concourse, ran_before(log, day * 1440))
 
     add_day(edit blend, pools, log, minutes_in(day), site.concourse)
@@ -64,6 +63,7 @@ pub fn by_open_shops(site: Site, scope: Scope, runs: [Run], days: Span, amount: 
     shares_the_log(blend, pools, site.concourse, scope, runs, log, days.to * 1440, tenant)
   }
 
+  // This is only for the blend's weight, so any tenant will do.
   proof all_ran_before(runs, log, days.to * 1440, site.concourse, scope, TenantId(0), amount)
   blend
 }
@@ -150,19 +150,11 @@ fn add_day(edit blend: Blend, pools: [Pool], log: [Span], minutes: Span, concour
 
     spec before = blend
     blend.add(key, weight)
-    prove has_shared(before, pools, concourse, ran_before(log, piece.from))
     prove every tenant: TenantId {
       has_paid(blend, pools, concourse, ran_before(log, piece.to), tenant)
     } by {
       shares_a_piece(zones, pools, concourse, minutes, piece, tenant, before.amount)
       prove key.part(tenant, before.amount) == key_part_at(zones, piece.from, tenant, before.amount)
-      prove has_paid(before, pools, concourse, ran_before(log, piece.from), tenant)
-      prove blend.of(tenant)
-        == before.of(tenant) + ran_in(log, piece).size * key.part(tenant, before.amount)
-      prove every minute in piece.from..piece.to {
-        fair.for_minute(concourse, pools.map(as_zone), minute, tenant, before.amount)
-          == key.part(tenant, before.amount)
-      }
 
       adds_a_piece(before, blend, key, pools, concourse, log, piece, tenant)
     }
@@ -174,9 +166,7 @@ fn minutes_run(log: [Span], piece: Span) -> Weight {
   claim result == ran_in(log, piece).size
 
   var minutes = 0
-  for at, run in log {
-    invariant minutes == ran_in(log[..at], piece).size
-
+  for run in log {
     if run.overlap(piece) is some(shared) { minutes += shared.size() }
   }
 

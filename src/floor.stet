@@ -34,7 +34,6 @@ pub fn by_floor(site: Site, scope: Scope, time: Time, edit sheets: Timesheets) -
   spec served = fair.zones(site.concourse, scope)
   var zones = List<Branch>()
   for at, pool in site.pools(scope) {
-    invariant sheets.are_for(site.concourse)
     invariant zones.sum(zone => zone.weight) == served[..at].sum(zone => zone.weight)
     invariant every ask: Ask {
       part_of(zones, ask) == served[..at].sum(
@@ -86,7 +85,6 @@ fn pool_key(pool: Pool, concourse: Concourse, time: Time, edit sheets: Timesheet
   spec units = pool.rooms.map(room => room.unit)
   var shops = List<Branch>()
   for at, room in pool.rooms {
-    invariant sheets.are_for(concourse)
     invariant shops.sum(shop => shop.weight) == units[..at].sum(
       unit => unit.area * fair.whole_time(concourse.shops, concourse.standard_hours, unit.id, time)
     )
@@ -193,7 +191,6 @@ fn minutes_open(room: Room, days: Span, sheet: [DayMinutes], concourse: Concours
     spec before = tally
     tally.add(room.holder(spell.days.from - 1), held[0].last_holder)
     tally.add(spell.payer, held.sum(day => Int(day.holder)))
-    prove spell.days.from == reached
     proof adds_a_spell(before, tally, room, concourse, days.from, spell, held)
   }
 

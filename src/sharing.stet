@@ -70,17 +70,6 @@ pub fn share_all(
   var sheets = Timesheets(year), all = List<Shares>()
   for at, expense in expenses {
     invariant sheets.are_for(concourse) and all.size == at
-    invariant every done, shares in all {
-      shares.tenants.size == tenants.size and shares.is_part_of(expenses[done], concourse, year)
-    }
-
-    invariant if are_distinct(tenants) {
-      every done, shares in all {
-        every position, tenant in tenants {
-          fair.is_share(shares.of(position), concourse, year, expenses[done], tenant)
-        }
-      }
-    }
 
     all.push(share(site, meters, edit sheets, year, tenants, expense))
   }

@@ -144,10 +144,6 @@ fn Room.add(edit self, take shop: Shop) {
   claim @unit == old @unit and identical(@shops, old @shops + [shop])
 
   stay = Spell { days: shop.occupancy.days(), payer: :tenant(shop.tenant) }
-  prove every day: Int {
-    fair.holder(@shops + [shop], @unit.id, day)
-      == if stay.days.has(day) { stay.payer } else { fair.holder(@shops, @unit.id, day) }
-  }
 
   prove every day in stay.days.from..stay.days.to {
     fair.holder(@shops, @unit.id, day) is not :tenant(_)

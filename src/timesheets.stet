@@ -83,6 +83,8 @@ pub fn Timesheets.on(edit self, room: Room, days: Span, concourse: Concourse) ->
   var counted = List<DayMinutes>()
   for day in days.from..days.to {
     invariant is_right_so_far(sheet, concourse, room.unit.id, first)
+
+    // Each day so far has its right minutes, whether they were kept or have just been counted.
     invariant is_sheet(counted, concourse, room.unit.id, Span { ..days, to: day })
 
     minutes = sheet[day - first] else count(room, day, concourse)
@@ -109,7 +111,6 @@ fn count(room: Room, day: Int, concourse: Concourse) -> DayMinutes {
     invariant own == minutes_for(concourse, unit, holder, day * 1440, reached)
     invariant all == all_minutes(concourse, unit, day * 1440, reached)
 
-    prove piece.from == reached
     proof adds_a_piece(room, concourse, holder, day * 1440, piece, payer)
     if payer == some(holder) { own += piece.size() }
     if payer is not none { all += piece.size() }

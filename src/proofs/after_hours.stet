@@ -60,7 +60,6 @@ proof fn adds_nothing(blend: Blend, pools: [Pool], concourse: Concourse, log: [S
   claim has_shared(blend, pools, concourse, ran_before(log, piece.to))
 
   runs_on(log, piece)
-  prove is_permutation(ran_before(log, piece.to), ran_before(log, piece.from))
 }
 
 proof fn adds_a_piece(
@@ -99,8 +98,6 @@ proof fn adds_a_piece(
   open = ran.count(minute => is_open_in(pools, tenant, minute))
   both = ran_before(log, piece.to).count(minute => is_open_in(pools, tenant, minute))
   prove if key.names(tenant) { open == ran.size }
-  prove both == earlier + open
-  prove is_up_to(ran.size * key.part(tenant, amount), amount * open)
   limits_add_up(amount, before.of(tenant), after.of(tenant), earlier, open, both)
 }
 
@@ -204,8 +201,6 @@ proof fn shops_in_a_unit(
     (fair.holder(room.shops, room.unit.id, day), fair.holder(room.shops, room.unit.id, day - 1))
 
   area_of_shops(shops, tenants, room, minute, now, last)
-  prove (any shop in shops { is_within(minute, shop.openings) })
-    == (is_open_among(now, tenants, room, minute) or is_open_among(last, tenants, room, minute))
   tells_the_same(room, concourse.shops, minute)
   tells_the_same(room, concourse.shops, day)
   tells_the_same(room, concourse.shops, day - 1)
@@ -298,19 +293,6 @@ proof fn shares_a_piece(
   }
 }
 
-proof fn zone_in_any_order(
-  a: fair.Zone,
-  b: fair.Zone,
-  concourse: Concourse,
-  minute: Int,
-  ask: Ask,
-) {
-  require a.weight == b.weight and is_permutation(a.units, b.units)
-  claim fair.weight_served(concourse, a, minute) == fair.weight_served(concourse, b, minute)
-  claim fair.through_zone(concourse, a, minute, ask.tenant, ask.amount, ask.whole)
-    == fair.through_zone(concourse, b, minute, ask.tenant, ask.amount, ask.whole)
-}
-
 proof fn minute_in_any_order(
   a: [fair.Zone],
   b: [fair.Zone],
@@ -331,8 +313,6 @@ proof fn minute_in_any_order(
     fair.weight_served(concourse, zone, minute) == fair.weight_served(concourse, b[at], minute)
       and fair.through_zone(concourse, zone, minute, tenant, amount, whole)
         == fair.through_zone(concourse, b[at], minute, tenant, amount, whole)
-  } by {
-    zone_in_any_order(zone, b[at], concourse, minute, Ask { tenant, amount, whole })
   }
 }
 
@@ -365,7 +345,6 @@ proof fn all_ran_before(
   if runs.size > 0 {
     last = runs.size - 1
     all_ran_before(runs[..last], log[..last], until, concourse, scope, tenant, amount)
-    prove all == ran_before(log[..last], until) + fair.minutes_of(runs[last])
   }
 }
 

@@ -82,15 +82,6 @@ proof fn minutes_of_a_spell(
   minutes_of_a_day(held[at], concourse, unit, first + at, payer)
   if at > 0 {
     minutes_of_a_spell(held[..at], concourse, unit, first, holder, payer)
-    prove fair.holder(concourse.shops, unit, first + (at - 1)) == holder
-    minutes_add_up(
-      concourse,
-      unit,
-      payer,
-      first * 1440,
-      (first + at) * 1440,
-      (first + at + 1) * 1440,
-    )
   }
 }
 

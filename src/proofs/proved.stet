@@ -495,7 +495,6 @@ proof fn no_more_for_runs(
 
   zones = fair.zones(a, scope)
   prove identical(zones, fair.zones(b, scope))
-  prove every zone in zones { zone.weight > 0 }
   prove every minute in all_minutes(runs) {
     is_no_more(
       fair.for_minute(b, zones, minute, tenant, amount),
@@ -509,12 +508,6 @@ proof fn no_more_for_runs(
   minute_by_minute(a, scope, runs, tenant, amount)
   minute_by_minute(b, scope, runs, tenant, amount)
   prove is_no_more(after, before, amount)
-  divided_alike(after, before, fair.minutes_run(runs))
-}
-
-proof fn divided_alike(after: Int, before: Int, minutes: Int) {
-  require is_up_to(after, before) and minutes > 0
-  claim is_up_to(after / minutes, before / minutes)
 }
 
 proof fn minute_by_minute(

@@ -16,8 +16,6 @@ pub proof fn minutes_add_up(
   claim minutes_for(concourse, unit, payer, from, to)
     == minutes_for(concourse, unit, payer, from, middle)
       + minutes_for(concourse, unit, payer, middle, to)
-
-  range_list_join(from, middle, to)
 }
 
 proof fn adds_a_piece(
