@@ -67,8 +67,8 @@ hours end by 48:00. A log of many short runs takes about as long to settle as on
 
 Every minute of running costs the same, and runs that overlap each count. A minute is shared by floor
 area among the shops that were open in it, so a closed shop pays none of it. **Within the standard
-hours a vacant unit counts as if it were open, and the landlord pays its part:** see question 9 in
-NOTES.md. A plant's minute goes first to the zones in which some unit counts. If none does, the
+hours a vacant unit counts as if it were open, and the landlord pays its part.**
+A plant's minute goes first to the zones in which some unit counts. If none does, the
 landlord pays for that minute as `unused`. Each statement has one line for the expense, to which
 exclusions and caps apply.
 
@@ -85,7 +85,7 @@ that was used, in the order of the meters and then by date.
 
 **An estimate assumes even use, and its error can fall on common use,** which every unit in that
 scope shares. That's so even if the estimated meter is a vacant unit's, so have those read on each
-bill's dates. If the meter above is a unit's, the error falls on that unit: see question 8 in NOTES.md.
+bill's dates. If the meter above is a unit's, the error falls on that unit.
 An estimate of the billed meter also changes the price for every unit, even one that was really read.
 To avoid that, have the billed meter read at both ends of its bill.
 
@@ -167,7 +167,7 @@ proved.stet. Those about shares compare them with src/fair.stet, which works fro
   readings, the parts of consecutive years that cover it add up to the whole. If the billed meter
   moved, a year's part of a metered bill is within a yen of that year's use at the whole bill's price.
 - **Shares by area, hours or meter** are what the table and the rules above say. A vacant unit counts
-  for all of its days and standard hours, and question 6 in NOTES.md says whose a night is at a
+  for all of its days and standard hours, and NOTES.md says whose a night is at a
   handover. Each step is rounded toward zero to a millionth of a yen, and the result to a yen.
 - **Readings.** Every count that a bill needs is a real reading or an estimate that's allowed above.
   So a unit's meter, and those directly below it, are never estimated across that unit's handover.
@@ -193,7 +193,7 @@ proved.stet. Those about shares compare them with src/fair.stet, which works fro
     tenant on a day of that running or the day before.
   - **A vacancy can raise a share of any other log,** such as one from 07:00 to 25:00, since the shops
     that are open outside the standard hours pay for all of those minutes. A move-in can raise a share
-    by hours or of a log, as when the new shop is still closed. See questions 3, 6 and 9 in NOTES.md.
+    by hours or of a log, as when the new shop is still closed.
 - **Double letting.** Books in which a unit has two tenants on one day are refused.
 - **Leases.** A tenant's charge is its shares, less its exclusions, up to its cap. Only the categories
   that the lease puts outside the cap come on top. A prorated cap is the full one times the part of
@@ -211,7 +211,7 @@ proved.stet. Those about shares compare them with src/fair.stet, which works fro
 - That a share is within about a yen of the one that exact fractions would give. It can be further
   off if a tenant's units, times a bill's common meters, come to over a million.
 - That a tenant pays the same for a metered bill, within 3 yen, wherever the year's end falls in it.
-  That's tried with real readings and no excess. Question 10 in NOTES.md says where it doesn't hold.
+  That's tried with real readings and no excess. NOTES.md says where it doesn't hold.
 - That no share changes if records are listed in another order, or a stay is cut into several.
 - The C interface, by the programs in hosts/c, which test/hosts.sh runs.
 - That many short runs, invoices or daily records add little time, by hosts/c/speed.c.

@@ -39,7 +39,7 @@ test "a plant's run goes to the zones that have a shop open" {
   expect charges(settle(books)) == [800, 0, 1200]
 }
 
-// See question 3 in NOTES.md.
+// A vacant unit has no share of running outside the standard hours.
 test "when a late shop leaves, those that are still open pay for the whole run" {
   var books = ran(1000, [run("2026-04-10", 20, 22)], :plant(5))
   books.concourse.shops[0].hours = daily(10, 22)

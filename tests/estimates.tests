@@ -153,7 +153,7 @@ test "the earliest handover is named, of a meter's own unit and of its parent's"
   expect refusal(books) == "meter 3 needs a reading for 2026-04-05"
 }
 
-// See question 8 in NOTES.md. Unit 101 really used 10 a day, and the vacant one 300 by April 16.
+// Unit 101 really used 10 a day, and the vacant one 300 by April 16.
 test "the error in estimating a unit's meter that feeds another falls on its tenant" {
   var books = read_on_the_first()
   books.concourse.shops.truncate(1)

@@ -109,7 +109,7 @@ test "what's left of a night after a shop has gone is the next holder's" {
   expect charges(settle(books)) == [90_000, 45_000, 45_000]
 }
 
-// See question 6 in NOTES.md.
+// A day's own standard hours can count only for that day's holder, which here isn't open yet.
 test "a last night in the next day's standard hours counts for nobody, if the unit is let again" {
   (standard, expected) =
     each((daily(0, 24), [95_294, 47_647, 37_058]), (daily(5, 29), [90_000, 55_000, 35_000]))

@@ -30,7 +30,7 @@ test "a bill for a submeter stays below that meter" {
   expect charges(settle(books)) == [9000 + 250, 750, 0]
 }
 
-// See question 7 in NOTES.md.
+// Each bill is shared in full, as those for water and for drainage should be.
 test "a submeter with a bill of its own still shares its parent's bill" {
   var books = metered()
   books.expenses.push(Expense { ..april_bill(5000, :meter(4)), id: 2 })

@@ -93,7 +93,7 @@ test "a run may end as late as 48:00 of its expense's last day" {
   }
 }
 
-// The rest are about question 9 in NOTES.md.
+// The rest are about vacant units, which count as if they were open within the standard hours.
 test "the landlord pays for a vacant unit within the standard hours" {
   (scope, expected, vacant) = each(
     (Scope.everywhere, [66_000, 0, 60_000], 54_000),

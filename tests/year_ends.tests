@@ -203,7 +203,7 @@ test "an estimate at the year's end can settle one year and get the next refused
   expect settle(books) fails :submeters_exceed(_)
 }
 
-// See question 10 in NOTES.md. All of the use is common, and in March.
+// Each year shares common use over its own days. Here all of the use is common, and in March.
 test "the year's end can move common use, if a unit changes hands in the bill" {
   var books = metered(2027)
   books.concourse.meters.truncate(1)
