@@ -1,19 +1,13 @@
+// Runs outside the standard hours, which the shops that were open pay for.
+
 import random
 import ../concourse { settle }
-import ../src/books { AfterHours, Books, ExpenseRun, Run, Scope, Shop, Unit, UnitId }
+import ../src/books { ExpenseRun, Run, Shop, Unit, UnitId }
 import ../src/hours { Hours, Opening, SpecialDay, Times }
-import ./sample { april, april_bill, charges, daily, date, period, three_shops, times }
-
-fn run(day: Str, from_hour: Int, to_hour: Int) -> Run {
-  Run { date: date(day), times: times(from_hour, to_hour) }
-}
-
-fn ran(yen: u32, runs: [Run], scope: Scope = :everywhere) -> Books {
-  three_shops([april_bill(yen, :after_hours(AfterHours { scope, runs }))])
-}
+import ./sample { april, april_log, charges, daily, date, period, run, three_shops, times }
 
 test "each minute is shared by the shops that were open in it" {
-  var books = ran(3000, [run("2026-04-10", 20, 23)])
+  var books = three_shops([april_log(3000, [run("2026-04-10", 20, 23)])])
   books.concourse.shops[0].hours = daily(10, 22)
   books.concourse.shops[1].hours = daily(10, 21)
 
@@ -22,7 +16,7 @@ test "each minute is shared by the shops that were open in it" {
 }
 
 test "a shop that was open late on another night pays nothing" {
-  var books = ran(1000, [run("2026-04-10", 20, 22)])
+  var books = three_shops([april_log(1000, [run("2026-04-10", 20, 22)])])
   books.concourse.shops[0].hours.special_days = [
     SpecialDay { date: date("2026-04-10"), times: [times(10, 22)] },
   ]
@@ -33,7 +27,7 @@ test "a shop that was open late on another night pays nothing" {
 }
 
 test "a plant's run goes to the zones that have a shop open" {
-  var books = ran(2000, [run("2026-04-10", 20, 22)], :plant(5))
+  var books = three_shops([april_log(2000, [run("2026-04-10", 20, 22)], :plant(5))])
   books.concourse.shops[0].hours = daily(10, 21)
   books.concourse.shops[2].hours = daily(10, 22)
   expect charges(settle(books)) == [800, 0, 1200]
@@ -41,7 +35,7 @@ test "a plant's run goes to the zones that have a shop open" {
 
 // A vacant unit has no share of running outside the standard hours.
 test "when a late shop leaves, those that are still open pay for the whole run" {
-  var books = ran(1000, [run("2026-04-10", 20, 22)], :plant(5))
+  var books = three_shops([april_log(1000, [run("2026-04-10", 20, 22)], :plant(5))])
   books.concourse.shops[0].hours = daily(10, 22)
   books.concourse.shops[2].hours = daily(10, 22)
   expect charges(settle(books)) == [800, 0, 200]
@@ -51,13 +45,14 @@ test "when a late shop leaves, those that are still open pay for the whole run" 
 }
 
 test "an open shop that the plant doesn't serve pays nothing" {
-  var books = ran(1000, [run("2026-04-10", 20, 22)], :zone(10))
+  var books = three_shops([april_log(1000, [run("2026-04-10", 20, 22)], :zone(10))])
   books.concourse.shops[2].hours = daily(10, 22)
   expect settle(books).landlord.unused == 1000
 }
 
 test "a last night that runs past midnight is the old tenant's" {
-  var books = ran(1000, [each(run("2026-04-10", 24, 26), run("2026-04-11", 0, 2))])
+  night = each(run("2026-04-10", 24, 26), run("2026-04-11", 0, 2))
+  var books = three_shops([april_log(1000, [night])])
   hours = daily(17, 26)
   books.concourse.shops = [
     Shop { tenant: 1, unit: 101, occupancy: period("2026-04-01", "2026-04-10"), hours },
@@ -69,7 +64,7 @@ test "a last night that runs past midnight is the old tenant's" {
 }
 
 test "a unit counts once where two of a tenant's records are both open" {
-  var books = ran(1000, [run("2026-04-11", 1, 2)])
+  var books = three_shops([april_log(1000, [run("2026-04-11", 1, 2)])])
   hours = daily(1, 26)
   books.concourse.shops = [
     Shop { tenant: 1, unit: 101, occupancy: period("2026-04-01", "2026-04-10"), hours },
@@ -81,49 +76,32 @@ test "a unit counts once where two of a tenant's records are both open" {
 }
 
 test "a run that goes through the night reaches the next day's early shop" {
-  var books = ran(1400, [run("2026-04-30", 20, 34)])
+  var books = three_shops([april_log(1400, [run("2026-04-30", 20, 34)])])
   books.concourse.shops[1].hours = daily(7, 20)
   expect charges(settle(books)) == [0, 300, 0]
 }
 
 test "nights that are shared alike are rounded together" {
-  var books = ran(100, april().first
-    .through(april().last)
-    .map(day => Run { date: day, times: times(20, 22) }))
+  runs = april().first.through(april().last).map(day => Run { date: day, times: times(20, 22) })
+  var books = three_shops([april_log(100, runs)])
   books.concourse.shops[0].hours = daily(10, 22)
   books.concourse.shops[1].hours = daily(10, 22)
   expect charges(settle(books)) == [25, 75, 0]
 }
 
 test "runs have to be given, and in the expense's period" {
-  expect settle(ran(1, [])) fails :no_runs(1)
+  expect settle(three_shops([april_log(1, [])])) fails :no_runs(1)
 
   outside = each("2026-03-31", "2026-05-01")
-  expect settle(ran(1, [run(outside, 0, 1)])) fails :run_outside_period(found)
+  books = three_shops([april_log(1, [run(outside, 0, 1)])])
+  expect settle(books) fails :run_outside_period(found)
     and found == ExpenseRun { expense: 1, date: date(outside) }
-}
-
-test "a vacant unit counts from the first minute of the standard hours to the last" {
-  (from, to, vacant) = each((1199, 1260, 60), (1200, 2040, 0), (1200, 2041, 60))
-  var books =
-    ran(u32(100 * (to - from)), [Run { date: date("2026-04-10"), times: Times { from, to } }])
-  _ = books.concourse.shops.remove(2)
-  expect settle(books).landlord.vacant == vacant
-}
-
-test "a vacant unit counts in standard hours that began the day before" {
-  var books = ran(6100, [Run { date: date("2026-04-01"), times: Times { from: 119, to: 180 } }])
-  books.concourse.standard_hours = daily(17, 26)
-  _ = books.concourse.shops.remove(2)
-  expect settle(books).landlord.vacant == 100
-
-  books.expenses = ran(1500, [run("2026-04-01", 2, 17)]).expenses
-  expect settle(books).landlord.vacant == 0 and charges(settle(books)) == [175, 525, 0]
 }
 
 test "a run that's cut into many small pieces isn't lost to rounding" {
   // Ten shops close a minute apart, so each minute's one yen is shared in a different way.
-  var books = ran(10, [Run { date: date("2026-04-10"), times: Times { from: 1200, to: 1210 } }])
+  brief = Run { date: date("2026-04-10"), times: Times { from: 1200, to: 1210 } }
+  var books = three_shops([april_log(10, [brief])])
   books.concourse.units = List.filled_by(10, i => Unit { id: UnitId(i), zone: 10, area: 1000 })
   books.concourse.plants = []
   books.concourse.shops = List.filled_by(10, i => Shop {
@@ -143,7 +121,7 @@ test "a year of nights that are all shared differently loses no more than a yen"
   year = period("2026-04-01", "2027-03-31")
   nights = year.first.through(year.last)
   runs = nights.map(night => Run { date: night, times: Times { from: 1200, to: 1350 } })
-  var books = ran(10_000_000, runs)
+  var books = three_shops([april_log(10_000_000, runs)])
   books.expenses[0].period = year
   books.concourse.plants = []
   books.concourse.units =

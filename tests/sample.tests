@@ -3,8 +3,8 @@
 import time { Date, YearMonth }
 import ../concourse { Settlement, describe, settle }
 import ../src/books {
-  Basis, Books, Concourse, Count, Expense, Lease, Meter, Plant, Reading, ServedZone, Shop, Unit,
-  Yen,
+  AfterHours, Basis, Books, Concourse, Count, Expense, Lease, Meter, Plant, Reading, Run, Scope,
+  ServedZone, Shop, Unit, Yen,
 }
 import ../src/calendar { Period }
 import ../src/hours { Hours, Opening, Times }
@@ -29,10 +29,17 @@ pub fn april_bill(yen: Yen, basis: Basis = :area(:everywhere)) -> Expense {
   Expense { id: 1, category: 1, yen, period: april(), basis }
 }
 
+pub fn run(day: Str, from_hour: Int, to_hour: Int) -> Run {
+  Run { date: date(day), times: times(from_hour, to_hour) }
+}
+
+pub fn april_log(yen: Yen, runs: [Run], scope: Scope = :everywhere) -> Expense {
+  april_bill(yen, :after_hours(AfterHours { scope, runs }))
+}
+
 // Tenants 1, 2 and 3 are in units 101, 102 and 103 all year, and have 10, 30 and 60 square meters.
-// The first two are in zone 10 and the third is in zone 20. Plant 5 serves those in the ratio 4
-// : 1.
-// They all keep the standard hours, which are 10:00 to 20:00.
+// The first two are in zone 10 and the third is in zone 20. Plant 5 serves those in the ratio
+// 4 : 1. They all keep the standard hours, which are 10:00 to 20:00.
 pub fn three_shops(expenses: [Expense]) -> Books {
   occupancy = period("2020-01-01", "2030-12-31")
   hours = daily(10, 20)
@@ -60,6 +67,20 @@ pub fn three_shops(expenses: [Expense]) -> Books {
     leases: [Lease { tenant: 1 }, Lease { tenant: 2 }, Lease { tenant: 3 }],
     expenses,
   }
+}
+
+// The three shops have 40, 60 and 100 square meters, and open from 07:00 to 21:00, 10:00 to 21:00
+// and 17:00 to 25:00. The standard hours are 10:00 to 21:00, and plant 5's ratio is 3 : 1.
+pub fn staggered_shops(expenses: [Expense]) -> Books {
+  var books = three_shops(expenses)
+  books.concourse.standard_hours = daily(10, 21)
+  books.concourse.plants[0].zones[0].weight = 3
+  for at, (area, from, to) in [(4000, 7, 21), (6000, 10, 21), (10_000, 17, 25)] {
+    books.concourse.units[at].area = u32(area)
+    books.concourse.shops[at].hours = daily(from, to)
+  }
+
+  books
 }
 
 // Tenants 1 and 2 have been in units 101 and 102 since 2020, and those have equal areas.

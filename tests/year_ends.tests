@@ -1,10 +1,10 @@
 import time { YearMonth }
 import ../concourse { OtherYears, OtherYearsLine, Settlement, settle }
-import ../src/books { AfterHours, Basis, Books, Expense, Run, Yen, max_yen }
+import ../src/books { AfterHours, Basis, Books, Expense, Yen, max_yen }
 import ../src/calendar { Period }
 import ./clock { later }
 import ./sample {
-  april_bill, bill, charges, daily, date, estimates, reading, refusal, times, two_metered_shops,
+  april_bill, bill, charges, daily, date, estimates, reading, refusal, run, two_metered_shops,
   two_shops,
 }
 import ./worlds { turning_world }
@@ -53,7 +53,7 @@ test "this year's part is shared by this year's days alone" {
 test "after-hours running can't reach outside the year" {
   (first, last, night) =
     each(("2027-03-16", "2027-04-15", "2027-03-20"), ("2026-03-31", "2026-04-15", "2026-04-02"))
-  log = AfterHours { scope: :everywhere, runs: [Run { date: date(night), times: times(21, 22) }] }
+  log = AfterHours { scope: :everywhere, runs: [run(night, 21, 22)] }
   expect settle(two_shops([bill(1000, first, last, :after_hours(log))])) fails :outside_year(1)
 }
 
