@@ -1,8 +1,8 @@
 import time { YearMonth }
 import ../concourse { settle }
-import ../src/books { Books, Shop, max_yen }
+import ../src/books { Books, Lease, Shop, max_yen }
 import ../src/hours { Hours, Opening, SpecialDay }
-import ./sample { april_bill, charges, daily, date, period, three_shops, times }
+import ./sample { april_bill, bill, charges, daily, date, period, three_shops, times, two_shops }
 
 fn by_hours(yen: u32) -> Books { three_shops([april_bill(yen, :hours(:everywhere))]) }
 
@@ -53,15 +53,11 @@ test "an opening that runs past midnight counts on the next day" {
 }
 
 // Two equal units share 180,000 yen for April 1 and 2. The concourse and both shops open from 17:00
-// to 26:00.
+// to 26:00. Tenant 3 has a lease, so that it can take a unit over.
 fn two_nights() -> Books {
-  var books = by_hours(180_000)
-  books.expenses[0].period = period("2026-04-01", "2026-04-02")
-  books.concourse.plants = []
-  books.concourse.units.truncate(2)
-  books.concourse.shops.truncate(2)
+  var books = two_shops([bill(180_000, "2026-04-01", "2026-04-02", :hours(:everywhere))])
+  books.leases.push(Lease { tenant: 3 })
   books.concourse.standard_hours = daily(17, 26)
-  for edit unit in books.concourse.units { unit.area = 1000 }
   for edit shop in books.concourse.shops { shop.hours = daily(17, 26) }
   books
 }

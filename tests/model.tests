@@ -26,12 +26,12 @@ fn part_of(parts: Parts, party: Party) -> F64 { total(parts.filter(part => part.
 
 fn total(parts: Parts) -> F64 { parts.sum(part => part.1) }
 
-fn times(parts: Parts, factor: F64) -> Parts {
+fn scaled_by(parts: Parts, factor: F64) -> Parts {
   parts.map(((party, size)) => (party, size * factor))
 }
 
 fn scaled_to(parts: Parts, whole: F64) -> Parts {
-  if total(parts) == 0.0 { [] } else { times(parts, whole / total(parts)) }
+  if total(parts) == 0.0 { [] } else { scaled_by(parts, whole / total(parts)) }
 }
 
 fn dates(period: Period) -> List<Date> { period.first.through(period.last) }
@@ -65,7 +65,7 @@ fn by_floor(
   for (weight, units) in served {
     var in_zone: Parts = []
     for unit in units {
-      for date in dates(period) { in_zone += times(counted(unit, date), F64(unit.area)) }
+      for date in dates(period) { in_zone += scaled_by(counted(unit, date), F64(unit.area)) }
     }
 
     fractions += scaled_to(in_zone, F64(weight) / F64(served.sum(zone => zone.0)))
@@ -107,7 +107,8 @@ fn use_below(site: Concourse, meter: Meter, period: Period) -> Parts {
         F64(net_use(site, meter, Period { first: date, last: date })),
       )
     )
-    :common(scope) => times(by_area(site, scope, period), F64(max(net_use(site, meter, period), 0)))
+    :common(scope) =>
+      scaled_by(by_area(site, scope, period), F64(max(net_use(site, meter, period), 0)))
   }
 
   for each in submeters(site, meter) { use += use_below(site, each, period) }
@@ -142,7 +143,7 @@ fn after_hours(site: Concourse, scope: Scope, runs: [Run]) -> Parts {
     }
   }
 
-  times(minutes_paid, 1.0 / F64(runs.sum(run => run.times.to - run.times.from)))
+  scaled_by(minutes_paid, 1.0 / F64(runs.sum(run => run.times.to - run.times.from)))
 }
 
 fn fractions_of(site: Concourse, expense: Expense) -> Parts {
@@ -199,7 +200,7 @@ fn expect_the_models_shares(books: Books, settlement: Settlement) {
     expense = this_year(books, given)
     expect settlement.other_years.lines[at].yen == given.yen - expense.yen
 
-    exact = times(fractions_of(books.concourse, expense), F64(expense.yen))
+    exact = scaled_by(fractions_of(books.concourse, expense), F64(expense.yen))
     landlord = settlement.landlord.lines[at]
     expect landlord.expense == expense.id
     expect is_near(landlord.vacant, part_of(exact, none))

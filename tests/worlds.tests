@@ -25,9 +25,14 @@ fn id_at(position: Int) -> Int { (position * 5 + 3) % 7 * 10 - 20 }
 
 pub fn world(seed: u32) -> Books {
   var rng = random.new(seed)
-  first_month = YearMonth { year: [1969, 2026, 2027, 2099][rng.below(4)], month: 1 + rng.below(12) }
+  world_in(edit rng, [1969, 2026, 2027, 2099]).0
+}
+
+// Returns books whose year begins in one of these, and the first day of their fortnight.
+fn world_in(edit rng: Rng, years: [Int]) -> (Books, Date) {
+  first_month = YearMonth { year: years[rng.below(years.size)], month: 1 + rng.below(12) }
   start = fortnight_in(edit rng, first_month)
-  world_from(edit rng, first_month, start)
+  (world_from(edit rng, first_month, start), start)
 }
 
 fn world_from(edit rng: Rng, first_month: YearMonth, start: Date) -> Books {
@@ -108,11 +113,8 @@ pub fn turning_world(seed: u32) -> Books {
   var rng = random.new(seed)
   turn = YearMonth { year: 2027, month: 2 + rng.below(11) }.first_day()
   start = later(turn, -1 - rng.below(day_count - 1))
-  var books = world_from(edit rng, YearMonth { year: 2027, month: 1 }, start)
-  period = Period { first: start, last: later(start, day_count - 1) }
-  basis = Basis.meter(MeterId(id_at(rng.below(2))))
-  books.expenses = [Expense { ..books.expenses[0], period, basis }]
-  books
+  books = world_from(edit rng, YearMonth { year: 2027, month: 1 }, start)
+  with_one_bill(books, fortnight_from(start), :meter(MeterId(id_at(rng.below(2)))))
 }
 
 // Makes books with one after-hours bill for ten weeks, in which two chains fill 24 units and hardly
@@ -145,22 +147,29 @@ pub fn crowded_world(seed: u32) -> Books {
   }
 
   runs = nights.map(date => Run { date, times: Times { from: 20 * 60, to: 34 * 60 } })
-  basis = Basis.after_hours(AfterHours { scope: scope(edit rng), runs })
-  books.expenses = [Expense { ..books.expenses[0], period, basis }]
-  books
+  with_one_bill(books, period, log_basis(edit rng, runs))
 }
 
 // Makes books with just one expense, for which a plant ran on every day of the fortnight.
 pub fn logged_world(seed: u32) -> Books {
   var rng = random.new(seed)
-  first_month = YearMonth { year: [1969, 2026][rng.below(2)], month: 1 + rng.below(12) }
-  start = fortnight_in(edit rng, first_month)
-  var books = world_from(edit rng, first_month, start)
-  period = Period { first: start, last: later(start, day_count - 1) }
+  (books, start) = world_in(edit rng, [1969, 2026])
+  period = fortnight_from(start)
   runs = start.through(period.last).map(date => Run { date, times: any_times(edit rng) })
-  basis = Basis.after_hours(AfterHours { scope: scope(edit rng), runs })
-  books.expenses = [Expense { ..books.expenses[0], period, basis }]
-  books
+  with_one_bill(books, period, log_basis(edit rng, runs))
+}
+
+// Keeps just the first expense, and gives it this period and basis.
+fn with_one_bill(books: Books, period: Period, basis: Basis) -> Books {
+  Books { ..books, expenses: [Expense { ..books.expenses[0], period, basis }] }
+}
+
+fn log_basis(edit rng: Rng, runs: [Run]) -> Basis {
+  :after_hours(AfterHours { scope: scope(edit rng), runs })
+}
+
+fn fortnight_from(start: Date) -> Period {
+  Period { first: start, last: later(start, day_count - 1) }
 }
 
 // Returns its first day. It's often at one end of the year.
@@ -312,7 +321,7 @@ fn expense(edit rng: Rng, start: Date, site: Concourse, id: ExpenseId) -> Expens
   basis: Basis = match rng.below(4) {
     0 => :area(scope(edit rng))
     1 => :meter(MeterId(id_at(rng.below(meter_count))))
-    2 if not runs.is_empty() => :after_hours(AfterHours { scope: scope(edit rng), runs })
+    2 if not runs.is_empty() => log_basis(edit rng, runs)
     else => :hours(scope(edit rng))
   }
 

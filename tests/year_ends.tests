@@ -83,7 +83,7 @@ test "a bill that's given to each year that it touches is shared exactly once" (
 
 // The bill is for March 16 to April 15, 2027, and the meters are also read as the year turns.
 // Tenant 1 uses a tenth of it, and the vacant unit uses the rest, in April.
-fn metered(year: Int, yen: Yen = 310_000) -> Books {
+fn spring_bill_in(year: Int, yen: Yen = 310_000) -> Books {
   var books = two_metered_shops(
     [bill(yen, "2027-03-16", "2027-04-15", :meter(1))],
     [reading("2027-03-16", 0), reading("2027-04-01", 160), reading("2027-04-16", 3100)],
@@ -97,33 +97,33 @@ fn metered(year: Int, yen: Yen = 310_000) -> Books {
 }
 
 test "a metered bill that spans the year's end is divided by its meter's use" {
-  first = settle(metered(2026))
+  first = settle(spring_bill_in(2026))
   expect charges(first) == [16_000, 0] and first.landlord.total == 0
   expect first.other_years.total == 294_000
 
-  second = settle(metered(2027))
+  second = settle(spring_bill_in(2027))
   expect charges(second) == [15_000, 0] and second.other_years.total == 16_000
   expect second.landlord.vacant == 279_000 and second.landlord.total == 279_000
 }
 
 test "a tenant that comes with the new year pays for all of its own use" {
-  var books = metered(2027)
+  var books = spring_bill_in(2027)
   books.concourse.shops = two_shops([]).concourse.shops
   books.concourse.shops[1].occupancy.first = date("2027-04-01")
   expect charges(settle(books)) == [15_000, 279_000]
 }
 
 test "a metered credit's parts are rounded toward zero" {
-  first = settle(metered(2026, -100_000))
+  first = settle(spring_bill_in(2026, -100_000))
   expect charges(first) == [-5161, 0] and first.other_years.total == -94_839
 
-  second = settle(metered(2027, -100_000))
+  second = settle(spring_bill_in(2027, -100_000))
   expect charges(second) == [-4838, 0] and second.other_years.total == -5161
   expect second.landlord.vacant == -90_000 and second.landlord.rounding == -1
 }
 
 test "each year needs the billed meter's count for the bill's end, which may be estimated" {
-  whole = metered(each(2026, 2027))
+  whole = spring_bill_in(each(2026, 2027))
   var books = copy whole
   books.concourse.meters[0].readings[2] = reading("2027-05-01", 6040)
   expect refusal(books) == "meter 1 needs a reading for 2027-04-16"
@@ -135,7 +135,7 @@ test "each year needs the billed meter's count for the bill's end, which may be 
 }
 
 test "each year needs the billed meter's count for the bill's start, which may be estimated" {
-  whole = metered(each(2026, 2027))
+  whole = spring_bill_in(each(2026, 2027))
   var books = copy whole
   books.concourse.meters[0].readings = [
     reading("2027-02-28", 0),
@@ -152,13 +152,13 @@ test "each year needs the billed meter's count for the bill's start, which may b
 
 test "submeters need no readings outside the year" {
   (year, outside) = each((2026, 2), (2027, 0))
-  var books = metered(year)
+  var books = spring_bill_in(year)
   for at in 1..=2 { _ = books.concourse.meters[at].readings.remove(outside) }
-  expect settle(books) == settle(metered(year))
+  expect settle(books) == settle(spring_bill_in(year))
 }
 
 test "a billed meter isn't estimated across a handover in another year" {
-  var books = metered(2026)
+  var books = spring_bill_in(2026)
   books.expenses[0].basis = :meter(2)
   books.concourse.longest_gap = 30
   books.concourse.meters[1].readings[2] = reading("2027-05-01", 460)
@@ -170,7 +170,7 @@ test "a billed meter isn't estimated across a handover in another year" {
 
 test "a bill whose meter didn't move is divided by its days" {
   (year, unused) = each((2026, 160_000), (2027, 150_000))
-  var books = metered(year)
+  var books = spring_bill_in(year)
   for edit meter in books.concourse.meters {
     for edit taken in meter.readings { taken.count = 0 }
   }
@@ -180,20 +180,20 @@ test "a bill whose meter didn't move is divided by its days" {
 }
 
 test "a year in which the meter didn't move takes none of a bill in which it did" {
-  var books = metered(2026)
+  var books = spring_bill_in(2026)
   for edit meter in books.concourse.meters { meter.readings[1].count = 0 }
   settlement = settle(books)
   expect settlement.landlord.total == 0 and settlement.other_years.total == 310_000
 }
 
 test "a metered bill that runs to the end of the calendar can have no closing reading" {
-  var books = metered(2026)
+  var books = spring_bill_in(2026)
   books.expenses[0].period.last = date("9999-12-31")
   expect refusal(books) == "meter 1 needs a reading for 9999-12-31"
 }
 
 test "an estimate at the year's end can settle one year and get the next refused" {
-  var books = metered(2026)
+  var books = spring_bill_in(2026)
   _ = books.concourse.meters[0].readings.remove(1)
   books.concourse.longest_gap = 31
   books.concourse.tolerance = 10
@@ -205,7 +205,7 @@ test "an estimate at the year's end can settle one year and get the next refused
 
 // Each year shares common use over its own days. Here all of the use is common, and in March.
 test "the year's end can move common use, if a unit changes hands in the bill" {
-  var books = metered(2027)
+  var books = spring_bill_in(2027)
   books.concourse.meters.truncate(1)
   books.concourse.meters[0].readings[1].count = 3100
   books.concourse.shops[0].occupancy.first = date("2027-04-01")
