@@ -1,6 +1,6 @@
 import time { YearMonth }
 import ../concourse { settle }
-import ../src/books { Books, Lease, Shop, max_yen }
+import ../src/books { Books, Expense, Lease, Shop, max_yen }
 import ../src/hours { Hours, Opening, SpecialDay }
 import ./sample { april_bill, bill, charges, daily, date, period, three_shops, times, two_shops }
 
@@ -114,6 +114,24 @@ test "a last night in the next day's standard hours counts for nobody, if the un
   rest = cut_second_stay(edit books)
   books.concourse.shops.push(Shop { ..rest, tenant: 3 })
   expect charges(settle(books)) == expected
+}
+
+test "last year's last night is in each bill for the year's first day, whichever comes first" {
+  var books = two_nights()
+  books.concourse.shops[1].occupancy.last = date("2026-03-31")
+  books.expenses = [
+    bill(180_000, "2026-04-01", "2026-04-01", :hours(:everywhere)),
+    Expense { ..bill(360_000, "2026-04-01", "2026-04-02", :hours(:everywhere)), id: 2 },
+  ]
+
+  (short, long) = each((0, 1), (1, 0))
+  books.expenses.swap(0, short)
+  settlement = settle(books)
+  expect settlement.statements.map(each => (each.lines[short].share, each.lines[long].share))
+    == [(90_000, 180_000), (20_000, 20_000), (0, 0)]
+
+  landlord = settlement.landlord
+  expect (landlord.lines[short].vacant, landlord.lines[long].vacant) == (70_000, 160_000)
 }
 
 test "a vacancy lowers a neighbor's credit by hours, just as it does its charge" {

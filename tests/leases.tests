@@ -1,6 +1,6 @@
 import ../concourse { settle }
 import ../src/books { Books, Cap, Exclusion, Expense, Shop }
-import ./sample { april_bill, charges, period, three_shops }
+import ./sample { april_bill, bill, charges, period, three_shops, two_shops }
 
 // Tenant 3's shares are 60,000 in category 1 and 6,000 in category 2.
 fn two_categories() -> Books {
@@ -21,6 +21,15 @@ test "a partial exclusion is rounded in the tenant's favor" {
   var books = three_shops([april_bill(1010)])
   books.leases[0].exclusions = [Exclusion { category: 1, percent: 50 }]
   expect charges(settle(books)) == [50, 303, 606]
+}
+
+test "a partial exclusion lowers a credit, and what's left of that is rounded toward zero" {
+  var books = two_shops([april_bill(-202)])
+  books.leases[0].exclusions = [Exclusion { category: 1, percent: 50 }]
+
+  settlement = settle(books)
+  expect (settlement.statements[0].share, settlement.statements[0].excluded) == (-101, -51)
+  expect charges(settlement) == [-50, -101] and settlement.landlord.total == -51
 }
 
 test "a category can only be excluded once" {
@@ -50,6 +59,20 @@ test "a cap applies after exclusions and credits" {
 
   statement = settle(books).statements[2]
   expect (statement.share, statement.excluded, statement.over_cap) == (63_000, 30_000, 1000)
+}
+
+test "an exclusion and a cap apply to each year's part of an expense" {
+  (year, share, excluded, over_cap, charge) =
+    each((2026, 80_000, 40_000, 1000, 39_000), (2027, 75_000, 37_500, 0, 37_500))
+  var books = two_shops([bill(310_000, "2027-03-16", "2027-04-15")])
+  books.first_month.year = year
+  books.leases[0].exclusions = [Exclusion { category: 1, percent: 50 }]
+  books.leases[0].cap = Cap { yen: 39_000 }
+
+  settlement = settle(books)
+  statement = settlement.statements[0]
+  expect (statement.share, statement.excluded, statement.over_cap) == (share, excluded, over_cap)
+  expect charges(settlement) == [charge, share]
 }
 
 test "a category that's outside the cap is charged on top of it" {

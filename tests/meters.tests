@@ -1,6 +1,8 @@
 import ../concourse { settle }
 import ../src/books { Books, Count, Expense, Meter, MeterId, Shop, Supply }
-import ./sample { april_bill, charges, date, period, reading, refusal, three_shops }
+import ./sample {
+  april_bill, charges, date, period, reading, refusal, staggered_shops, three_shops,
+}
 
 fn meter(id: MeterId, parent: MeterId?, supplies: Supply, used_in_april: Count) -> Meter {
   readings = [reading("2026-05-01", 500 + used_in_april), reading("2026-04-01", 500)]
@@ -22,6 +24,14 @@ fn metered() -> Books {
 
 test "a shop pays for its own meter, and shares what's left at each level by area" {
   expect charges(settle(metered())) == [3600 + 100 + 100, 300 + 300, 5000 + 600]
+}
+
+test "a plant's common use goes to its zones, where a vacant unit keeps its part" {
+  var books = staggered_shops([april_bill(100_000, :meter(1))])
+  books.concourse.meters = [meter(1, none, :common(:plant(5)), 500)]
+  _ = books.concourse.shops.remove(1)
+  settlement = settle(books)
+  expect charges(settlement) == [30_000, 0, 25_000] and settlement.landlord.vacant == 45_000
 }
 
 test "a bill for a submeter stays below that meter" {

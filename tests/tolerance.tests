@@ -1,6 +1,7 @@
+import time { YearMonth }
 import ../concourse { settle }
 import ../src/books { Books, Count, Meter, Reading, Tolerance }
-import ./sample { april_bill, charges, reading, refusal, two_metered_shops }
+import ./sample { april_bill, bill, charges, reading, refusal, two_metered_shops }
 
 fn in_april(used: Count) -> List<Reading> {
   [reading("2026-04-01", 0), reading("2026-05-01", used)]
@@ -50,6 +51,30 @@ test "the meter above a tolerated one deducts what that one measured" {
   books.concourse.meters.push(Meter { id: 9, supplies: :unit(101), readings: in_april(1000) })
   books.expenses[0].basis = :meter(9)
   expect charges(settle(books)) == [50_000 + 31_000, 21_000]
+}
+
+test "an excess is judged by a bill's days in the year" {
+  var books = two_metered_shops(
+    [bill(200_000, "2027-03-16", "2027-04-15", :meter(1))],
+    [reading("2027-03-16", 0), reading("2027-04-01", 1000), reading("2027-04-16", 2000)],
+    [reading("2027-03-16", 0), reading("2027-04-01", 560), reading("2027-04-16", 1000)],
+    [reading("2027-03-16", 0), reading("2027-04-01", 500), reading("2027-04-16", 1000)],
+  )
+
+  books.concourse.tolerance = 5
+  books.first_month = YearMonth { year: 2027, month: 1 }
+  expect charges(settle(books)) == [100_000, 100_000]
+
+  books.first_month = YearMonth { year: 2027, month: 4 }
+  expect charges(settle(books)) == [47_000, 53_000]
+
+  books.first_month = YearMonth { year: 2026, month: 4 }
+  expect refusal(books) == "meter 1 measured less than its submeters, up to 2027-04-01"
+
+  books.concourse.tolerance = 6
+  settlement = settle(books)
+  expect charges(settlement) == [52_830, 47_169]
+  expect settlement.landlord.rounding == 1 and settlement.landlord.total == 1
 }
 
 test "the largest counts are tolerated or refused like any others" {

@@ -25,6 +25,16 @@ test "a vacant zone keeps its weight for all of the standard hours, and no longe
   expect settlement.landlord.vacant == 27_500 and settlement.landlord.unused == 40_000
 }
 
+test "a unit may fall vacant while a fan is left on, for a charge or a credit" {
+  sign = each(1, -1)
+  var books = staggered_shops([april_log(sign * 660_000, [run("2026-04-03", 7, 73)])])
+  books.concourse.shops[1].occupancy.last = date("2026-04-03")
+  settlement = settle(books)
+  expect charges(settlement) == [sign * 198_000, sign * 54_000, sign * 180_000]
+  expect (settlement.landlord.vacant, settlement.landlord.unused)
+    == (sign * 108_000, sign * 120_000)
+}
+
 test "a vacant unit counts from the first minute of the standard hours to the last" {
   (from, to, vacant) = each((1199, 1260, 60), (1200, 2040, 0), (1200, 2041, 60))
   night = Run { date: date("2026-04-10"), times: Times { from, to } }

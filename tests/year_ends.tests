@@ -1,6 +1,6 @@
 import time { YearMonth }
 import ../concourse { OtherYears, OtherYearsLine, Settlement, settle }
-import ../src/books { AfterHours, Basis, Books, Expense, Yen, max_yen }
+import ../src/books { AfterHours, Basis, Books, Expense, Meter, Yen, max_yen }
 import ../src/calendar { Period }
 import ./clock { later }
 import ./sample {
@@ -113,6 +113,24 @@ test "a tenant that comes with the new year pays for all of its own use" {
   expect charges(settle(books)) == [15_000, 279_000]
 }
 
+test "a metered bill may touch three years" {
+  (year, charge, rounding, other_years) =
+    each((2025, 16_666, 1, 966_667), (2026, 400_000, 0, 200_000), (2027, 83_333, 1, 833_333))
+  readings = [
+    reading("2026-03-01", 0),
+    reading("2026-04-01", 100),
+    reading("2027-04-01", 2500),
+    reading("2027-05-01", 3000),
+  ]
+
+  var books = two_shops([bill(1_000_000, "2026-03-01", "2027-04-30", :meter(1))])
+  books.concourse.meters = [Meter { id: 1, supplies: :common(:everywhere), readings }]
+  books.first_month.year = year
+  settlement = settle(books)
+  expect charges(settlement) == [charge, charge] and settlement.other_years.total == other_years
+  expect settlement.landlord.rounding == rounding and settlement.landlord.total == rounding
+}
+
 test "a metered credit's parts are rounded toward zero" {
   first = settle(spring_bill_in(2026, -100_000))
   expect charges(first) == [-5161, 0] and first.other_years.total == -94_839
@@ -148,6 +166,18 @@ test "each year needs the billed meter's count for the bill's start, which may b
   settlement = settle(books)
   expect estimates(settlement) == ["1 on 2027-03-16: 160"]
   expect Settlement { ..settlement, estimates: [] } == settle(whole)
+}
+
+test "a problem with a bill's days in the year is named before a missing count outside it" {
+  var books = spring_bill_in(2026)
+  books.concourse.meters[0].readings.truncate(2)
+  expect refusal(books) == "meter 1 needs a reading for 2027-04-16"
+
+  books.concourse.meters[1].readings[1].count = 161
+  expect refusal(books) == "meter 1 measured less than its submeters, up to 2027-04-01"
+
+  _ = books.concourse.meters[1].readings.remove(1)
+  expect refusal(books) == "meter 2 needs a reading for 2027-04-01"
 }
 
 test "submeters need no readings outside the year" {
