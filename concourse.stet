@@ -6,7 +6,8 @@ import ./src/books {
 import ./src/calendar { Span }
 import ./src/fair
 import ./src/meters { Estimate }
-import ./src/sharing { Shares }
+import ./src/shares { Shares }
+import ./src/sharing
 import ./src/statement { Line, Statement }
 
 pub data Settlement {

@@ -1,14 +1,18 @@
 // The keys for a plant's log of runs. Every minute of running costs the same, and is shared among
 // the shops that were open in that minute. Within the standard hours, vacant units share it too.
 
-import ./books { Area, Concourse, Problem, Run, Scope, Unit, are_distinct }
+import ./books {
+  AfterHours, Area, Concourse, Expense, ExpenseRun, Problem, Run, Scope, Unit, are_distinct,
+}
 import ./calendar { Span, any_has, is_within }
 import ./fair
 import ./floor
-import ./hours { days_reaching, minutes_in }
+import ./hours { days_reaching, minutes_in, minutes_per_day }
 import ./key {
-  Ask, Blend, Branch, Key, Payer, TenantId, Weight, fraction, is_up_to, part_is_limited, part_of,
+  Ask, Blend, Branch, Key, Payer, Portion, TenantId, Weight, fraction, is_up_to, part_is_limited,
+  part_of, total_for,
 }
+import ./shares { parts_per_yen }
 import ./site { Pool, Room, Site, tells_the_same }
 
 part proofs/after_hours
@@ -17,8 +21,58 @@ part proofs/after_hours
 data Zone { weight: Weight, traders: List<Trader> }
 data Trader { payer: Payer, area: Area, openings: List<Span> }
 
+// Divides the whole of an after-hours expense, in millionths of a yen.
+pub fn by_log(site: Site, expense: Expense, log: AfterHours) -> List<Portion> fails Problem {
+  spec concourse = site.concourse
+  spec minutes = fair.minutes_run(log.runs)
+  spec amount = expense.yen * parts_per_yen
+  claim if succeeds {
+    minutes > 0 and result.sum(portion => portion.amount) == amount
+  }
+
+  claim if succeeds {
+    every tenant: TenantId {
+      total_for(result, tenant)
+        == fair.for_runs(concourse, log.scope, log.runs, tenant, amount) / minutes
+    }
+  }
+
+  // A share is at most the cost of the minutes in which the tenant was served.
+  claim if succeeds {
+    every tenant: TenantId {
+      served = fair.minutes_served(concourse, log.scope, log.runs, tenant)
+      is_up_to(total_for(result, tenant) / parts_per_yen, fraction(expense.yen, served, minutes))
+    }
+  }
+
+  days = days_running(expense, log.runs)
+  blend = by_open_shops(site, log.scope, log.runs, days, expense.yen * parts_per_yen)
+  proof limits_in_yen(blend, concourse, log, expense.yen)
+  blend.portions()
+}
+
+// Checks an expense's runs, and returns the days that they may reach. Those include the day after
+// its last, for that night's running.
+fn days_running(expense: Expense, runs: [Run]) -> Span fails Problem {
+  claim if succeeds {
+    result.from < result.to and every run in runs { run.is_within(result) }
+  }
+
+  days = expense.period.days()
+  running = Span { ..days, to: days.to + 1 }
+  if runs.is_empty() { fail :no_runs(expense.id) }
+  for run in runs {
+    day = run.date.day_number()
+    if not days.has(day) or run.times.to > (running.to - day) * minutes_per_day {
+      fail :run_outside_period(ExpenseRun { expense: expense.id, date: run.date })
+    }
+  }
+
+  running
+}
+
 // The tenant's total is at most the whole amount for each minute in which it was served.
-pub spec fn paid_while_served(
+spec fn paid_while_served(
   blend: Blend,
   concourse: Concourse,
   scope: Scope,
@@ -31,7 +85,7 @@ pub spec fn paid_while_served(
 // Blends the keys for all of the minutes that the plant ran, which have to be on these days.
 //
 // It goes a day at a time, so each day's shops are looked at once, however the log is cut up.
-pub fn by_open_shops(site: Site, scope: Scope, runs: [Run], days: Span, amount: Int) -> Blend
+fn by_open_shops(site: Site, scope: Scope, runs: [Run], days: Span, amount: Int) -> Blend
     fails Problem {
   proved require days.from <= days.to and every run in runs { run.is_within(days) }
   claim if succeeds {

@@ -385,3 +385,33 @@ proof fn shares_the_log(
   served = fair.minutes_served(concourse, scope, runs, tenant)
   limits_add_up(blend.amount, 0, blend.of(tenant), 0, open, served)
 }
+
+proof fn limits_in_yen(blend: Blend, concourse: Concourse, log: AfterHours, yen: Int) {
+  require blend.amount == yen * parts_per_yen
+  require every tenant: TenantId {
+    paid_while_served(blend, concourse, log.scope, log.runs, tenant)
+  }
+
+  claim every tenant: TenantId {
+    served = fair.minutes_served(concourse, log.scope, log.runs, tenant)
+    blend.weight == 0
+      or is_up_to(
+        blend.of(tenant) / blend.weight / parts_per_yen,
+        fraction(yen, served, blend.weight),
+      )
+  } by {
+    if blend.weight > 0 {
+      limit_in_yen(
+        blend.of(tenant),
+        yen,
+        fair.minutes_served(concourse, log.scope, log.runs, tenant),
+        blend.weight,
+      )
+    }
+  }
+}
+
+proof fn limit_in_yen(total: Int, yen: Int, served: Int, minutes: Int) {
+  require minutes > 0 and is_up_to(total, yen * parts_per_yen * served)
+  claim is_up_to(total / minutes / parts_per_yen, fraction(yen, served, minutes))
+}
