@@ -6,12 +6,12 @@ import ./books {
 }
 import ./calendar { Span, any_has, is_within }
 import ./fair
-import ./floor
 import ./hours { days_reaching, minutes_in, minutes_per_day }
 import ./key {
   Ask, Blend, Branch, Key, Payer, Portion, TenantId, Weight, fraction, is_up_to, part_is_limited,
   part_of, total_for,
 }
+import ./nights
 import ./shares { parts_per_yen }
 import ./site { Pool, Room, Site, tells_the_same }
 
@@ -311,12 +311,12 @@ fn traders_in(room: Room, minutes: Span, concourse: Concourse) -> List<Trader> {
 
   // In the standard hours the plant serves vacant units too, and the open shops mustn't pay for
   // those. But a unit isn't empty while a shop's last night or first morning goes on in it.
-  vacant = floor.vacant_times(room, minutes, concourse.standard_hours)
+  vacant = nights.vacant_times(room, minutes, concourse.standard_hours)
   if not vacant.is_empty() {
     openings = minutes.within(vacant, but_not: traders.flat_map(trader => trader.openings))
     prove every minute in minutes.from..minutes.to {
       is_within(minute, openings)
-        == (floor.is_vacant(room, concourse.standard_hours, minute)
+        == (nights.is_vacant(room, concourse.standard_hours, minute)
           and not any shop in shops { is_within(minute, shop.openings) })
     }
 

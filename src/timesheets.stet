@@ -4,9 +4,9 @@
 import ./books { Concourse, UnitId }
 import ./calendar { Span }
 import ./fair
-import ./floor
 import ./hours { minutes_in }
 import ./key { Payer }
+import ./nights
 import ./site { Room, tells_the_same }
 
 part proofs/timesheets
@@ -103,7 +103,7 @@ fn count(room: Room, day: Int, concourse: Concourse) -> DayMinutes {
   holder = room.holder(day)
   proof tells_the_same(room, concourse.shops, day)
 
-  pieces = floor.counted_pieces(room, day, concourse.standard_hours)
+  pieces = nights.counted_pieces(room, day, concourse.standard_hours)
   var own = 0, all = 0
   for at, (piece, payer) in pieces {
     spec reached = minutes_in(day).reached(pieces.map(each => each.0), at)

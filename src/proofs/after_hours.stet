@@ -3,6 +3,8 @@
 
 part of after_hours
 
+import ../nights
+
 proof fn open_means_served(
   pools: [Pool],
   concourse: Concourse,
@@ -171,7 +173,7 @@ proof fn part_of_shops(traders: [Trader], tenants: [TenantId], room: Room, minut
 
 // The shops account for all of the unit, unless it's vacant and none of them is open.
 spec fn leave_the_vacancy(shops: [Trader], room: Room, concourse: Concourse, minute: Int) -> Bool {
-  is_empty = floor.is_vacant(room, concourse.standard_hours, minute)
+  is_empty = nights.is_vacant(room, concourse.standard_hours, minute)
     and not any shop in shops { is_within(minute, shop.openings) }
   area_at(shops, minute) + (if is_empty { Int(room.unit.area) } else { 0 })
       == fair.area_served(concourse, [room.unit], minute)
