@@ -5,8 +5,7 @@ import time { Date }
 import ./concourse { settle }
 import ./src/books { Books, Concourse, Expense, Meter, MeterId, Run, Scope, Shop, Unit, UnitId }
 import ./src/calendar { Period, Span }
-import ./src/fair
-import ./src/floor { Time }
+import ./src/fair { Time }
 import ./src/key { TenantId, fraction, is_up_to }
 
 part src/proofs/proved

@@ -4,7 +4,6 @@
 
 import ./books { Concourse, Expense, Meter, MeterId, Run, Scope, Shop, Unit, UnitId }
 import ./calendar { Span }
-import ./floor { Time }
 import ./hours { Hours }
 import ./key { Payer, TenantId, fraction, is_up_to }
 
@@ -80,6 +79,14 @@ pub spec fn minute_of(shops: [Shop], standard: Hours, unit: UnitId, minute: Int)
     none
   }
 }
+
+// What a unit's floor area is multiplied by, over some days.
+pub type Time =
+  // The days that each shop was there.
+  | days(Span)
+  // The minutes that each shop was open within the standard hours. A vacant unit counts for all of
+  // those, so a shop's leaving can't raise another's share.
+  | open_minutes(Span)
 
 // Returns how much of a unit's time is the tenant's.
 pub spec fn own_time(

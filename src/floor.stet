@@ -1,143 +1,115 @@
 // Keys that share a cost by floor area. A vacant unit keeps its weight, and the landlord pays its
 // part.
 
-import ./books { Concourse, Problem, Scope, UnitId }
-import ./calendar { Span, any_has, is_within }
-import ./fair
-import ./key { Ask, Branch, Key, Payer, Tally, TenantId, fraction, part_of }
-import ./site { Pool, Room, Site, Spell, tells_the_same }
-import ./timesheets { DayMinutes, Timesheets, all_minutes, minutes_add_up, minutes_for }
+import ./books { Concourse, Problem, Scope, Unit, UnitId }
+import ./calendar { Span }
+import ./fair { Time }
+import ./key { Ask, Branch, Key, Tally, TenantId, fraction, part_of }
+import ./site { Pool, Room, Site }
 
 part proofs/floor
 
-// What a unit's floor area is multiplied by, over some days.
-pub type Time =
-  // The days that each shop was there.
-  | days(Span)
-  // The minutes that each shop was open within the standard hours. A vacant unit counts for all of
-  // those, so a shop's leaving can't raise another's share.
-  | open_minutes(Span)
+pub spec fn is_by_floor(key: Key, concourse: Concourse, scope: Scope, time: Time) -> Bool {
+  every ask: Ask {
+    key.part(ask.tenant, ask.amount)
+      == fair.by_floor(concourse, scope, time, ask.tenant, ask.amount)
+  }
+}
 
-// Only a key by open minutes uses the timesheets.
-pub fn by_floor(site: Site, scope: Scope, time: Time, edit sheets: Timesheets) -> Key
-    fails Problem {
-  proved require sheets.are_for(site.concourse)
-  claim sheets.are_for(site.concourse)
-  claim if succeeds {
-    every ask: Ask {
-      result.part(ask.tenant, ask.amount)
-        == fair.by_floor(site.concourse, scope, time, ask.tenant, ask.amount)
+// The tally has just the unit's time.
+pub spec fn is_time_of(tally: Tally, concourse: Concourse, unit: UnitId, time: Time) -> Bool {
+  (shops, standard) = (concourse.shops, concourse.standard_hours)
+  tally.total() == fair.whole_time(shops, standard, unit, time) and every tenant: TenantId {
+    tally.of(tenant) == fair.own_time(shops, standard, unit, time, tenant)
+  }
+}
+
+// Each of the pool's rooms has its time.
+pub spec fn are_times_of(times: [Tally], pool: Pool, concourse: Concourse, time: Time) -> Bool {
+  times.size == pool.rooms.size
+    and every at, room in pool.rooms { is_time_of(times[at], concourse, room.unit.id, time) }
+}
+
+// The pools are the scope's, and each has its rooms' times.
+pub spec fn are_times_in(
+  times: [List<Tally>],
+  pools: [Pool],
+  concourse: Concourse,
+  scope: Scope,
+  time: Time,
+) -> Bool {
+  served = fair.zones(concourse, scope)
+  times.size == pools.size == served.size and every at, pool in pools {
+    pool.is_for(served[at], concourse.shops) and are_times_of(times[at], pool, concourse, time)
+  }
+}
+
+// Weighs the pools, and then each one's rooms by floor area times time. `times` has a list for each
+// pool, with a tally for each of its rooms, so it's the caller that says what time counts.
+pub fn by_floor(pools: [Pool], times: [List<Tally>]) -> Key {
+  claim every concourse: Concourse {
+    every scope: Scope {
+      every time: Time {
+        if are_times_in(times, pools, concourse, scope, time) {
+          is_by_floor(result, concourse, scope, time)
+        }
+      }
+    }
+  } by {
+    if result is :split(branches) and are_times_in(times, pools, concourse, scope, time) {
+      zones_add_up(branches, pools, concourse, scope, time)
     }
   }
 
-  spec served = fair.zones(site.concourse, scope)
-  var zones = List<Branch>()
-  for at, pool in site.pools(scope) {
-    invariant zones.sum(zone => zone.weight) == served[..at].sum(zone => zone.weight)
-    invariant every ask: Ask {
-      part_of(zones, ask) == served[..at].sum(
-        zone => fair.in_zone(
-          site.concourse,
-          zone.units,
-          time,
-          ask.tenant,
-          fraction(ask.amount, zone.weight, ask.whole),
-        )
-      )
-    }
-
-    key = pool_key(pool, site.concourse, time, edit sheets)
-    prove every ask: Ask {
-      amount = fraction(ask.amount, pool.weight, ask.whole)
-      key.part(ask.tenant, amount)
-        == fair.in_zone(site.concourse, served[at].units, time, ask.tenant, amount)
-    } by {
-      is_for_any_order(key, pool, served[at], site.concourse, time, Ask {
-        ..ask,
-        amount: fraction(ask.amount, pool.weight, ask.whole),
-      })
-    }
-
-    zones.push(Branch { weight: pool.weight, key })
-  }
-
-  prove every ask: Ask {
-    part_of(zones, Ask { ..ask, whole: zones.sum(zone => zone.weight) })
-      == fair.by_floor(site.concourse, scope, time, ask.tenant, ask.amount)
-  }
+  zones = List.filled_by(pools.size, at => Branch {
+    weight: pools[at].weight,
+    key: pool_key(pools[at], times[at]),
+  })
 
   :split(zones)
 }
 
-spec fn is_key_for(key: Key, pool: Pool, concourse: Concourse, time: Time) -> Bool {
-  every ask: Ask {
-    key.part(ask.tenant, ask.amount)
-      == fair.in_zone(concourse, pool.rooms.map(room => room.unit), time, ask.tenant, ask.amount)
+fn pool_key(pool: Pool, times: [Tally]) -> Key {
+  claim every concourse: Concourse {
+    every time: Time {
+      if are_times_of(times, pool, concourse, time) { is_key_for(result, pool, concourse, time) }
+    }
   }
-}
-
-fn pool_key(pool: Pool, concourse: Concourse, time: Time, edit sheets: Timesheets) -> Key {
-  proved require fair.is_let_once(concourse.shops) and sheets.are_for(concourse)
-  proved require every room in pool.rooms { room.is_in(concourse.shops) }
-  claim is_key_for(result, pool, concourse, time) and sheets.are_for(concourse)
 
   spec units = pool.rooms.map(room => room.unit)
   var shops = List<Branch>()
   for at, room in pool.rooms {
-    invariant shops.sum(shop => shop.weight) == units[..at].sum(
-      unit => unit.area * fair.whole_time(concourse.shops, concourse.standard_hours, unit.id, time)
-    )
-    invariant every ask: Ask {
-      part_of(shops, ask) == units[..at].sum(
-        unit => fraction(
-          ask.amount,
-          unit.area
-            * fair.own_time(concourse.shops, concourse.standard_hours, unit.id, time, ask.tenant),
-          ask.whole,
-        )
-      )
+    invariant every concourse: Concourse {
+      every time: Time {
+        if are_times_of(times, pool, concourse, time) {
+          are_branches_for(shops, units[..at], concourse, time)
+        }
+      }
     }
 
-    shops.append(time_in(room, concourse, time, edit sheets).branches(room.unit.area))
+    shops.append(times[at].branches(room.unit.area))
   }
 
   :split(shops)
 }
 
-fn time_in(room: Room, concourse: Concourse, time: Time, edit sheets: Timesheets) -> Tally {
-  proved require room.is_in(concourse.shops) and fair.is_let_once(concourse.shops)
-  proved require sheets.are_for(concourse)
-  claim sheets.are_for(concourse)
-  claim result.total()
-    == fair.whole_time(concourse.shops, concourse.standard_hours, room.unit.id, time)
-  claim every tenant: TenantId {
-    result.of(tenant)
-      == fair.own_time(concourse.shops, concourse.standard_hours, room.unit.id, time, tenant)
-  }
+// Returns the key by floor area times days.
+pub fn by_area(site: Site, scope: Scope, days: Span) -> Key fails Problem {
+  claim if succeeds { is_by_floor(result, site.concourse, scope, :days(days)) }
 
-  match time {
-    :days(days) => {
-      prove every day in days.from..days.to {
-        every tenant: TenantId {
-          fair.is_let_to(concourse.shops, room.unit.id, tenant, day)
-            == (fair.holder(room.shops, room.unit.id, day) == :tenant(tenant))
-        }
-      }
-
-      days_held(room, days)
-    }
-    :open_minutes(days) => minutes_open(room, days, sheets.on(room, days, concourse), concourse)
-  }
-}
-
-spec fn days_of(room: Room, tenant: TenantId, from: Int, to: Int) -> Int {
-  range_list(from, to).count(day => fair.holder(room.shops, room.unit.id, day) == :tenant(tenant))
+  pools = site.pools(scope)
+  times = pools.map(pool => pool.rooms.map(room => days_held(room, days)))
+  prove are_times_in(times, pools, site.concourse, scope, :days(days))
+  by_floor(pools, times)
 }
 
 fn days_held(room: Room, days: Span) -> Tally {
-  claim result.total() == range_list(days.from, days.to).size
-  claim every tenant: TenantId {
-    result.of(tenant) == days_of(room, tenant, days.from, days.to)
+  claim every concourse: Concourse {
+    if room.is_in(concourse.shops) and fair.is_let_once(concourse.shops) {
+      is_time_of(result, concourse, room.unit.id, :days(days))
+    }
+  } by {
+    days_are_the_same(room, concourse, days)
   }
 
   spells = room.spells(days)
@@ -158,39 +130,6 @@ fn days_held(room: Room, days: Span) -> Tally {
     }
 
     tally.add(spell.payer, spell.days.size())
-  }
-
-  tally
-}
-
-// The tally has just the unit's minutes on these days.
-spec fn has_minutes(tally: Tally, concourse: Concourse, unit: UnitId, from: Int, to: Int) -> Bool {
-  (shops, standard) = (concourse.shops, concourse.standard_hours)
-  time = Time.open_minutes(Span { from, to })
-  tally.total() == fair.whole_time(shops, standard, unit, time) and every tenant: TenantId {
-    tally.of(tenant) == fair.own_time(shops, standard, unit, time, tenant)
-  }
-}
-
-// The sheet has the room's minutes for each of these days.
-fn minutes_open(room: Room, days: Span, sheet: [DayMinutes], concourse: Concourse) -> Tally {
-  proved require room.is_in(concourse.shops) and fair.is_let_once(concourse.shops)
-  proved require timesheets.is_sheet(sheet, concourse, room.unit.id, days)
-  claim has_minutes(result, concourse, room.unit.id, days.from, days.to)
-
-  spells = room.spells(days)
-  var tally = Tally {}
-  for at, spell in spells {
-    spec reached = days.reached(spells.map(each => each.days), at)
-
-    invariant has_minutes(tally, concourse, room.unit.id, days.from, reached)
-
-    // Only a spell's first day can have minutes that count for the holder before.
-    held = sheet[spell.days.from - days.from..spell.days.to - days.from]
-    spec before = tally
-    tally.add(room.holder(spell.days.from - 1), held[0].last_holder)
-    tally.add(spell.payer, held.sum(day => Int(day.holder)))
-    proof adds_a_spell(before, tally, room, concourse, days.from, spell, held)
   }
 
   tally

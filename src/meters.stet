@@ -9,7 +9,6 @@ import ./fair
 import ./floor
 import ./key { Ask, Branch, Key, Tally, TenantId, Weight, fraction, part_of, pro_rata }
 import ./site { Room, Site, Spell, tells_the_same }
-import ./timesheets { Timesheets }
 
 part proofs/meters
 
@@ -144,8 +143,7 @@ fn Meters.branches_for(self, id: MeterId, days: Span) -> List<Branch> fails Prob
     :unit(unit) => @use_by_holder(id, unit, days).branches(1)
     :common(scope) => {
       weight = @net_use(id, days, @site.concourse.tolerance)
-      var sheets = Timesheets(days)
-      key = floor.by_floor(@site, scope, :days(days), edit sheets)
+      key = floor.by_area(@site, scope, days)
       prove every ask: Ask {
         part = fraction(ask.amount, weight, ask.whole)
         key.part(ask.tenant, part)

@@ -85,10 +85,8 @@ fn portions_of(
   }
 
   match expense.basis {
-    :area(scope) =>
-      by_key(floor.by_floor(site, scope, :days(days), edit sheets), meters, expense, year)
-    :hours(scope) =>
-      by_key(floor.by_floor(site, scope, :open_minutes(days), edit sheets), meters, expense, year)
+    :area(scope) => by_key(floor.by_area(site, scope, days), meters, expense, year)
+    :hours(scope) => by_key(sheets.by_hours(site, scope, days), meters, expense, year)
     :meter(id) => by_key(meters.by_use(id, days), meters, expense, year)
     :after_hours(log) => after_hours.by_log(site, expense, log)
   }

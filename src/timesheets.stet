@@ -1,13 +1,14 @@
-// Each unit's minutes in a share by hours, day by day. Counting a day is slow, so it's done when an
-// expense first needs it, and kept for the others.
+// The key for a share by hours, from each unit's minutes day by day. Counting a day is slow, so
+// it's done when an expense first needs it, and kept for the others.
 
-import ./books { Concourse, UnitId }
+import ./books { Concourse, Problem, Scope, UnitId }
 import ./calendar { Span }
 import ./fair
+import ./floor
 import ./hours { minutes_in }
-import ./key { Payer }
+import ./key { Key, Payer, Tally, TenantId }
 import ./nights
-import ./site { Room, tells_the_same }
+import ./site { Room, Site, Spell, tells_the_same }
 
 part proofs/timesheets
 
@@ -16,35 +17,29 @@ pub type Timesheets { days: Span, sheets: Map<UnitId, List<DayMinutes?>> = Map()
 
 // The minutes of a day that count for whoever holds the unit, and those that count for the previous
 // day's holder, if that was someone else.
-pub data DayMinutes { holder: u16, last_holder: u16 }
+data DayMinutes { holder: u16, last_holder: u16 }
 
 // Returns how many of a unit's minutes, from one until just before another, count for a payer.
-pub spec fn minutes_for(
-  concourse: Concourse,
-  unit: UnitId,
-  payer: Payer,
-  from: Int,
-  to: Int,
-) -> Int {
+spec fn minutes_for(concourse: Concourse, unit: UnitId, payer: Payer, from: Int, to: Int) -> Int {
   range_list(from, to).count(
     minute => fair.minute_of(concourse.shops, concourse.standard_hours, unit, minute) == some(payer)
   )
 }
 
 // Returns how many of them count for anyone.
-pub spec fn all_minutes(concourse: Concourse, unit: UnitId, from: Int, to: Int) -> Int {
+spec fn all_minutes(concourse: Concourse, unit: UnitId, from: Int, to: Int) -> Int {
   range_list(from, to).count(
     minute => fair.minute_of(concourse.shops, concourse.standard_hours, unit, minute) is not none
   )
 }
 
-pub spec fn DayMinutes.is_for(self, concourse: Concourse, unit: UnitId, day: Int) -> Bool {
+spec fn DayMinutes.is_for(self, concourse: Concourse, unit: UnitId, day: Int) -> Bool {
   (from, to) = (day * 1440, (day + 1) * 1440)
   @holder == minutes_for(concourse, unit, fair.holder(concourse.shops, unit, day), from, to)
     and @holder + @last_holder == all_minutes(concourse, unit, from, to)
 }
 
-pub spec fn is_sheet(sheet: [DayMinutes], concourse: Concourse, unit: UnitId, days: Span) -> Bool {
+spec fn is_sheet(sheet: [DayMinutes], concourse: Concourse, unit: UnitId, days: Span) -> Bool {
   sheet.size == max(days.to - days.from, 0)
     and every at, minutes in sheet { minutes.is_for(concourse, unit, days.from + at) }
 }
@@ -71,8 +66,66 @@ pub fn Timesheets.new(days: Span) -> Timesheets {
   Timesheets { days }
 }
 
+// Returns the key by floor area times the minutes that count on these days.
+pub fn Timesheets.by_hours(edit self, site: Site, scope: Scope, days: Span) -> Key fails Problem {
+  proved require @are_for(site.concourse)
+  claim @are_for(site.concourse)
+  claim if succeeds {
+    floor.is_by_floor(result, site.concourse, scope, :open_minutes(days))
+  }
+
+  concourse = site.concourse
+  pools = site.pools(scope)
+  var times = List<List<Tally>>()
+  for at, pool in pools {
+    invariant @are_for(concourse) and times.size == at
+    invariant every done, each in times {
+      floor.are_times_of(each, pools[done], concourse, :open_minutes(days))
+    }
+
+    var in_pool = List<Tally>()
+    for done, room in pool.rooms {
+      invariant @are_for(concourse) and in_pool.size == done
+      invariant every each, tally in in_pool {
+        has_minutes(tally, concourse, pool.rooms[each].unit.id, days.from, days.to)
+      }
+
+      in_pool.push(minutes_open(room, days, @on(room, days, concourse), concourse))
+    }
+
+    times.push(in_pool)
+  }
+
+  prove floor.are_times_in(times, pools, concourse, scope, :open_minutes(days))
+  floor.by_floor(pools, times)
+}
+
+// The sheet has the room's minutes for each of these days.
+fn minutes_open(room: Room, days: Span, sheet: [DayMinutes], concourse: Concourse) -> Tally {
+  proved require room.is_in(concourse.shops) and fair.is_let_once(concourse.shops)
+  proved require is_sheet(sheet, concourse, room.unit.id, days)
+  claim has_minutes(result, concourse, room.unit.id, days.from, days.to)
+
+  spells = room.spells(days)
+  var tally = Tally {}
+  for at, spell in spells {
+    spec reached = days.reached(spells.map(each => each.days), at)
+
+    invariant has_minutes(tally, concourse, room.unit.id, days.from, reached)
+
+    // Only a spell's first day can have minutes that count for the holder before.
+    held = sheet[spell.days.from - days.from..spell.days.to - days.from]
+    spec before = tally
+    tally.add(room.holder(spell.days.from - 1), held[0].last_holder)
+    tally.add(spell.payer, held.sum(day => Int(day.holder)))
+    proof adds_a_spell(before, tally, room, concourse, days.from, spell, held)
+  }
+
+  tally
+}
+
 // Returns a room's minutes on each of these days.
-pub fn Timesheets.on(edit self, room: Room, days: Span, concourse: Concourse) -> List<DayMinutes> {
+fn Timesheets.on(edit self, room: Room, days: Span, concourse: Concourse) -> List<DayMinutes> {
   require @days.covers(days)
   proved require room.is_in(concourse.shops) and fair.is_let_once(concourse.shops)
   proved require @are_for(concourse)

@@ -4,13 +4,52 @@ part of floor
 
 // Applies the claim of `by_floor` to one tenant and amount.
 pub proof fn answers(key: Key, concourse: Concourse, scope: Scope, time: Time, ask: Ask) {
-  require every each: Ask {
-    key.part(each.tenant, each.amount)
-      == fair.by_floor(concourse, scope, time, each.tenant, each.amount)
-  }
-
+  require is_by_floor(key, concourse, scope, time)
   claim key.part(ask.tenant, ask.amount)
     == fair.by_floor(concourse, scope, time, ask.tenant, ask.amount)
+}
+
+spec fn days_of(room: Room, tenant: TenantId, from: Int, to: Int) -> Int {
+  range_list(from, to).count(day => fair.holder(room.shops, room.unit.id, day) == :tenant(tenant))
+}
+
+proof fn days_are_the_same(room: Room, concourse: Concourse, days: Span) {
+  require room.is_in(concourse.shops) and fair.is_let_once(concourse.shops)
+  claim every tenant: TenantId {
+    days_of(room, tenant, days.from, days.to)
+      == fair.own_time(concourse.shops, concourse.standard_hours, room.unit.id, :days(days), tenant)
+  }
+
+  prove every day in days.from..days.to {
+    every tenant: TenantId {
+      fair.is_let_to(concourse.shops, room.unit.id, tenant, day)
+        == (fair.holder(room.shops, room.unit.id, day) == :tenant(tenant))
+    }
+  }
+}
+
+// The branches weigh each unit, and each tenant's part of it, by area times time.
+spec fn are_branches_for(shops: [Branch], units: [Unit], concourse: Concourse, time: Time) -> Bool {
+  shops.sum(shop => shop.weight) == units.sum(
+    unit => unit.area * fair.whole_time(concourse.shops, concourse.standard_hours, unit.id, time)
+  )
+    and every ask: Ask {
+      part_of(shops, ask) == units.sum(
+        unit => fraction(
+          ask.amount,
+          unit.area
+            * fair.own_time(concourse.shops, concourse.standard_hours, unit.id, time, ask.tenant),
+          ask.whole,
+        )
+      )
+    }
+}
+
+spec fn is_key_for(key: Key, pool: Pool, concourse: Concourse, time: Time) -> Bool {
+  every ask: Ask {
+    key.part(ask.tenant, ask.amount)
+      == fair.in_zone(concourse, pool.rooms.map(room => room.unit), time, ask.tenant, ask.amount)
+  }
 }
 
 proof fn is_for_any_order(
@@ -26,107 +65,40 @@ proof fn is_for_any_order(
     == fair.in_zone(concourse, zone.units, time, ask.tenant, ask.amount)
 }
 
-// A day's minutes count only for its holder, or for the previous day's.
-proof fn minutes_of_a_day(
-  minutes: DayMinutes,
+proof fn zones_add_up(
+  zones: [Branch],
+  pools: [Pool],
   concourse: Concourse,
-  unit: UnitId,
-  day: Int,
-  payer: Payer,
+  scope: Scope,
+  time: Time,
 ) {
-  require minutes.is_for(concourse, unit, day)
+  spec served = fair.zones(concourse, scope)
 
-  spec now = fair.holder(concourse.shops, unit, day)
-  spec last = fair.holder(concourse.shops, unit, day - 1)
-  claim if now == last { minutes.last_holder == 0 }
-  claim minutes_for(concourse, unit, payer, day * 1440, (day + 1) * 1440)
-    == (if payer == now { Int(minutes.holder) } else { 0 })
-      + if payer == last { Int(minutes.last_holder) } else { 0 }
-
-  prove every minute in range_list(day * 1440, (day + 1) * 1440) {
-    counted = fair.minute_of(concourse.shops, concourse.standard_hours, unit, minute)
-    counted is none or counted == some(now) or counted == some(last)
+  require zones.size == pools.size == served.size and every at, pool in pools {
+    pool.is_for(served[at], concourse.shops)
+      and zones[at].weight == pool.weight
+      and is_key_for(zones[at].key, pool, concourse, time)
   }
 
-  prove all_minutes(concourse, unit, day * 1440, (day + 1) * 1440)
-    == minutes_for(concourse, unit, now, day * 1440, (day + 1) * 1440)
-      + if now == last {
-        0
-      } else {
-        minutes_for(concourse, unit, last, day * 1440, (day + 1) * 1440)
-      }
-}
+  claim is_by_floor(:split(zones), concourse, scope, time)
 
-proof fn minutes_of_a_spell(
-  held: [DayMinutes],
-  concourse: Concourse,
-  unit: UnitId,
-  first: Int,
-  holder: Payer,
-  payer: Payer,
-) {
-  require held.size > 0 and every at, minutes in held {
-    minutes.is_for(concourse, unit, first + at)
-      and fair.holder(concourse.shops, unit, first + at) == holder
-  }
-
-  decreases held.size
-
-  spec (own, late) = (held.sum(day => Int(day.holder)), Int(held[0].last_holder))
-  claim all_minutes(concourse, unit, first * 1440, (first + held.size) * 1440) == own + late
-  claim minutes_for(concourse, unit, payer, first * 1440, (first + held.size) * 1440)
-    == (if payer == holder { own } else { 0 })
-      + if payer == fair.holder(concourse.shops, unit, first - 1) { late } else { 0 }
-
-  at = held.size - 1
-  minutes_of_a_day(held[at], concourse, unit, first + at, payer)
-  if at > 0 {
-    minutes_of_a_spell(held[..at], concourse, unit, first, holder, payer)
-  }
-}
-
-proof fn adds_a_spell(
-  before: Tally,
-  after: Tally,
-  room: Room,
-  concourse: Concourse,
-  from: Int,
-  spell: Spell,
-  held: [DayMinutes],
-) {
-  spec (unit, days) = (room.unit.id, spell.days)
-
-  require room.is_in(concourse.shops) and fair.is_let_once(concourse.shops)
-  require from <= days.from < days.to and room.is_held_through(spell)
-  require timesheets.is_sheet(held, concourse, unit, days)
-  require has_minutes(before, concourse, unit, from, days.from)
-
-  spec (own, late) = (held.sum(day => Int(day.holder)), Int(held[0].last_holder))
-
-  require after.total() == before.total() + late + own
-  require every tenant: TenantId {
-    after.of(tenant)
-      == before.of(tenant)
-        + (if fair.holder(room.shops, unit, days.from - 1) == :tenant(tenant) { late } else { 0 })
-        + if spell.payer == :tenant(tenant) { own } else { 0 }
-  }
-
-  claim has_minutes(after, concourse, unit, from, days.to)
-
-  tells_the_same(room, concourse.shops, days.from - 1)
-  prove every at in 0..held.size {
-    fair.holder(concourse.shops, unit, days.from + at) == spell.payer
+  whole = zones.sum(zone => zone.weight)
+  prove whole == served.sum(zone => zone.weight)
+  prove every ask: Ask {
+    every at, zone in zones {
+      amount = fraction(ask.amount, zone.weight, whole)
+      zone.key.part(ask.tenant, amount)
+        == fair.in_zone(concourse, served[at].units, time, ask.tenant, amount)
+    }
   } by {
-    tells_the_same(room, concourse.shops, days.from + at)
+    is_for_any_order(zone.key, pools[at], served[at], concourse, time, Ask {
+      ..ask,
+      amount: fraction(ask.amount, zone.weight, whole),
+    })
   }
 
-  prove every tenant: TenantId {
-    after.of(tenant) == minutes_for(concourse, unit, :tenant(tenant), from * 1440, days.to * 1440)
-  } by {
-    minutes_of_a_spell(held, concourse, unit, days.from, spell.payer, :tenant(tenant))
-    minutes_add_up(concourse, unit, :tenant(tenant), from * 1440, days.from * 1440, days.to * 1440)
+  prove every ask: Ask {
+    part_of(zones, Ask { ..ask, whole })
+      == fair.by_floor(concourse, scope, time, ask.tenant, ask.amount)
   }
-
-  minutes_of_a_spell(held, concourse, unit, days.from, spell.payer, spell.payer)
-  minutes_add_up(concourse, unit, spell.payer, from * 1440, days.from * 1440, days.to * 1440)
 }
