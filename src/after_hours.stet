@@ -287,14 +287,7 @@ fn traders_in(room: Room, minutes: Span, concourse: Concourse) -> List<Trader> {
   }
 
   // A record's last night may overlap the next one's first opening, and that's still one shop.
-  var tenants = List<TenantId>()
-  near = room.shops_during(days_reaching(minutes))
-  for at, shop in near {
-    invariant are_distinct(tenants) and every each in near[..at] { tenants.has(each.tenant) }
-
-    tenants.push_unique(shop.tenant)
-  }
-
+  tenants = room.tenants_during(days_reaching(minutes))
   var traders = tenants.map(tenant => Trader {
     payer: :tenant(tenant),
     area: room.unit.area,

@@ -2,7 +2,7 @@
 // the leases, so their terms can't affect how a cost is shared.
 
 import ./books {
-  Concourse, Plant, PlantId, Problem, Scope, Shop, Unit, UnitId, ZoneId, first_repeat,
+  Concourse, Plant, PlantId, Problem, Scope, Shop, Unit, UnitId, ZoneId, are_distinct, first_repeat,
 }
 import ./calendar { Span, is_within }
 import ./fair
@@ -19,20 +19,25 @@ pub type Site {
     @plants.get(id) == @concourse.plants.first_where(plant => plant.id == id)
   }
 
-// A unit, with its shops in order of their dates.
+// A unit, with who held it and when they were open.
 pub type Room {
   pub readonly unit: Unit,
+  // The caller's records, by date. Claims are about these, but code reads them only for their
+  // hours.
   pub readonly shops: List<Shop> = [],
-  // A tenant's records that follow one another are joined here, since it may have one for each day.
-  stays: List<Spell> = [],
+  // Every question about who held the unit is answered from these.
+  stays: List<Stay> = [],
 }
-  claim are_stays(@stays, @shops, @unit.id)
+  claim are_stays(@stays, @shops, @unit.id) and are_joined(@stays)
   claim every shop in @shops { shop.unit == @unit.id }
   claim every later, shop in @shops {
     every earlier in 0..later {
       @shops[earlier].occupancy.last.day_number() < shop.occupancy.first.day_number()
     }
   }
+
+// A tenant's unbroken time in a unit, which may have come as a record for each day.
+data Stay { days: Span, tenant: TenantId }
 
 // Units that share one part of a cost, such as a zone's part of a plant's.
 pub data Pool { weight: Weight, rooms: List<read Room> }
@@ -41,19 +46,27 @@ pub data Pool { weight: Weight, rooms: List<read Room> }
 pub data Spell { days: Span, payer: Payer }
 
 // The stays have just the days on which the unit was let, each with its tenant.
-spec fn are_stays(stays: [Spell], shops: [Shop], unit: UnitId) -> Bool {
+spec fn are_stays(stays: [Stay], shops: [Shop], unit: UnitId) -> Bool {
   every day: Int {
     if fair.holder(shops, unit, day) is :tenant(_) {
       any stay in stays { stay.days.has(day) }
     }
   }
     and every stay in stays {
-      stay.payer is :tenant(_)
-        and stay.days.from < stay.days.to
-        and every day in stay.days.from..stay.days.to {
-          fair.holder(shops, unit, day) == stay.payer
-        }
+      stay.days.from < stay.days.to and every day in stay.days.from..stay.days.to {
+        fair.holder(shops, unit, day) == :tenant(stay.tenant)
+      }
     }
+}
+
+// They're in order, and one follows straight on from another only if the tenant changed.
+spec fn are_joined(stays: [Stay]) -> Bool {
+  every later, stay in stays {
+    every earlier in 0..later {
+      stays[earlier].days.to <= stay.days.from
+        and (stays[earlier].days.to < stay.days.from or stays[earlier].tenant != stay.tenant)
+    }
+  }
 }
 
 // It has all of its unit's shops, and no others.
@@ -143,14 +156,18 @@ fn Room.add(edit self, take shop: Shop) {
 
   claim @unit == old @unit and identical(@shops, old @shops + [shop])
 
-  stay = Spell { days: shop.occupancy.days(), payer: :tenant(shop.tenant) }
+  stay = Stay { days: shop.occupancy.days(), tenant: shop.tenant }
 
   prove every day in stay.days.from..stay.days.to {
     fair.holder(@shops, @unit.id, day) is not :tenant(_)
   }
 
+  prove every each in @stays { each.days.to <= stay.days.from } by {
+    prove fair.holder(@shops, @unit.id, each.days.to - 1) is :tenant(_)
+  }
+
   @shops.push(shop)
-  if @stays.last() is some(last) and last.payer == stay.payer and last.days.to == stay.days.from {
+  if @stays.last() is some(last) and last.tenant == stay.tenant and last.days.to == stay.days.from {
     @stays[@stays.size - 1].days.to = stay.days.to
   } else {
     @stays.push(stay)
@@ -214,27 +231,101 @@ fn Site.rooms_in(self, zone: ZoneId?) -> List<read Room> {
   rooms
 }
 
-// Returns the shops that were there on any of these days. A unit may have a record for every day,
-// so it doesn't look through them all.
-pub fn Room.shops_during(self, days: Span) -> [Shop] {
-  claim every shop in result { @shops.has(shop) }
-  claim every shop in @shops {
-    every day in days.from..days.to { not shop.was_there(day) or result.has(shop) }
+// Returns the stays that reach into these days.
+fn Room.stays_during(self, days: Span) -> [Stay] {
+  claim are_joined(result) and every stay in result {
+    @stays.has(stay) and days.from < stay.days.to and stay.days.from < days.to
   }
 
-  rest = @shops[@shops.partition_point(shop => shop.occupancy.days().to <= days.from)..]
-  rest[..rest.partition_point(shop => shop.occupancy.days().from < days.to)]
+  claim every stay in @stays {
+    if days.from < stay.days.to and stay.days.from < days.to { result.has(stay) }
+  }
+
+  rest = @stays[@stays.partition_point(stay => stay.days.to <= days.from)..]
+  rest[..rest.partition_point(stay => stay.days.from < days.to)]
 }
 
 pub fn Room.holder(self, day: Int) -> Payer {
   claim result == fair.holder(@shops, @unit.id, day)
 
-  at = @shops.partition_point(shop => shop.occupancy.days().to <= day)
-  if @shops.get(at) is some(next) and next.occupancy.days().has(day) {
+  at = @stays.partition_point(stay => stay.days.to <= day)
+  if @stays.get(at) is some(next) and next.days.has(day) {
     :tenant(next.tenant)
   } else {
     :landlord(:vacant)
   }
+}
+
+// Returns each tenant that held the unit on any of these days, once.
+pub fn Room.tenants_during(self, days: Span) -> List<TenantId> {
+  claim are_distinct(result)
+  claim every shop in @shops {
+    every day in days.from..days.to { not shop.was_there(day) or result.has(shop.tenant) }
+  } by {
+    prove not shop.was_there(day) or fair.holder(@shops, @unit.id, day) == :tenant(shop.tenant)
+  }
+
+  var tenants = List<TenantId>()
+  stays = @stays_during(days)
+  for at, stay in stays {
+    invariant are_distinct(tenants) and every each in stays[..at] { tenants.has(each.tenant) }
+
+    tenants.push_unique(stay.tenant)
+  }
+
+  tenants
+}
+
+pub spec fn Room.is_held_through(self, spell: Spell) -> Bool {
+  every day in spell.days.from..spell.days.to { fair.holder(@shops, @unit.id, day) == spell.payer }
+}
+
+// Cuts some days wherever the unit changed hands. A tenant that stays on has one spell, so that its
+// meter needn't be read when only its hours change.
+pub fn Room.spells(self, days: Span) -> List<Spell> {
+  claim days.is_made_of(result.map(spell => spell.days))
+  claim every spell in result { @is_held_through(spell) }
+  claim every at in 1..result.size { result[at - 1].payer != result[at].payer }
+
+  var spells = List<Spell>(), from = days.from
+  stays = @stays_during(days)
+  for at, stay in stays {
+    invariant days.begins_with(spells.map(spell => spell.days))
+    invariant from == days.reached(spells.map(spell => spell.days), spells.size)
+    invariant every spell in spells { @is_held_through(spell) }
+    invariant every each in 1..spells.size { spells[each - 1].payer != spells[each].payer }
+    invariant if spells.last() is some(last) {
+      at > 0
+        and last.payer == :tenant(stays[at - 1].tenant)
+        and from == min(stays[at - 1].days.to, days.to)
+    }
+
+    invariant every each in stays[..at] { min(each.days.to, days.to) <= from }
+    invariant every each in stays[at..] { from <= max(each.days.from, days.from) }
+
+    held = stay.days.overlap(days) else continue
+    if from < held.from { spells.push(vacancy(from, held.from)) }
+    spells.push(Spell { days: held, payer: :tenant(stay.tenant) })
+    from = held.to
+  }
+
+  if from < days.to { spells.push(vacancy(from, days.to)) }
+  spells
+}
+
+fn vacancy(from: Int, to: Int) -> Spell {
+  Spell { days: Span { from, to }, payer: :landlord(:vacant) }
+}
+
+// Returns the first of these days on which the unit changed hands, apart from the day they begin.
+pub fn Room.first_handover(self, days: Span) -> Int? {
+  claim if result is none {
+    every day in days.from..days.to {
+      fair.holder(@shops, @unit.id, day) == fair.holder(@shops, @unit.id, days.from)
+    }
+  }
+
+  @spells(days).get(1).map(spell => spell.days.from)
 }
 
 // Returns a tenant's openings here that may reach into these minutes, from all of its records.
@@ -256,8 +347,16 @@ pub fn Room.openings_near(self, tenant: TenantId, minutes: Span) -> List<Span> {
   spans
 }
 
-pub spec fn Room.is_held_through(self, spell: Spell) -> Bool {
-  every day in spell.days.from..spell.days.to { fair.holder(@shops, @unit.id, day) == spell.payer }
+// Returns the shops that were there on any of these days. A unit may have a record for every day,
+// so it doesn't look through them all.
+fn Room.shops_during(self, days: Span) -> [Shop] {
+  claim every shop in result { @shops.has(shop) }
+  claim every shop in @shops {
+    every day in days.from..days.to { not shop.was_there(day) or result.has(shop) }
+  }
+
+  rest = @shops[@shops.partition_point(shop => shop.occupancy.days().to <= days.from)..]
+  rest[..rest.partition_point(shop => shop.occupancy.days().from < days.to)]
 }
 
 // A room's own shops tell all that the concourse's do about its unit.
@@ -274,39 +373,4 @@ pub proof fn tells_the_same(room: Room, shops: [Shop], moment: Int) {
   claim every tenant: TenantId {
     fair.is_open(room.shops, id, tenant, moment) == fair.is_open(shops, id, tenant, moment)
   }
-}
-
-// Cuts some days wherever the unit changed hands. A tenant that stays on has one spell, so that its
-// meter needn't be read when only its hours change.
-pub fn Room.spells(self, days: Span) -> List<Spell> {
-  claim days.is_made_of(result.map(spell => spell.days))
-  claim every spell in result { @is_held_through(spell) }
-
-  pieces = days.cut_by(@stays.map(stay => stay.days))
-  var spells = List<Spell>()
-  for at, piece in pieces {
-    invariant days.begins_with(spells.map(spell => spell.days))
-    invariant days.reached(spells.map(spell => spell.days), spells.size) == days.reached(pieces, at)
-
-    payer = @holder(piece.from)
-
-    if spells.last() is some(last) and last.payer == payer {
-      spells[spells.size - 1].days.to = piece.to
-    } else {
-      spells.push(Spell { days: piece, payer })
-    }
-  }
-
-  spells
-}
-
-// Returns the first of these days on which the unit changed hands, apart from the day they begin.
-pub fn Room.first_handover(self, days: Span) -> Int? {
-  claim if result is none {
-    every day in days.from..days.to {
-      fair.holder(@shops, @unit.id, day) == fair.holder(@shops, @unit.id, days.from)
-    }
-  }
-
-  @spells(days).get(1).map(spell => spell.days.from)
 }
