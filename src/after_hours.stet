@@ -71,17 +71,6 @@ fn days_running(expense: Expense, runs: [Run]) -> Span fails Problem {
   running
 }
 
-// The tenant's total is at most the whole amount for each minute in which it was served.
-spec fn paid_while_served(
-  blend: Blend,
-  concourse: Concourse,
-  scope: Scope,
-  runs: [Run],
-  tenant: TenantId,
-) -> Bool {
-  is_up_to(blend.of(tenant), blend.amount * fair.minutes_served(concourse, scope, runs, tenant))
-}
-
 // Blends the keys for all of the minutes that the plant ran, which have to be on these days.
 //
 // It goes a day at a time, so each day's shops are looked at once, however the log is cut up.
@@ -120,46 +109,6 @@ fn by_open_shops(site: Site, scope: Scope, runs: [Run], days: Span, amount: Int)
   // This is only for the blend's weight, so any tenant will do.
   proof all_ran_before(runs, log, days.to * 1440, site.concourse, scope, TenantId(0), amount)
   blend
-}
-
-spec fn is_open_in(pools: [Pool], tenant: TenantId, minute: Int) -> Bool {
-  any pool in pools {
-    any room in pool.rooms { fair.is_open(room.shops, room.unit.id, tenant, minute) }
-  }
-}
-
-spec fn has_all_shops(pool: Pool, concourse: Concourse) -> Bool {
-  fair.is_let_once(concourse.shops) and every room in pool.rooms { room.is_in(concourse.shops) }
-}
-
-spec fn as_zone(pool: Pool) -> fair.Zone {
-  fair.Zone { weight: pool.weight, units: pool.rooms.map(room => room.unit) }
-}
-
-// Returns each minute of running before this one, once for each run that has it.
-spec fn ran_before(log: [Span], until: Int) -> [Int] {
-  log.flat_map(run => range_list(run.from, min(run.to, until)))
-}
-
-// The tenant's total is that of its parts of these minutes, and no more than the whole amount for
-// each in which it was open.
-spec fn has_paid(
-  blend: Blend,
-  pools: [Pool],
-  concourse: Concourse,
-  minutes: [Int],
-  tenant: TenantId,
-) -> Bool {
-  zones = pools.map(as_zone)
-  open = minutes.count(minute => is_open_in(pools, tenant, minute))
-  blend.of(tenant)
-      == minutes.sum(minute => fair.for_minute(concourse, zones, minute, tenant, blend.amount))
-    and is_up_to(blend.of(tenant), blend.amount * open)
-}
-
-spec fn has_shared(blend: Blend, pools: [Pool], concourse: Concourse, minutes: [Int]) -> Bool {
-  blend.weight == minutes.size
-    and every tenant: TenantId { has_paid(blend, pools, concourse, minutes, tenant) }
 }
 
 // Cuts the day wherever a shop opens or closes, and weighs each piece by the running in it.
@@ -227,32 +176,6 @@ fn minutes_run(log: [Span], piece: Span) -> Weight {
   minutes
 }
 
-spec fn area_at(traders: [Trader], minute: Int) -> Int {
-  traders.sum(trader => if is_within(minute, trader.openings) { Int(trader.area) } else { 0 })
-}
-
-spec fn part_at(traders: [Trader], minute: Int, ask: Ask) -> Int {
-  traders.sum(
-    trader => if trader.payer == :tenant(ask.tenant) and is_within(minute, trader.openings) {
-      fraction(ask.amount, trader.area, ask.whole)
-    } else {
-      0
-    }
-  )
-}
-
-// In this minute, the traders count just as the books say that the units do.
-spec fn counts_as(traders: [Trader], units: [Unit], concourse: Concourse, minute: Int) -> Bool {
-  area_at(traders, minute) == fair.area_served(concourse, units, minute) and every ask: Ask {
-    part_at(traders, minute, ask)
-      == fair.for_open_shops(concourse, units, minute, ask.tenant, ask.amount, ask.whole)
-  }
-}
-
-spec fn stand_for(traders: [Trader], units: [Unit], concourse: Concourse, minutes: Span) -> Bool {
-  every minute in minutes.from..minutes.to { counts_as(traders, units, concourse, minute) }
-}
-
 fn zone_near(pool: Pool, minutes: Span, concourse: Concourse) -> Zone {
   proved require has_all_shops(pool, concourse)
   claim result.weight == pool.weight
@@ -317,23 +240,6 @@ fn traders_in(room: Room, minutes: Span, concourse: Concourse) -> List<Trader> {
   }
 
   traders
-}
-
-spec fn weight_at(zone: Zone, minute: Int) -> Int {
-  if area_at(zone.traders, minute) > 0 { zone.weight } else { 0 }
-}
-
-spec fn zone_part_at(zone: Zone, minute: Int, ask: Ask) -> Int {
-  part_at(zone.traders, minute, Ask {
-    tenant: ask.tenant,
-    amount: fraction(ask.amount, weight_at(zone, minute), ask.whole),
-    whole: area_at(zone.traders, minute),
-  })
-}
-
-spec fn key_part_at(zones: [Zone], minute: Int, tenant: TenantId, amount: Int) -> Int {
-  whole = zones.sum(zone => weight_at(zone, minute))
-  zones.sum(zone => zone_part_at(zone, minute, Ask { tenant, amount, whole }))
 }
 
 // A zone in which no unit counts is left out, since the plant wasn't running for it. If that leaves
