@@ -1,5 +1,6 @@
-// The keys for a plant's log of runs. Every minute of running costs the same, and is shared among
-// the shops that were open in that minute. Within the standard hours, vacant units share it too.
+// Divides an expense by a plant's log of runs. Every minute of running costs the same, and is
+// shared among the shops that were open in that minute. Within the standard hours, vacant units
+// share it too.
 
 import ./books {
   AfterHours, Area, Concourse, Expense, ExpenseRun, Problem, Run, Scope, Unit, are_distinct,
@@ -17,9 +18,12 @@ import ./site { Pool, Room, Site, tells_the_same }
 
 part proofs/after_hours
 
-// A pool's shops and vacant units, with the times around one day at which they count.
-data Zone { weight: Weight, traders: List<Trader> }
-data Trader { payer: Payer, area: Area, openings: List<Span> }
+// Who may share a pool's part of one day's running.
+data Roster { weight: Weight, sharers: List<Sharer> }
+
+// A unit's tenant, or the landlord for its vacancy, with the times around that day at which it
+// counts.
+data Sharer { payer: Payer, area: Area, times: List<Span> }
 
 // Divides the whole of an after-hours expense, in millionths of a yen.
 pub fn by_log(site: Site, expense: Expense, log: AfterHours) -> List<Portion> fails Problem {
@@ -46,7 +50,7 @@ pub fn by_log(site: Site, expense: Expense, log: AfterHours) -> List<Portion> fa
   }
 
   days = days_running(expense, log.runs)
-  blend = by_open_shops(site, log.scope, log.runs, days, expense.yen * parts_per_yen)
+  blend = blend_runs(site, log.scope, log.runs, days, expense.yen * parts_per_yen)
   proof limits_in_yen(blend, concourse, log, expense.yen)
   blend.portions()
 }
@@ -74,7 +78,7 @@ fn days_running(expense: Expense, runs: [Run]) -> Span fails Problem {
 // Blends the keys for all of the minutes that the plant ran, which have to be on these days.
 //
 // It goes a day at a time, so each day's shops are looked at once, however the log is cut up.
-fn by_open_shops(site: Site, scope: Scope, runs: [Run], days: Span, amount: Int) -> Blend
+fn blend_runs(site: Site, scope: Scope, runs: [Run], days: Span, amount: Int) -> Blend
     fails Problem {
   proved require days.from <= days.to and every run in runs { run.is_within(days) }
   claim if succeeds {
@@ -90,59 +94,58 @@ fn by_open_shops(site: Site, scope: Scope, runs: [Run], days: Span, amount: Int)
   }
 
   pools = site.pools(scope)
-  log = runs.map(run => run.minutes())
+  spans = runs.map(run => run.minutes())
   var blend = Blend(amount)
-  proof nothing_ran_before(log, days.from * 1440)
+  proof nothing_ran_before(spans, days.from * 1440)
   for day in days.from..days.to {
-    invariant has_shared(blend, pools, site.concourse, ran_before(log, day * 1440))
+    invariant has_shared(blend, pools, site.concourse, ran_before(spans, day * 1440))
 
-    add_day(edit blend, pools, log, minutes_in(day), site.concourse)
+    add_day(edit blend, pools, spans, minutes_in(day), site.concourse)
   }
 
   prove every tenant: TenantId {
     blend.of(tenant) == fair.for_runs(site.concourse, scope, runs, tenant, amount)
       and paid_while_served(blend, site.concourse, scope, runs, tenant)
   } by {
-    shares_the_log(blend, pools, site.concourse, scope, runs, log, days.to * 1440, tenant)
+    shares_the_log(blend, pools, site.concourse, scope, runs, spans, days.to * 1440, tenant)
   }
 
-  // This is only for the blend's weight, so any tenant will do.
-  proof all_ran_before(runs, log, days.to * 1440, site.concourse, scope, TenantId(0), amount)
+  proof counts_the_runs(runs, spans, days.to * 1440)
   blend
 }
 
 // Cuts the day wherever a shop opens or closes, and weighs each piece by the running in it.
-fn add_day(edit blend: Blend, pools: [Pool], log: [Span], minutes: Span, concourse: Concourse) {
+fn add_day(edit blend: Blend, pools: [Pool], spans: [Span], minutes: Span, concourse: Concourse) {
   proved require every pool in pools { has_all_shops(pool, concourse) }
   proved require minutes.from < minutes.to
-  proved require has_shared(blend, pools, concourse, ran_before(log, minutes.from))
+  proved require has_shared(blend, pools, concourse, ran_before(spans, minutes.from))
   claim blend.amount == old blend.amount
-  claim has_shared(blend, pools, concourse, ran_before(log, minutes.to))
+  claim has_shared(blend, pools, concourse, ran_before(spans, minutes.to))
 
-  running = log.filter(run => run.overlap(minutes) is not none)
+  running = spans.filter(run => run.overlap(minutes) is not none)
   if running.is_empty() {
-    proof weighs_a_piece(log, minutes, minutes)
-    proof adds_nothing(blend, pools, concourse, log, minutes)
+    proof weighs_a_piece(spans, minutes, minutes)
+    proof adds_nothing(blend, pools, concourse, spans, minutes)
     return
   }
 
-  zones = pools.map(pool => zone_near(pool, minutes, concourse))
-  openings = zones.flat_map(zone => zone.traders.flat_map(trader => trader.openings))
-  pieces = minutes.cut_by(openings)
+  rosters = pools.map(pool => roster_for(pool, minutes, concourse))
+  times = rosters.flat_map(roster => roster.sharers.flat_map(sharer => sharer.times))
+  pieces = minutes.cut_by(times)
   for at, piece in pieces {
     invariant blend.amount == old blend.amount
-    invariant has_shared(blend, pools, concourse, ran_before(log, minutes.reached(pieces, at)))
+    invariant has_shared(blend, pools, concourse, ran_before(spans, minutes.reached(pieces, at)))
 
     weight = minutes_run(running, piece)
-    proof weighs_a_piece(log, minutes, piece)
+    proof weighs_a_piece(spans, minutes, piece)
     if weight == 0 {
-      proof adds_nothing(blend, pools, concourse, log, piece)
+      proof adds_nothing(blend, pools, concourse, spans, piece)
       continue
     }
 
-    key = key_at(zones, piece.from)
-    prove every zone in zones {
-      every trader in zone.traders { piece.is_uncut_by(trader.openings) }
+    key = key_at(rosters, piece.from)
+    prove every roster in rosters {
+      every sharer in roster.sharers { piece.is_uncut_by(sharer.times) }
     }
 
     prove every tenant: TenantId {
@@ -154,56 +157,58 @@ fn add_day(edit blend: Blend, pools: [Pool], log: [Span], minutes: Span, concour
     spec before = blend
     blend.add(key, weight)
     prove every tenant: TenantId {
-      has_paid(blend, pools, concourse, ran_before(log, piece.to), tenant)
+      has_paid(blend, pools, concourse, ran_before(spans, piece.to), tenant)
     } by {
-      shares_a_piece(zones, pools, concourse, minutes, piece, tenant, before.amount)
-      prove key.part(tenant, before.amount) == key_part_at(zones, piece.from, tenant, before.amount)
+      shares_a_piece(rosters, pools, concourse, minutes, piece, tenant, before.amount)
+      prove key.part(tenant, before.amount)
+        == key_part_at(rosters, piece.from, tenant, before.amount)
 
-      adds_a_piece(before, blend, key, pools, concourse, log, piece, tenant)
+      adds_a_piece(before, blend, key, pools, concourse, spans, piece, tenant)
     }
   }
 }
 
-// Runs that overlap each count.
-fn minutes_run(log: [Span], piece: Span) -> Weight {
-  claim result == ran_in(log, piece).size
+// Returns the minutes of running in a piece of a day. Runs that overlap each count.
+fn minutes_run(spans: [Span], piece: Span) -> Weight {
+  claim result == ran_in(spans, piece).size
 
   var minutes = 0
-  for run in log {
+  for run in spans {
     if run.overlap(piece) is some(shared) { minutes += shared.size() }
   }
 
   minutes
 }
 
-fn zone_near(pool: Pool, minutes: Span, concourse: Concourse) -> Zone {
+fn roster_for(pool: Pool, minutes: Span, concourse: Concourse) -> Roster {
   proved require has_all_shops(pool, concourse)
   claim result.weight == pool.weight
-    and stand_for(result.traders, as_zone(pool).units, concourse, minutes)
-  claim every trader in result.traders {
+    and stand_for(result.sharers, as_zone(pool).units, concourse, minutes)
+  claim every sharer in result.sharers {
     every minute in minutes.from..minutes.to {
-      if trader.payer is :tenant(tenant) and is_within(minute, trader.openings) {
+      if sharer.payer is :tenant(tenant) and is_within(minute, sharer.times) {
         any room in pool.rooms { fair.is_open(room.shops, room.unit.id, tenant, minute) }
       }
     }
   }
 
-  var traders = List<Trader>()
+  var sharers = List<Sharer>()
   for at, room in pool.rooms {
-    invariant stand_for(traders, as_zone(pool).units[..at], concourse, minutes)
+    invariant stand_for(sharers, as_zone(pool).units[..at], concourse, minutes)
 
-    traders.append(traders_in(room, minutes, concourse))
+    sharers.append(sharers_in(room, minutes, concourse))
   }
 
-  Zone { weight: pool.weight, traders }
+  Roster { weight: pool.weight, sharers }
 }
 
-fn traders_in(room: Room, minutes: Span, concourse: Concourse) -> List<Trader> {
+// Returns a sharer for each of a room's tenants around these minutes, and one for any vacancy.
+fn sharers_in(room: Room, minutes: Span, concourse: Concourse) -> List<Sharer> {
   proved require room.is_in(concourse.shops) and fair.is_let_once(concourse.shops)
   claim stand_for(result, [room.unit], concourse, minutes)
-  claim every trader in result {
+  claim every sharer in result {
     every minute in minutes.from..minutes.to {
-      if trader.payer is :tenant(tenant) and is_within(minute, trader.openings) {
+      if sharer.payer is :tenant(tenant) and is_within(minute, sharer.times) {
         fair.is_open(room.shops, room.unit.id, tenant, minute)
       }
     }
@@ -211,13 +216,13 @@ fn traders_in(room: Room, minutes: Span, concourse: Concourse) -> List<Trader> {
 
   // A record's last night may overlap the next one's first opening, and that's still one shop.
   tenants = room.tenants_during(days_reaching(minutes))
-  var traders = tenants.map(tenant => Trader {
+  var sharers = tenants.map(tenant => Sharer {
     payer: :tenant(tenant),
     area: room.unit.area,
-    openings: room.openings_near(tenant, minutes),
+    times: room.openings_near(tenant, minutes),
   })
 
-  spec shops = traders
+  spec shops = sharers
   prove every minute in minutes.from..minutes.to {
     leave_the_vacancy(shops, room, concourse, minute)
   } by {
@@ -229,62 +234,62 @@ fn traders_in(room: Room, minutes: Span, concourse: Concourse) -> List<Trader> {
   // those. But a unit isn't empty while a shop's last night or first morning goes on in it.
   vacant = nights.vacant_times(room, minutes, concourse.standard_hours)
   if not vacant.is_empty() {
-    openings = minutes.within(vacant, but_not: traders.flat_map(trader => trader.openings))
+    times = minutes.within(vacant, but_not: sharers.flat_map(sharer => sharer.times))
     prove every minute in minutes.from..minutes.to {
-      is_within(minute, openings)
+      is_within(minute, times)
         == (nights.is_vacant(room, concourse.standard_hours, minute)
-          and not any shop in shops { is_within(minute, shop.openings) })
+          and not any shop in shops { is_within(minute, shop.times) })
     }
 
-    traders.push(Trader { payer: :landlord(:vacant), area: room.unit.area, openings })
+    sharers.push(Sharer { payer: :landlord(:vacant), area: room.unit.area, times })
   }
 
-  traders
+  sharers
 }
 
-// A zone in which no unit counts is left out, since the plant wasn't running for it. If that leaves
-// no zones, the key has no weights, and so the landlord pays.
-fn key_at(zones: [Zone], minute: Int) -> Key {
+// A pool in which no unit counts is left out, since the plant wasn't running for it. If that leaves
+// no pools, the key has no weights, and so the landlord pays.
+fn key_at(rosters: [Roster], minute: Int) -> Key {
   claim every ask: Ask {
-    result.part(ask.tenant, ask.amount) == key_part_at(zones, minute, ask.tenant, ask.amount)
+    result.part(ask.tenant, ask.amount) == key_part_at(rosters, minute, ask.tenant, ask.amount)
   }
 
   claim every tenant: TenantId {
     if result.names(tenant) {
-      any zone in zones {
-        any trader in zone.traders {
-          trader.payer == :tenant(tenant)
-            and any span in trader.openings { span.from <= minute < span.to }
+      any roster in rosters {
+        any sharer in roster.sharers {
+          sharer.payer == :tenant(tenant)
+            and any span in sharer.times { span.from <= minute < span.to }
         }
       }
     }
   }
 
-  var open_zones = List<Branch>()
-  for at, zone in zones {
-    invariant open_zones.sum(each => each.weight)
-      == zones[..at].sum(each => weight_at(each, minute))
+  var pools_served = List<Branch>()
+  for at, roster in rosters {
+    invariant pools_served.sum(each => each.weight)
+      == rosters[..at].sum(each => weight_at(each, minute))
     invariant every ask: Ask {
-      part_of(open_zones, ask) == zones[..at].sum(each => zone_part_at(each, minute, ask))
+      part_of(pools_served, ask) == rosters[..at].sum(each => roster_part_at(each, minute, ask))
     }
 
-    var open_shops = List<Branch>()
-    for done, trader in zone.traders {
-      invariant open_shops.sum(each => each.weight) == area_at(zone.traders[..done], minute)
-      invariant open_shops.is_empty() == (area_at(zone.traders[..done], minute) <= 0)
+    var counted = List<Branch>()
+    for done, sharer in roster.sharers {
+      invariant counted.sum(each => each.weight) == area_at(roster.sharers[..done], minute)
+      invariant counted.is_empty() == (area_at(roster.sharers[..done], minute) <= 0)
       invariant every ask: Ask {
-        part_of(open_shops, ask) == part_at(zone.traders[..done], minute, ask)
+        part_of(counted, ask) == part_at(roster.sharers[..done], minute, ask)
       }
 
-      if any_has(trader.openings, minute) {
-        open_shops.push(Branch { weight: trader.area, key: :payer(trader.payer) })
+      if any_has(sharer.times, minute) {
+        counted.push(Branch { weight: sharer.area, key: :payer(sharer.payer) })
       }
     }
 
-    if not open_shops.is_empty() {
-      open_zones.push(Branch { weight: zone.weight, key: :split(open_shops) })
+    if not counted.is_empty() {
+      pools_served.push(Branch { weight: roster.weight, key: :split(counted) })
     }
   }
 
-  :split(open_zones)
+  :split(pools_served)
 }

@@ -3,38 +3,36 @@
 
 part of after_hours
 
-spec fn area_at(traders: [Trader], minute: Int) -> Int {
-  traders.sum(trader => if is_within(minute, trader.openings) { Int(trader.area) } else { 0 })
+spec fn area_at(sharers: [Sharer], minute: Int) -> Int {
+  sharers.sum(sharer => if is_within(minute, sharer.times) { Int(sharer.area) } else { 0 })
 }
 
-spec fn part_at(traders: [Trader], minute: Int, ask: Ask) -> Int {
-  traders.sum(
-    trader => if trader.payer == :tenant(ask.tenant) and is_within(minute, trader.openings) {
-      fraction(ask.amount, trader.area, ask.whole)
-    } else {
-      0
-    }
-  )
+spec fn part_at(sharers: [Sharer], minute: Int, ask: Ask) -> Int {
+  sharers.sum(sharer => if sharer.payer == :tenant(ask.tenant) and is_within(minute, sharer.times) {
+    fraction(ask.amount, sharer.area, ask.whole)
+  } else {
+    0
+  })
 }
 
-// In this minute, the traders count just as the books say that the units do.
-spec fn counts_as(traders: [Trader], units: [Unit], concourse: Concourse, minute: Int) -> Bool {
-  area_at(traders, minute) == fair.area_served(concourse, units, minute) and every ask: Ask {
-    part_at(traders, minute, ask)
+// In this minute, the sharers count just as the books say that the units do.
+spec fn counts_as(sharers: [Sharer], units: [Unit], concourse: Concourse, minute: Int) -> Bool {
+  area_at(sharers, minute) == fair.area_served(concourse, units, minute) and every ask: Ask {
+    part_at(sharers, minute, ask)
       == fair.for_open_shops(concourse, units, minute, ask.tenant, ask.amount, ask.whole)
   }
 }
 
-spec fn stand_for(traders: [Trader], units: [Unit], concourse: Concourse, minutes: Span) -> Bool {
-  every minute in minutes.from..minutes.to { counts_as(traders, units, concourse, minute) }
+spec fn stand_for(sharers: [Sharer], units: [Unit], concourse: Concourse, minutes: Span) -> Bool {
+  every minute in minutes.from..minutes.to { counts_as(sharers, units, concourse, minute) }
 }
 
-// There's a trader for each of these tenants, which is open in this minute if the tenant's shop is.
-spec fn are_shops(traders: [Trader], tenants: [TenantId], room: Room, minute: Int) -> Bool {
-  are_distinct(tenants) and traders.size == tenants.size and every at, trader in traders {
-    trader.payer == :tenant(tenants[at])
-      and trader.area == room.unit.area
-      and is_within(minute, trader.openings)
+// There's a sharer for each of these tenants, which is open in this minute if the tenant's shop is.
+spec fn are_shops(sharers: [Sharer], tenants: [TenantId], room: Room, minute: Int) -> Bool {
+  are_distinct(tenants) and sharers.size == tenants.size and every at, sharer in sharers {
+    sharer.payer == :tenant(tenants[at])
+      and sharer.area == room.unit.area
+      and is_within(minute, sharer.times)
         == fair.is_open(room.shops, room.unit.id, tenants[at], minute)
   }
 }
@@ -46,14 +44,14 @@ spec fn is_open_among(payer: Payer, tenants: [TenantId], room: Room, minute: Int
 }
 
 proof fn area_of_shops(
-  traders: [Trader],
+  sharers: [Sharer],
   tenants: [TenantId],
   room: Room,
   minute: Int,
   now: Payer,
   last: Payer,
 ) {
-  require are_shops(traders, tenants, room, minute)
+  require are_shops(sharers, tenants, room, minute)
   require every tenant in tenants {
     if fair.is_open(room.shops, room.unit.id, tenant, minute) {
       now == :tenant(tenant) or last == :tenant(tenant)
@@ -62,7 +60,7 @@ proof fn area_of_shops(
 
   decreases tenants.size
 
-  claim area_at(traders, minute)
+  claim area_at(sharers, minute)
     == (if is_open_among(now, tenants, room, minute) { Int(room.unit.area) } else { 0 })
       + if last != now and is_open_among(last, tenants, room, minute) {
         Int(room.unit.area)
@@ -71,15 +69,15 @@ proof fn area_of_shops(
       }
 
   if tenants.size > 0 {
-    area_of_shops(traders[..tenants.size - 1], tenants[..tenants.size - 1], room, minute, now, last)
+    area_of_shops(sharers[..tenants.size - 1], tenants[..tenants.size - 1], room, minute, now, last)
   }
 }
 
-proof fn part_of_shops(traders: [Trader], tenants: [TenantId], room: Room, minute: Int, ask: Ask) {
-  require are_shops(traders, tenants, room, minute)
+proof fn part_of_shops(sharers: [Sharer], tenants: [TenantId], room: Room, minute: Int, ask: Ask) {
+  require are_shops(sharers, tenants, room, minute)
   decreases tenants.size
 
-  claim part_at(traders, minute, ask)
+  claim part_at(sharers, minute, ask)
     == if is_open_among(:tenant(ask.tenant), tenants, room, minute) {
       fraction(ask.amount, room.unit.area, ask.whole)
     } else {
@@ -87,14 +85,14 @@ proof fn part_of_shops(traders: [Trader], tenants: [TenantId], room: Room, minut
     }
 
   if tenants.size > 0 {
-    part_of_shops(traders[..tenants.size - 1], tenants[..tenants.size - 1], room, minute, ask)
+    part_of_shops(sharers[..tenants.size - 1], tenants[..tenants.size - 1], room, minute, ask)
   }
 }
 
 // The shops account for all of the unit, unless it's vacant and none of them is open.
-spec fn leave_the_vacancy(shops: [Trader], room: Room, concourse: Concourse, minute: Int) -> Bool {
+spec fn leave_the_vacancy(shops: [Sharer], room: Room, concourse: Concourse, minute: Int) -> Bool {
   is_empty = nights.is_vacant(room, concourse.standard_hours, minute)
-    and not any shop in shops { is_within(minute, shop.openings) }
+    and not any shop in shops { is_within(minute, shop.times) }
   area_at(shops, minute) + (if is_empty { Int(room.unit.area) } else { 0 })
       == fair.area_served(concourse, [room.unit], minute)
     and every ask: Ask {
@@ -105,7 +103,7 @@ spec fn leave_the_vacancy(shops: [Trader], room: Room, concourse: Concourse, min
 
 proof fn shops_in_a_unit(
   tenants: [TenantId],
-  shops: [Trader],
+  shops: [Sharer],
   room: Room,
   concourse: Concourse,
   minute: Int,
@@ -142,26 +140,26 @@ spec fn as_zone(pool: Pool) -> fair.Zone {
   fair.Zone { weight: pool.weight, units: pool.rooms.map(room => room.unit) }
 }
 
-spec fn weight_at(zone: Zone, minute: Int) -> Int {
-  if area_at(zone.traders, minute) > 0 { zone.weight } else { 0 }
+spec fn weight_at(roster: Roster, minute: Int) -> Int {
+  if area_at(roster.sharers, minute) > 0 { roster.weight } else { 0 }
 }
 
-spec fn zone_part_at(zone: Zone, minute: Int, ask: Ask) -> Int {
-  part_at(zone.traders, minute, Ask {
+spec fn roster_part_at(roster: Roster, minute: Int, ask: Ask) -> Int {
+  part_at(roster.sharers, minute, Ask {
     tenant: ask.tenant,
-    amount: fraction(ask.amount, weight_at(zone, minute), ask.whole),
-    whole: area_at(zone.traders, minute),
+    amount: fraction(ask.amount, weight_at(roster, minute), ask.whole),
+    whole: area_at(roster.sharers, minute),
   })
 }
 
-spec fn key_part_at(zones: [Zone], minute: Int, tenant: TenantId, amount: Int) -> Int {
-  whole = zones.sum(zone => weight_at(zone, minute))
-  zones.sum(zone => zone_part_at(zone, minute, Ask { tenant, amount, whole }))
+spec fn key_part_at(rosters: [Roster], minute: Int, tenant: TenantId, amount: Int) -> Int {
+  whole = rosters.sum(roster => weight_at(roster, minute))
+  rosters.sum(roster => roster_part_at(roster, minute, Ask { tenant, amount, whole }))
 }
 
 // Nothing opens or closes within the piece, so its first minute speaks for all of it.
-proof fn zone_in_a_piece(
-  zone: Zone,
+proof fn roster_in_a_piece(
+  roster: Roster,
   served: fair.Zone,
   concourse: Concourse,
   piece: Span,
@@ -169,20 +167,21 @@ proof fn zone_in_a_piece(
   ask: Ask,
 ) {
   require piece.from <= minute < piece.to
-    and every trader in zone.traders { piece.is_uncut_by(trader.openings) }
-  require zone.weight == served.weight and counts_as(zone.traders, served.units, concourse, minute)
+    and every sharer in roster.sharers { piece.is_uncut_by(sharer.times) }
+  require roster.weight == served.weight
+    and counts_as(roster.sharers, served.units, concourse, minute)
 
-  claim weight_at(zone, piece.from) == fair.weight_served(concourse, served, minute)
-  claim zone_part_at(zone, piece.from, ask)
+  claim weight_at(roster, piece.from) == fair.weight_served(concourse, served, minute)
+  claim roster_part_at(roster, piece.from, ask)
     == fair.through_zone(concourse, served, minute, ask.tenant, ask.amount, ask.whole)
 
-  prove every trader in zone.traders {
-    is_within(minute, trader.openings) == is_within(piece.from, trader.openings)
+  prove every sharer in roster.sharers {
+    is_within(minute, sharer.times) == is_within(piece.from, sharer.times)
   }
 }
 
 proof fn minute_in_a_piece(
-  zones: [Zone],
+  rosters: [Roster],
   served: [fair.Zone],
   concourse: Concourse,
   piece: Span,
@@ -191,30 +190,30 @@ proof fn minute_in_a_piece(
   amount: Int,
 ) {
   require piece.from <= minute < piece.to
-  require every zone in zones {
-    every trader in zone.traders { piece.is_uncut_by(trader.openings) }
+  require every roster in rosters {
+    every sharer in roster.sharers { piece.is_uncut_by(sharer.times) }
   }
 
-  require zones.size == served.size and every at, zone in zones {
-    zone.weight == served[at].weight
-      and counts_as(zone.traders, served[at].units, concourse, minute)
+  require rosters.size == served.size and every at, roster in rosters {
+    roster.weight == served[at].weight
+      and counts_as(roster.sharers, served[at].units, concourse, minute)
   }
 
-  claim key_part_at(zones, piece.from, tenant, amount)
+  claim key_part_at(rosters, piece.from, tenant, amount)
     == fair.for_minute(concourse, served, minute, tenant, amount)
 
-  ask = Ask { tenant, amount, whole: zones.sum(zone => weight_at(zone, piece.from)) }
-  prove every at, zone in zones {
-    weight_at(zone, piece.from) == fair.weight_served(concourse, served[at], minute)
-      and zone_part_at(zone, piece.from, ask)
+  ask = Ask { tenant, amount, whole: rosters.sum(roster => weight_at(roster, piece.from)) }
+  prove every at, roster in rosters {
+    weight_at(roster, piece.from) == fair.weight_served(concourse, served[at], minute)
+      and roster_part_at(roster, piece.from, ask)
         == fair.through_zone(concourse, served[at], minute, tenant, amount, ask.whole)
   } by {
-    zone_in_a_piece(zone, served[at], concourse, piece, minute, ask)
+    roster_in_a_piece(roster, served[at], concourse, piece, minute, ask)
   }
 }
 
 proof fn shares_a_piece(
-  zones: [Zone],
+  rosters: [Roster],
   pools: [Pool],
   concourse: Concourse,
   minutes: Span,
@@ -223,47 +222,50 @@ proof fn shares_a_piece(
   amount: Int,
 ) {
   require minutes.from <= piece.from <= piece.to <= minutes.to
-  require every zone in zones {
-    every trader in zone.traders { piece.is_uncut_by(trader.openings) }
+  require every roster in rosters {
+    every sharer in roster.sharers { piece.is_uncut_by(sharer.times) }
   }
 
-  require zones.size == pools.size and every at, zone in zones {
-    zone.weight == pools[at].weight
-      and stand_for(zone.traders, as_zone(pools[at]).units, concourse, minutes)
+  require rosters.size == pools.size and every at, roster in rosters {
+    roster.weight == pools[at].weight
+      and stand_for(roster.sharers, as_zone(pools[at]).units, concourse, minutes)
   }
 
   claim every minute in piece.from..piece.to {
     fair.for_minute(concourse, pools.map(as_zone), minute, tenant, amount)
-      == key_part_at(zones, piece.from, tenant, amount)
+      == key_part_at(rosters, piece.from, tenant, amount)
   } by {
-    minute_in_a_piece(zones, pools.map(as_zone), concourse, piece, minute, tenant, amount)
+    minute_in_a_piece(rosters, pools.map(as_zone), concourse, piece, minute, tenant, amount)
   }
 }
 
 // Returns each minute of running before this one, once for each run that has it.
-spec fn ran_before(log: [Span], until: Int) -> [Int] {
-  log.flat_map(run => range_list(run.from, min(run.to, until)))
+spec fn ran_before(spans: [Span], until: Int) -> [Int] {
+  spans.flat_map(run => range_list(run.from, min(run.to, until)))
 }
 
 // Returns each minute of running in a piece, once for each run that has it.
-spec fn ran_in(log: [Span], piece: Span) -> [Int] {
-  log.flat_map(run => range_list(max(run.from, piece.from), min(run.to, piece.to)))
+spec fn ran_in(spans: [Span], piece: Span) -> [Int] {
+  spans.flat_map(run => range_list(max(run.from, piece.from), min(run.to, piece.to)))
 }
 
-proof fn nothing_ran_before(log: [Span], until: Int) {
-  require every run in log { until <= run.from }
-  claim ran_before(log, until).size == 0
+proof fn nothing_ran_before(spans: [Span], until: Int) {
+  require every run in spans { until <= run.from }
+  claim ran_before(spans, until).size == 0
 
-  if log.size > 0 { nothing_ran_before(log[..log.size - 1], until) }
+  if spans.size > 0 { nothing_ran_before(spans[..spans.size - 1], until) }
 }
 
-proof fn runs_on(log: [Span], piece: Span) {
+proof fn runs_on(spans: [Span], piece: Span) {
   require piece.from <= piece.to
-  claim is_permutation(ran_before(log, piece.to), ran_before(log, piece.from) + ran_in(log, piece))
-  claim every minute in ran_in(log, piece) { piece.from <= minute < piece.to }
+  claim is_permutation(
+    ran_before(spans, piece.to),
+    ran_before(spans, piece.from) + ran_in(spans, piece),
+  )
+  claim every minute in ran_in(spans, piece) { piece.from <= minute < piece.to }
 
-  if log.last() is some(run) {
-    runs_on(log[..log.size - 1], piece)
+  if spans.last() is some(run) {
+    runs_on(spans[..spans.size - 1], piece)
     prove range_list(run.from, min(run.to, piece.to))
       == range_list(run.from, min(run.to, piece.from))
         + range_list(max(run.from, piece.from), min(run.to, piece.to))
@@ -271,14 +273,15 @@ proof fn runs_on(log: [Span], piece: Span) {
 }
 
 // Only the runs that reach into a day can be in a piece of it.
-proof fn weighs_a_piece(log: [Span], minutes: Span, piece: Span) {
+proof fn weighs_a_piece(spans: [Span], minutes: Span, piece: Span) {
   require minutes.from <= piece.from <= piece.to <= minutes.to
 
-  spec running = log.filter(run => run.overlap(minutes) is not none)
-  claim ran_in(log, piece).size == ran_in(running, piece).size
-  claim ran_before(log, piece.to).size == ran_before(log, piece.from).size + ran_in(log, piece).size
+  spec running = spans.filter(run => run.overlap(minutes) is not none)
+  claim ran_in(spans, piece).size == ran_in(running, piece).size
+  claim ran_before(spans, piece.to).size
+    == ran_before(spans, piece.from).size + ran_in(spans, piece).size
 
-  if log.size > 0 { weighs_a_piece(log[..log.size - 1], minutes, piece) }
+  if spans.size > 0 { weighs_a_piece(spans[..spans.size - 1], minutes, piece) }
 }
 
 spec fn is_open_in(pools: [Pool], tenant: TenantId, minute: Int) -> Bool {
@@ -308,12 +311,18 @@ spec fn has_shared(blend: Blend, pools: [Pool], concourse: Concourse, minutes: [
     and every tenant: TenantId { has_paid(blend, pools, concourse, minutes, tenant) }
 }
 
-proof fn adds_nothing(blend: Blend, pools: [Pool], concourse: Concourse, log: [Span], piece: Span) {
-  require piece.from <= piece.to and ran_in(log, piece).size == 0
-  require has_shared(blend, pools, concourse, ran_before(log, piece.from))
-  claim has_shared(blend, pools, concourse, ran_before(log, piece.to))
+proof fn adds_nothing(
+  blend: Blend,
+  pools: [Pool],
+  concourse: Concourse,
+  spans: [Span],
+  piece: Span,
+) {
+  require piece.from <= piece.to and ran_in(spans, piece).size == 0
+  require has_shared(blend, pools, concourse, ran_before(spans, piece.from))
+  claim has_shared(blend, pools, concourse, ran_before(spans, piece.to))
 
-  runs_on(log, piece)
+  runs_on(spans, piece)
 }
 
 proof fn adds_a_piece(
@@ -322,14 +331,14 @@ proof fn adds_a_piece(
   key: Key,
   pools: [Pool],
   concourse: Concourse,
-  log: [Span],
+  spans: [Span],
   piece: Span,
   tenant: TenantId,
 ) {
-  spec (amount, ran) = (before.amount, ran_in(log, piece))
+  spec (amount, ran) = (before.amount, ran_in(spans, piece))
 
   require piece.from <= piece.to and after.amount == amount
-  require has_paid(before, pools, concourse, ran_before(log, piece.from), tenant)
+  require has_paid(before, pools, concourse, ran_before(spans, piece.from), tenant)
   require after.of(tenant) == before.of(tenant) + ran.size * key.part(tenant, amount)
   require every minute in piece.from..piece.to {
     fair.for_minute(concourse, pools.map(as_zone), minute, tenant, amount)
@@ -340,17 +349,17 @@ proof fn adds_a_piece(
     every minute in piece.from..piece.to { is_open_in(pools, tenant, minute) }
   }
 
-  claim has_paid(after, pools, concourse, ran_before(log, piece.to), tenant)
+  claim has_paid(after, pools, concourse, ran_before(spans, piece.to), tenant)
 
-  runs_on(log, piece)
+  runs_on(spans, piece)
   part_is_limited(key, tenant, amount)
   zones = pools.map(as_zone)
   prove ran.sum(minute => fair.for_minute(concourse, zones, minute, tenant, amount))
     == ran.size * key.part(tenant, amount)
 
-  earlier = ran_before(log, piece.from).count(minute => is_open_in(pools, tenant, minute))
+  earlier = ran_before(spans, piece.from).count(minute => is_open_in(pools, tenant, minute))
   open = ran.count(minute => is_open_in(pools, tenant, minute))
-  both = ran_before(log, piece.to).count(minute => is_open_in(pools, tenant, minute))
+  both = ran_before(spans, piece.to).count(minute => is_open_in(pools, tenant, minute))
   prove if key.names(tenant) { open == ran.size }
   limits_add_up(amount, before.of(tenant), after.of(tenant), earlier, open, both)
 }
@@ -361,27 +370,37 @@ proof fn limits_add_up(amount: Int, before: Int, after: Int, first: Int, second:
   claim is_up_to(after, amount * both)
 }
 
-// The log has these runs' minutes, which all come before `until`.
-spec fn is_log_of(log: [Span], runs: [Run], until: Int) -> Bool {
-  log.size == runs.size and every at, span in log {
+// The spans have these runs' minutes, which all come before `until`.
+spec fn are_spans_of(spans: [Span], runs: [Run], until: Int) -> Bool {
+  spans.size == runs.size and every at, span in spans {
     range_list(span.from, span.to) == fair.minutes_of(runs[at]) and span.to <= until
+  }
+}
+
+proof fn counts_the_runs(runs: [Run], spans: [Span], until: Int) {
+  require are_spans_of(spans, runs, until)
+  decreases runs.size
+
+  claim fair.minutes_run(runs) == ran_before(spans, until).size
+
+  if runs.size > 0 {
+    counts_the_runs(runs[..runs.size - 1], spans[..runs.size - 1], until)
   }
 }
 
 proof fn all_ran_before(
   runs: [Run],
-  log: [Span],
+  spans: [Span],
   until: Int,
   concourse: Concourse,
   scope: Scope,
   tenant: TenantId,
   amount: Int,
 ) {
-  require is_log_of(log, runs, until)
+  require are_spans_of(spans, runs, until)
   decreases runs.size
 
-  spec (all, zones) = (ran_before(log, until), fair.zones(concourse, scope))
-  claim fair.minutes_run(runs) == all.size
+  spec (all, zones) = (ran_before(spans, until), fair.zones(concourse, scope))
   claim fair.minutes_served(concourse, scope, runs, tenant)
     == all.count(minute => fair.was_served(concourse, scope, tenant, minute))
   claim fair.for_runs(concourse, scope, runs, tenant, amount)
@@ -389,7 +408,7 @@ proof fn all_ran_before(
 
   if runs.size > 0 {
     last = runs.size - 1
-    all_ran_before(runs[..last], log[..last], until, concourse, scope, tenant, amount)
+    all_ran_before(runs[..last], spans[..last], until, concourse, scope, tenant, amount)
   }
 }
 
@@ -448,20 +467,20 @@ proof fn shares_the_log(
   concourse: Concourse,
   scope: Scope,
   runs: [Run],
-  log: [Span],
+  spans: [Span],
   until: Int,
   tenant: TenantId,
 ) {
-  spec (all, zones) = (ran_before(log, until), fair.zones(concourse, scope))
+  spec (all, zones) = (ran_before(spans, until), fair.zones(concourse, scope))
 
   require pools.size == zones.size
     and every at, pool in pools { pool.is_for(zones[at], concourse.shops) }
-  require is_log_of(log, runs, until) and has_paid(blend, pools, concourse, all, tenant)
+  require are_spans_of(spans, runs, until) and has_paid(blend, pools, concourse, all, tenant)
 
   claim blend.of(tenant) == fair.for_runs(concourse, scope, runs, tenant, blend.amount)
   claim paid_while_served(blend, concourse, scope, runs, tenant)
 
-  all_ran_before(runs, log, until, concourse, scope, tenant, blend.amount)
+  all_ran_before(runs, spans, until, concourse, scope, tenant, blend.amount)
   prove every minute in all {
     fair.for_minute(concourse, pools.map(as_zone), minute, tenant, blend.amount)
       == fair.for_minute(concourse, zones, minute, tenant, blend.amount)
@@ -481,27 +500,21 @@ proof fn shares_the_log(
 }
 
 proof fn limits_in_yen(blend: Blend, concourse: Concourse, log: AfterHours, yen: Int) {
-  require blend.amount == yen * parts_per_yen
+  require blend.amount == yen * parts_per_yen and blend.weight > 0
   require every tenant: TenantId {
     paid_while_served(blend, concourse, log.scope, log.runs, tenant)
   }
 
   claim every tenant: TenantId {
     served = fair.minutes_served(concourse, log.scope, log.runs, tenant)
-    blend.weight == 0
-      or is_up_to(
-        blend.of(tenant) / blend.weight / parts_per_yen,
-        fraction(yen, served, blend.weight),
-      )
+    is_up_to(blend.of(tenant) / blend.weight / parts_per_yen, fraction(yen, served, blend.weight))
   } by {
-    if blend.weight > 0 {
-      limit_in_yen(
-        blend.of(tenant),
-        yen,
-        fair.minutes_served(concourse, log.scope, log.runs, tenant),
-        blend.weight,
-      )
-    }
+    limit_in_yen(
+      blend.of(tenant),
+      yen,
+      fair.minutes_served(concourse, log.scope, log.runs, tenant),
+      blend.weight,
+    )
   }
 }
 
