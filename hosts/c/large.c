@@ -7,20 +7,13 @@
 #include <stdio.h>
 #include <stdlib.h>
 #include "concourse.h"
+#include "daily_shops.h"
+#include "expect.h"
 
-enum { UNITS = 1000, ZONES = 20, PLANTS = 10, MONTHS = 12, DAYS = 365 };
+enum { UNITS = MAX_UNITS, ZONES = 20, PLANTS = 10 };
 enum { METERS = 1 + ZONES + UNITS, BILLS = 1 + 3 * (PLANTS + 1), EXPENSES = (MONTHS + 1) * (BILLS + 1) };
 enum { MEMORY_LIMIT = 100 << 20 };
 
-static concourse_Date dates[DAYS + 1];
-static int month_starts[MONTHS + 1];  // These are positions in `dates`.
-
-static concourse_Unit units[UNITS];
-static concourse_Shop shops[UNITS];
-static concourse_Lease leases[UNITS];
-static concourse_Times shop_times[UNITS][DAYS];
-static concourse_SpecialDay shop_days[UNITS][DAYS];
-static concourse_Opening standard_week[7];
 static concourse_ServedZone served[PLANTS][2];
 static concourse_Plant plants[PLANTS];
 static concourse_Reading readings[METERS][MONTHS + 3];
@@ -28,37 +21,28 @@ static concourse_Meter meters[METERS];
 static concourse_Run nights[DAYS], whole_days[DAYS];
 static concourse_Expense expenses[EXPENSES];
 
-static void make_calendar(void) {
-  static const int lengths[MONTHS] = {31, 28, 31, 30, 31, 30, 31, 31, 30, 31, 30, 31};
-  int at = 0;
-  for (int month = 0; month < MONTHS; month++) {
-    month_starts[month] = at;
-    for (int day = 1; day <= lengths[month]; day++) dates[at++] = (concourse_Date){2026, month + 1, day};
-  }
-
-  month_starts[MONTHS] = at;
-  dates[at] = (concourse_Date){2027, 1, 1};
-  for (int day = 0; day < 7; day++) standard_week[day] = (concourse_Opening){day + 1, {600, 1260}};
+static void make_runs(void) {
   for (int day = 0; day < DAYS; day++) {
-    nights[day] = (concourse_Run){dates[day], {1260, 1500}};
-    whole_days[day] = (concourse_Run){dates[day], {420, 1500}};
+    nights[day] = (concourse_Run){dates[day], {21 * HOUR, 25 * HOUR}};
+    whole_days[day] = (concourse_Run){dates[day], {7 * HOUR, 25 * HOUR}};
   }
 }
 
-// Every tenth shop leaves at the end of June, and every third has a cap.
-static void make_shops(void) {
+// Draws each shop's hours and area. Every tenth leaves at the end of June, and every third has a cap.
+static void vary_shops(void) {
   for (int i = 0; i < UNITS; i++) {
     for (int day = 0; day < DAYS; day++) {
-      shop_times[i][day] = (concourse_Times){.from = 480 + rand() % 180, .to = 1200 + rand() % 280};
-      shop_days[i][day] = (concourse_SpecialDay){.date = dates[day], .times = {&shop_times[i][day], 1, 0}};
+      shop_times[i][day] = (concourse_Times){.from = 8 * HOUR + rand() % 180, .to = 20 * HOUR + rand() % 280};
     }
 
-    concourse_Period occupancy = {dates[0], dates[month_starts[i % 10 ? MONTHS : 6] - 1]};
-    units[i] = (concourse_Unit){.id = i, .zone = i % ZONES, .area = 1000 + rand() % 20000};
-    shops[i] = (concourse_Shop){i, i, occupancy, {.special_days = {shop_days[i], DAYS, 0}}};
-    leases[i] = (concourse_Lease){.tenant = i, .cap = {.is_some = i % 3 == 0, .value = {.yen = 900000, .is_prorated = true}}};
+    units[i].zone = i % ZONES;
+    units[i].area = 1000 + rand() % 20000;
+    if (i % 10 == 0) shops[i].occupancy.last = dates[month_starts[6] - 1];
+    leases[i].cap = (concourse_CapOrNone){.is_some = i % 3 == 0, .value = {.yen = 900000, .is_prorated = true}};
   }
+}
 
+static void make_plants(void) {
   for (int i = 0; i < PLANTS; i++) {
     for (int j = 0; j < 2; j++) served[i][j] = (concourse_ServedZone){.zone = 2 * i + j, .weight = 1 + rand() % 9};
     plants[i] = (concourse_Plant){.id = i, .zones = {served[i], 2, 0}};
@@ -133,26 +117,20 @@ static int64_t add_mid_month_bills(void) {
 }
 
 int main(void) {
-  make_calendar();
-  make_shops();
+  make_calendar(1);
+  concourse_Books books = daily_shops(UNITS);
+  vary_shops();
+  make_plants();
   make_meters();
+  make_runs();
   int64_t total = add_bills(0, DAYS, whole_days);
   for (int month = 0; month < MONTHS; month++) total += add_bills(month_starts[month], month_starts[month + 1], nights);
   total += add_mid_month_bills();
 
-  concourse_Books books = {
-    .first_month = {.year = 2026, .month = 1},
-    .concourse = {
-      .units = {units, UNITS, 0},
-      .shops = {shops, UNITS, 0},
-      .plants = {plants, PLANTS, 0},
-      .meters = {meters, METERS, 0},
-      .standard_hours = {.weekly = {standard_week, 7, 0}},
-      .longest_gap = 31,
-    },
-    .leases = {leases, UNITS, 0},
-    .expenses = {expenses, EXPENSES, 0},
-  };
+  books.concourse.plants = (concourse_PlantList){plants, PLANTS, 0};
+  books.concourse.meters = (concourse_MeterList){meters, METERS, 0};
+  books.concourse.longest_gap = 31;
+  books.expenses = (concourse_ExpenseList){expenses, EXPENSES, 0};
 
   concourse_Heap heap = {.limit = MEMORY_LIMIT};
   concourse_SettlementOrProblem outcome;
@@ -172,5 +150,8 @@ int main(void) {
   concourse_free_heap(&heap);
 
   printf("%" PRId64 " yen of %" PRId64 " were shared out, and rounding came to %" PRId64 ".\n", paid, total, rounding);
-  return paid == total && estimates == METERS * MONTHS && 0 <= rounding && rounding <= EXPENSES * (UNITS + 2) ? 0 : 1;
+  EXPECT(paid == total);
+  EXPECT(estimates == METERS * MONTHS);
+  EXPECT(rounding >= 0);
+  EXPECT(rounding <= EXPENSES * (UNITS + 2));
 }

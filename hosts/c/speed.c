@@ -4,61 +4,22 @@
 #include <stdlib.h>
 #include <time.h>
 #include "concourse.h"
+#include "daily_shops.h"
+#include "expect.h"
 
-#define EXPECT(condition) \
-  do { \
-    if (!(condition)) { \
-      fprintf(stderr, "%s:%d: failed: %s\n", __FILE__, __LINE__, #condition); \
-      exit(1); \
-    } \
-  } while (0)
+enum { MAX_RUNS = 360 * DAYS, MAX_INVOICES = 1200 };
 
-enum { HOUR = 60, MONTHS = 12, DAYS = 365, MAX_UNITS = 1000, MAX_RUNS = 360 * DAYS, MAX_INVOICES = 1200 };
-
-static concourse_Date dates[DAYS];
-static int month_starts[MONTHS + 1];  // These are positions in `dates`.
-
-static concourse_Unit units[MAX_UNITS];
-static concourse_Shop shops[MAX_UNITS];
-static concourse_Lease leases[MAX_UNITS];
-static concourse_Times shop_times[MAX_UNITS][DAYS];
-static concourse_SpecialDay shop_days[MAX_UNITS][DAYS];
-static concourse_Opening standard_week[7];
 static concourse_Run runs[MAX_RUNS];
 static concourse_Expense invoices[MAX_INVOICES];
 
-static void make_calendar(void) {
-  static const int lengths[MONTHS] = {30, 31, 30, 31, 31, 30, 31, 30, 31, 31, 28, 31};
-  int at = 0;
-  for (int month = 0; month < MONTHS; month++) {
-    month_starts[month] = at;
-    for (int day = 1; day <= lengths[month]; day++) {
-      dates[at++] = (concourse_Date){2026 + (month + 3) / 12, (month + 3) % 12 + 1, day};
-    }
-  }
-
-  month_starts[MONTHS] = at;
-  for (int day = 0; day < 7; day++) standard_week[day] = (concourse_Opening){day + 1, {10 * HOUR, 21 * HOUR}};
-}
-
-// Each unit is let all year to its own tenant, which takes turns to close up to 90 minutes late.
+// The shops take turns to close up to 90 minutes after this.
 static concourse_Books shops_closing_from(int closing, int count) {
+  concourse_Books books = daily_shops(count);
   for (int i = 0; i < count; i++) {
-    for (int day = 0; day < DAYS; day++) {
-      shop_times[i][day] = (concourse_Times){10 * HOUR, closing + (i + day) % 4 * 30};
-      shop_days[i][day] = (concourse_SpecialDay){dates[day], {&shop_times[i][day], 1, 0}};
-    }
-
-    units[i] = (concourse_Unit){.id = i, .area = 5000};
-    shops[i] = (concourse_Shop){i, i, {dates[0], dates[DAYS - 1]}, {.special_days = {shop_days[i], DAYS, 0}}};
-    leases[i] = (concourse_Lease){.tenant = i};
+    for (int day = 0; day < DAYS; day++) shop_times[i][day].to = closing + (i + day) % 4 * 30;
   }
 
-  return (concourse_Books){
-    .first_month = {.year = 2026, .month = 4},
-    .concourse = {.units = {units, count, 0}, .shops = {shops, count, 0}, .standard_hours = {.weekly = {standard_week, 7, 0}}},
-    .leases = {leases, count, 0},
-  };
+  return books;
 }
 
 // What the first four tenants pay, and how long that took to work out.
@@ -131,7 +92,7 @@ static void a_month_may_have_a_hundred_invoices_by_hours(void) {
 
 // The shops are in four zones and keep any hours, and some leave during the year.
 static concourse_Books drawn_shops(void) {
-  concourse_Books books = shops_closing_from(21 * HOUR, 100);
+  concourse_Books books = daily_shops(100);
   for (size_t i = 0; i < books.concourse.shops.size; i++) {
     for (int day = 0; day < DAYS; day++) {
       shop_times[i][day] = (concourse_Times){8 * HOUR + rand() % (3 * HOUR), 20 * HOUR + rand() % (6 * HOUR)};
@@ -211,7 +172,7 @@ static void daily_records_cost_no_more_for_each_invoice(void) {
 }
 
 int main(void) {
-  make_calendar();
+  make_calendar(4);
   no_log_costs_much_more_than_one_run_a_day();
   no_invoices_by_hours_cost_much_more_than_by_area();
   daily_records_cost_no_more_for_each_invoice();

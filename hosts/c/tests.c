@@ -1,16 +1,8 @@
 // Tests what only a caller in C can see: how bad input comes back, and who frees what.
 #include <stdio.h>
-#include <stdlib.h>
 #include <string.h>
 #include "concourse.h"
-
-#define EXPECT(condition) \
-  do { \
-    if (!(condition)) { \
-      fprintf(stderr, "%s:%d: failed: %s\n", __FILE__, __LINE__, #condition); \
-      exit(1); \
-    } \
-  } while (0)
+#include "expect.h"
 
 typedef struct {
   concourse_Unit unit;

@@ -1,0 +1,12 @@
+// How the C tests check a condition. If it's false, they say which it was and end the program.
+#pragma once
+#include <stdio.h>
+#include <stdlib.h>
+
+#define EXPECT(condition) \
+  do { \
+    if (!(condition)) { \
+      fprintf(stderr, "%s:%d: failed: %s\n", __FILE__, __LINE__, #condition); \
+      exit(1); \
+    } \
+  } while (0)
