@@ -22,8 +22,8 @@ pub type Site {
 // A unit, with who held it and when they were open.
 pub type Room {
   pub readonly unit: Unit,
-  // The caller's records, by date. Claims are about these, but code reads them only for their
-  // hours.
+  // The caller's records, by date. Claims are about these, but once they're filed, code reads them
+  // only for their hours.
   pub readonly shops: List<Shop> = [],
   // Every question about who held the unit is answered from these.
   stays: List<Stay> = [],
