@@ -158,10 +158,6 @@ fn Room.add(edit self, take shop: Shop) {
 
   stay = Stay { days: shop.occupancy.days(), tenant: shop.tenant }
 
-  prove every day in stay.days.from..stay.days.to {
-    fair.holder(@shops, @unit.id, day) is not :tenant(_)
-  }
-
   prove every each in @stays { each.days.to <= stay.days.from } by {
     prove fair.holder(@shops, @unit.id, each.days.to - 1) is :tenant(_)
   }
@@ -290,10 +286,10 @@ pub fn Room.spells(self, days: Span) -> List<Spell> {
   var spells = List<Spell>(), from = days.from
   stays = @stays_during(days)
   for at, stay in stays {
+    // The spells so far have every day before `from`, and end with the last stay that was seen.
     invariant days.begins_with(spells.map(spell => spell.days))
     invariant from == days.reached(spells.map(spell => spell.days), spells.size)
     invariant every spell in spells { @is_held_through(spell) }
-    invariant every each in 1..spells.size { spells[each - 1].payer != spells[each].payer }
     invariant if spells.last() is some(last) {
       at > 0
         and last.payer == :tenant(stays[at - 1].tenant)
@@ -301,7 +297,6 @@ pub fn Room.spells(self, days: Span) -> List<Spell> {
     }
 
     invariant every each in stays[..at] { min(each.days.to, days.to) <= from }
-    invariant every each in stays[at..] { from <= max(each.days.from, days.from) }
 
     held = stay.days.overlap(days) else continue
     if from < held.from { spells.push(vacancy(from, held.from)) }

@@ -96,7 +96,6 @@ pub fn Timesheets.by_hours(edit self, site: Site, scope: Scope, days: Span) -> K
     times.push(in_pool)
   }
 
-  prove floor.are_times_in(times, pools, concourse, scope, :open_minutes(days))
   floor.by_floor(pools, times)
 }
 

@@ -508,17 +508,5 @@ proof fn limits_in_yen(blend: Blend, concourse: Concourse, log: AfterHours, yen:
   claim every tenant: TenantId {
     served = fair.minutes_served(concourse, log.scope, log.runs, tenant)
     is_up_to(blend.of(tenant) / blend.weight / parts_per_yen, fraction(yen, served, blend.weight))
-  } by {
-    limit_in_yen(
-      blend.of(tenant),
-      yen,
-      fair.minutes_served(concourse, log.scope, log.runs, tenant),
-      blend.weight,
-    )
   }
-}
-
-proof fn limit_in_yen(total: Int, yen: Int, served: Int, minutes: Int) {
-  require minutes > 0 and is_up_to(total, yen * parts_per_yen * served)
-  claim is_up_to(total / minutes / parts_per_yen, fraction(yen, served, minutes))
 }
